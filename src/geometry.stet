@@ -1,0 +1,104 @@
+// Points and outlines on the mutual's flat grid. All of this is exact, in whole metres.
+
+// This is wider than the Earth, and small enough that a product of two distances fits in an Int.
+pub type Coordinate = Int where -100_000_000 <= it <= 100_000_000
+
+pub data Point { x: Coordinate, y: Coordinate }
+pub data Edge { from: Point, to: Point }
+
+// A rectangle along the grid, including its sides.
+pub data Bounds { left: Int, right: Int, bottom: Int, top: Int }
+
+pub fn Bounds.contains(self, point: Point) -> Bool {
+  @left <= point.x <= @right and @bottom <= point.y <= @top
+}
+
+pub fn Bounds.overlaps(self, other: Bounds) -> Bool {
+  @left <= other.right and other.left <= @right and @bottom <= other.top and other.bottom <= @top
+}
+
+pub fn Bounds.union(self, other: Bounds) -> Bounds {
+  Bounds {
+    left: min(@left, other.left),
+    right: max(@right, other.right),
+    bottom: min(@bottom, other.bottom),
+    top: max(@top, other.top),
+  }
+}
+
+pub fn Edge.bounds(self) -> Bounds {
+  Bounds {
+    left: min(@from.x, @to.x),
+    right: max(@from.x, @to.x),
+    bottom: min(@from.y, @to.y),
+    top: max(@from.y, @to.y),
+  }
+}
+
+// This is positive for a point to the left of the edge's line, negative for one to the right, and
+// zero for one on it. Its size is the distance from that line times the edge's length.
+pub fn Edge.side_of(self, point: Point) -> Int {
+  (@to.x - @from.x) * (point.y - @from.y) - (@to.y - @from.y) * (point.x - @from.x)
+}
+
+fn Edge.contains(self, point: Point) -> Bool { @side_of(point) == 0 and @bounds().contains(point) }
+
+fn Edge.meets(self, other: Edge) -> Bool {
+  @bounds().overlaps(other.bounds())
+    and @side_of(other.from).sign() * @side_of(other.to).sign() <= 0
+    and other.side_of(@from).sign() * other.side_of(@to).sign() <= 0
+}
+
+// A ring of edges that doesn't touch itself.
+pub type Outline { pub readonly edges: List<Edge>, pub readonly bounds: Bounds }
+
+pub type OutlineError = too_few_corners | touches_itself(near: Point)
+
+// The corners may go around either way, and the first may be repeated at the end.
+pub fn Outline.new(corners: [Point]) -> Outline {
+  var edges = List<Edge>()
+  for at, from in corners {
+    to = corners[(at + 1) % corners.size]
+    if from != to { edges.push(Edge { from, to }) }
+  }
+
+  if edges.size < 3 { fail OutlineError.too_few_corners }
+  if find_self_contact(edges) is some(corner) { fail OutlineError.touches_itself(corner) }
+
+  var bounds = edges[0].bounds()
+  for edge in edges { bounds = bounds.union(edge.bounds()) }
+  Outline { edges, bounds }
+}
+
+// Returns a corner of an edge that meets another anywhere but at the corner that they share.
+fn find_self_contact(ring: [Edge]) -> Point? {
+  for at, edge in ring {
+    next = ring[(at + 1) % ring.size]
+    if edge.contains(next.to) or next.contains(edge.from) { return edge.to }
+
+    // The last edge is the first one's neighbor.
+    end = if at == 0 { ring.size - 1 } else { ring.size }
+    for later in at + 2..end {
+      if edge.meets(ring[later]) { return edge.from }
+    }
+  }
+
+  none
+}
+
+// A point on the outline itself is inside, as a berth on a quay is.
+pub fn Outline.contains(self, point: Point) -> Bool {
+  if not @bounds.contains(point) { return false }
+
+  // A ray that goes east from a point inside crosses an odd number of edges.
+  var is_inside = false
+  for edge in @edges {
+    if edge.contains(point) { return true }
+    ends_above = edge.to.y > point.y
+    if (edge.from.y > point.y) != ends_above and (edge.side_of(point) > 0) == ends_above {
+      is_inside = not is_inside
+    }
+  }
+
+  is_inside
+}
