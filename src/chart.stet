@@ -1,0 +1,102 @@
+// The mutual's chart: its harbors, its zones and their rates.
+import json { Json }
+import ./geometry { Coordinate, Outline, Point }
+
+pub type Kroner = Decimal(2)
+
+// At the highest rate, a charge for the whole calendar still fits in a Kroner.
+pub type Rate = Kroner where 0 <= it <= 1_000_000
+
+// Every point of the grid is in exactly one place. The numbers are positions in the chart's lists.
+pub type Place = harbor(Size) | zone(Size) | open_sea
+
+pub data Harbor { name: Text, outline: Outline }
+pub data Zone { name: Text, outline: Outline, hour_rate: Rate }
+pub data Tariff { day_rate: Rate, outer_hour_rate: Rate }
+
+pub type Chart {
+  pub readonly harbors: List<Harbor>,
+  pub readonly zones: List<Zone>,
+  pub readonly tariff: Tariff,
+}
+
+pub data ChartError { message: Text }
+
+const open_sea_name = "Open sea"
+
+data ChartFile {
+  day_rate: Rate,
+  outer_hour_rate: Rate,
+  harbors: List<HarborEntry>,
+  zones: List<ZoneEntry>,
+}
+
+data HarborEntry { name: Name, outline: List<(Coordinate, Coordinate)> }
+data ZoneEntry { name: Name, outline: List<(Coordinate, Coordinate)>, hour_rate: Rate = 0 }
+
+// The list of boats separates zones with semicolons, and trims their names.
+type Name = Text
+  where not it.is_empty() and it == it.trim() and not it.has(';'),
+    "can't be blank, have a semicolon, or start or end with a space"
+
+ChartFile is Json
+
+pub fn parse(source: [u8]) -> Chart {
+  file = json.decode_strict<ChartFile>(source) catch e { fail ChartError { message: "{e}" } }
+  chart = Chart {
+    harbors: file.harbors.map(entry => {
+      Harbor { name: entry.name, outline: outline_of(entry.name, entry.outline) }
+    }),
+    zones: file.zones.map(entry => {
+      outline = outline_of(entry.name, entry.outline)
+      Zone { name: entry.name, outline, hour_rate: entry.hour_rate }
+    }),
+    tariff: Tariff { day_rate: file.day_rate, outer_hour_rate: file.outer_hour_rate },
+  }
+
+  var names = Set<Text>()
+  for place in chart.places() {
+    name = chart.name_of(place)
+    if names.has(name) { fail ChartError { message: "two places are called {name}" } }
+    names.add(name)
+  }
+
+  chart
+}
+
+fn outline_of(name: Str, corners: [(Coordinate, Coordinate)]) -> Outline {
+  Outline.new(corners.map(((x, y)) => Point { x, y })) catch e {
+    problem = match e {
+      :too_few_corners => "needs at least three corners"
+      :touches_itself(near) => "touches itself, on an edge at [{near.x}, {near.y}]"
+    }
+
+    fail ChartError { message: "the outline of {name} {problem}" }
+  }
+}
+
+// Where outlines overlap, the place that's earlier in this list wins.
+pub fn Chart.places(self) -> List<Place> {
+  var places = List<Place>()
+  for index in 0..@harbors.size { places.push(:harbor(index)) }
+  for index in 0..@zones.size { places.push(:zone(index)) }
+  places.push(:open_sea)
+  places
+}
+
+pub fn Chart.place_at(self, point: Point) -> Place {
+  if @harbors.find_where(harbor => harbor.outline.contains(point)) is some(index) {
+    return :harbor(index)
+  }
+
+  if @zones.find_where(zone => zone.outline.contains(point)) is some(index) { return :zone(index) }
+  :open_sea
+}
+
+pub fn Chart.name_of(self, place: Place) -> Str {
+  match place {
+    :harbor(index) => @harbors[index].name
+    :zone(index) => @zones[index].name
+    :open_sea => open_sea_name
+  }
+}
