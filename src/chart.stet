@@ -1,6 +1,7 @@
 // The mutual's chart: its harbors, its zones and their rates.
 import json { Json }
-import ./geometry { Coordinate, Outline, Point }
+import ./geometry { Coordinate, Edge, Outline, Point }
+import ./overlay
 
 pub type Kroner = Decimal(2)
 
@@ -14,10 +15,15 @@ pub data Harbor { name: Text, outline: Outline }
 pub data Zone { name: Text, outline: Outline, hour_rate: Rate }
 pub data Tariff { day_rate: Rate, outer_hour_rate: Rate }
 
+// A straight part of the boundary between two places. `start` and `end` are shares of the edge's
+// length, and `inside` is the place whose outline it's on.
+pub data Border { edge: Edge, start: F64, end: F64, inside: Place, outside: Place }
+
 pub type Chart {
   pub readonly harbors: List<Harbor>,
   pub readonly zones: List<Zone>,
   pub readonly tariff: Tariff,
+  pub readonly borders: List<Border> = [],
 }
 
 pub data ChartError { message: Text }
@@ -43,7 +49,7 @@ ChartFile is Json
 
 pub fn parse(source: [u8]) -> Chart {
   file = json.decode_strict<ChartFile>(source) catch e { fail ChartError { message: "{e}" } }
-  chart = Chart {
+  var chart = Chart {
     harbors: file.harbors.map(entry => {
       Harbor { name: entry.name, outline: outline_of(entry.name, entry.outline) }
     }),
@@ -61,6 +67,13 @@ pub fn parse(source: [u8]) -> Chart {
     names.add(name)
   }
 
+  chart.borders = chart.trace_borders()
+  for index, zone in chart.zones {
+    if not chart.borders.any(border => [border.inside, border.outside].has(:zone(index))) {
+      fail ChartError { message: "{zone.name} is hidden by harbors, or by zones listed before it" }
+    }
+  }
+
   chart
 }
 
@@ -73,6 +86,36 @@ fn outline_of(name: Str, corners: [(Coordinate, Coordinate)]) -> Outline {
 
     fail ChartError { message: "the outline of {name} {problem}" }
   }
+}
+
+// Fails if two harbors overlap, since a move between two berths of one could then be a voyage.
+fn Chart.trace_borders(self) -> List<Border> {
+  places = @places()
+  outlines = @harbors.map(harbor => harbor.outline) + @zones.map(zone => zone.outline)
+  var borders = List<Border>()
+  for index, outline in outlines {
+    for edge in outline.edges {
+      for piece in overlay.pieces(edge, outlines) {
+        (within, beyond) = if piece.left.has(index) {
+          (piece.left, piece.right)
+        } else {
+          (piece.right, piece.left)
+        }
+
+        if within is [first, second, ..] and second < @harbors.size {
+          fail ChartError { message: "{@harbors[first].name} overlaps {@harbors[second].name}" }
+        }
+
+        // Where an earlier outline is on either side, any border here is that outline's.
+        neighbor = beyond.first() else outlines.size
+        if within[0] < index or neighbor < index { continue }
+        (inside, outside) = (places[index], places[neighbor])
+        borders.push(Border { edge, start: piece.start, end: piece.end, inside, outside })
+      }
+    }
+  }
+
+  borders
 }
 
 // Where outlines overlap, the place that's earlier in this list wins.

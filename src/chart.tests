@@ -42,3 +42,36 @@ test "a mistake in the chart is named" {
   expect complaint(", [2000, 2000], [-2000, 2000]", "")
     == "the outline of Vik needs at least three corners"
 }
+
+// Returns the length of the border between two places.
+fn Chart.metres_between(self, inside: Place, outside: Place) -> F64 {
+  @borders.filter(border => border.inside == inside and border.outside == outside).sum(border => {
+    edge = border.edge
+    (border.end - border.start) * F64(edge.to.x - edge.from.x).hypot(F64(edge.to.y - edge.from.y))
+  })
+}
+
+test "a shared edge is one border, and an edge under a harbor is none" {
+  zones: List<(Text, Text)> = [("West", rectangle(0, 0, 8, 8)), ("East", rectangle(8, 0, 16, 4))]
+  coast = chart_of([("Vik", rectangle(-2, 2, 2, 4))], zones)
+  expect coast.metres_between(:zone(0), :zone(1)) == 4.0
+  expect coast.metres_between(:zone(1), :zone(0)) == 0.0
+  expect coast.metres_between(:zone(0), :open_sea) == 26.0
+  expect coast.metres_between(:zone(1), :open_sea) == 20.0
+  expect coast.metres_between(:harbor(0), :zone(0)) == 6.0
+  expect coast.metres_between(:harbor(0), :open_sea) == 6.0
+}
+
+test "harbors may touch, but not overlap" {
+  vik: (Text, Text) = ("Vik", rectangle(0, 0, 4, 4))
+  expect chart_of([vik, ("Nes", rectangle(4, 0, 8, 4))], []).harbors.size == 2
+  nes = each(rectangle(3, 3, 8, 8), rectangle(1, 1, 2, 2), rectangle(0, 0, 4, 4))
+  expect chart_of([vik, ("Nes", nes)], []) fails ChartError { message: "Vik overlaps Nes" }
+}
+
+test "a zone that no boat could ever be in is a mistake" {
+  expect chart_of(
+    [],
+    [("Coast", rectangle(0, 0, 9, 9)), ("Fjord", rectangle(0, 2, 4, 4))],
+  ) fails ChartError { message: "Fjord is hidden by harbors, or by zones listed before it" }
+}

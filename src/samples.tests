@@ -23,12 +23,12 @@ pub const chart_json = """
 pub fn sample_chart() -> Chart { chart.parse(chart_json) }
 
 // Makes a chart from its harbors and zones, each of which is a name and an outline in JSON.
-pub fn chart_of(harbors: [(Str, Str)], zones: [(Str, Str)]) -> Chart {
+pub fn chart_of(harbors: [(Text, Text)], zones: [(Text, Text)]) -> Chart {
   rates = `"day_rate": 1440, "outer_hour_rate": 600`
   chart.parse("\{{rates}, \"harbors\": [{entries(harbors)}], \"zones\": [{entries(zones)}]}")
 }
 
-fn entries(areas: [(Str, Str)]) -> Text {
+fn entries(areas: [(Text, Text)]) -> Text {
   areas.map(((name, outline)) => "\{\"name\": \"{name}\", \"outline\": {outline}}").join(", ")
 }
 
