@@ -1,0 +1,31 @@
+// Times, counted from the start of 1970 in UTC. Reports are read to the second, and statements
+// count whole minutes.
+import time
+
+pub const first_minute = -1_036_120_320  // The year 0 begins.
+pub const end_minute = 4_223_371_680     // The year 9999 is over.
+pub const minutes_a_day = 1440
+
+pub type Second = Int where first_minute * 60 <= it < end_minute * 60
+pub type Minute = Int where first_minute <= it <= end_minute
+
+// The minutes from `start` up to `end`, which isn't one of them.
+pub data Span { start: Minute, end: Minute } where start <= end
+
+pub fn Span.minutes(self) -> Int { @end - @start }
+
+pub fn Span.of_days(first: time.Date, last: time.Date) -> Span {
+  require first.day_number() <= last.day_number()
+
+  Span { start: first.day_number() * minutes_a_day, end: (last.day_number() + 1) * minutes_a_day }
+}
+
+pub fn minute_at_or_before(second: Second) -> Minute { second.floor_div(60) }
+pub fn minute_at_or_after(second: Second) -> Minute { second.ceil_div(60) }
+
+test "the calendar's first and last days are in range" {
+  first = time.Date.of(0, 1, 1) else panic("that's a date")
+  last = time.Date.of(9999, 12, 31) else panic("that's a date")
+  expect Span.of_days(first, last) == Span { start: first_minute, end: end_minute }
+  expect Span.of_days(last, last).minutes() == 1440
+}

@@ -1,0 +1,93 @@
+// The members' boats, and the position reports that they submit.
+import csv
+import zone
+import ./chart { Chart, Place }
+import ./clock { Second }
+import ./geometry { Coordinate, Point }
+
+pub type Knots = Decimal(2)
+pub type TopSpeed = Knots where it > 0
+
+// The zones that a boat is insured for, as positions in the chart's list.
+pub data Cover { zones: List<Size> }
+
+// Outer waters are all waters that the boat isn't insured for. A harbor is never one of them.
+pub fn Cover.is_outer(self, place: Place) -> Bool {
+  match place {
+    :harbor(_) => false
+    :zone(index) => not @zones.has(index)
+    :open_sea => true
+  }
+}
+
+pub data Report { time: Second, position: Point }
+pub data Boat { name: Text, top_speed: TopSpeed, cover: Cover, reports: List<Report> = [] }
+
+// The boats are in the order of their file.
+pub type Fleet { pub readonly boats: Map<Text, Boat> }
+
+pub data RowError { message: Text }
+
+data BoatRow { boat: Text, top_speed_knots: TopSpeed, insured_zones: Text }
+data ReportRow { boat: Text, time: Text, x: Coordinate, y: Coordinate }
+
+BoatRow is csv.Csv
+ReportRow is csv.Csv
+
+pub fn parse(text: Str, chart: Chart) -> Fleet {
+  var boats = Map<Text, Boat>()
+  each_row<BoatRow>(text, row => {
+    if row.boat.is_empty() { fail RowError { message: "the boat has no name" } }
+    if boats.has(row.boat) { fail RowError { message: "{row.boat} is listed twice" } }
+    cover = parse_cover(row.insured_zones, chart)
+    boats[row.boat] = Boat { name: row.boat, top_speed: row.top_speed_knots, cover }
+  })
+
+  Fleet { boats }
+}
+
+// A blank name is refused like any unknown one, since a cell left empty by mistake would make all
+// of the sea outer waters.
+fn parse_cover(names: Str, chart: Chart) -> Cover {
+  zones = names.split(';').list().map(part => {
+    name = part.trim()
+    index = chart.zones.find_where(known => known.name == name)
+      else fail RowError { message: "the chart has no zone called \"{name}\"" }
+    Size(index)
+  })
+
+  Cover { zones }
+}
+
+pub fn Fleet.add_reports(edit self, text: Str) {
+  each_row<ReportRow>(text, row => {
+    edit boat = @boats.get(row.boat)
+      else fail RowError { message: "\"{row.boat}\" isn't in the list of boats" }
+    time = parse_time(row.time)
+      else fail RowError { message: "time: must be like 2027-01-04T06:30Z, with an offset" }
+    boat.reports.push(Report { time, position: Point { x: row.x, y: row.y } })
+  })
+}
+
+fn parse_time(text: Str) -> Second? {
+  moment = try zone.parse_iso8601(text)?.moment()
+  Second.of(moment.micros().floor_div(1_000_000))
+}
+
+// Calls `handle` with each row, and puts the line's number on whatever is wrong with it.
+fn each_row<Row: csv.Csv + Owned>(text: Str, handle: fn(Row) fails RowError) {
+  var reader = csv.named_reader(text, ',') catch e { fail RowError { message: "{e}" } }
+  for column in csv.column_names<Row>() {
+    if not reader.names.any(name => name.trim() == column) {
+      fail RowError { message: "the first line has no column called {column}" }
+    }
+  }
+
+  options = csv.RecordOptions { trim_cells: true }
+  while (reader.next() catch e { fail RowError { message: "{e}" } }) {
+    row = reader.decode<Row>(options) catch e { fail RowError { message: "{e}" } }
+    handle(row) catch e {
+      fail RowError { message: "{e.message}, on line {reader.line}" }
+    }
+  }
+}

@@ -1,0 +1,65 @@
+import ./samples { sample_chart }
+
+fn fleet_of(rows: Str) -> Fleet {
+  parse("boat,top_speed_knots,insured_zones\n{rows}", sample_chart())
+}
+
+fn reports_of(rows: Str) -> List<Report> {
+  var fleet = fleet_of("Måken,9,Coast")
+  fleet.add_reports("boat,time,x,y\n{rows}")
+  fleet.boats.values()[0].reports
+}
+
+test "a boat has a top speed and its insured zones" {
+  expect fleet_of("Måken, 9.5, Bank; Coast\r\nTerna,12,Coast\r\n").boats.values() == [
+    Boat { name: "Måken", top_speed: 9.5, cover: Cover { zones: [1, 0] } },
+    Boat { name: "Terna", top_speed: 12, cover: Cover { zones: [0] } },
+  ]
+}
+
+test "outer waters are the open sea and the zones that aren't insured" {
+  cover = Cover { zones: [1] }
+  expect sample_chart().places().filter(place => cover.is_outer(place)) == [:zone(0), :open_sea]
+}
+
+test "a time may have any offset, and is read to the second" {
+  time = each("1970-01-02T00:01Z", "1970-01-02 01:01:00+01:00", "1970-01-02T00:01:00.9Z")
+  expect reports_of("Måken,{time},-5,7")
+    == [Report { time: 86_460, position: Point { x: -5, y: 7 } }]
+}
+
+fn boat_complaint(rows: Str) -> Text {
+  _ = fleet_of(rows) catch RowError(e) { return e.message }
+  "nothing"
+}
+
+test boat_complaint {
+  "A,9,Coast\nA,9,Coast" => "A is listed twice, on line 3"
+  ",9,Coast"             => "the boat has no name, on line 2"
+  "A,9,Vik"              => `the chart has no zone called "Vik", on line 2`
+  "A,9,"                 => `the chart has no zone called "", on line 2`
+  "A,0,Coast"            => "top_speed_knots: must be more than 0, on line 2"
+  "A,9"                  => "a row has a different number of cells than the header, on line 2"
+}
+
+fn report_complaint(rows: Str) -> Text {
+  _ = reports_of(rows) catch RowError(e) { return e.message }
+  "nothing"
+}
+
+test "a mistake in a report is named" {
+  expect report_complaint("Terna,2027-01-04T06:30Z,0,0")
+    == `"Terna" isn't in the list of boats, on line 2`
+  expect report_complaint("Måken,2027-01-04T06:30,0,0")
+    == "time: must be like 2027-01-04T06:30Z, with an offset, on line 2"
+  expect report_complaint("Måken,2027-01-04T06:30Z,0.5,0") == "x: must be a whole number, on line 2"
+  expect report_complaint("Måken,2027-01-04T06:30Z,0,100000001")
+    == "y: must be -100000000 to 100000000, on line 2"
+}
+
+test "a file without its header is refused, even if that was its only line" {
+  var fleet = fleet_of("A,9,Coast")
+  expect fleet.add_reports(each("", "A,2027-01-04T06:30Z,0,1\n")) fails RowError {
+    message: "the first line has no column called boat",
+  }
+}
