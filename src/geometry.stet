@@ -1,10 +1,16 @@
-// Points and outlines on the mutual's flat grid. All of this is exact, in whole metres.
+// Points and outlines on the mutual's flat grid. Coordinates are whole metres, so every test of
+// what touches or contains what is exact.
 
 // This is wider than the Earth, and small enough that a product of two distances fits in an Int.
 pub type Coordinate = Int where -100_000_000 <= it <= 100_000_000
 
 pub data Point { x: Coordinate, y: Coordinate }
 pub data Edge { from: Point, to: Point }
+
+pub fn Point.metres_to(self, other: Point) -> F64 {
+  (east, north) = (other.x - @x, other.y - @y)
+  F64(east * east + north * north).sqrt()
+}
 
 // A rectangle along the grid, including its sides.
 pub data Bounds { left: Int, right: Int, bottom: Int, top: Int }

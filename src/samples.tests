@@ -1,8 +1,10 @@
 // Inputs that the tests of several modules share.
 import ./chart { Chart }
+import ./fleet { Boat, Cover, Report }
+import ./geometry { Coordinate, Point }
 
 // From west to east: the harbor Vik, the rest of Coast, Bank and the open sea. The harbor Nes is
-// north of Vik. At 36 knots a boat makes 1,111.2 m a minute.
+// north of Vik.
 pub const chart_json = """
   \{
     "day_rate": 1440,
@@ -34,4 +36,13 @@ fn entries(areas: [(Text, Text)]) -> Text {
 
 pub fn rectangle(left: Int, bottom: Int, right: Int, top: Int) -> Text {
   "[[{left}, {bottom}], [{right}, {bottom}], [{right}, {top}], [{left}, {top}]]"
+}
+
+pub fn report_at(minute: Int, x: Coordinate, y: Coordinate = 0) -> Report {
+  Report { time: minute * 60, position: Point { x, y } }
+}
+
+// This boat is insured for Coast, and makes a hair over 1,000 m a minute.
+pub fn boat_with(reports: [Report]) -> Boat {
+  Boat { name: "Terna", top_speed: 32.4, cover: Cover { zones: [0] }, reports }
 }

@@ -1,0 +1,36 @@
+import ./samples { boat_with, report_at, sample_chart }
+
+fn track_of(reports: [Report]) -> Track { of(boat_with(reports), sample_chart()) }
+
+test "reports are sorted and placed, and one that was sent twice counts once" {
+  (first, second) = (report_at(0, 0), report_at(30, 25_000))
+  expect track_of([second, first, second]) == Track {
+    fixes: [Fix { report: first, place: :harbor(0) }, Fix { report: second, place: :zone(1) }],
+    conflicts: [],
+  }
+}
+
+test "a boat may sail at its top speed, and no faster" {
+  // 32.4 knots is 60,004.8 m an hour.
+  expect track_of([report_at(0, 0), report_at(60, 60_006)]).conflicts.is_empty()
+  expect track_of([report_at(0, 0), report_at(60, 60_007)]).fixes.is_empty()
+}
+
+test "a boat can't be in two places at once" {
+  (here, there) = (report_at(5, 0), report_at(5, 900))
+  expect track_of([there, here]).conflicts == [Conflict { earlier: here, later: there }]
+}
+
+test "a stray report is set aside even if only the next one contradicts it" {
+  reports = [report_at(0, 0), report_at(600, 90_000), report_at(601, 5000), report_at(700, 0)]
+  track = track_of(reports)
+  expect track.fixes.map(fix => fix.report) == [reports[0], reports[3]]
+  expect track.conflicts == [Conflict { earlier: reports[1], later: reports[2] }]
+}
+
+type Few = Int where 0 <= it <= 5
+
+test "the order of the reports doesn't matter" (sent: List<(Few, Few)>) {
+  reports = sent.map(((minute, km)) => report_at(minute, km * 1000))
+  expect track_of(reports) == track_of(reports.reversed())
+}
