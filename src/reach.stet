@@ -1,0 +1,167 @@
+// Works out where a boat could have been while it was silent.
+//
+// At any moment, the boat is within a circle around its last report, and within another around its
+// next one. The overlap of the two is all in one piece. While it touches a border, the boat may be
+// on either side of it. While it touches none, it lies in a single place, which is the one that a
+// straight course at an even speed is in.
+import ./chart { Border, Chart, Place }
+import ./clock { Minute, Span, end_minute, first_minute }
+import ./fleet { Report, TopSpeed }
+import ./geometry { Edge, Point }
+import ./track { Fix }
+
+// Each circle is made this much wider, so that rounding can only turn a certainty into a
+// possibility. It covers the rounding of the reports, of the straight course and of floats.
+const margin_metres = track.rounding_metres + 1.0
+
+// The time between two fixes. A boat is also silent before its first and after its last.
+pub data Silence { from: Fix?, to: Fix? }
+
+// The boat could have been in this place at some point in each of these minutes.
+pub data Chance { place: Place, span: Span }
+
+// Includes the minutes that are only partly silent.
+pub fn Silence.span(self) -> Span {
+  Span {
+    start: @from.map(fix => clock.minute_at_or_before(fix.report.time)) else first_minute,
+    end: @to.map(fix => clock.minute_at_or_after(fix.report.time)) else end_minute,
+  }
+}
+
+// Each minute of the silence is in at least one of the chances.
+pub fn chances(silence: Silence, top_speed: TopSpeed, chart: Chart) -> List<Chance> {
+  whole = silence.span()
+  speed = track.metres_a_second(top_speed)
+  var found = List<Chance>()
+  for border in chart.borders {
+    span = minutes_at_border(border, silence, speed) else continue
+    found.push(Chance { place: border.inside, span })
+    found.push(Chance { place: border.outside, span })
+  }
+
+  for span in uncovered(whole, found.map(chance => chance.span)) {
+    place = match (silence.from, silence.to) {
+      (some(from), some(to)) => place_on_course(from, to, span, chart)
+      (some(only), none) | (none, some(only)) => only.place
+      (none, none) => :open_sea  // With no fix, only a chart that has no borders leaves a gap.
+    }
+
+    found.push(Chance { place, span })
+  }
+
+  found
+}
+
+fn uncovered(whole: Span, take parts: List<Span>) -> List<Span> {
+  parts.sort_by_int(part => part.start)
+  var gaps = List<Span>(), start = whole.start
+  for part in parts {
+    if start < part.start { gaps.push(Span { start, end: part.start }) }
+    start = max(start, part.end)
+  }
+
+  if start < whole.end { gaps.push(Span { start, end: whole.end }) }
+  gaps
+}
+
+// Returns the place that the straight course is in during `span`, when no border is within reach.
+fn place_on_course(from: Fix, to: Fix, span: Span, chart: Chart) -> Place {
+  if span.start * 60 <= from.report.time { return from.place }
+  if span.end * 60 >= to.report.time { return to.place }
+
+  (start, end) = (from.report.position, to.report.position)
+  share = F64(span.start * 60 - from.report.time) / F64(to.report.time - from.report.time)
+  east = (F64(end.x - start.x) * share).round().to_int() else panic("it's within the grid")
+  north = (F64(end.y - start.y) * share).round().to_int() else panic("it's within the grid")
+  chart.place_at(Point { x: start.x + east, y: start.y + north })
+}
+
+// A position, in metres along an edge from its start, and in metres away from its line.
+data Offset { along: F64, away: F64 }
+
+fn Offset.new(point: Point, edge: Edge, length: F64) -> Offset {
+  along = (point.x - edge.from.x) * (edge.to.x - edge.from.x)
+    + (point.y - edge.from.y) * (edge.to.y - edge.from.y)
+  Offset { along: F64(along) / length, away: F64(edge.side_of(point).abs()) / length }
+}
+
+// A spot is a position on the edge, in metres from its start.
+fn Offset.metres_to(self, spot: F64) -> F64 {
+  ((spot - @along) * (spot - @along) + @away * @away).sqrt()
+}
+
+// Returns the minutes in which the boat could have touched the border.
+fn minutes_at_border(border: Border, silence: Silence, speed: F64) -> Span? {
+  (metres_after, metres_before) = try metres_from_fixes(border, silence, speed)
+  var span = silence.span()
+  if silence.from is some(from) {
+    earliest = F64(from.report.time) + (metres_after - margin_metres) / speed
+    span.start = (earliest / 60.0).floor().to_int_clamped(span.start, span.end)
+  }
+
+  if silence.to is some(to) {
+    latest = F64(to.report.time) - (metres_before - margin_metres) / speed
+    span.end = (latest / 60.0).ceil().to_int_clamped(span.start, span.end)
+  }
+
+  if span.start < span.end { span } else { none }
+}
+
+// Of the spots on the border that the boat had time to visit, returns how far the nearest is from
+// the first fix, and how far the nearest is from the second. It's none if there's no such spot.
+fn metres_from_fixes(border: Border, silence: Silence, speed: F64) -> (F64, F64)? {
+  length = border.edge.from.metres_to(border.edge.to)
+  (low, high) = (border.start * length, border.end * length)
+  match (silence.from, silence.to) {
+    (none, none) => (0.0, 0.0)
+    (some(only), none) | (none, some(only)) => {
+      offset = Offset(only.report.position, border.edge, length)
+      metres = offset.metres_to(offset.along.clamp(low, high))
+      (metres, metres)
+    }
+    (some(from), some(to)) => {
+      detour = Detour {
+        from: Offset(from.report.position, border.edge, length),
+        to: Offset(to.report.position, border.edge, length),
+        max_metres: speed * F64(to.report.time - from.report.time) + 2.0 * margin_metres,
+      }
+
+      easiest = detour.easiest_spot().clamp(low, high)
+      if not detour.can_visit(easiest) { return none }
+      first = detour.spot_toward(detour.from.along.clamp(low, high), easiest)
+      last = detour.spot_toward(detour.to.along.clamp(low, high), easiest)
+      (detour.from.metres_to(first), detour.to.metres_to(last))
+    }
+  }
+}
+
+// A course from one fix to the next, by way of a spot on an edge's line. It gets longer the farther
+// that spot is from the easiest one, so the spots that the boat can visit are all in a row.
+data Detour { from: Offset, to: Offset, max_metres: F64 }
+
+fn Detour.can_visit(self, spot: F64) -> Bool {
+  @from.metres_to(spot) + @to.metres_to(spot) <= @max_metres
+}
+
+// The shortest course meets the line where a ray of light would be reflected.
+fn Detour.easiest_spot(self) -> F64 {
+  away = @from.away + @to.away
+  if away == 0.0 {
+    @from.along
+  } else {
+    @from.along + (@to.along - @from.along) * @from.away / away
+  }
+}
+
+// Returns the spot nearest to `wanted` that the boat can visit, erring toward `wanted`.
+fn Detour.spot_toward(self, wanted: F64, easiest: F64) -> F64 {
+  if @can_visit(wanted) { return wanted }
+
+  var reached = easiest, missed = wanted
+  while (reached - missed).abs() > 0.1 {
+    middle = (reached + missed) / 2.0
+    if @can_visit(middle) { reached = middle } else { missed = middle }
+  }
+
+  missed
+}

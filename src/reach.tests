@@ -1,0 +1,88 @@
+import random
+import ./samples { chart_of, rectangle, report_at, sample_chart }
+
+fn fix_on(chart: Chart, report: Report) -> Fix {
+  Fix { report, place: chart.place_at(report.position) }
+}
+
+// Returns the first minute in which a boat that makes 1,000 m a minute could be in `place`, and the
+// minute after the last.
+fn window(from: Report?, to: Report?, place: Place) -> (Int, Int)? {
+  sample = sample_chart()
+  silence = Silence { from: from.map(r => fix_on(sample, r)), to: to.map(r => fix_on(sample, r)) }
+  found = chances(silence, 32.4, sample).filter(chance => chance.place == place)
+  (try found.map(c => Int(c.span.start)).min(), try found.map(c => Int(c.span.end)).max())
+}
+
+test "a boat needs time to get to a border, and back" {
+  expect window(report_at(0, 9500), report_at(60, 9500), :zone(1)) == (10, 50)
+  expect window(report_at(0, 9500), report_at(20, 9500), :zone(1)) is none
+}
+
+test "a boat at full speed along a border has no time to cross it" {
+  expect window(report_at(0, 19_000, 0), report_at(60, 19_000, 60_000), :zone(1)) is none
+}
+
+test "before its first report and after its last, only that one holds the boat" {
+  expect window(report_at(0, 9500), none, :zone(1)) == (10, end_minute)
+  expect window(none, report_at(0, 9500), :zone(1)) == (first_minute, -10)
+  expect window(none, none, each(sample_chart().places())) == (first_minute, end_minute)
+}
+
+test "a boat passes through a zone that it never reported from" {
+  (from, to) = (report_at(0, 10_500), report_at(60, 70_500))
+  expect window(from, to, :zone(0)) == (0, 10)
+  expect window(from, to, :zone(1)) == (9, 50)
+  expect window(from, to, :open_sea) == (49, 60)
+}
+
+// A model that knows nothing of borders. For each point of a grid around the chart, it marks the
+// minutes in which a boat that makes 100 m a minute could be within `slack` metres of that point.
+fn marks_by_grid(chart: Chart, from: Report, to: Report, slack: F64) -> Set<(Place, Int)> {
+  var marks = Set<(Place, Int)>()
+  for x in -100..=1100 by 20 {
+    for y in -100..=1100 by 20 {
+      out = F64(x - from.position.x).hypot(F64(y - from.position.y)) - slack
+      back = F64(x - to.position.x).hypot(F64(y - to.position.y)) - slack
+      earliest = F64(from.time) + max(out, 0.0) * 3600.0 / (3.24 * 1852.0)
+      latest = F64(to.time) - max(back, 0.0) * 3600.0 / (3.24 * 1852.0)
+      if earliest > latest { continue }
+      place = chart.place_at(Point { x, y })
+      for minute in 0..40 {
+        if earliest < F64(minute * 60 + 60) and F64(minute * 60) < latest {
+          marks.add((place, minute))
+        }
+      }
+    }
+  }
+
+  marks
+}
+
+fn random_point(edit rng: random.Rng) -> Point { Point { x: rng.below(1001), y: rng.below(1001) } }
+
+test "the chances agree with a search of the whole grid" (seed: Int) {
+  set_time_limit(120s)
+  crooked = chart_of(
+    [("Vik", "[[100, 400], [350, 300], [400, 600], [150, 650]]")],
+    [
+      ("Coast", "[[200, 0], [700, 100], [500, 500], [800, 900], [250, 1000]]"),
+      ("Bank", rectangle(400, 300, 1000, 700)),
+    ],
+  )
+
+  var rng = random.new(seed)
+  (start, end) = (random_point(edit rng), random_point(edit rng))
+  needed = (start.metres_to(end) * 0.6).ceil().to_int() else panic("it's small")
+  from = Report { time: rng.below(60), position: start }
+  to = Report { time: from.time + needed + 1 + rng.below(1 << rng.below(11)), position: end }
+
+  var found = Set<(Place, Int)>()
+  silence = Silence { from: fix_on(crooked, from), to: fix_on(crooked, to) }
+  for chance in chances(silence, 3.24, crooked) {
+    for minute in chance.span.start..chance.span.end { found.add((chance.place, minute)) }
+  }
+
+  expect found.has_all(marks_by_grid(crooked, from, to, 0.0))
+  expect marks_by_grid(crooked, from, to, 45.0).has_all(found)
+}
