@@ -2,6 +2,8 @@
 import ./chart { Chart }
 import ./fleet { Boat, Cover, Report }
 import ./geometry { Coordinate, Point }
+import ./timeline { Timeline }
+import ./track
 
 // From west to east: the harbor Vik, the rest of Coast, Bank and the open sea. The harbor Nes is
 // north of Vik.
@@ -45,4 +47,8 @@ pub fn report_at(minute: Int, x: Coordinate, y: Coordinate = 0) -> Report {
 // This boat is insured for Coast, and makes a hair over 1,000 m a minute.
 pub fn boat_with(reports: [Report]) -> Boat {
   Boat { name: "Terna", top_speed: 32.4, cover: Cover { zones: [0] }, reports }
+}
+
+pub fn timeline_of(boat: Boat, chart: Chart) -> Timeline {
+  timeline.of(track.of(boat, chart).fixes, boat.top_speed, chart)
 }

@@ -1,0 +1,79 @@
+// The places that a boat could have been in, for every minute of the calendar.
+import ./chart { Chart, Place }
+import ./clock { Minute, Span, end_minute, first_minute }
+import ./fleet { TopSpeed }
+import ./reach { Chance, Silence }
+import ./track { Fix }
+
+// A boat is always somewhere. With no places, anything at all would count as certain.
+pub type Places = List<Place> where it.size > 0
+
+// A run of minutes in each of which the boat could have been in the same places.
+pub data Stretch { span: Span, places: Places }
+
+pub type Timeline { pub readonly stretches: List<Stretch> }
+  // The stretches cover the calendar, with no gap and no overlap.
+  claim @stretches.size > 0
+  claim @stretches[0].span.start == first_minute
+  claim @stretches[@stretches.size - 1].span.end == end_minute
+  claim every at in 1..@stretches.size { @stretches[at - 1].span.end == @stretches[at].span.start }
+
+pub fn of(fixes: [Fix], top_speed: TopSpeed, chart: Chart) -> Timeline {
+  var chances = List<Chance>()
+  for at in 0..=fixes.size {
+    silence = Silence { from: fixes.get(at - 1), to: fixes.get(at) }
+    chances.append(reach.chances(silence, top_speed, chart))
+  }
+
+  from_chances(chances)
+}
+
+data Event { minute: Minute, place: Place, is_start: Bool }
+
+fn from_chances(chances: [Chance]) -> Timeline {
+  // The sort is stable, so starts stay ahead of ends, and chances that meet make one stretch.
+  var events = chances.map(it => Event { minute: it.span.start, place: it.place, is_start: true })
+    + chances.map(it => Event { minute: it.span.end, place: it.place, is_start: false })
+  events.sort_by_int(event => event.minute)
+
+  var stretches = List<Stretch>(), start: Minute = first_minute
+  var open_chances = Map<Place, Int>()
+  for event in events {
+    if event.minute == end_minute { break }
+    before = open_chances.get(event.place) else 0
+    after = if event.is_start { before + 1 } else { before - 1 }
+    if (before == 0 or after == 0) and start < event.minute {
+      stretches.push(Stretch {
+        span: Span { start, end: event.minute },
+        places: open_chances.keys(),
+      })
+
+      start = event.minute
+    }
+
+    if after == 0 {
+      _ = open_chances.swap_remove(event.place)
+    } else {
+      open_chances[event.place] = after
+    }
+  }
+
+  stretches.push(Stretch { span: Span { start, end: end_minute }, places: open_chances.keys() })
+  Timeline { stretches }
+}
+
+// Returns the stretches that overlap `period`, cut to fit it.
+pub fn Timeline.during(self, period: Span) -> List<Stretch> {
+  claim result.sum(stretch => stretch.span.minutes()) == period.minutes()
+
+  var found = List<Stretch>(), start = period.start
+  var at = @stretches.partition_point(stretch => stretch.span.end <= period.start)
+  while start < period.end {
+    end = min(@stretches[at].span.end, period.end)
+    found.push(Stretch { span: Span { start, end }, places: @stretches[at].places })
+    start = end
+    at += 1
+  }
+
+  found
+}

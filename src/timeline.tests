@@ -1,0 +1,44 @@
+import ./fleet { Report }
+import ./geometry { Point }
+import ./samples { boat_with, chart_of, report_at, sample_chart, timeline_of }
+
+fn describe(reports: [Report], start: Minute, end: Minute, chart: Chart) -> List<Text> {
+  timeline_of(boat_with(reports), chart).during(Span { start, end }).map(stretch => {
+    names = stretch.places.map(place => Text(chart.name_of(place))).sorted().join(" or ")
+    "{stretch.span.start} to {stretch.span.end}: {names}"
+  })
+}
+
+test "a boat is certain to be in one place until another is within reach" {
+  reports = [report_at(0, 0), report_at(40, 35_500), report_at(50, 35_500)]
+  expect describe(reports, 0, 70, sample_chart()) == [
+    "0 to 1: Vik",
+    "1 to 7: Coast or Vik",
+    "7 to 19: Coast",
+    "19 to 25: Bank or Coast",
+    "25 to 65: Bank",
+    "65 to 70: Bank or Coast",
+  ]
+}
+
+test "a boat that never reported could have been anywhere" {
+  expect describe([], 0, 9, sample_chart()) == ["0 to 9: Bank or Coast or Nes or Open sea or Vik"]
+  expect describe([], 0, 9, chart_of([], [])) == ["0 to 9: Open sea"]
+}
+
+test "a minute with a report in it has the places from both sides of that report" {
+  reports = [
+    report_at(-1, 19_500),
+    Report { time: 30, position: Point { x: 20_100, y: 0 } },
+    report_at(2, 21_550),
+  ]
+  expect describe(reports, 0, 2, sample_chart()) == ["0 to 1: Bank or Coast", "1 to 2: Bank"]
+}
+
+test "reports may come from the ends of the calendar" {
+  reports = [report_at(first_minute, 9500), report_at(end_minute - 1, 9500)]
+  line = timeline_of(boat_with(reports), sample_chart())
+  expect line.stretches[0]
+    == Stretch { span: Span { start: first_minute, end: first_minute + 7 }, places: [:zone(0)] }
+  expect line.stretches.last()?.places == [:zone(0)]
+}
