@@ -23,6 +23,10 @@ pub type Chart {
   pub readonly harbors: List<Harbor>,
   pub readonly zones: List<Zone>,
   pub readonly tariff: Tariff,
+
+  // Between two reports from one harbor that are no further apart than this, a boat is taken to
+  // have stayed there.
+  pub readonly trusted_harbor_minutes: Size,
   pub readonly borders: List<Border> = [],
 }
 
@@ -33,6 +37,7 @@ const open_sea_name = "Open sea"
 data ChartFile {
   day_rate: Rate,
   outer_hour_rate: Rate,
+  trusted_harbor_minutes: Size = 0,
   harbors: List<HarborEntry>,
   zones: List<ZoneEntry>,
 }
@@ -58,6 +63,7 @@ pub fn parse(source: [u8]) -> Chart {
       Zone { name: entry.name, outline, hour_rate: entry.hour_rate }
     }),
     tariff: Tariff { day_rate: file.day_rate, outer_hour_rate: file.outer_hour_rate },
+    trusted_harbor_minutes: file.trusted_harbor_minutes,
   }
 
   var names = Set<Text>()

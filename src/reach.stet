@@ -30,8 +30,24 @@ pub fn Silence.span(self) -> Span {
 
 // Each minute of the silence is in at least one of the chances.
 pub fn chances(silence: Silence, top_speed: TopSpeed, chart: Chart) -> List<Chance> {
-  whole = silence.span()
+  // A boat that's back in the same harbor may have been there all along.
+  claim if silence.from is some(from) and silence.to is some(to) and track.is_berth_move(from, to) {
+    result.has(Chance { place: from.place, span: silence.span() })
+  }
+
   speed = track.metres_a_second(top_speed)
+  if silence.from is some(from) and silence.to is some(to) and track.is_berth_move(from, to) {
+    // This is added whatever the speed says. In a harbor that bends around a headland, a quick move
+    // could otherwise seem to have cut across the waters outside.
+    stay = Chance { place: from.place, span: silence.span() }
+    if to.report.time - from.report.time <= chart.trusted_harbor_minutes * 60 { return [stay] }
+    return chances_by_speed(silence, speed, chart) + [stay]
+  }
+
+  chances_by_speed(silence, speed, chart)
+}
+
+fn chances_by_speed(silence: Silence, speed: F64, chart: Chart) -> List<Chance> {
   var found = List<Chance>()
   for border in chart.borders {
     span = minutes_at_border(border, silence, speed) else continue
@@ -39,7 +55,7 @@ pub fn chances(silence: Silence, top_speed: TopSpeed, chart: Chart) -> List<Chan
     found.push(Chance { place: border.outside, span })
   }
 
-  for span in uncovered(whole, found.map(chance => chance.span)) {
+  for span in uncovered(silence.span(), found.map(chance => chance.span)) {
     place = match (silence.from, silence.to) {
       (some(from), some(to)) => place_on_course(from, to, span, chart)
       (some(only), none) | (none, some(only)) => only.place

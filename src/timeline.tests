@@ -1,6 +1,6 @@
 import ./fleet { Report }
 import ./geometry { Point }
-import ./samples { boat_with, chart_of, report_at, sample_chart, timeline_of }
+import ./samples { boat_with, chart_json, chart_of, report_at, sample_chart, timeline_of }
 
 fn describe(reports: [Report], start: Minute, end: Minute, chart: Chart) -> List<Text> {
   timeline_of(boat_with(reports), chart).during(Span { start, end }).map(stretch => {
@@ -41,4 +41,30 @@ test "reports may come from the ends of the calendar" {
   expect line.stretches[0]
     == Stretch { span: Span { start: first_minute, end: first_minute + 7 }, places: [:zone(0)] }
   expect line.stretches.last()?.places == [:zone(0)]
+}
+
+test "a quick move around a bend in a harbor is never certainly at sea" {
+  horseshoe = "[[0, 0], [9000, 0], [9000, 9000], [8000, 9000], [8000, 500], [1000, 500], [1000, 9000], [0, 9000]]"
+  reports = [report_at(0, 500, 8000), report_at(8, 8500, 8000)]
+  expect describe(reports, 0, 8, chart_of([("Vik", horseshoe)], [])) == ["0 to 8: Open sea or Vik"]
+}
+
+test "a silence in one harbor is trusted only as far as the chart says" {
+  trusting = chart.parse(chart_json.replace(`"zones"`, `"trusted_harbor_minutes": 20, "zones"`))
+  reports = [report_at(0, 0), report_at(20, 500), report_at(41, 500)]
+  expect describe(reports, 0, 41, trusting)
+    == ["0 to 21: Vik", "21 to 40: Coast or Vik", "40 to 41: Vik"]
+  expect describe(reports, 0, 20, sample_chart())
+    == ["0 to 1: Vik", "1 to 19: Coast or Vik", "19 to 20: Vik"]
+}
+
+test "a silence between two harbors, or at sea, is never trusted" {
+  trusting = chart.parse(chart_json.replace(`"zones"`, `"trusted_harbor_minutes": 999, "zones"`))
+  reports = [
+    report_at(0, 0),
+    report_at(60, 0, 40_000),
+    report_at(99, 15_000, 40_000),
+    report_at(200, 15_000),
+  ]
+  expect describe(reports, 0, 200, trusting) == describe(reports, 0, 200, sample_chart())
 }

@@ -14,6 +14,11 @@ pub data Conflict { earlier: Report, later: Report }
 
 pub data Track { fixes: List<Fix>, conflicts: List<Conflict> }
 
+// Two fixes in a row from the same harbor are at most a move between its berths.
+pub fn is_berth_move(from: Fix, to: Fix) -> Bool {
+  from.place is :harbor(_) and to.place == from.place
+}
+
 pub fn metres_a_second(speed: TopSpeed) -> F64 { F64(speed) * 1852.0 / 3600.0 }
 
 fn can_sail(speed: TopSpeed, from: Report, to: Report) -> Bool {
