@@ -14,6 +14,7 @@ pub data Stretch { span: Span, places: Places }
 pub type Timeline { pub readonly stretches: List<Stretch> }
   // The stretches cover the calendar, with no gap and no overlap.
   claim @stretches.size > 0
+  claim every stretch in @stretches { stretch.span.start < stretch.span.end }
   claim @stretches[0].span.start == first_minute
   claim @stretches[@stretches.size - 1].span.end == end_minute
   claim every at in 1..@stretches.size { @stretches[at - 1].span.end == @stretches[at].span.start }
@@ -65,6 +66,13 @@ fn from_chances(chances: [Chance]) -> Timeline {
 // Returns the stretches that overlap `period`, cut to fit it.
 pub fn Timeline.during(self, period: Span) -> List<Stretch> {
   claim result.sum(stretch => stretch.span.minutes()) == period.minutes()
+  claim every part in result {
+    period.start <= part.span.start < part.span.end <= period.end and any whole in @stretches {
+      whole.places == part.places
+        and whole.span.start <= part.span.start
+        and part.span.end <= whole.span.end
+    }
+  }
 
   var found = List<Stretch>(), start = period.start
   var at = @stretches.partition_point(stretch => stretch.span.end <= period.start)

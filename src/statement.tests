@@ -1,0 +1,58 @@
+import ./clock { Minute, end_minute, first_minute }
+import ./fleet { Report }
+import ./samples { boat_with, report_at, sample_chart, timeline_of }
+
+fn statement_of(reports: [Report], start: Minute, end: Minute, chart: Chart) -> Statement {
+  boat = boat_with(reports)
+  of(timeline_of(boat, chart), Span { start, end }, boat.cover, chart)
+}
+
+test "a trip to outer waters is charged for its certain minutes" {
+  reports = [report_at(0, 0), report_at(40, 35_500), report_at(50, 35_500)]
+  bill = statement_of(reports, 0, 70, sample_chart())
+  expect (bill.harbor_minutes, bill.sea_minutes, bill.unknown_minutes) == (1, 63, 6)
+  expect bill.zones.map(line => line.presence)
+    == [Presence { certain: 12, possible: 29 }, Presence { certain: 40, possible: 51 }]
+  expect bill.outer_waters == Presence { certain: 40, possible: 51 }
+  expect (bill.sea_charge.amount, bill.zones[1].charge.amount, bill.outer_charge.amount)
+    == (63, 40, 400)
+  expect bill.total() == 503
+}
+
+test "a long silence in insured waters makes outer waters possible, but free" {
+  bill = statement_of([report_at(0, 19_500), report_at(1000, 19_500)], 0, 1000, sample_chart())
+  expect bill.outer_waters == Presence { certain: 0, possible: 1000 }
+  expect bill.outer_charge.amount == 0 and bill.zones[1].charge.amount == 0
+}
+
+test "a boat that sails along the line isn't charged for being over it" {
+  bill =
+    statement_of([report_at(0, 20_000, 0), report_at(60, 20_000, 60_000)], 0, 60, sample_chart())
+  expect bill.outer_waters == Presence { certain: 0, possible: 60 }
+}
+
+test "a boat may be certainly outside without being certainly in any one zone" {
+  bill = statement_of([report_at(0, 60_000), report_at(30, 60_000)], 0, 30, sample_chart())
+  expect (bill.zones[1].presence.certain, bill.open_sea.certain, bill.outer_waters.certain)
+    == (0, 0, 30)
+}
+
+test "the line between two insured zones isn't the edge of the insured area" {
+  sample = sample_chart()
+  line = timeline_of(boat_with([report_at(0, 15_000), report_at(20, 25_000)]), sample)
+  bill = of(line, Span { start: 0, end: 20 }, Cover { zones: [0, 1] }, sample)
+  expect bill.outer_waters == Presence { certain: 0, possible: 0 }
+}
+
+test "a boat with no reports has only unknown time, and pays nothing" {
+  bill = statement_of([], 0, 1440, sample_chart())
+  expect (bill.unknown_minutes, bill.total()) == (1440, 0)
+}
+
+test "charges are rounded down to the øre" { expect charge(59, 0.01, 60).amount == 0 }
+
+test "the highest rates over the whole calendar still add up" {
+  dear =
+    chart.parse(`{"day_rate": 1000000, "outer_hour_rate": 1000000, "harbors": [], "zones": []}`)
+  expect statement_of([], first_minute, end_minute, dear).total() == 3_652_425 * 25 * 1_000_000
+}
