@@ -1,5 +1,6 @@
 // Puts a boat's reports in order, and sets aside those that contradict each other.
 import ./chart { Chart, Place }
+import ./clock { Span }
 import ./fleet { Boat, Report, TopSpeed }
 
 // Two positions that were rounded to whole metres may be this much farther apart than the boat
@@ -65,4 +66,15 @@ spec fn uses_of(report: Report, fixes: [Fix], conflicts: [Conflict]) -> Int {
   fixes.count(fix => fix.report == report)
     + conflicts.count(conflict => conflict.earlier == report)
     + conflicts.count(conflict => conflict.later == report)
+}
+
+// Returns the conflicts that fall in a silence that reaches into `period`.
+pub fn Track.conflicts_affecting(self, period: Span) -> List<Conflict> {
+  before = @fixes.last_where(fix => fix.report.time <= period.start * 60)
+  after = @fixes.first_where(fix => fix.report.time >= period.end * 60)
+  @conflicts.filter(conflict => {
+    is_too_early = before is some(fix) and conflict.later.time < fix.report.time
+    is_too_late = after is some(fix) and conflict.earlier.time > fix.report.time
+    not is_too_early and not is_too_late
+  })
 }

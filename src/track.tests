@@ -34,3 +34,10 @@ test "the order of the reports doesn't matter" (sent: List<(Few, Few)>) {
   reports = sent.map(((minute, km)) => report_at(minute, km * 1000))
   expect track_of(reports) == track_of(reports.reversed())
 }
+
+test "a conflict affects the periods that its silence reaches into" {
+  track = track_of([report_at(10, 0), report_at(20, 0), report_at(20, 900), report_at(30, 0)])
+  for (start, end, count) in [(0, 10, 0), (0, 11, 1), (29, 40, 1), (30, 40, 0)] {
+    expect track.conflicts_affecting(Span { start, end }).size == count
+  }
+}

@@ -1,0 +1,94 @@
+// Writes what the commands print.
+import printf
+import time
+import unicode
+import zone
+import ./chart { Chart, Kroner }
+import ./clock { Minute, Span }
+import ./fleet { Boat, Report }
+import ./statement { Charge, Presence, Statement }
+import ./track { Conflict }
+
+pub fn heading(boat: Boat, period: Span, chart: Chart) -> Text {
+  zones = boat.cover.zones.map(index => chart.zones[index].name).join(", ")
+  lines = [
+    "{boat.name}, {date(period.start)} to {date(period.end - 1)} UTC",
+    "Top speed {boat.top_speed.text().without_trailing_zeros()} knots. Insured for {zones}.",
+  ]
+
+  lines.map(line => "{printf.replace_control_chars(line)}\n").join("")
+}
+
+pub fn statement_tables(bill: Statement, boat: Boat, chart: Chart) -> Text {
+  [time_table(bill), waters_table(bill, boat, chart), charges_table(bill, chart)].join("\n")
+}
+
+fn time_table(bill: Statement) -> Text {
+  rows: List<List<Text>> = [
+    ["Time", "Hours"],
+    ["In harbor", hours(bill.harbor_minutes)],
+    ["At sea", hours(bill.sea_minutes)],
+    ["Unknown", hours(bill.unknown_minutes)],
+    ["Whole period", hours(bill.period.minutes())],
+  ]
+
+  unicode.format_table(rows, [:left, :right])
+}
+
+fn waters_table(bill: Statement, boat: Boat, chart: Chart) -> Text {
+  var rows: List<List<Text>> = [["Waters", "Cover", "Certain", "Possible"]]
+  for index, line in bill.zones {
+    cover = if boat.cover.is_outer(:zone(index)) { "outer" } else { "insured" }
+    rows.push(waters_row(chart.zones[index].name, cover, line.presence))
+  }
+
+  rows.push(waters_row(chart.name_of(:open_sea), "outer", bill.open_sea))
+  rows.push(waters_row("All outer waters", "", bill.outer_waters))
+  unicode.format_table(rows, [:left, :left, :right, :right])
+}
+
+fn waters_row(name: Str, cover: Str, presence: Presence) -> List<Text> {
+  [name, cover, hours(presence.certain), hours(presence.possible)]
+}
+
+fn charges_table(bill: Statement, chart: Chart) -> Text {
+  var rows: List<List<Text>> = [["Charges", "Hours", "Rate", "NOK"]]
+  rows.push(charge_row("At sea", bill.sea_charge, "24 h"))
+  for index, line in bill.zones {
+    if line.charge.rate > 0 {
+      rows.push(charge_row(chart.zones[index].name, line.charge, "h"))
+    }
+  }
+
+  rows.push(charge_row("All outer waters", bill.outer_charge, "h"))
+  rows.push(["Total", "", "", kroner(bill.total())])
+  unicode.format_table(rows, [:left, :right, :right, :right])
+}
+
+fn charge_row(name: Str, charge: Charge, unit: Str) -> List<Text> {
+  [name, hours(charge.minutes), "{kroner(charge.rate)} / {unit}", kroner(charge.amount)]
+}
+
+pub fn conflicts_table(conflicts: [Conflict]) -> Text {
+  rows = conflicts.map(conflict => report_cells(conflict.earlier) + report_cells(conflict.later))
+  "Reports set aside, since the boat can't have sailed between them:\n"
+    + unicode.format_table(rows, [])
+}
+
+fn report_cells(report: Report) -> List<Text> {
+  sent = zone.format("%Y-%m-%d %H:%M:%S", Moment.from_seconds(report.time))
+  [sent, "[{report.position.x}, {report.position.y}]"]
+}
+
+// Hours are shown with their minutes and not as decimals, so that they add up exactly.
+fn hours(minutes: Int) -> Text { "{minutes / 60}:{(minutes % 60).zero_pad(2)}" }
+
+test hours {
+  0      => "0:00"
+  59     => "0:59"
+  44_641 => "744:01"
+}
+
+fn kroner(amount: Kroner) -> Text { amount.text().with_commas() }
+
+fn date(minute: Minute) -> time.Date { time.date(Moment.from_seconds(minute * 60)) }
