@@ -14,6 +14,13 @@ pub data Span { start: Minute, end: Minute } where start <= end
 
 pub fn Span.minutes(self) -> Int { @end - @start }
 
+// Returns the part of this span that's within `period`, or none if there's no such part. A span of
+// no minutes is a moment, and belongs to the period that goes on from it.
+pub fn Span.within(self, period: Span) -> Span? {
+  if @start >= period.end or (@start < period.start and @end <= period.start) { return none }
+  Span { start: max(@start, period.start), end: min(@end, period.end) }
+}
+
 pub fn Span.of_days(first: time.Date, last: time.Date) -> Span {
   require first.day_number() <= last.day_number()
 
@@ -28,4 +35,17 @@ test "the calendar's first and last days are in range" {
   last = time.Date.of(9999, 12, 31) else panic("that's a date")
   expect Span.of_days(first, last) == Span { start: first_minute, end: end_minute }
   expect Span.of_days(last, last).minutes() == 1440
+}
+
+fn within_ten(start: Minute, end: Minute) -> (Int, Int)? {
+  part = try Span { start, end }.within(Span { start: 0, end: 10 })
+  (part.start, part.end)
+}
+
+test within_ten {
+  -5, 0  => none
+  -5, 1  => (0, 1)
+  0, 0   => (0, 0)
+  9, 20  => (9, 10)
+  10, 10 => none
 }

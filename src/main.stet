@@ -9,11 +9,13 @@ import ./fleet { Boat }
 import ./render
 import ./statement
 import ./timeline
-import ./track { Track }
+import ./track { Fix }
+import ./voyages
 
 // Rebuilds fishing voyages from position reports, and bounds each boat's time in outer waters.
 type Command =
   | statement(reports: ReportFiles, Options)  // show certain and possible hours, and the charges
+  | voyages(reports: ReportFiles, Options)    // list the voyages
 
 type ReportFiles = List<cli.File> where it.size > 0
 
@@ -56,14 +58,25 @@ fn read_inputs(report_files: [cli.File], options: Options) -> (Chart, List<Boat>
   (waters, [boat])
 }
 
-fn describe(boat: Boat, boat_track: Track, period: Span, waters: Chart) -> Text {
-  line = timeline.of(boat_track.fixes, boat.top_speed, waters)
-  render.statement_tables(statement.of(line, period, boat.cover, waters), boat, waters)
+fn describe(command: Command, boat: Boat, fixes: [Fix], period: Span, waters: Chart) -> Text {
+  line = timeline.of(fixes, boat.top_speed, waters)
+  match command {
+    :statement(_, _) =>
+      render.statement_tables(statement.of(line, period, boat.cover, waters), boat, waters)
+    :voyages(_, _) => {
+      tables = voyages.of(fixes, line).filter_map(voyage => {
+        part = try voyage.span().within(period)
+        render.voyage_table(voyage, statement.of(line, part, boat.cover, waters), waters)
+      })
+
+      if tables.is_empty() { "No voyages.\n" } else { tables.join("\n") }
+    }
+  }
 }
 
 // Returns the number of reports that were set aside and could have mattered.
 fn run(command: Command) -> Int {
-  :statement(report_files, options) = command
+  :statement(report_files, options) | :voyages(report_files, options) = command
   (waters, boats) = read_inputs(report_files, options)
   period = Span.of_days(options.from, options.to)
   var set_aside = 0
@@ -71,7 +84,7 @@ fn run(command: Command) -> Int {
     boat_track = track.of(boat, waters)
     var parts: List<Text> = [
       render.heading(boat, period, waters),
-      describe(boat, boat_track, period, waters),
+      describe(command, boat, boat_track.fixes, period, waters),
     ]
     conflicts = boat_track.conflicts_affecting(period)
     if not conflicts.is_empty() { parts.push(render.conflicts_table(conflicts)) }

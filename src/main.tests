@@ -58,6 +58,24 @@ test "a statement shows time, waters and charges" with scenarios {
   })
 }
 
+test "a voyage is listed in the periods that it could reach into" with scenarios {
+  stdout = """
+    Terna, 2027-01-04 to 2027-01-04 UTC
+    Top speed 32.4 knots. Insured for Coast.
+
+    Left Vik      between 2027-01-04 06:01 and 06:07
+    Reached Nes   between 2027-01-04 07:40 and 07:49
+    At sea        1:33 certain, 1:48 possible
+    Outer waters  0:40 certain, 1:11 possible
+
+    """
+  with_tool(() => {
+    expect run_command("voyages {one_day} --boat Terna") == CommandResult { stdout }
+    expect run_command("voyages {inputs} --from 2027-01-05 --to 2027-01-09 --boat Terna").stdout
+      .ends_with("\n\nNo voyages.\n")
+  })
+}
+
 test "every boat gets a statement, even one that never reported" with scenarios {
   with_tool(() => {
     stdout = run_command("statement {one_day}").stdout

@@ -8,6 +8,7 @@ import ./clock { Minute, Span }
 import ./fleet { Boat, Report }
 import ./statement { Charge, Presence, Statement }
 import ./track { Conflict }
+import ./voyages { Voyage }
 
 pub fn heading(boat: Boat, period: Span, chart: Chart) -> Text {
   zones = boat.cover.zones.map(index => chart.zones[index].name).join(", ")
@@ -67,6 +68,41 @@ fn charges_table(bill: Statement, chart: Chart) -> Text {
 
 fn charge_row(name: Str, charge: Charge, unit: Str) -> List<Text> {
   [name, hours(charge.minutes), "{kroner(charge.rate)} / {unit}", kroner(charge.amount)]
+}
+
+// `bill` covers the part of the voyage that's in the period.
+pub fn voyage_table(voyage: Voyage, bill: Statement, chart: Chart) -> Text {
+  var rows = List<List<Text>>()
+  rows.push(match voyage.departure {
+    some(call) => ["Left {chart.name_of(call.harbor)}", window(call.window)]
+    none => ["Left", "before its first report"]
+  })
+
+  rows.push(match voyage.arrival {
+    some(call) => ["Reached {chart.name_of(call.harbor)}", window(call.window)]
+    none => ["Not back", "by its last report"]
+  })
+
+  at_sea = Presence { certain: bill.sea_minutes, possible: bill.sea_minutes + bill.unknown_minutes }
+  rows.push(["At sea", bounds(at_sea)])
+  rows.push(["Outer waters", bounds(bill.outer_waters)])
+  unicode.format_table(rows, [])
+}
+
+fn bounds(presence: Presence) -> Text {
+  "{hours(presence.certain)} certain, {hours(presence.possible)} possible"
+}
+
+fn window(span: Span) -> Text {
+  (start, end) = (Moment.from_seconds(span.start * 60), Moment.from_seconds(span.end * 60))
+  end_pattern = if date(span.start) == date(span.end) { "%H:%M" } else { "%Y-%m-%d %H:%M" }
+  "between {zone.format("%Y-%m-%d %H:%M", start)} and {zone.format(end_pattern, end)}"
+}
+
+test window {
+  Span { start: 5, end: 61 }                                => "between 1970-01-01 00:05 and 01:01"
+  Span { start: -1, end: 0 }                                => "between 1969-12-31 23:59 and 1970-01-01 00:00"
+  Span { start: clock.first_minute, end: clock.end_minute } => "between 0000-01-01 00:00 and 9999-12-31 23:59"
 }
 
 pub fn conflicts_table(conflicts: [Conflict]) -> Text {

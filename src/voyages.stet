@@ -1,0 +1,131 @@
+// Splits a boat's track into voyages, and narrows down when each began and ended.
+import ./chart { Place }
+import ./clock { Span, end_minute, first_minute }
+import ./reach { Silence }
+import ./timeline { Timeline }
+import ./track { Fix }
+
+// The positions in the track of a voyage's first and last fixes. Both are in a harbor, unless the
+// track itself begins or ends at sea.
+data Extent { first: Size, last: Size }
+
+fn extents(fixes: [Fix]) -> List<Extent> {
+  claim every extent in result { extent.first <= extent.last < fixes.size }
+
+  // A step from a harbor to the same harbor is never a voyage, or any part of one.
+  claim every extent in result {
+    (extent.first < extent.last or fixes[extent.first].place is not :harbor(_))
+      and every at in extent.first..extent.last { not stays_in_harbor(fixes, at) }
+  }
+
+  // Every other step is part of exactly one.
+  claim every at in 0..fixes.size - 1 {
+    stays_in_harbor(fixes, at) or any extent in result { extent.first <= at < extent.last }
+  }
+
+  claim every at in 1..result.size { result[at - 1].last <= result[at].first }
+
+  // A voyage goes on until the next harbor, and no further.
+  claim every extent in result {
+    (extent.first == 0 or fixes[extent.first].place is :harbor(_))
+      and (extent.last == fixes.size - 1 or fixes[extent.last].place is :harbor(_))
+      and every at in extent.first + 1..extent.last { fixes[at].place is not :harbor(_) }
+  }
+
+  var found = List<Extent>(), first: Size = 0
+  for at, fix in fixes {
+    invariant every extent in found {
+      extent.first < extent.last < at
+        and every step in extent.first..extent.last { not stays_in_harbor(fixes, step) }
+    }
+
+    invariant every step in 0..first {
+      stays_in_harbor(fixes, step) or any extent in found { extent.first <= step < extent.last }
+    }
+
+    invariant (first == 0 or first < at)
+      and every step in first + 1..at { fixes[step].place is not :harbor(_) }
+
+    if fix.place is not :harbor(_) { continue }
+    if at > 0 and not track.is_berth_move(fixes[at - 1], fix) {
+      found.push(Extent { first, last: at })
+    }
+
+    first = at
+  }
+
+  if fixes.last() is some(fix) and fix.place is not :harbor(_) {
+    found.push(Extent { first, last: fixes.size - 1 })
+  }
+
+  found
+}
+
+spec fn stays_in_harbor(fixes: [Fix], at: Int) -> Bool {
+  fixes.get(at)?.place is some(:harbor(from))
+    and fixes.get(at + 1)?.place is some(:harbor(to))
+    and from == to
+}
+
+// The boat left or entered this harbor at some moment from the window's start to its end.
+pub data PortCall { harbor: Place, window: Span }
+
+// The departure is none if the boat was at sea at its first report, and the arrival is none if it
+// was at its last.
+pub data Voyage { departure: PortCall?, arrival: PortCall? }
+
+// The longest that the voyage could have lasted.
+pub fn Voyage.span(self) -> Span {
+  Span {
+    start: @departure?.window.start else first_minute,
+    end: @arrival?.window.end else end_minute,
+  }
+}
+
+pub fn of(fixes: [Fix], timeline: Timeline) -> List<Voyage> {
+  extents(fixes).map(extent => {
+    (first, last) = (fixes[extent.first], fixes[extent.last])
+    Voyage {
+      departure: if first.place is :harbor(_) {
+        departure(first, fixes[extent.first + 1], timeline)
+      } else {
+        none
+      },
+      arrival: if last.place is :harbor(_) {
+        arrival(fixes[extent.last - 1], last, timeline)
+      } else {
+        none
+      },
+    }
+  })
+}
+
+// The boat left after it was last sure to be in the harbor, and while it could still be there.
+fn departure(berth: Fix, next: Fix, timeline: Timeline) -> PortCall {
+  var window = Silence { from: berth, to: next }.span()
+  stretches = timeline.during(window)
+  if stretches.first() is some(first) and first.places == [berth.place] {
+    window.start = first.span.end
+  }
+
+  if stretches.last_where(stretch => stretch.places.has(berth.place)) is some(last) {
+    window.end = last.span.end
+  }
+
+  PortCall { harbor: berth.place, window }
+}
+
+// It arrived once it could have reached the harbor, and before it was sure to be there.
+fn arrival(previous: Fix, berth: Fix, timeline: Timeline) -> PortCall {
+  var window = Silence { from: previous, to: berth }.span()
+  stretches = timeline.during(window)
+  if stretches.first_where(stretch => stretch.places.has(berth.place)) is some(first) {
+    window.start = first.span.start
+  }
+
+  if stretches.last() is some(last) and last.places == [berth.place] {
+    window.end = last.span.start
+  }
+
+  PortCall { harbor: berth.place, window }
+}
