@@ -5,6 +5,7 @@ import system
 import time
 import ./chart { Chart }
 import ./clock { Span }
+import ./crossings
 import ./fleet { Boat }
 import ./render
 import ./statement
@@ -16,6 +17,7 @@ import ./voyages
 type Command =
   | statement(reports: ReportFiles, Options)  // show certain and possible hours, and the charges
   | voyages(reports: ReportFiles, Options)    // list the voyages
+  | crossings(reports: ReportFiles, Options)  // list the boundary crossings
 
 type ReportFiles = List<cli.File> where it.size > 0
 
@@ -71,13 +73,18 @@ fn describe(command: Command, boat: Boat, fixes: [Fix], period: Span, waters: Ch
 
       if tables.is_empty() { "No voyages.\n" } else { tables.join("\n") }
     }
+    :crossings(_, _) => {
+      found =
+        crossings.of(fixes, line).filter(crossing => crossing.window.within(period) is not none)
+      if found.is_empty() { "No crossings.\n" } else { render.crossings_table(found, boat, waters) }
+    }
   }
 }
 
 // Returns the number of reports that were set aside and could have mattered.
 fn run(command: Command) -> Int {
-  :statement(report_files, options) | :voyages(report_files, options) = command
-  (waters, boats) = read_inputs(report_files, options)
+  :statement(files, options) | :voyages(files, options) | :crossings(files, options) = command
+  (waters, boats) = read_inputs(files, options)
   period = Span.of_days(options.from, options.to)
   var set_aside = 0
   for index, boat in boats {

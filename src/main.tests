@@ -76,6 +76,25 @@ test "a voyage is listed in the periods that it could reach into" with scenarios
   })
 }
 
+test "crossings say where outer waters begin and end" with scenarios {
+  stdout = """
+    Terna, 2027-01-04 to 2027-01-04 UTC
+    Top speed 32.4 knots. Insured for Coast.
+
+    From   To     When
+    Vik    Coast  between 2027-01-04 06:01 and 06:07
+    Coast  Bank   between 2027-01-04 06:19 and 06:25  into outer waters
+    Bank   Coast  between 2027-01-04 07:05 and 07:30  out of outer waters
+    Coast  Nes    between 2027-01-04 07:40 and 07:49
+
+    """
+  with_tool(() => {
+    expect run_command("crossings {one_day} --boat Terna") == CommandResult { stdout }
+    expect run_command("crossings {inputs} --from 2027-01-03 --to 2027-01-03 --boat Terna").stdout
+      .ends_with("\n\nNo crossings.\n")
+  })
+}
+
 test "every boat gets a statement, even one that never reported" with scenarios {
   with_tool(() => {
     stdout = run_command("statement {one_day}").stdout

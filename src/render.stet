@@ -5,6 +5,7 @@ import unicode
 import zone
 import ./chart { Chart, Kroner }
 import ./clock { Minute, Span }
+import ./crossings { Crossing }
 import ./fleet { Boat, Report }
 import ./statement { Charge, Presence, Statement }
 import ./track { Conflict }
@@ -86,6 +87,26 @@ pub fn voyage_table(voyage: Voyage, bill: Statement, chart: Chart) -> Text {
   at_sea = Presence { certain: bill.sea_minutes, possible: bill.sea_minutes + bill.unknown_minutes }
   rows.push(["At sea", bounds(at_sea)])
   rows.push(["Outer waters", bounds(bill.outer_waters)])
+  unicode.format_table(rows, [])
+}
+
+pub fn crossings_table(found: [Crossing], boat: Boat, chart: Chart) -> Text {
+  var rows: List<List<Text>> = [["From", "To", "When"]]
+  for crossing in found {
+    var row: List<Text> = [
+      chart.name_of(crossing.from),
+      chart.name_of(crossing.to),
+      window(crossing.window),
+    ]
+    match (boat.cover.is_outer(crossing.from), boat.cover.is_outer(crossing.to)) {
+      (false, true) => row.push("into outer waters")
+      (true, false) => row.push("out of outer waters")
+      (false, false) | (true, true) => {}
+    }
+
+    rows.push(row)
+  }
+
   unicode.format_table(rows, [])
 }
 
