@@ -1,6 +1,6 @@
 // The mutual's chart: its harbors, its zones and their rates.
 import json { Json }
-import ./geometry { Coordinate, Edge, Outline, Point }
+import ./geometry { Coordinate, Edge, Group, Outline, Point }
 import ./overlay
 
 pub type Kroner = Decimal(2)
@@ -27,7 +27,7 @@ pub type Chart {
   // Between two reports from one harbor that are no further apart than this, a boat is taken to
   // have stayed there.
   pub readonly trusted_harbor_minutes: Size,
-  pub readonly borders: List<Border> = [],
+  pub readonly borders: List<Group<Border>> = [],
 }
 
 pub data ChartError { message: Text }
@@ -73,13 +73,14 @@ pub fn parse(source: [u8]) -> Chart {
     names.add(name)
   }
 
-  chart.borders = chart.trace_borders()
+  borders = chart.trace_borders()
   for index, zone in chart.zones {
-    if not chart.borders.any(border => [border.inside, border.outside].has(:zone(index))) {
+    if not borders.any(border => [border.inside, border.outside].has(:zone(index))) {
       fail ChartError { message: "{zone.name} is hidden by harbors, or by zones listed before it" }
     }
   }
 
+  chart.borders = geometry.grouped(borders, border => border.edge.bounds())
   chart
 }
 

@@ -45,7 +45,8 @@ test "a mistake in the chart is named" {
 
 // Returns the length of the border between two places.
 fn Chart.metres_between(self, inside: Place, outside: Place) -> F64 {
-  @borders.filter(border => border.inside == inside and border.outside == outside).sum(border => {
+  borders = @borders.flat_map(group => group.items)
+  borders.filter(border => border.inside == inside and border.outside == outside).sum(border => {
     edge = border.edge
     (border.end - border.start) * F64(edge.to.x - edge.from.x).hypot(F64(edge.to.y - edge.from.y))
   })

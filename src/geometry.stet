@@ -32,6 +32,27 @@ pub fn Bounds.union(self, other: Bounds) -> Bounds {
   }
 }
 
+// Returns the distance to the nearest point of the rectangle.
+pub fn Bounds.metres_to(self, point: Point) -> F64 {
+  point.metres_to(Point { x: point.x.clamp(@left, @right), y: point.y.clamp(@bottom, @top) })
+}
+
+// Items that follow each other along an outline, so that one test of the bounds can skip them all.
+pub data Group<T> { bounds: Bounds, items: List<T> }
+
+const group_size = 32
+
+pub fn grouped<T: Copy>(items: [T], bounds_of: fn(T) -> Bounds) -> List<Group<T>> {
+  var groups = List<Group<T>>()
+  for chunk in items.chunks(group_size) {
+    var bounds = bounds_of(chunk[0])
+    for item in chunk { bounds = bounds.union(bounds_of(item)) }
+    groups.push(Group { bounds, items: copy chunk })
+  }
+
+  groups
+}
+
 pub fn Edge.bounds(self) -> Bounds {
   Bounds {
     left: min(@from.x, @to.x),
@@ -56,7 +77,11 @@ fn Edge.meets(self, other: Edge) -> Bool {
 }
 
 // A ring of edges that doesn't touch itself.
-pub type Outline { pub readonly edges: List<Edge>, pub readonly bounds: Bounds }
+pub type Outline {
+  pub readonly edges: List<Edge>,
+  pub readonly bounds: Bounds,
+  groups: List<Group<Edge>>,
+}
 
 pub type OutlineError = too_few_corners | touches_itself(near: Point)
 
@@ -73,7 +98,7 @@ pub fn Outline.new(corners: [Point]) -> Outline {
 
   var bounds = edges[0].bounds()
   for edge in edges { bounds = bounds.union(edge.bounds()) }
-  Outline { edges, bounds }
+  Outline { edges, bounds, groups: grouped(edges, edge => edge.bounds()) }
 }
 
 // Returns a corner of an edge that meets another anywhere but at the corner that they share.
@@ -97,12 +122,16 @@ pub fn Outline.contains(self, point: Point) -> Bool {
   if not @bounds.contains(point) { return false }
 
   // A ray that goes east from a point inside crosses an odd number of edges.
+  ray = Bounds { left: point.x, right: @bounds.right, bottom: point.y, top: point.y }
   var is_inside = false
-  for edge in @edges {
-    if edge.contains(point) { return true }
-    ends_above = edge.to.y > point.y
-    if (edge.from.y > point.y) != ends_above and (edge.side_of(point) > 0) == ends_above {
-      is_inside = not is_inside
+  for group in @groups {
+    if not group.bounds.overlaps(ray) { continue }
+    for edge in group.items {
+      if edge.contains(point) { return true }
+      ends_above = edge.to.y > point.y
+      if (edge.from.y > point.y) != ends_above and (edge.side_of(point) > 0) == ends_above {
+        is_inside = not is_inside
+      }
     }
   }
 

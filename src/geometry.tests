@@ -41,3 +41,17 @@ test "an outline has to enclose something, and can't touch itself" {
   expect outline([(0, 0), (4, 4), (4, 0), (0, 4)]) fails :touches_itself(_)
   expect outline([(0, 0), (4, 0), (4, 4), (2, 0), (0, 4)]) fails :touches_itself(_)
 }
+
+test "an outline with many groups of edges holds just what a plain one does" {
+  var corners = List<(Coordinate, Coordinate)>()
+  for step in 0..40 { corners.push((step, step - 40)) }
+  for step in 0..40 { corners.push((40 - step, step)) }
+  for step in 0..40 { corners.push((-step, 40 - step)) }
+  for step in 0..40 { corners.push((step - 40, -step)) }
+  diamond = outline(corners)
+  for x in -41..=41 {
+    for y in -41..=41 {
+      expect diamond.contains(Point { x, y }) == (x.abs() + y.abs() <= 40)
+    }
+  }
+}

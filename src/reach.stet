@@ -7,7 +7,7 @@
 import ./chart { Border, Chart, Place }
 import ./clock { Minute, Span, end_minute, first_minute }
 import ./fleet { Report, TopSpeed }
-import ./geometry { Edge, Point }
+import ./geometry { Bounds, Edge, Point }
 import ./track { Fix }
 
 // Each circle is made this much wider, so that rounding can only turn a certainty into a
@@ -49,10 +49,13 @@ pub fn chances(silence: Silence, top_speed: TopSpeed, chart: Chart) -> List<Chan
 
 fn chances_by_speed(silence: Silence, speed: F64, chart: Chart) -> List<Chance> {
   var found = List<Chance>()
-  for border in chart.borders {
-    span = minutes_at_border(border, silence, speed) else continue
-    found.push(Chance { place: border.inside, span })
-    found.push(Chance { place: border.outside, span })
+  for group in chart.borders {
+    if is_out_of_reach(group.bounds, silence, speed) { continue }
+    for border in group.items {
+      span = minutes_at_border(border, silence, speed) else continue
+      add_chance(edit found, Chance { place: border.inside, span })
+      add_chance(edit found, Chance { place: border.outside, span })
+    }
   }
 
   for span in uncovered(silence.span(), found.map(chance => chance.span)) {
@@ -66,6 +69,36 @@ fn chances_by_speed(silence: Silence, speed: F64, chart: Chart) -> List<Chance> 
   }
 
   found
+}
+
+// The length of the longest course that the boat had time for.
+fn max_metres(from: Fix, to: Fix, speed: F64) -> F64 {
+  speed * F64(to.report.time - from.report.time) + 2.0 * margin_metres
+}
+
+fn is_out_of_reach(bounds: Bounds, silence: Silence, speed: F64) -> Bool {
+  (some(from), some(to)) = (silence.from, silence.to) else return false
+  bounds.metres_to(from.report.position) + bounds.metres_to(to.report.position)
+    > max_metres(from, to, speed)
+}
+
+// Neighboring borders mostly part the same two places at about the same time, so joining a chance
+// to one of the last two saves keeping thousands for each long silence.
+fn add_chance(edit chances: List<Chance>, added: Chance) {
+  for edit known in chances[max(chances.size - 2, 0)..] {
+    if known.place == added.place
+        and known.span.start <= added.span.end
+        and added.span.start <= known.span.end {
+      known.span = Span {
+        start: min(known.span.start, added.span.start),
+        end: max(known.span.end, added.span.end),
+      }
+
+      return
+    }
+  }
+
+  chances.push(added)
 }
 
 fn uncovered(whole: Span, take parts: List<Span>) -> List<Span> {
@@ -139,7 +172,7 @@ fn metres_from_fixes(border: Border, silence: Silence, speed: F64) -> (F64, F64)
       detour = Detour {
         from: Offset(from.report.position, border.edge, length),
         to: Offset(to.report.position, border.edge, length),
-        max_metres: speed * F64(to.report.time - from.report.time) + 2.0 * margin_metres,
+        max_metres: max_metres(from, to, speed),
       }
 
       easiest = detour.easiest_spot().clamp(low, high)
