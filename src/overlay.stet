@@ -13,7 +13,11 @@ fn Share.is_before(self, other: Share) -> Bool {
   i128(@numerator) * other.denominator < i128(other.numerator) * @denominator
 }
 
-fn Share.to_float(self) -> F64 { F64(@numerator) / F64(@denominator) }
+// Dividing two floats would round three times, which can swap two shares that are almost equal.
+fn Share.to_float(self) -> F64 {
+  steps = 1 << 52
+  F64(Int(i128(@numerator) * steps / @denominator)) / F64(steps)
+}
 
 // Picture two lines, a hair to the left and a hair to the right of the edge's own. A cut is where
 // one of them, or both, goes into or out of an outline.

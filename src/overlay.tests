@@ -51,3 +51,9 @@ test "a piece has the outlines that hold the points beside it" (
     }
   }
 }
+
+test "two shares that are almost equal keep their order as floats" {
+  earlier = Share { numerator: 31_056_057_083_071_630, denominator: 35_316_395_236_831_063 }
+  later = Share { numerator: 31_056_057_083_071_637, denominator: 35_316_395_236_831_070 }
+  expect earlier.is_before(later) and earlier.to_float() <= later.to_float()
+}
