@@ -142,3 +142,47 @@ test "output that's lost is reported" with scenarios {
     expect process.wait_for_exit(1m) == 3
   })
 }
+
+table Input | file: Str     | text: Str {
+  chart     | "chart.json"  | chart_json
+  boats     | "boats.csv"   | boats_csv
+  reports   | "reports.csv" | reports_csv
+}
+
+type CommandName = statement | voyages | crossings
+
+// Changes one byte of a valid input, or truncates the input there.
+test "damaged input is either used or refused, and never crashes the program" (
+  command: CommandName,
+  input: Input,
+  position: u16,
+  new_byte: u8?,
+) with scenarios {
+  var damaged = copy input.text.bytes
+  index = Int(position) % damaged.size
+  if new_byte is some(byte) { damaged[index] = byte } else { damaged.truncate(index) }
+  with_tool(() => {
+    write_file(input.file, damaged)
+    outcome = run_command("{command.name} {one_day}")
+    expect outcome.exit_code <= 2
+    expect outcome.stdout.is_empty() or outcome.exit_code != 2
+    expect outcome.stderr.is_empty() == (outcome.exit_code == 0)
+  })
+}
+
+test "extreme speeds, positions and times give an answer" with scenarios {
+  speed = each("0.01", "92233720368547758.07")
+  command = each(CommandName.all)
+  reports = """
+    boat,time,x,y
+    Terna,0000-01-01T00:00Z,-100000000,-100000000
+    Terna,2027-01-04T06:00Z,0,0
+    Terna,9999-12-31T23:59:59Z,100000000,100000000
+    """
+  with_tool(() => {
+    write_file("boats.csv", boats_csv.replace("32.4", speed))
+    write_file("reports.csv", reports)
+    outcome = run_command("{command.name} {inputs} --from 0000-01-01 --to 9999-12-31")
+    expect (outcome.exit_code, outcome.stderr) == (0, "")
+  })
+}
