@@ -1,5 +1,6 @@
 Måken, 2027-01-04 to 2027-01-06 UTC
 Top speed 9 knots. Insured for Coast.
+Silences of up to 12:00 between reports from one harbor count as time there.
 
 Time          Hours
 In harbor     53:38
@@ -22,6 +23,7 @@ Total                                   1,117.75
 
 Havørn, 2027-01-04 to 2027-01-06 UTC
 Top speed 11.5 knots. Insured for Coast, Bank.
+Silences of up to 12:00 between reports from one harbor count as time there.
 
 Time          Hours
 In harbor      0:00

@@ -13,10 +13,16 @@ import ./voyages { Voyage }
 
 pub fn heading(boat: Boat, period: Span, chart: Chart) -> Text {
   zones = boat.cover.zones.map(index => chart.zones[index].name).join(", ")
-  lines = [
+  var lines: List<Text> = [
     "{boat.name}, {date(period.start)} to {date(period.end - 1)} UTC",
     "Top speed {boat.top_speed.text().without_trailing_zeros()} knots. Insured for {zones}.",
   ]
+
+  // The bounds rest on this, so a reader has to see it.
+  if chart.trusted_harbor_minutes > 0 {
+    limit = hours(chart.trusted_harbor_minutes)
+    lines.push("Silences of up to {limit} between reports from one harbor count as time there.")
+  }
 
   lines.map(line => "{printf.replace_control_chars(line)}\n").join("")
 }
