@@ -18,3 +18,23 @@
 5. A track never has a step that the boat couldn't have sailed, and no report is dropped without a
    word.
 6. No minute is charged twice, or lost, when a period is split into two statements.
+
+## Other rules that a user would notice
+- A minute is in harbor or at sea only if it certainly is, all through. Any other is unknown.
+- A zone's hours leave out its harbors, and time in any harbor is never time in outer waters.
+- A point on an outline is inside it. A boat within 3 m of a border may be on either side.
+- Top speed also bounds a boat before its first report and after its last, so one last seen far out
+  is charged until it could have got back.
+- If a report is too far from the last one kept (by over 2 m), both are set aside, since either may
+  be wrong. They're listed if they fall in a silence that reaches into the period.
+- A report that's sent twice counts once. Fractions of a second are dropped.
+- A row that can't be read, or names an unknown boat or zone, stops the whole run.
+- A boat has to be insured for at least one zone. One with no reports has only unknown time.
+- A chart is refused if two harbors overlap, an outline touches itself, a zone is wholly hidden, or
+  two places share a name.
+- Two reports in a row from different harbors are a voyage, even if those harbors touch. Two from
+  the same harbor never are, however long the silence.
+- A voyage or a crossing is listed in every period that it could reach into. A voyage's hours are
+  just those in the period.
+- A crossing goes from one certain place to the next, which needn't be its neighbor.
+- Each charge is rounded down to the øre.
