@@ -13,8 +13,8 @@
 1. A boat is never charged for outer waters on possibility alone.
 2. Moving between berths inside a harbor never starts a voyage.
 3. Harbor, sea and unknown minutes add up exactly to the statement period.
-4. If the reports are true, a boat's real time in any waters is at least its certain hours there, and
-   at most its possible hours.
+4. If the reports are true, a boat's real time in any waters is at least its certain hours there,
+   and at most its possible hours.
 5. A track never has a step that the boat couldn't have sailed, and no report is dropped without a
    word.
 6. No minute is charged twice, or lost, when a period is split into two statements.
