@@ -50,7 +50,12 @@ fn screen(reports: [Report], speed: TopSpeed, chart: Chart) -> Track {
   }
 
   var fixes = List<Fix>(), conflicts = List<Conflict>()
-  for report in reports {
+  for at, report in reports {
+    // The reports so far are all accounted for.
+    invariant every seen: Report {
+      reports[..at].count_of(seen) == uses_of(seen, fixes, conflicts)
+    }
+
     if fixes.last()?.report is some(earlier) and not can_sail(speed, earlier, report) {
       conflicts.push(Conflict { earlier, later: report })
       _ = fixes.pop()

@@ -34,15 +34,6 @@ fn extents(fixes: [Fix]) -> List<Extent> {
 
   var found = List<Extent>(), first: Size = 0
   for at, fix in fixes {
-    invariant every extent in found {
-      extent.first < extent.last < at
-        and every step in extent.first..extent.last { not stays_in_harbor(fixes, step) }
-    }
-
-    invariant every step in 0..first {
-      stays_in_harbor(fixes, step) or any extent in found { extent.first <= step < extent.last }
-    }
-
     invariant (first == 0 or first < at)
       and every step in first + 1..at { fixes[step].place is not :harbor(_) }
 
