@@ -27,7 +27,7 @@
   is charged until it could have got back.
 - If a report is too far from the last one kept (by over 2 m), both are set aside, since either may
   be wrong. They're listed if they fall in a silence that reaches into the period.
-- A report that's sent twice counts once. Fractions of a second are dropped.
+- A report that's sent twice counts once. A time is taken as exact, to the microsecond.
 - A row that can't be read, or names an unknown boat or zone, stops the whole run.
 - A boat has to be insured for at least one zone. One with no reports has only unknown time.
 - A chart is refused if two harbors overlap, an outline touches itself, a zone is wholly hidden, or

@@ -1,12 +1,15 @@
-// Times, counted from the start of 1970 in UTC. Reports are read to the second, and statements
-// count whole minutes.
+// Times, counted from the start of 1970 in UTC. Reports are read to the microsecond, and
+// statements count whole minutes.
 import time
 
 pub const first_minute = -1_036_120_320  // The year 0 begins.
 pub const end_minute = 4_223_371_680     // The year 9999 is over.
 pub const minutes_a_day = 1440
+pub const micros_a_minute = 60_000_000
 
-pub type Second = Int where first_minute * 60 <= it < end_minute * 60
+// A time in microseconds. Whole seconds won't do: in an hour near its top speed, one more second
+// lets a boat stray hundreds of metres farther from the straight course.
+pub type Instant = Int where first_minute * micros_a_minute <= it < end_minute * micros_a_minute
 pub type Minute = Int where first_minute <= it <= end_minute
 
 // The minutes from `start` up to `end`, which isn't one of them.
@@ -27,8 +30,9 @@ pub fn Span.of_days(first: time.Date, last: time.Date) -> Span {
   Span { start: first.day_number() * minutes_a_day, end: (last.day_number() + 1) * minutes_a_day }
 }
 
-pub fn minute_at_or_before(second: Second) -> Minute { second.floor_div(60) }
-pub fn minute_at_or_after(second: Second) -> Minute { second.ceil_div(60) }
+pub fn minute_at_or_before(instant: Instant) -> Minute { instant.floor_div(micros_a_minute) }
+pub fn minute_at_or_after(instant: Instant) -> Minute { instant.ceil_div(micros_a_minute) }
+pub fn seconds(micros: Int) -> F64 { F64(micros) / 1_000_000.0 }
 
 test "the calendar's first and last days are in range" {
   first = time.Date.of(0, 1, 1) else panic("that's a date")

@@ -1,6 +1,6 @@
 // Finds the boundary crossings that a boat must have made. It may have made others unseen.
 import ./chart { Place }
-import ./clock { Span }
+import ./clock { Span, micros_a_minute }
 import ./timeline { Timeline }
 import ./track { Fix }
 
@@ -8,7 +8,7 @@ import ./track { Fix }
 // Where the two aren't neighbors, it went through others on the way.
 pub data Crossing { from: Place, to: Place, window: Span }
 
-// A moment, in seconds, at which the boat's place is certain.
+// A moment, in microseconds, at which the boat's place is certain.
 data Sighting { time: Int, place: Place }
 
 pub fn of(fixes: [Fix], timeline: Timeline) -> List<Crossing> {
@@ -17,16 +17,23 @@ pub fn of(fixes: [Fix], timeline: Timeline) -> List<Crossing> {
 
   // The sort is stable, so at any one moment a stretch ends, then fixes come, then a stretch
   // starts.
-  var sightings = certain.map(it => Sighting { time: it.span.end * 60, place: it.places[0] })
+  var sightings = certain.map(it => Sighting {
+    time: it.span.end * micros_a_minute,
+    place: it.places[0],
+  })
     + fixes.map(fix => Sighting { time: fix.report.time, place: fix.place })
-    + certain.map(it => Sighting { time: it.span.start * 60, place: it.places[0] })
+    + certain.map(it => Sighting { time: it.span.start * micros_a_minute, place: it.places[0] })
   sightings.sort_by_int(sighting => sighting.time)
 
   var found = List<Crossing>()
   for at in 1..sightings.size {
     (before, after) = (sightings[at - 1], sightings[at])
     if before.place == after.place { continue }
-    window = Span { start: before.time.floor_div(60), end: after.time.ceil_div(60) }
+    window = Span {
+      start: before.time.floor_div(micros_a_minute),
+      end: after.time.ceil_div(micros_a_minute),
+    }
+
     found.push(Crossing { from: before.place, to: after.place, window })
   }
 

@@ -2,7 +2,7 @@
 import csv
 import zone
 import ./chart { Chart, Place }
-import ./clock { Second }
+import ./clock { Instant }
 import ./geometry { Coordinate, Point }
 
 pub type Knots = Decimal(2)
@@ -20,7 +20,7 @@ pub fn Cover.is_outer(self, place: Place) -> Bool {
   }
 }
 
-pub data Report { time: Second, position: Point }
+pub data Report { time: Instant, position: Point }
 pub data Boat { name: Text, top_speed: TopSpeed, cover: Cover, reports: List<Report> = [] }
 
 // The boats are in the order of their file.
@@ -69,9 +69,9 @@ pub fn Fleet.add_reports(edit self, text: Str) {
   })
 }
 
-fn parse_time(text: Str) -> Second? {
+fn parse_time(text: Str) -> Instant? {
   moment = try zone.parse_iso8601(text)?.moment()
-  Second.of(moment.micros().floor_div(1_000_000))
+  Instant.of(moment.micros())
 }
 
 // Calls `handle` with each row, and puts the line's number on whatever is wrong with it.

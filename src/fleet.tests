@@ -22,10 +22,11 @@ test "outer waters are the open sea and the zones that aren't insured" {
   expect sample_chart().places().filter(place => cover.is_outer(place)) == [:zone(0), :open_sea]
 }
 
-test "a time may have any offset, and is read to the second" {
-  time = each("1970-01-02T00:01Z", "1970-01-02 01:01:00+01:00", "1970-01-02T00:01:00.9Z")
+test "a time may have any offset, and is read to the microsecond" {
+  time = each("1970-01-02T00:01Z", "1970-01-02 01:01:00+01:00", "1970-01-02T00:01:00.0000009Z")
   expect reports_of("Måken,{time},-5,7")
-    == [Report { time: 86_460, position: Point { x: -5, y: 7 } }]
+    == [Report { time: 86_460_000_000, position: Point { x: -5, y: 7 } }]
+  expect reports_of("Måken,1970-01-02T00:01:00.9Z,-5,7")[0].time == 86_460_900_000
 }
 
 fn boat_complaint(rows: Str) -> Text {

@@ -118,6 +118,34 @@ test "reports that contradict each other are listed, and the exit code says so" 
   })
 }
 
+test "a fraction of a second can make insured waters possible" with scenarios {
+  // The boat is 500 m outside Coast, and near its top speed. With the fraction, it could have been
+  // inside from 6.4 to 53.6 minutes past.
+  reports = """
+    boat,time,x,y
+    Terna,2027-01-04T06:00:00Z,20500,0
+    Terna,2027-01-04T07:00:00.9Z,20500,60004
+    """
+  with_tool(() => {
+    for (fraction, certain) in [(".9", "0:12"), ("", "1:00")] {
+      write_file("reports.csv", reports.replace(".9", fraction))
+      expect run_command("statement {one_day} --boat Terna").stdout
+        .contains("\nAll outer waters              {certain} ")
+    }
+  })
+}
+
+test "a fraction of a second counts in the speed check, and is listed" with scenarios {
+  start = "boat,time,x,y\nMåken,2027-01-04T06:00:00Z,0,0\n"
+  with_tool(() => {
+    write_file("reports.csv", "{start}Måken,2027-01-04T06:00:01.9Z,10,0\n")
+    expect run_command("statement {one_day}").exit_code == 0
+    write_file("reports.csv", "{start}Måken,2027-01-04T06:00:01.9Z,11,0\n")
+    expect run_command("statement {one_day}").stdout
+      .ends_with("2027-01-04 06:00:00  [0, 0]  2027-01-04 06:00:01.900  [11, 0]\n")
+  })
+}
+
 test "bad input is named, and nothing is printed" with scenarios {
   with_tool(() => {
     expect run_command("statement {one_day} --boat Alka")

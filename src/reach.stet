@@ -5,7 +5,7 @@
 // on either side of it. While it touches none, it lies in a single place, which is the one that a
 // straight course at an even speed is in.
 import ./chart { Border, Chart, Place }
-import ./clock { Minute, Span, end_minute, first_minute }
+import ./clock { Minute, Span, end_minute, first_minute, micros_a_minute }
 import ./fleet { Report, TopSpeed }
 import ./geometry { Bounds, Edge, Point }
 import ./track { Fix }
@@ -40,7 +40,8 @@ pub fn chances(silence: Silence, top_speed: TopSpeed, chart: Chart) -> List<Chan
     // This is added whatever the speed says. In a harbor that bends around a headland, a quick move
     // could otherwise seem to have cut across the waters outside.
     stay = Chance { place: from.place, span: silence.span() }
-    if to.report.time - from.report.time <= chart.trusted_harbor_minutes * 60 { return [stay] }
+    started_minutes = (to.report.time - from.report.time).ceil_div(micros_a_minute)
+    if started_minutes <= chart.trusted_harbor_minutes { return [stay] }
     return chances_by_speed(silence, speed, chart) + [stay]
   }
 
@@ -73,7 +74,7 @@ fn chances_by_speed(silence: Silence, speed: F64, chart: Chart) -> List<Chance> 
 
 // The length of the longest course that the boat had time for.
 fn max_metres(from: Fix, to: Fix, speed: F64) -> F64 {
-  speed * F64(to.report.time - from.report.time) + 2.0 * margin_metres
+  speed * clock.seconds(to.report.time - from.report.time) + 2.0 * margin_metres
 }
 
 fn is_out_of_reach(bounds: Bounds, silence: Silence, speed: F64) -> Bool {
@@ -115,11 +116,12 @@ fn uncovered(whole: Span, take parts: List<Span>) -> List<Span> {
 
 // Returns the place that the straight course is in during `span`, when no border is within reach.
 fn place_on_course(from: Fix, to: Fix, span: Span, chart: Chart) -> Place {
-  if span.start * 60 <= from.report.time { return from.place }
-  if span.end * 60 >= to.report.time { return to.place }
+  if span.start * micros_a_minute <= from.report.time { return from.place }
+  if span.end * micros_a_minute >= to.report.time { return to.place }
 
   (start, end) = (from.report.position, to.report.position)
-  share = F64(span.start * 60 - from.report.time) / F64(to.report.time - from.report.time)
+  share =
+    F64(span.start * micros_a_minute - from.report.time) / F64(to.report.time - from.report.time)
   east = (F64(end.x - start.x) * share).round().to_int() else panic("it's within the grid")
   north = (F64(end.y - start.y) * share).round().to_int() else panic("it's within the grid")
   chart.place_at(Point { x: start.x + east, y: start.y + north })
@@ -144,12 +146,12 @@ fn minutes_at_border(border: Border, silence: Silence, speed: F64) -> Span? {
   (metres_after, metres_before) = try metres_from_fixes(border, silence, speed)
   var span = silence.span()
   if silence.from is some(from) {
-    earliest = F64(from.report.time) + (metres_after - margin_metres) / speed
+    earliest = clock.seconds(from.report.time) + (metres_after - margin_metres) / speed
     span.start = (earliest / 60.0).floor().to_int_clamped(span.start, span.end)
   }
 
   if silence.to is some(to) {
-    latest = F64(to.report.time) - (metres_before - margin_metres) / speed
+    latest = clock.seconds(to.report.time) - (metres_before - margin_metres) / speed
     span.end = (latest / 60.0).ceil().to_int_clamped(span.start, span.end)
   }
 

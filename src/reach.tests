@@ -44,8 +44,8 @@ fn marks_by_grid(chart: Chart, from: Report, to: Report, slack: F64) -> Set<(Pla
     for y in -100..=1100 by 20 {
       out = F64(x - from.position.x).hypot(F64(y - from.position.y)) - slack
       back = F64(x - to.position.x).hypot(F64(y - to.position.y)) - slack
-      earliest = F64(from.time) + max(out, 0.0) * 3600.0 / (3.24 * 1852.0)
-      latest = F64(to.time) - max(back, 0.0) * 3600.0 / (3.24 * 1852.0)
+      earliest = F64(from.time) / 1e6 + max(out, 0.0) * 3600.0 / (3.24 * 1852.0)
+      latest = F64(to.time) / 1e6 - max(back, 0.0) * 3600.0 / (3.24 * 1852.0)
       if earliest > latest { continue }
       place = chart.place_at(Point { x, y })
       for minute in 0..40 {
@@ -74,8 +74,9 @@ test "the chances agree with a search of the whole grid" (seed: Int) {
   var rng = random.new(seed)
   (start, end) = (random_point(edit rng), random_point(edit rng))
   needed = (start.metres_to(end) * 0.6).ceil().to_int() else panic("it's small")
-  from = Report { time: rng.below(60), position: start }
-  to = Report { time: from.time + needed + 1 + rng.below(1 << rng.below(11)), position: end }
+  spare = 1 + rng.below(1 << rng.below(11))
+  from = Report { time: rng.below(micros_a_minute), position: start }
+  to = Report { time: from.time + (needed + spare) * 1_000_000, position: end }
 
   var found = Set<(Place, Int)>()
   silence = Silence { from: fix_on(crooked, from), to: fix_on(crooked, to) }

@@ -139,7 +139,8 @@ pub fn conflicts_table(conflicts: [Conflict]) -> Text {
 }
 
 fn report_cells(report: Report) -> List<Text> {
-  sent = zone.format("%Y-%m-%d %H:%M:%S", Moment.from_seconds(report.time))
+  moment = Moment.checked_from_micros(report.time) else panic("it's within the calendar")
+  sent = zone.format("%Y-%m-%d %H:%M:%S%.f", moment)
   [sent, "[{report.position.x}, {report.position.y}]"]
 }
 

@@ -48,7 +48,9 @@ fn sail(seed: Int, chart: Chart) -> Trip {
     }
 
     places.push(chart.place_at(position))
-    if rng.below(seconds_between_reports) == 0 { reports.push(Report { time, position }) }
+    if rng.below(seconds_between_reports) == 0 {
+      reports.push(Report { time: time * 1_000_000, position })
+    }
 
     left = (goal_x - x).hypot(goal_y - y)
     if left > speed {

@@ -1,5 +1,6 @@
 // Inputs that the tests of several modules share.
 import ./chart { Chart }
+import ./clock { micros_a_minute }
 import ./fleet { Boat, Cover, Report }
 import ./geometry { Coordinate, Point }
 import ./timeline { Timeline }
@@ -41,7 +42,7 @@ pub fn rectangle(left: Int, bottom: Int, right: Int, top: Int) -> Text {
 }
 
 pub fn report_at(minute: Int, x: Coordinate, y: Coordinate = 0) -> Report {
-  Report { time: minute * 60, position: Point { x, y } }
+  Report { time: minute * micros_a_minute, position: Point { x, y } }
 }
 
 // This boat is insured for Coast, and makes a hair over 1,000 m a minute.

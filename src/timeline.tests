@@ -29,7 +29,7 @@ test "a boat that never reported could have been anywhere" {
 test "a minute with a report in it has the places from both sides of that report" {
   reports = [
     report_at(-1, 19_500),
-    Report { time: 30, position: Point { x: 20_100, y: 0 } },
+    Report { time: 30_000_000, position: Point { x: 20_100, y: 0 } },
     report_at(2, 21_550),
   ]
   expect describe(reports, 0, 2, sample_chart()) == ["0 to 1: Bank or Coast", "1 to 2: Bank"]
@@ -56,6 +56,15 @@ test "a silence in one harbor is trusted only as far as the chart says" {
     == ["0 to 21: Vik", "21 to 40: Coast or Vik", "40 to 41: Vik"]
   expect describe(reports, 0, 20, sample_chart())
     == ["0 to 1: Vik", "1 to 19: Coast or Vik", "19 to 20: Vik"]
+}
+
+test "trust ends at the chart's limit exactly, however large that is" {
+  reports = [report_at(0, 0), Report { ..report_at(20, 500), time: report_at(20, 500).time + 1 }]
+  for (limit, places) in [(20, "Coast or Vik"), (21, "Vik"), (1 << 56, "Vik")] {
+    setting = "\"trusted_harbor_minutes\": {limit}, \"zones\""
+    trusting = chart.parse(chart_json.replace(`"zones"`, setting))
+    expect describe(reports, 10, 11, trusting) == ["10 to 11: {places}"]
+  }
 }
 
 test "a silence between two harbors, or at sea, is never trusted" {

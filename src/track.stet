@@ -1,6 +1,6 @@
 // Puts a boat's reports in order, and sets aside those that contradict each other.
 import ./chart { Chart, Place }
-import ./clock { Span }
+import ./clock { Span, micros_a_minute }
 import ./fleet { Boat, Report, TopSpeed }
 
 // Two positions that were rounded to whole metres may be this much farther apart than the boat
@@ -25,7 +25,7 @@ pub fn metres_a_second(speed: TopSpeed) -> F64 { F64(speed) * 1852.0 / 3600.0 }
 fn can_sail(speed: TopSpeed, from: Report, to: Report) -> Bool {
   from.time <= to.time
     and from.position.metres_to(to.position)
-      <= metres_a_second(speed) * F64(to.time - from.time) + rounding_metres
+      <= metres_a_second(speed) * clock.seconds(to.time - from.time) + rounding_metres
 }
 
 pub fn of(boat: Boat, chart: Chart) -> Track {
@@ -75,8 +75,8 @@ spec fn uses_of(report: Report, fixes: [Fix], conflicts: [Conflict]) -> Int {
 
 // Returns the conflicts that fall in a silence that reaches into `period`.
 pub fn Track.conflicts_affecting(self, period: Span) -> List<Conflict> {
-  before = @fixes.last_where(fix => fix.report.time <= period.start * 60)
-  after = @fixes.first_where(fix => fix.report.time >= period.end * 60)
+  before = @fixes.last_where(fix => fix.report.time <= period.start * micros_a_minute)
+  after = @fixes.first_where(fix => fix.report.time >= period.end * micros_a_minute)
   @conflicts.filter(conflict => {
     is_too_early = before is some(fix) and conflict.later.time < fix.report.time
     is_too_late = after is some(fix) and conflict.earlier.time > fix.report.time
