@@ -2,11 +2,11 @@
 // program makes of those with what really happened.
 import random
 import ./chart { Chart, Place }
-import ./clock { Span }
+import ./clock { Span, micros_a_minute }
 import ./crossings
-import ./fleet { Boat, Cover, Report }
-import ./geometry { Point }
-import ./samples { chart_of, rectangle, timeline_of }
+import ./fleet { Boat, Cover, Knots, Report }
+import ./geometry { Bounds, Point }
+import ./samples { Square, chart_of, random_chart, rectangle, rounded, timeline_of }
 import ./statement { Presence }
 import ./track
 import ./voyages
@@ -27,49 +27,97 @@ fn crooked_chart() -> Chart {
   )
 }
 
-// `places` has the boat's real place at each second of the period, and at its end.
-data Trip { boat: Boat, places: List<Place> }
+// Where the boat really was. A trip has one of these for each second, and for each report.
+data Sample { time: Int, place: Place }
+data Trip { chart: Chart, boat: Boat, course: List<Sample> }
 
-fn Trip.places_during(self, span: Span) -> [Place] {
-  @places[(span.start - period.start) * 60..(span.end - period.start) * 60 + 1]
+// Includes the moment at which the span ends.
+fn Trip.samples_during(self, span: Span) -> [Sample] {
+  first = @course.partition_point(sample => sample.time < span.start * micros_a_minute)
+  @course[first..@course.partition_point(sample => sample.time <= span.end * micros_a_minute)]
 }
 
-fn sail(seed: Int, chart: Chart) -> Trip {
+fn Trip.places_during(self, span: Span) -> List<Place> {
+  @samples_during(span).map(sample => sample.place)
+}
+
+// A drawn trip has a random chart, cover and top speed, and may be in a far corner of the grid.
+type Setting = crooked | drawn
+
+fn trip_of(seed: Int, setting: Setting) -> Trip {
   var rng = random.new(seed)
-  top_speed = 9.0 * 1852.0 / 3600.0
+  if setting == :crooked {
+    boat = Boat { name: "Terna", top_speed: 9, cover: Cover { zones: [0, 1] } }
+    return sail(edit rng, boat, crooked_chart(), Square { left: 0, bottom: 0, side: 12_000 })
+  }
+
+  hundredths = rng.between(20, 40 << rng.below(8))
+  side = hundredths * rng.between(3, 20)  // At top speed, that takes 10 to 65 minutes to cross.
+  square = if rng.chance(0.5) {
+    Square { left: -side / 2, bottom: -side / 2, side }
+  } else {
+    Square { left: 100_000_000 - side, bottom: -100_000_000, side }
+  }
+
+  chart = random_chart(edit rng, square)
+  var zones = List<Size>()
+  for index in 0..chart.zones.size {
+    if rng.chance(0.5) { zones.push(index) }
+  }
+
+  boat = Boat { name: "Terna", top_speed: Knots.units(hundredths), cover: Cover { zones } }
+  sail(edit rng, boat, chart, square)
+}
+
+// A position that isn't rounded to whole metres.
+data Spot { x: F64, y: F64 }
+
+fn Spot.point(self) -> Point { Point { x: rounded(@x), y: rounded(@y) } }
+
+fn Spot.toward(self, goal: Spot, metres: F64) -> Spot {
+  left = (goal.x - @x).hypot(goal.y - @y)
+  if left <= metres { return goal }
+  Spot { x: @x + (goal.x - @x) * metres / left, y: @y + (goal.y - @y) * metres / left }
+}
+
+// Half of the goals are in or near a harbor.
+fn random_goal(edit rng: random.Rng, chart: Chart, square: Square) -> Spot {
+  (left, bottom) = (square.left, square.bottom)
+  var box = Bounds { left, right: left + square.side, bottom, top: bottom + square.side }
+  if rng.chance(0.5) and rng.choice(chart.harbors) is some(harbor) { box = harbor.outline.bounds }
+  Spot {
+    x: F64(box.left) + rng.float() * F64(box.right - box.left),
+    y: F64(box.bottom) + rng.float() * F64(box.top - box.bottom),
+  }
+}
+
+fn sail(edit rng: random.Rng, take boat: Boat, take chart: Chart, square: Square) -> Trip {
+  top_speed = F64(boat.top_speed) * 1852.0 / 3600.0
   seconds_between_reports = 30 << rng.below(8)
-  var reports = List<Report>(), places = List<Place>()
-  var x = rng.float() * 5000.0, y = rng.float() * 3000.0
-  var goal_x = x, goal_y = y, speed = 0.0
-  for time in period.start * 60..=period.end * 60 {
-    position = Point {
-      x: x.round().to_int() else panic("it's near"),
-      y: y.round().to_int() else panic("it's near"),
-    }
-
-    places.push(chart.place_at(position))
+  has_fractions = rng.chance(0.5)
+  var reports = List<Report>(), course = List<Sample>()
+  var spot = random_goal(edit rng, chart, square), speed = 0.0
+  var goal = spot
+  for second in period.start * 60..=period.end * 60 {
+    course.push(Sample { time: second * 1_000_000, place: chart.place_at(spot.point()) })
     if rng.below(seconds_between_reports) == 0 {
-      reports.push(Report { time: time * 1_000_000, position })
+      micros = if has_fractions { rng.below(1_000_000) } else { 0 }
+      time = second * 1_000_000 + micros
+      position = spot.toward(goal, speed * F64(micros) / 1e6).point()
+      reports.push(Report { time, position })
+      course.push(Sample { time, place: chart.place_at(position) })
     }
 
-    left = (goal_x - x).hypot(goal_y - y)
-    if left > speed {
-      x += (goal_x - x) * speed / left
-      y += (goal_y - y) * speed / left
-    } else if rng.below(100) == 0 {
-      range = if rng.chance(0.5) { 4000.0 } else { 12_000.0 }
-      goal_x = rng.float() * range
-      goal_y = rng.float() * range
+    spot = spot.toward(goal, speed)
+    if spot == goal and rng.below(100) == 0 {
+      goal = random_goal(edit rng, chart, square)
 
       // The bounds are tightest at full speed.
       speed = if rng.chance(0.7) { top_speed } else { top_speed * (0.2 + rng.float() * 0.8) }
     }
   }
 
-  Trip {
-    boat: Boat { name: "Terna", top_speed: 9, cover: Cover { zones: [0, 1] }, reports },
-    places,
-  }
+  Trip { chart, boat: Boat { ..boat, reports }, course }
 }
 
 // Counts the minutes that the boat really spent wholly, and at least partly, in some places.
@@ -92,8 +140,8 @@ test "true reports are all kept, and the boat was always in a place that's calle
   seed: Int,
 ) {
   set_time_limit(120s)
-  chart = crooked_chart()
-  trip = sail(seed, chart)
+  trip = trip_of(seed, each(Setting.all))
+  chart = trip.chart
   expect track.of(trip.boat, chart).conflicts.is_empty()
   for stretch in timeline_of(trip.boat, chart).during(period) {
     expect trip.places_during(stretch.span).all(place => stretch.places.has(place))
@@ -102,15 +150,16 @@ test "true reports are all kept, and the boat was always in a place that's calle
 
 test "the real time is between the certain and the possible hours" (seed: Int) {
   set_time_limit(120s)
-  chart = crooked_chart()
-  trip = sail(seed, chart)
+  trip = trip_of(seed, each(Setting.all))
+  chart = trip.chart
   bill = statement.of(timeline_of(trip.boat, chart), period, trip.boat.cover, chart)
   at_sea = Presence { certain: bill.sea_minutes, possible: bill.sea_minutes + bill.unknown_minutes }
   expect is_bounded(trip.real_minutes(place => place is not :harbor(_)), at_sea)
-  expect is_bounded(
-    trip.real_minutes(place => place is :zone(2 | 3) | :open_sea),
-    bill.outer_waters,
-  )
+  outside = trip.real_minutes(place => {
+    place is :open_sea or (place is :zone(index) and not trip.boat.cover.zones.has(index))
+  })
+
+  expect is_bounded(outside, bill.outer_waters)
   expect is_bounded(trip.real_minutes(place => place is :open_sea), bill.open_sea)
   for index, line in bill.zones {
     expect is_bounded(trip.real_minutes(place => place == :zone(index)), line.presence)
@@ -119,8 +168,8 @@ test "the real time is between the certain and the possible hours" (seed: Int) {
 
 test "each crossing, departure and arrival really happened within its window" (seed: Int) {
   set_time_limit(120s)
-  chart = crooked_chart()
-  trip = sail(seed, chart)
+  trip = trip_of(seed, each(Setting.all))
+  chart = trip.chart
   (fixes, timeline) = (track.of(trip.boat, chart).fixes, timeline_of(trip.boat, chart))
   for crossing in crossings.of(fixes, timeline) {
     places = trip.places_during(crossing.window)
@@ -149,8 +198,7 @@ test "split statements, and the voyages, account for the same minutes as the who
   split: Split,
 ) {
   set_time_limit(120s)
-  chart = crooked_chart()
-  boat = sail(seed, chart).boat
+  Trip { chart, boat, .. } = trip_of(seed, each(Setting.all))
   timeline = timeline_of(boat, chart)
   whole = statement.of(timeline, period, boat.cover, chart)
   halves: List<Span> = [

@@ -1,4 +1,6 @@
 // Inputs that the tests of several modules share.
+import math { tau }
+import random
 import ./chart { Chart }
 import ./clock { micros_a_minute }
 import ./fleet { Boat, Cover, Report }
@@ -40,6 +42,50 @@ fn entries(areas: [(Text, Text)]) -> Text {
 pub fn rectangle(left: Int, bottom: Int, right: Int, top: Int) -> Text {
   "[[{left}, {bottom}], [{right}, {bottom}], [{right}, {top}], [{left}, {top}]]"
 }
+
+// The part of the grid that a random chart is drawn in.
+pub data Square { left: Int, bottom: Int, side: Int }
+
+// Draws up to three harbors and one to four zones. They may be concave, go around either way, and
+// have more corners than one group holds. On half of the charts the corners lie on a coarse
+// lattice, so that outlines often share a corner or run along each other.
+pub fn random_chart(edit rng: random.Rng, square: Square) -> Chart {
+  step = if rng.chance(0.5) { square.side / 10 } else { 1 }
+  var harbors = List<(Text, Text)>(), zones = List<(Text, Text)>()
+  for index in 0..rng.between(1, 3) {
+    harbors.push(("Harbor {index}", random_outline(edit rng, square, 0.25, step)))
+    _ = chart_of(harbors, zones) catch _ { _ = harbors.pop() }
+  }
+
+  var tries = rng.between(1, 4)
+  while tries > 0 or zones.is_empty() {
+    zones.push(("Zone {zones.size}", random_outline(edit rng, square, 0.6, step)))
+    _ = chart_of(harbors, zones) catch _ { _ = zones.pop() }
+    tries -= 1
+  }
+
+  chart_of(harbors, zones)
+}
+
+// `reach` is how far a corner may be from the middle, as a share of the square's side.
+fn random_outline(edit rng: random.Rng, square: Square, reach: F64, step: Int) -> Text {
+  count = if step == 1 and rng.chance(0.2) { 40 } else { rng.between(3, 7) }
+  (middle_x, middle_y) = (0.1 + rng.float() * 0.8, 0.1 + rng.float() * 0.8)
+  turn = if rng.chance(0.5) { tau } else { -tau }
+  var corners = List<Text>()
+  for at in 0..count {
+    angle = turn * (F64(at) + rng.float() * 0.8) / F64(count)
+    radius = reach * (0.3 + rng.float() * 0.7)
+    steps = F64(square.side / step)
+    x = square.left + step * rounded((middle_x + radius * angle.cos()).clamp(0.0, 1.0) * steps)
+    y = square.bottom + step * rounded((middle_y + radius * angle.sin()).clamp(0.0, 1.0) * steps)
+    corners.push("[{x}, {y}]")
+  }
+
+  "[{corners.join(", ")}]"
+}
+
+pub fn rounded(number: F64) -> Int { number.round().to_int() else panic("it's within the grid") }
 
 pub fn report_at(minute: Int, x: Coordinate, y: Coordinate = 0) -> Report {
   Report { time: minute * micros_a_minute, position: Point { x, y } }
