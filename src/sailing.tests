@@ -42,7 +42,8 @@ fn Trip.places_during(self, span: Span) -> List<Place> {
 }
 
 // A drawn trip has a random chart, cover and top speed, and may be in a far corner of the grid.
-type Setting = crooked | drawn
+// A trusting one is the same, except that its chart trusts some silences in harbor.
+type Setting = crooked | drawn | trusting
 
 fn trip_of(seed: Int, setting: Setting) -> Trip {
   var rng = random.new(seed)
@@ -59,7 +60,8 @@ fn trip_of(seed: Int, setting: Setting) -> Trip {
     Square { left: 100_000_000 - side, bottom: -100_000_000, side }
   }
 
-  chart = random_chart(edit rng, square)
+  trusted_minutes = if setting == :trusting { rng.between(1, 180) } else { 0 }
+  chart = random_chart(edit rng, square, trusted_minutes)
   var zones = List<Size>()
   for index in 0..chart.zones.size {
     if rng.chance(0.5) { zones.push(index) }
@@ -120,13 +122,30 @@ fn sail(edit rng: random.Rng, take boat: Boat, take chart: Chart, square: Square
   Trip { chart, boat: Boat { ..boat, reports }, course }
 }
 
-// Counts the minutes that the boat really spent wholly, and at least partly, in some places.
+// Whether the boat was out of a harbor at a moment when the chart takes it to have stayed there.
+// Rule 4 makes an exception for just these moments.
+fn Trip.has_slipped_out(self, sample: Sample) -> Bool {
+  if @chart.trusted_harbor_minutes == 0 { return false }
+
+  reports = @boat.reports
+  at = reports.partition_point(report => report.time <= sample.time)
+  (some(before), some(after)) = (reports.get(at - 1), reports.get(at)) else return false
+  if after.time - before.time > @chart.trusted_harbor_minutes * micros_a_minute { return false }
+
+  berth = @chart.place_at(before.position)
+  berth is :harbor(_) and @chart.place_at(after.position) == berth and sample.place != berth
+}
+
+// Counts the minutes that the boat really spent wholly in some places, and those that it spent at
+// least partly there other than by slipping out.
 fn Trip.real_minutes(self, is_within: fn(Place) -> Bool) -> (Int, Int) {
   var wholly = 0, partly = 0
   for start in period.start..period.end {
-    places = @places_during(Span { start, end: start + 1 })
-    if places.all(is_within) { wholly += 1 }
-    if places.any(is_within) { partly += 1 }
+    samples = @samples_during(Span { start, end: start + 1 })
+    if samples.all(sample => is_within(sample.place)) { wholly += 1 }
+    if samples.any(sample => is_within(sample.place) and not @has_slipped_out(sample)) {
+      partly += 1
+    }
   }
 
   (wholly, partly)
@@ -144,7 +163,9 @@ test "true reports are all kept, and the boat was always in a place that's calle
   chart = trip.chart
   expect track.of(trip.boat, chart).conflicts.is_empty()
   for stretch in timeline_of(trip.boat, chart).during(period) {
-    expect trip.places_during(stretch.span).all(place => stretch.places.has(place))
+    for sample in trip.samples_during(stretch.span) {
+      expect stretch.places.has(sample.place) or trip.has_slipped_out(sample)
+    }
   }
 }
 
@@ -189,6 +210,18 @@ test "each crossing, departure and arrival really happened within its window" (s
         and places[at..].has(call.harbor)
     }
   }
+}
+
+// Otherwise the tests above could pass on trips that try nothing.
+test "the random trips include charges, voyages, and boats that slip out" {
+  set_time_limit(120s)
+  trips = List.filled_by(40, seed => trip_of(seed, :trusting))
+  expect trips.any(trip => trip.course.any(sample => trip.has_slipped_out(sample)))
+  expect trips.any(trip => {
+    timeline = timeline_of(trip.boat, trip.chart)
+    statement.of(timeline, period, trip.boat.cover, trip.chart).outer_charge.amount > 0
+      and voyages.of(track.of(trip.boat, trip.chart).fixes, timeline).size > 2
+  })
 }
 
 type Split = Int where -60 <= it <= 120

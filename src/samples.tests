@@ -30,9 +30,12 @@ pub const chart_json = """
 pub fn sample_chart() -> Chart { chart.parse(chart_json) }
 
 // Makes a chart from its harbors and zones, each of which is a name and an outline in JSON.
-pub fn chart_of(harbors: [(Text, Text)], zones: [(Text, Text)]) -> Chart {
+pub fn chart_of(harbors: [(Text, Text)], zones: [(Text, Text)], trusted_minutes: Int = 0) -> Chart {
   rates = `"day_rate": 1440, "outer_hour_rate": 600`
-  chart.parse("\{{rates}, \"harbors\": [{entries(harbors)}], \"zones\": [{entries(zones)}]}")
+  trust = "\"trusted_harbor_minutes\": {trusted_minutes}"
+  chart.parse(
+    "\{{rates}, {trust}, \"harbors\": [{entries(harbors)}], \"zones\": [{entries(zones)}]}"
+  )
 }
 
 fn entries(areas: [(Text, Text)]) -> Text {
@@ -49,7 +52,7 @@ pub data Square { left: Int, bottom: Int, side: Int }
 // Draws up to three harbors and one to four zones. They may be concave, go around either way, and
 // have more corners than one group holds. On half of the charts the corners lie on a coarse
 // lattice, so that outlines often share a corner or run along each other.
-pub fn random_chart(edit rng: random.Rng, square: Square) -> Chart {
+pub fn random_chart(edit rng: random.Rng, square: Square, trusted_minutes: Int = 0) -> Chart {
   step = if rng.chance(0.5) { square.side / 10 } else { 1 }
   var harbors = List<(Text, Text)>(), zones = List<(Text, Text)>()
   for index in 0..rng.between(1, 3) {
@@ -64,7 +67,7 @@ pub fn random_chart(edit rng: random.Rng, square: Square) -> Chart {
     tries -= 1
   }
 
-  chart_of(harbors, zones)
+  chart_of(harbors, zones, trusted_minutes)
 }
 
 // `reach` is how far a corner may be from the middle, as a share of the square's side.

@@ -1,6 +1,6 @@
 import ./clock { Minute, end_minute, first_minute }
 import ./fleet { Report }
-import ./samples { boat_with, report_at, sample_chart, timeline_of }
+import ./samples { boat_with, chart_json, report_at, sample_chart, timeline_of }
 
 fn statement_of(reports: [Report], start: Minute, end: Minute, chart: Chart) -> Statement {
   boat = boat_with(reports)
@@ -42,6 +42,16 @@ test "the line between two insured zones isn't the edge of the insured area" {
   line = timeline_of(boat_with([report_at(0, 15_000), report_at(20, 25_000)]), sample)
   bill = of(line, Span { start: 0, end: 20 }, Cover { zones: [0, 1] }, sample)
   expect bill.outer_waters == Presence { certain: 0, possible: 0 }
+}
+
+test "a trip to outer waters during a trusted silence isn't seen, and is free" {
+  // The boat has time to go 30 km out, which is 10 km into Bank, and back.
+  reports = [report_at(0, 0), report_at(60, 0)]
+  expect statement_of(reports, 0, 60, sample_chart()).outer_waters.possible == 22
+
+  trusting = chart.parse(chart_json.replace(`"zones"`, `"trusted_harbor_minutes": 60, "zones"`))
+  bill = statement_of(reports, 0, 60, trusting)
+  expect (bill.harbor_minutes, bill.outer_waters.possible, bill.total()) == (60, 0, 0)
 }
 
 test "a boat with no reports has only unknown time, and pays nothing" {
