@@ -29,7 +29,9 @@ fn crooked_chart() -> Chart {
 
 // Where the boat really was. A trip has one of these for each second, and for each report.
 data Sample { time: Int, place: Place }
-data Trip { chart: Chart, boat: Boat, course: List<Sample> }
+
+// `kept` has the boat's reports that shouldn't be set aside.
+data Trip { chart: Chart, boat: Boat, course: List<Sample>, kept: List<Report> }
 
 // Includes the moment at which the span ends.
 fn Trip.samples_during(self, span: Span) -> [Sample] {
@@ -42,8 +44,9 @@ fn Trip.places_during(self, span: Span) -> List<Place> {
 }
 
 // A drawn trip has a random chart, cover and top speed, and may be in a far corner of the grid.
-// A trusting one is the same, except that its chart trusts some silences in harbor.
-type Setting = crooked | drawn | trusting
+// A trusting one is the same, except that its chart trusts some silences in harbor. A garbled
+// one has wrong reports as well.
+type Setting = crooked | drawn | trusting | garbled
 
 fn trip_of(seed: Int, setting: Setting) -> Trip {
   var rng = random.new(seed)
@@ -60,7 +63,7 @@ fn trip_of(seed: Int, setting: Setting) -> Trip {
     Square { left: 100_000_000 - side, bottom: -100_000_000, side }
   }
 
-  trusted_minutes = if setting == :trusting { rng.between(1, 180) } else { 0 }
+  trusted_minutes = if setting is :trusting | :garbled { rng.between(1, 180) } else { 0 }
   chart = random_chart(edit rng, square, trusted_minutes)
   var zones = List<Size>()
   for index in 0..chart.zones.size {
@@ -68,7 +71,26 @@ fn trip_of(seed: Int, setting: Setting) -> Trip {
   }
 
   boat = Boat { name: "Terna", top_speed: Knots.units(hundredths), cover: Cover { zones } }
-  sail(edit rng, boat, chart, square)
+  var trip = sail(edit rng, boat, chart, square)
+  if setting == :garbled { trip.add_wrong_reports(edit rng) }
+  trip
+}
+
+// Each wrong report is thousands of kilometres off, and takes the last true one that's left with
+// it.
+fn Trip.add_wrong_reports(edit self, edit rng: random.Rng) {
+  true_reports = replace(edit @kept, [])
+  for at, report in true_reports {
+    @kept.push(report)
+    end = true_reports.get(at + 1)?.time else report.time + micros_a_minute
+    while not @kept.is_empty() and report.time + 1 < end and rng.chance(0.25) {
+      position = Point { x: -rng.between(5_000_000, 100_000_000), y: 0 }
+      @boat.reports.push(Report { time: rng.between(report.time + 1, end - 1), position })
+      _ = @kept.pop()
+    }
+  }
+
+  rng.shuffle(edit @boat.reports)
 }
 
 // A position that isn't rounded to whole metres.
@@ -119,7 +141,7 @@ fn sail(edit rng: random.Rng, take boat: Boat, take chart: Chart, square: Square
     }
   }
 
-  Trip { chart, boat: Boat { ..boat, reports }, course }
+  Trip { chart, boat: Boat { ..boat, reports }, course, kept: reports }
 }
 
 // Whether the boat was out of a harbor at a moment when the chart takes it to have stayed there.
@@ -127,9 +149,8 @@ fn sail(edit rng: random.Rng, take boat: Boat, take chart: Chart, square: Square
 fn Trip.has_slipped_out(self, sample: Sample) -> Bool {
   if @chart.trusted_harbor_minutes == 0 { return false }
 
-  reports = @boat.reports
-  at = reports.partition_point(report => report.time <= sample.time)
-  (some(before), some(after)) = (reports.get(at - 1), reports.get(at)) else return false
+  at = @kept.partition_point(report => report.time <= sample.time)
+  (some(before), some(after)) = (@kept.get(at - 1), @kept.get(at)) else return false
   if after.time - before.time > @chart.trusted_harbor_minutes * micros_a_minute { return false }
 
   berth = @chart.place_at(before.position)
@@ -155,13 +176,15 @@ fn is_bounded(real: (Int, Int), bounds: Presence) -> Bool {
   bounds.certain <= real.0 and real.1 <= bounds.possible
 }
 
-test "true reports are all kept, and the boat was always in a place that's called possible" (
+test "the right reports are kept, and the boat was always in a place that's called possible" (
   seed: Int,
 ) {
   set_time_limit(120s)
   trip = trip_of(seed, each(Setting.all))
   chart = trip.chart
-  expect track.of(trip.boat, chart).conflicts.is_empty()
+  screened = track.of(trip.boat, chart)
+  expect screened.fixes.map(fix => fix.report) == trip.kept
+  expect screened.conflicts.size * 2 == trip.boat.reports.size - trip.kept.size
   for stretch in timeline_of(trip.boat, chart).during(period) {
     for sample in trip.samples_during(stretch.span) {
       expect stretch.places.has(sample.place) or trip.has_slipped_out(sample)
@@ -213,9 +236,10 @@ test "each crossing, departure and arrival really happened within its window" (s
 }
 
 // Otherwise the tests above could pass on trips that try nothing.
-test "the random trips include charges, voyages, and boats that slip out" {
+test "the random trips include charges, voyages, wrong reports and boats that slip out" {
   set_time_limit(120s)
-  trips = List.filled_by(40, seed => trip_of(seed, :trusting))
+  trips = List.filled_by(40, seed => trip_of(seed, :garbled))
+  expect trips.any(trip => 0 < trip.kept.size < trip.boat.reports.size)
   expect trips.any(trip => trip.course.any(sample => trip.has_slipped_out(sample)))
   expect trips.any(trip => {
     timeline = timeline_of(trip.boat, trip.chart)
