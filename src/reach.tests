@@ -1,5 +1,5 @@
 import random
-import ./samples { chart_of, rectangle, report_at, sample_chart }
+import ./samples { Square, chart_of, random_chart, rectangle, report_at, rounded, sample_chart }
 
 fn fix_on(chart: Chart, report: Report) -> Fix {
   Fix { report, place: chart.place_at(report.position) }
@@ -37,15 +37,22 @@ test "a boat passes through a zone that it never reported from" {
 }
 
 // A model that knows nothing of borders. For each point of a grid around the chart, it marks the
-// minutes in which a boat that makes 100 m a minute could be within `slack` metres of that point.
-fn marks_by_grid(chart: Chart, from: Report, to: Report, slack: F64) -> Set<(Place, Int)> {
+// minutes in which the boat could be within `slack` metres of that point, up to minute 40.
+fn marks_by_grid(chart: Chart, silence: Silence, knots: TopSpeed, slack: F64) -> Set<(Place, Int)> {
   var marks = Set<(Place, Int)>()
   for x in -100..=1100 by 20 {
     for y in -100..=1100 by 20 {
-      out = F64(x - from.position.x).hypot(F64(y - from.position.y)) - slack
-      back = F64(x - to.position.x).hypot(F64(y - to.position.y)) - slack
-      earliest = F64(from.time) / 1e6 + max(out, 0.0) * 3600.0 / (3.24 * 1852.0)
-      latest = F64(to.time) / 1e6 - max(back, 0.0) * 3600.0 / (3.24 * 1852.0)
+      var earliest = -F64.infinity(), latest = F64.infinity()
+      if silence.from?.report is some(from) {
+        out = F64(x - from.position.x).hypot(F64(y - from.position.y)) - slack
+        earliest = F64(from.time) / 1e6 + max(out, 0.0) * 3600.0 / (F64(knots) * 1852.0)
+      }
+
+      if silence.to?.report is some(to) {
+        back = F64(x - to.position.x).hypot(F64(y - to.position.y)) - slack
+        latest = F64(to.time) / 1e6 - max(back, 0.0) * 3600.0 / (F64(knots) * 1852.0)
+      }
+
       if earliest > latest { continue }
       place = chart.place_at(Point { x, y })
       for minute in 0..40 {
@@ -61,6 +68,27 @@ fn marks_by_grid(chart: Chart, from: Report, to: Report, slack: F64) -> Set<(Pla
 
 fn random_point(edit rng: random.Rng) -> Point { Point { x: rng.below(1001), y: rng.below(1001) } }
 
+fn marks_by_chances(chart: Chart, silence: Silence, knots: TopSpeed) -> Set<(Place, Int)> {
+  var marks = Set<(Place, Int)>()
+  for chance in chances(silence, knots, chart) {
+    for minute in max(chance.span.start, 0)..min(chance.span.end, 40) {
+      marks.add((chance.place, minute))
+    }
+  }
+
+  marks
+}
+
+// At 3.24 knots or more, it's over within 40 minutes.
+fn random_silence(edit rng: random.Rng, knots: TopSpeed, chart: Chart) -> Silence {
+  (start, end) = (random_point(edit rng), random_point(edit rng))
+  needed = rounded((start.metres_to(end) * 3600.0 / (F64(knots) * 1852.0)).ceil())
+  spare = 1 + rng.below(1 << rng.below(11))
+  from = Report { time: rng.below(micros_a_minute), position: start }
+  to = Report { time: from.time + (needed + spare) * 1_000_000, position: end }
+  Silence { from: fix_on(chart, from), to: fix_on(chart, to) }
+}
+
 test "the chances agree with a search of the whole grid" (seed: Int) {
   set_time_limit(120s)
   crooked = chart_of(
@@ -72,18 +100,22 @@ test "the chances agree with a search of the whole grid" (seed: Int) {
   )
 
   var rng = random.new(seed)
-  (start, end) = (random_point(edit rng), random_point(edit rng))
-  needed = (start.metres_to(end) * 0.6).ceil().to_int() else panic("it's small")
-  spare = 1 + rng.below(1 << rng.below(11))
-  from = Report { time: rng.below(micros_a_minute), position: start }
-  to = Report { time: from.time + (needed + spare) * 1_000_000, position: end }
+  knots: TopSpeed = each(3.24, 11.5)
+  silence = random_silence(edit rng, knots, crooked)
+  found = marks_by_chances(crooked, silence, knots)
+  expect found.has_all(marks_by_grid(crooked, silence, knots, 0.0))
+  expect marks_by_grid(crooked, silence, knots, 45.0).has_all(found)
+}
 
-  var found = Set<(Place, Int)>()
-  silence = Silence { from: fix_on(crooked, from), to: fix_on(crooked, to) }
-  for chance in chances(silence, 3.24, crooked) {
-    for minute in chance.span.start..chance.span.end { found.add((chance.place, minute)) }
+// A random chart may have slivers that the grid misses, so this doesn't look for needless chances.
+test "on any chart, the chances have every place that a search of the grid finds" (seed: Int) {
+  set_time_limit(120s)
+  var rng = random.new(seed)
+  drawn = random_chart(edit rng, Square { left: 0, bottom: 0, side: 1000 })
+  knots: TopSpeed = each(3.24, 11.5)
+  between = random_silence(edit rng, knots, drawn)
+  for silence in [between, Silence { ..between, from: none }, Silence { ..between, to: none }] {
+    expect marks_by_chances(drawn, silence, knots)
+      .has_all(marks_by_grid(drawn, silence, knots, 0.0))
   }
-
-  expect found.has_all(marks_by_grid(crooked, from, to, 0.0))
-  expect marks_by_grid(crooked, from, to, 45.0).has_all(found)
 }
