@@ -16,6 +16,7 @@ pub type Minute = Int where first_minute <= it <= end_minute
 pub data Span { start: Minute, end: Minute } where start <= end
 
 pub fn Span.minutes(self) -> Int { @end - @start }
+pub spec fn Span.has(self, minute: Int) -> Bool { @start <= minute < @end }
 
 // Returns the part of this span that's within `period`, or none if there's no such part. A span of
 // no minutes is a moment, and belongs to the period that goes on from it.

@@ -20,6 +20,10 @@ pub data Silence { from: Fix?, to: Fix? }
 // The boat could have been in this place at some point in each of these minutes.
 pub data Chance { place: Place, span: Span }
 
+pub spec fn is_possible(chances: [Chance], place: Place, minute: Int) -> Bool {
+  any chance in chances { chance.place == place and chance.span.has(minute) }
+}
+
 // Includes the minutes that are only partly silent.
 pub fn Silence.span(self) -> Span {
   Span {

@@ -1,8 +1,10 @@
 // The places that a boat could have been in, for every minute of the calendar.
+part proofs/timeline
+
 import ./chart { Chart, Place }
 import ./clock { Minute, Span, end_minute, first_minute }
 import ./fleet { TopSpeed }
-import ./reach { Chance, Silence }
+import ./reach { Chance, Silence, is_possible }
 import ./track { Fix }
 
 // A boat is always somewhere. With no places, anything at all would count as certain.
@@ -19,9 +21,37 @@ pub type Timeline { pub readonly stretches: List<Stretch> }
   claim @stretches[@stretches.size - 1].span.end == end_minute
   claim every at in 1..@stretches.size { @stretches[at - 1].span.end == @stretches[at].span.start }
 
+// The places that the boat could have been in during one minute.
+pub spec fn Timeline.places_at(self, minute: Int) -> [Place] {
+  at = @stretches.find_where(stretch => stretch.span.has(minute)) else return []
+  @stretches[at].places
+}
+
+// The last silence, at `fixes.size`, has no fix after it.
+pub spec fn silence_before(at: Int, fixes: [Fix]) -> Silence {
+  Silence { from: fixes.get(at - 1), to: fixes.get(at) }
+}
+
 pub fn of(fixes: [Fix], top_speed: TopSpeed, chart: Chart) -> Timeline {
+  // Each minute has the place of every chance that it's in, from any silence, and no other place.
+  claim every minute in first_minute..end_minute {
+    every place: Place {
+      result.places_at(minute).has(place) == any at in 0..=fixes.size {
+        is_possible(reach.chances(silence_before(at, fixes), top_speed, chart), place, minute)
+      }
+    }
+  }
+
   var chances = List<Chance>()
-  for at in 0..=fixes.size {
+  for at in 0..fixes.size + 1 {
+    invariant every minute in first_minute..end_minute {
+      every place: Place {
+        is_possible(chances, place, minute) == any done in 0..at {
+          is_possible(reach.chances(silence_before(done, fixes), top_speed, chart), place, minute)
+        }
+      }
+    }
+
     silence = Silence { from: fixes.get(at - 1), to: fixes.get(at) }
     chances.append(reach.chances(silence, top_speed, chart))
   }
@@ -32,15 +62,35 @@ pub fn of(fixes: [Fix], top_speed: TopSpeed, chart: Chart) -> Timeline {
 data Event { minute: Minute, place: Place, is_start: Bool }
 
 fn from_chances(chances: [Chance]) -> Timeline {
+  // Each minute has the place of every chance that it's in, and no other.
+  claim every minute in first_minute..end_minute {
+    every place: Place {
+      result.places_at(minute).has(place) == is_possible(chances, place, minute)
+    }
+  }
+
   // The sort is stable, so starts stay ahead of ends, and chances that meet make one stretch.
   var events = chances.map(it => Event { minute: it.span.start, place: it.place, is_start: true })
     + chances.map(it => Event { minute: it.span.end, place: it.place, is_start: false })
+  spec unsorted = events
   events.sort_by_int(event => event.minute)
+  prove tallies(events, chances) by { events_tally(unsorted, events, chances) }
 
   var stretches = List<Stretch>(), start: Minute = first_minute
   var open_chances = Map<Place, Int>()
-  for event in events {
+  proof between_events(events, 0, open_chances.keys(), chances)
+  for at, event in events {
+    invariant every place: Place { (open_chances.get(place) else 0) == net(events[..at], place) }
+    invariant every place: Place { open_chances.get(place) != 0 }
+    invariant every stretch in stretches {
+      is_right(stretch.places, stretch.span.start, stretch.span.end, chances)
+    }
+
+    invariant start <= next_minute(events, at)
+    invariant is_right(open_chances.keys(), start, next_minute(events, at), chances)
+
     if event.minute == end_minute { break }
+    spec was_open = open_chances.keys()
     before = open_chances.get(event.place) else 0
     after = if event.is_start { before + 1 } else { before - 1 }
     if (before == 0 or after == 0) and start < event.minute {
@@ -57,10 +107,28 @@ fn from_chances(chances: [Chance]) -> Timeline {
     } else {
       open_chances[event.place] = after
     }
+
+    prove every place: Place {
+      (open_chances.get(place) else 0) == net(events[..at + 1], place)
+    }
+
+    prove every place: Place {
+      open_chances.keys().has(place) == (net(events[..at + 1], place) != 0)
+    }
+
+    prove is_right(open_chances.keys(), event.minute, next_minute(events, at + 1), chances) by {
+      between_events(events, at + 1, open_chances.keys(), chances)
+    }
+
+    prove if before != 0 and after != 0 {
+      every place: Place { open_chances.keys().has(place) == was_open.has(place) }
+    }
   }
 
   stretches.push(Stretch { span: Span { start, end: end_minute }, places: open_chances.keys() })
-  Timeline { stretches }
+  timeline = Timeline { stretches }
+  proof is_right_throughout(timeline, chances)
+  timeline
 }
 
 // Returns the stretches that overlap `period`, cut to fit it.
