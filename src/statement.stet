@@ -1,4 +1,6 @@
 // Adds up a boat's time over a period, and what it's charged for that.
+part promises, proofs/statement
+
 import ./chart { Chart, Kroner, Place, Rate }
 import ./clock { Span, minutes_a_day }
 import ./fleet { Cover }
@@ -27,53 +29,91 @@ pub type Statement {
   claim @harbor_minutes + @sea_minutes + @unknown_minutes == @period.end - @period.start
 
 pub fn of(timeline: Timeline, period: Span, cover: Cover, chart: Chart) -> Statement {
-  // Outer waters cost their rate for the minutes in which the boat can't have been anywhere else.
-  claim result.outer_charge.amount.units
-    == chart.tariff.outer_hour_rate.units * minutes_only_outside(timeline.during(period), cover)
-      / 60
-
-  // If at each minute the boat may have been in harbor or in insured waters, it pays nothing for
-  // outer waters, nor for any zone that it isn't insured for.
-  claim if every stretch in timeline.stretches {
-    if stretch.span.start < period.end and period.start < stretch.span.end {
-      may_be_covered(stretch, cover)
-    }
-  } {
-    result.outer_charge.amount == 0
-      and every index, line in result.zones { cover.zones.has(index) or line.charge.amount == 0 }
+  // Each figure counts single minutes of the timeline, and each charge is for the certain ones.
+  claim result.period == period and result.zones.size == chart.zones.size
+  claim result.harbor_minutes == certain_minutes(timeline, period, :harbors)
+  claim result.sea_minutes == certain_minutes(timeline, period, :sea)
+  claim is_presence(result.open_sea, timeline, period, :only(:open_sea))
+  claim is_presence(result.outer_waters, timeline, period, :outside(cover))
+  claim is_charge(result.sea_charge, result.sea_minutes, chart.tariff.day_rate, 24 * 60)
+  claim is_charge(
+    result.outer_charge,
+    result.outer_waters.certain,
+    chart.tariff.outer_hour_rate,
+    60,
+  )
+  claim every index, line in result.zones {
+    is_presence(line.presence, timeline, period, :only(:zone(index)))
+      and is_charge(line.charge, line.presence.certain, chart.zones[index].hour_rate, 60)
   }
 
   stretches = timeline.during(period)
+  proof counts_waters(timeline, stretches, period)
+  harbor_minutes = minutes_where(stretches, stretch => status(stretch) == :harbor)
   sea_minutes = minutes_where(stretches, stretch => status(stretch) == :sea)
+  open_sea = presence(stretches, place => place is :open_sea)
   outer_waters = presence(stretches, place => cover.is_outer(place))
+  prove harbor_minutes == certain_in(stretches, :harbors)
+  prove sea_minutes == certain_in(stretches, :sea)
+  prove open_sea.certain == certain_in(stretches, :only(:open_sea))
+  prove open_sea.possible == possible_in(stretches, :only(:open_sea))
+  prove outer_waters.certain == certain_in(stretches, :outside(cover))
+  prove outer_waters.possible == possible_in(stretches, :outside(cover))
   Statement {
     period,
-    harbor_minutes: minutes_where(stretches, stretch => status(stretch) == :harbor),
+    harbor_minutes,
     sea_minutes,
     unknown_minutes: minutes_where(stretches, stretch => status(stretch) == :unknown),
     zones: List.filled_by(
       chart.zones.size,
       index => zone_line(stretches, index, chart.zones[index].hour_rate),
     ),
-    open_sea: presence(stretches, place => place is :open_sea),
+    open_sea,
     outer_waters,
     sea_charge: charge(sea_minutes, chart.tariff.day_rate, minutes_a_day),
     outer_charge: charge(outer_waters.certain, chart.tariff.outer_hour_rate, 60),
   }
 }
 
-spec fn may_be_covered(stretch: Stretch, cover: Cover) -> Bool {
-  any place in stretch.places {
-    place is :harbor(_) or (place is :zone(index) and cover.zones.has(index))
+// The parts of the grid that a statement gives hours for.
+type Waters = harbors | sea | outside(Cover) | only(Place)
+
+spec fn Waters.has(self, place: Place) -> Bool {
+  match self {
+    :harbors => place is :harbor(_)
+    :sea => place is not :harbor(_)
+    :outside(cover) => place is :open_sea or (place is :zone(index) and not cover.zones.has(index))
+    :only(one) => place == one
   }
 }
 
-spec fn minutes_only_outside(stretches: [Stretch], cover: Cover) -> Int {
-  stretches.sum(stretch => if may_be_covered(stretch, cover) {
-    0
-  } else {
-    stretch.span.end - stretch.span.start
-  })
+spec fn is_certain(places: [Place], waters: Waters) -> Bool {
+  every place in places { waters.has(place) }
+}
+
+spec fn may_be(places: [Place], waters: Waters) -> Bool {
+  any place in places { waters.has(place) }
+}
+
+spec fn certain_minutes(timeline: Timeline, period: Span, waters: Waters) -> Int {
+  range_list(period.start, period.end)
+    .count(minute => is_certain(timeline.places_at(minute), waters))
+}
+
+spec fn possible_minutes(timeline: Timeline, period: Span, waters: Waters) -> Int {
+  range_list(period.start, period.end).count(minute => may_be(timeline.places_at(minute), waters))
+}
+
+spec fn is_presence(shown: Presence, timeline: Timeline, period: Span, waters: Waters) -> Bool {
+  shown.certain == certain_minutes(timeline, period, waters)
+    and shown.possible == possible_minutes(timeline, period, waters)
+}
+
+spec fn is_charge(shown: Charge, minutes: Int, rate: Rate, minutes_per_unit: Int) -> Bool {
+  shown.minutes == minutes
+    and shown.rate == rate
+    and minutes_per_unit > 0
+    and shown.amount.units == rate.units * minutes / minutes_per_unit
 }
 
 type Status = harbor | sea | unknown
@@ -95,6 +135,10 @@ fn presence(stretches: [Stretch], is_within: fn(Place) -> Bool) -> Presence {
 }
 
 fn zone_line(stretches: [Stretch], index: Size, hour_rate: Rate) -> ZoneLine {
+  claim result.presence.certain == certain_in(stretches, :only(:zone(index)))
+  claim result.presence.possible == possible_in(stretches, :only(:zone(index)))
+  claim is_charge(result.charge, result.presence.certain, hour_rate, 60)
+
   in_zone = presence(stretches, place => place == :zone(index))
   ZoneLine { presence: in_zone, charge: charge(in_zone.certain, hour_rate, 60) }
 }
@@ -102,10 +146,16 @@ fn zone_line(stretches: [Stretch], index: Size, hour_rate: Rate) -> ZoneLine {
 // Rounding is in the member's favor.
 fn charge(minutes: Int, rate: Rate, minutes_per_unit: Int) -> Charge {
   require minutes_per_unit > 0
+  claim is_charge(result, minutes, rate, minutes_per_unit)
 
   Charge { minutes, rate, amount: (rate * minutes).div(minutes_per_unit, :down) }
 }
 
 pub fn Statement.total(self) -> Kroner {
+  claim result.units
+    == @sea_charge.amount.units
+      + @zones.sum(line => line.charge.amount.units)
+      + @outer_charge.amount.units
+
   @sea_charge.amount + @zones.sum(line => line.charge.amount) + @outer_charge.amount
 }

@@ -131,6 +131,15 @@ fn from_chances(chances: [Chance]) -> Timeline {
   timeline
 }
 
+pub spec fn Timeline.is_cut_into(self, parts: [Stretch], start: Int, end: Int) -> Bool {
+  (parts.first()?.span.start else end) == start
+    and (parts.last()?.span.end else start) == end
+    and every at in 1..parts.size { parts[at - 1].span.end == parts[at].span.start }
+    and every part in parts {
+      every minute in part.span.start..part.span.end { @places_at(minute) == part.places }
+    }
+}
+
 // Returns the stretches that overlap `period`, cut to fit it.
 pub fn Timeline.during(self, period: Span) -> List<Stretch> {
   claim result.sum(stretch => stretch.span.minutes()) == period.minutes()
@@ -142,9 +151,15 @@ pub fn Timeline.during(self, period: Span) -> List<Stretch> {
     }
   }
 
+  // The parts follow each other through the period, and each has its own minutes' places.
+  claim @is_cut_into(result, period.start, period.end)
+
   var found = List<Stretch>(), start = period.start
   var at = @stretches.partition_point(stretch => stretch.span.end <= period.start)
   while start < period.end {
+    invariant @is_cut_into(found, period.start, start)
+
+    proof has_stretch_places(self, at)
     end = min(@stretches[at].span.end, period.end)
     found.push(Stretch { span: Span { start, end }, places: @stretches[at].places })
     start = end

@@ -102,3 +102,24 @@ proof fn is_right_throughout(timeline: Timeline, chances: [Chance]) {
     some_stretch_has(timeline, minute, timeline.stretches.size - 1)
   }
 }
+
+proof fn ends_before(timeline: Timeline, earlier: Int, later: Int) {
+  require 0 <= earlier < later < timeline.stretches.size
+  claim timeline.stretches[earlier].span.end <= timeline.stretches[later].span.start
+  decreases later
+
+  if earlier < later - 1 { ends_before(timeline, earlier, later - 1) }
+}
+
+proof fn has_stretch_places(timeline: Timeline, at: Int) {
+  require 0 <= at < timeline.stretches.size
+  claim every minute in timeline.stretches[at].span.start..timeline.stretches[at].span.end {
+    timeline.places_at(minute) == timeline.stretches[at].places
+  }
+
+  prove every earlier in 0..at {
+    timeline.stretches[earlier].span.end <= timeline.stretches[at].span.start
+  } by {
+    ends_before(timeline, earlier, at)
+  }
+}

@@ -1,0 +1,50 @@
+// Why adding up whole stretches gives the same figures as counting single minutes.
+part of statement
+
+proof fn counts_minutes(
+  timeline: Timeline,
+  parts: [Stretch],
+  start: Int,
+  end: Int,
+  is_counted: fn([Place]) -> Bool,
+) {
+  require timeline.is_cut_into(parts, start, end)
+  claim start <= end
+  claim range_list(start, end).count(minute => is_counted(timeline.places_at(minute)))
+    == parts.sum(part => if is_counted(part.places) { part.span.end - part.span.start } else { 0 })
+  decreases parts.size
+
+  if parts.last() is some(last) {
+    counts_minutes(timeline, parts[..parts.size - 1], start, last.span.start, is_counted)
+    range_list_join(start, last.span.start, end)
+    prove range_list(last.span.start, end).count(minute => is_counted(timeline.places_at(minute)))
+      == if is_counted(last.places) { end - last.span.start } else { 0 }
+  }
+}
+
+spec fn certain_in(parts: [Stretch], waters: Waters) -> Int {
+  parts.sum(part => if is_certain(part.places, waters) {
+    part.span.end - part.span.start
+  } else {
+    0
+  })
+}
+
+spec fn possible_in(parts: [Stretch], waters: Waters) -> Int {
+  parts.sum(part => if may_be(part.places, waters) { part.span.end - part.span.start } else { 0 })
+}
+
+proof fn counts_waters(timeline: Timeline, parts: [Stretch], period: Span) {
+  require timeline.is_cut_into(parts, period.start, period.end)
+  claim every waters: Waters {
+    certain_minutes(timeline, period, waters) == certain_in(parts, waters)
+  } by {
+    counts_minutes(timeline, parts, period.start, period.end, places => is_certain(places, waters))
+  }
+
+  claim every waters: Waters {
+    possible_minutes(timeline, period, waters) == possible_in(parts, waters)
+  } by {
+    counts_minutes(timeline, parts, period.start, period.end, places => may_be(places, waters))
+  }
+}
