@@ -20,3 +20,43 @@ pub proof fn possibility_is_free(
   claim bill.outer_charge.amount == 0
   claim every index, line in bill.zones { cover.zones.has(index) or line.charge.amount == 0 }
 }
+
+// `course` has a place for each minute of the period, and the timeline allows each of them.
+spec fn could_sail(course: [Place], timeline: Timeline, period: Span) -> Bool {
+  course.size == period.end - period.start
+    and every at, place in course { timeline.places_at(period.start + at).has(place) }
+}
+
+spec fn is_between(bounds: Presence, minutes: Int) -> Bool {
+  bounds.certain <= minutes <= bounds.possible
+}
+
+// Whichever of the possible courses the boat sailed, its time in any waters is within the bounds,
+// and it's charged for no more minutes than it spent there.
+pub proof fn bounds_any_course(
+  bill: Statement,
+  timeline: Timeline,
+  period: Span,
+  cover: Cover,
+  chart: Chart,
+  course: [Place],
+) {
+  require bill == of(timeline, period, cover, chart), could_sail(course, timeline, period)
+
+  claim bill.harbor_minutes <= course.count(place => place is :harbor(_))
+  claim bill.sea_charge.minutes <= course.count(place => place is not :harbor(_))
+  claim is_between(bill.open_sea, course.count(place => place is :open_sea))
+  claim is_between(bill.outer_waters, course.count(place => cover.is_outer(place)))
+  claim bill.outer_charge.minutes <= course.count(place => cover.is_outer(place))
+  claim every index, line in bill.zones {
+    is_between(line.presence, course.count(place => place == :zone(index)))
+      and line.charge.minutes <= course.count(place => place == :zone(index))
+  } by {
+    bounds_waters(timeline, period, course, :only(:zone(index)))
+  }
+
+  bounds_waters(timeline, period, course, :harbors)
+  bounds_waters(timeline, period, course, :sea)
+  bounds_waters(timeline, period, course, :only(:open_sea))
+  bounds_waters(timeline, period, course, :outside(cover))
+}

@@ -48,3 +48,20 @@ proof fn counts_waters(timeline: Timeline, parts: [Stretch], period: Span) {
     counts_minutes(timeline, parts, period.start, period.end, places => may_be(places, waters))
   }
 }
+
+proof fn bounds_waters(timeline: Timeline, period: Span, course: [Place], waters: Waters) {
+  require could_sail(course, timeline, period)
+  claim certain_minutes(timeline, period, waters) <= course.count(place => waters.has(place))
+  claim course.count(place => waters.has(place)) <= possible_minutes(timeline, period, waters)
+  decreases course.size
+
+  if course.last() is some(last) {
+    bounds_waters(
+      timeline,
+      Span { ..period, end: period.end - 1 },
+      course[..course.size - 1],
+      waters,
+    )
+    prove timeline.places_at(period.end - 1).has(last)
+  }
+}
