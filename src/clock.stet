@@ -28,6 +28,10 @@ pub fn Span.within(self, period: Span) -> Span? {
 pub fn Span.of_days(first: time.Date, last: time.Date) -> Span {
   require first.day_number() <= last.day_number()
 
+  // It runs from midnight to midnight, so the period that starts the next day starts where it ends.
+  claim result.start == first.day_number() * 24 * 60
+  claim result.end == last.day_number() * 24 * 60 + 24 * 60
+
   Span { start: first.day_number() * minutes_a_day, end: (last.day_number() + 1) * minutes_a_day }
 }
 

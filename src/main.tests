@@ -103,6 +103,29 @@ test "every boat gets a statement, even one that never reported" with scenarios 
   })
 }
 
+// Returns the figures that a statement prints as hours, in minutes and in the order that it has
+// them.
+fn printed_minutes(first_day: Str, last_day: Str) -> List<Int> {
+  outcome = run_command("statement {inputs} --from {first_day} --to {last_day} --boat Terna")
+  outcome.stdout.words().filter_map(word => {
+    (hours, minutes) = word.cut(':')
+    (try hours.to_int()) * 60 + (try (try minutes).to_int())
+  })
+}
+
+test "a trip over midnight is split between two days' statements" with scenarios {
+  // With these offsets, midnight falls in the harbor, on the way out, in Bank and on the way in.
+  offset = each("+06:00", "+06:10", "+06:45", "+07:35")
+  with_tool(() => {
+    write_file("reports.csv", reports_csv.replace("Z,", "{offset},"))
+    first = printed_minutes("2027-01-03", "2027-01-03")
+    second = printed_minutes("2027-01-04", "2027-01-04")
+    both = printed_minutes("2027-01-03", "2027-01-04")
+    expect both == List.filled_by(first.size, at => first[at] + second[at])
+    expect both[..3].sum() == 2 * 1440 and both.last_items(3) == [93, 40, 40]
+  })
+}
+
 test "reports that contradict each other are listed, and the exit code says so" with scenarios {
   with_tool(() => {
     write_file("more.csv", "boat,time,x,y\nTerna,2027-01-04T06:41:30Z,900000,0\n")

@@ -60,3 +60,44 @@ pub proof fn bounds_any_course(
   bounds_waters(timeline, period, course, :only(:open_sea))
   bounds_waters(timeline, period, course, :outside(cover))
 }
+
+// Rounding each part down can save the member one øre, and never costs them any.
+spec fn is_split(whole: Charge, first: Charge, second: Charge) -> Bool {
+  first.minutes + second.minutes == whole.minutes
+    and 0 <= whole.amount.units - first.amount.units - second.amount.units <= 1
+}
+
+// No minute is charged twice, or lost, when a period is split into two statements.
+pub proof fn splitting_keeps_every_minute(
+  whole: Statement,
+  first: Statement,
+  second: Statement,
+  timeline: Timeline,
+  cover: Cover,
+  chart: Chart,
+) {
+  require whole == of(timeline, whole.period, cover, chart)
+  require first == of(timeline, first.period, cover, chart)
+  require second == of(timeline, second.period, cover, chart)
+  require first.period.start == whole.period.start,
+    first.period.end == second.period.start,
+    second.period.end == whole.period.end
+
+  claim first.harbor_minutes + second.harbor_minutes == whole.harbor_minutes
+  claim first.sea_minutes + second.sea_minutes == whole.sea_minutes
+  claim first.unknown_minutes + second.unknown_minutes == whole.unknown_minutes
+  claim is_split(whole.sea_charge, first.sea_charge, second.sea_charge)
+  claim is_split(whole.outer_charge, first.outer_charge, second.outer_charge)
+  claim every index, line in whole.zones {
+    is_split(line.charge, first.zones[index].charge, second.zones[index].charge)
+  } by {
+    splits_minutes(timeline, whole.period, first.period, second.period, :only(:zone(index)))
+    splits_charge(line.charge, first.zones[index].charge, second.zones[index].charge, 60)
+  }
+
+  splits_minutes(timeline, whole.period, first.period, second.period, :harbors)
+  splits_minutes(timeline, whole.period, first.period, second.period, :sea)
+  splits_minutes(timeline, whole.period, first.period, second.period, :outside(cover))
+  splits_charge(whole.sea_charge, first.sea_charge, second.sea_charge, 1440)
+  splits_charge(whole.outer_charge, first.outer_charge, second.outer_charge, 60)
+}

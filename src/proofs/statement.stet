@@ -65,3 +65,25 @@ proof fn bounds_waters(timeline: Timeline, period: Span, course: [Place], waters
     prove timeline.places_at(period.end - 1).has(last)
   }
 }
+
+proof fn splits_minutes(
+  timeline: Timeline,
+  whole: Span,
+  first: Span,
+  second: Span,
+  waters: Waters,
+) {
+  require first.start == whole.start, first.end == second.start, second.end == whole.end
+  claim certain_minutes(timeline, whole, waters)
+    == certain_minutes(timeline, first, waters) + certain_minutes(timeline, second, waters)
+
+  range_list_join(whole.start, first.end, whole.end)
+}
+
+proof fn splits_charge(whole: Charge, first: Charge, second: Charge, minutes_per_unit: Int) {
+  require first.minutes >= 0, second.minutes >= 0
+  require is_charge(first, first.minutes, whole.rate, minutes_per_unit)
+  require is_charge(second, second.minutes, whole.rate, minutes_per_unit)
+  require is_charge(whole, first.minutes + second.minutes, whole.rate, minutes_per_unit)
+  claim is_split(whole, first, second)
+}
