@@ -19,7 +19,7 @@
    possible hours. A trusted silence counts as time in harbor, so a boat that slips out and back
    during one isn't seen, and isn't charged.
 5. A track never has a step that the boat couldn't have sailed, and no report is dropped without a
-   word.
+   word: one that's set aside is listed in every period that its silence reaches into.
 6. No minute is charged twice, or lost, when a period is split into two statements.
 
 ## Other rules that a user would notice
@@ -29,7 +29,7 @@
 - Top speed also bounds a boat before its first report and after its last, so one last seen far out
   is charged until it could have got back.
 - If a report is too far from the last one kept (by over 2 m), both are set aside, since either may
-  be wrong. They're listed if they fall in a silence that reaches into the period.
+  be wrong.
 - A report that's sent twice counts once. A time is taken as exact, to the microsecond.
 - A row that can't be read, or names an unknown boat or zone, stops the whole run.
 - A boat has to be insured for at least one zone. One with no reports has only unknown time.

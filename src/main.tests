@@ -141,6 +141,30 @@ test "reports that contradict each other are listed, and the exit code says so" 
   })
 }
 
+test "each command lists every pair that was set aside, under its own boat" with scenarios {
+  // Måken's pair is on the next day, but in a silence that reaches into this one.
+  wrong = """
+    boat,time,x,y
+    Terna,2027-01-04T06:41Z,900000,0
+    Terna,2027-01-04T07:51Z,0,-900000
+    Måken,2027-01-05T12:00Z,0,0
+    Måken,2027-01-05T12:00Z,0,900
+    """
+  ternas = """
+    Reports set aside, since the boat can't have sailed between them:
+    2027-01-04 06:40:00  [35500, 0]  2027-01-04 06:41:00  [900000, 0]
+    2027-01-04 07:50:00  [0, 40000]  2027-01-04 07:51:00  [0, -900000]
+    """
+  command = each(CommandName.all)
+  with_tool(() => {
+    write_file("wrong.csv", wrong)
+    outcome = run_command("{command.name} wrong.csv {one_day}")
+    expect outcome.exit_code == 1 and outcome.stderr.contains(": 6 reports were set aside")
+    expect outcome.stdout.contains("\n\n{ternas}\n\n\nMåken, ")
+    expect outcome.stdout.ends_with("2027-01-05 12:00:00  [0, 0]  2027-01-05 12:00:00  [0, 900]\n")
+  })
+}
+
 test "a fraction of a second can make insured waters possible" with scenarios {
   // The boat is 500 m outside Coast, and near its top speed. With the fraction, it could have been
   // inside from 6.4 to 53.6 minutes past.

@@ -13,7 +13,11 @@ pub data Fix { report: Report, place: Place }
 // Two reports that the boat couldn't have sailed between.
 pub data Conflict { earlier: Report, later: Report }
 
-pub data Track { fixes: List<Fix>, conflicts: List<Conflict> }
+pub type Track { pub readonly fixes: List<Fix>, pub readonly conflicts: List<Conflict> }
+  claim every later in 0..@fixes.size {
+    every earlier in 0..later { @fixes[earlier].report.time <= @fixes[later].report.time }
+  }
+  claim every conflict in @conflicts { conflict.earlier.time <= conflict.later.time }
 
 // Two fixes in a row from the same harbor are at most a move between its berths.
 pub fn is_berth_move(from: Fix, to: Fix) -> Bool {
@@ -29,15 +33,37 @@ fn can_sail(speed: TopSpeed, from: Report, to: Report) -> Bool {
 }
 
 pub fn of(boat: Boat, chart: Chart) -> Track {
+  // The track has just the boat's reports, each of which is used or named in a conflict.
+  claim every report: Report {
+    boat.reports.has(report) == (uses_of(report, result.fixes, result.conflicts) > 0)
+  }
+
+  claim every at in 1..result.fixes.size {
+    can_sail(boat.top_speed, result.fixes[at - 1].report, result.fixes[at].report)
+  }
+
+  claim every conflict in result.conflicts {
+    not can_sail(boat.top_speed, conflict.earlier, conflict.later)
+  }
+
+  claim every fix in result.fixes { fix.place == chart.place_at(fix.report.position) }
+
   // The position breaks ties, so that the order of the files and their lines never matters.
   var reports =
     boat.reports.sorted_by(report => (report.time, report.position.x, report.position.y))
   reports.dedup()
+  prove every report: Report { boat.reports.has(report) == reports.has(report) }
+  prove every report: Report { reports.has(report) == (reports.count_of(report) > 0) }
   screen(reports, boat.top_speed, chart)
 }
 
 // Nothing says which report of a conflict is the wrong one, so neither is kept.
 fn screen(reports: [Report], speed: TopSpeed, chart: Chart) -> Track {
+  proved require every later in 0..reports.size {
+    every earlier in 0..later { reports[earlier].time <= reports[later].time }
+  }
+
+  claim every fix in result.fixes { fix.place == chart.place_at(fix.report.position) }
   claim every at in 1..result.fixes.size {
     can_sail(speed, result.fixes[at - 1].report, result.fixes[at].report)
   }
@@ -73,8 +99,23 @@ spec fn uses_of(report: Report, fixes: [Fix], conflicts: [Conflict]) -> Int {
     + conflicts.count(conflict => conflict.later == report)
 }
 
+// Whether a fix lies between `period` and all the times from `first` to `last`.
+spec fn Track.is_cut_off(self, first: Int, last: Int, period: Span) -> Bool {
+  any fix in @fixes {
+    last < fix.report.time <= period.start * micros_a_minute
+      or period.end * micros_a_minute <= fix.report.time < first
+  }
+}
+
 // Returns the conflicts that fall in a silence that reaches into `period`.
 pub fn Track.conflicts_affecting(self, period: Span) -> List<Conflict> {
+  // One is left out only if a report that was kept lies between it and the period.
+  claim every conflict: Conflict {
+    result.has(conflict)
+      == (@conflicts.has(conflict)
+        and not @is_cut_off(conflict.earlier.time, conflict.later.time, period))
+  }
+
   before = @fixes.last_where(fix => fix.report.time <= period.start * micros_a_minute)
   after = @fixes.first_where(fix => fix.report.time >= period.end * micros_a_minute)
   @conflicts.filter(conflict => {
@@ -82,4 +123,22 @@ pub fn Track.conflicts_affecting(self, period: Span) -> List<Conflict> {
     is_too_late = after is some(fix) and conflict.earlier.time > fix.report.time
     not is_too_early and not is_too_late
   })
+}
+
+// No report is dropped without a word. Each is used or listed, unless it's outside the period and
+// beyond a report that was kept.
+pub proof fn no_report_vanishes(
+  boat: Boat,
+  chart: Chart,
+  period: Span,
+  track: Track,
+  listed: List<Conflict>,
+) {
+  require track == of(boat, chart), listed == track.conflicts_affecting(period)
+
+  claim every report in boat.reports {
+    track.fixes.any(fix => fix.report == report)
+      or listed.any(conflict => conflict.earlier == report or conflict.later == report)
+      or track.is_cut_off(report.time, report.time, period)
+  }
 }

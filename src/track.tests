@@ -1,3 +1,5 @@
+import ./fleet { Knots }
+import ./geometry { Point }
 import ./samples { boat_with, report_at, sample_chart }
 
 fn track_of(reports: [Report]) -> Track { of(boat_with(reports), sample_chart()) }
@@ -14,6 +16,18 @@ test "a boat may sail at its top speed, and no faster" {
   // 32.4 knots is 60,004.8 m an hour.
   expect track_of([report_at(0, 0), report_at(60, 60_006)]).conflicts.is_empty()
   expect track_of([report_at(0, 0), report_at(60, 60_007)]).fixes.is_empty()
+}
+
+type Positive = u16 where it > 0
+
+test "the speed check agrees with exact arithmetic" (hundredths: Positive, size: Positive) {
+  // The step is 5 m for each unit of its size, and rounding excuses 2 m.
+  speed = Knots.units(hundredths)
+  needed = ((5 * Int(size) - 2) * 3600 * 1_000_000 * 100) / (1852 * Int(hundredths))
+  from = report_at(each(-1_000_000_000, 0, 3_000_000_000), 100_000_000)
+  position = Point { x: from.position.x - 3 * Int(size), y: 4 * Int(size) }
+  expect can_sail(speed, from, Report { time: from.time + needed + 2, position })
+  expect not can_sail(speed, from, Report { time: from.time + needed - 1, position })
 }
 
 test "a boat can't be in two places at once" {
