@@ -101,3 +101,69 @@ pub proof fn splitting_keeps_every_minute(
   splits_charge(whole.sea_charge, first.sea_charge, second.sea_charge, 1440)
   splits_charge(whole.outer_charge, first.outer_charge, second.outer_charge, 60)
 }
+
+// A minute that's charged as outer waters had no chance of a harbor or an insured zone, from any of
+// the boat's silences. Splitting a period keeps its minutes, so this holds within longer periods
+// too.
+pub proof fn a_chance_is_enough(
+  bill: Statement,
+  fixes: [Fix],
+  top_speed: TopSpeed,
+  cover: Cover,
+  chart: Chart,
+  at: Int,
+  chance: Chance,
+) {
+  require 0 <= at <= fixes.size
+  require reach.chances(timeline.silence_before(at, fixes), top_speed, chart) returns _
+  require reach.chances(timeline.silence_before(at, fixes), top_speed, chart).has(chance)
+  require bill == of(timeline.of(fixes, top_speed, chart), bill.period, cover, chart)
+  require chance.span.start <= bill.period.start, bill.period.end <= chance.span.end
+
+  claim cover.is_outer(chance.place) or bill.outer_charge.minutes == 0
+  claim every index, line in bill.zones {
+    chance.place == :zone(index) or line.charge.minutes == 0
+  } by {
+    never_certain(
+      timeline.of(fixes, top_speed, chart),
+      bill.period,
+      chance.place,
+      :only(:zone(index)),
+    )
+  }
+
+  claim if chance.place is :harbor(_) { bill.sea_charge.minutes == 0 }
+
+  prove every minute in bill.period.start..bill.period.end {
+    timeline.gives_chance(at, fixes, top_speed, chart, chance.place, minute)
+  }
+
+  prove every minute in bill.period.start..bill.period.end {
+    timeline.of(fixes, top_speed, chart).places_at(minute).has(chance.place)
+  }
+
+  never_certain(timeline.of(fixes, top_speed, chart), bill.period, chance.place, :sea)
+  never_certain(timeline.of(fixes, top_speed, chart), bill.period, chance.place, :outside(cover))
+}
+
+// The time between two reports in a row from one harbor costs nothing.
+pub proof fn a_berth_move_is_free(
+  bill: Statement,
+  fixes: [Fix],
+  top_speed: TopSpeed,
+  cover: Cover,
+  chart: Chart,
+  at: Int,
+) {
+  require 1 <= at < fixes.size
+  require fixes[at].place is :harbor(_), fixes[at - 1].place == fixes[at].place
+  require bill == of(timeline.of(fixes, top_speed, chart), bill.period, cover, chart)
+  require fixes[at - 1].report.time < (bill.period.start + 1) * micros_a_minute
+  require (bill.period.end - 1) * micros_a_minute < fixes[at].report.time
+  require reach.chances(timeline.silence_before(at, fixes), top_speed, chart) returns _
+
+  claim bill.sea_minutes == 0 and bill.total() == 0
+
+  stay = Chance { place: fixes[at].place, span: timeline.silence_before(at, fixes).span() }
+  a_chance_is_enough(bill, fixes, top_speed, cover, chart, at, stay)
+}

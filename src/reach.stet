@@ -32,12 +32,51 @@ pub fn Silence.span(self) -> Span {
   }
 }
 
-// Each minute of the silence is in at least one of the chances.
+spec fn is_trusted(silence: Silence, chart: Chart) -> Bool {
+  silence.from is some(from)
+    and silence.to is some(to)
+    and from.place is :harbor(_)
+    and to.place == from.place
+    and to.report.time - from.report.time <= chart.trusted_harbor_minutes * micros_a_minute
+}
+
+spec fn covers(chances: [Chance], span: Span) -> Bool {
+  every minute in span.start..span.end {
+    any chance in chances { chance.span.has(minute) }
+  }
+}
+
+spec fn has_span(chances: [Chance], place: Place, span: Span) -> Bool {
+  every minute in span.start..span.end { is_possible(chances, place, minute) }
+}
+
+spec fn has_border(chances: [Chance], border: Border, silence: Silence, speed: F64) -> Bool {
+  if minutes_at_border(border, silence, speed) returns some(span) {
+    has_span(chances, border.inside, span) and has_span(chances, border.outside, span)
+  }
+}
+
+spec fn has_borders(chances: [Chance], silence: Silence, speed: F64, chart: Chart) -> Bool {
+  opaque
+  every group in chart.borders {
+    if is_out_of_reach(group.bounds, silence, speed) returns false {
+      every border in group.items { has_border(chances, border, silence, speed) }
+    }
+  }
+}
+
 pub fn chances(silence: Silence, top_speed: TopSpeed, chart: Chart) -> List<Chance> {
   // A boat that's back in the same harbor may have been there all along.
   claim if silence.from is some(from) and silence.to is some(to) and track.is_berth_move(from, to) {
     result.has(Chance { place: from.place, span: silence.span() })
   }
+
+  // Each minute of the silence is in at least one of the chances.
+  claim covers(result, silence.span())
+
+  // Unless the silence is trusted, both sides of a border are possible while it's within reach.
+  claim is_trusted(silence, chart)
+    or has_borders(result, silence, track.metres_a_second(top_speed), chart)
 
   speed = track.metres_a_second(top_speed)
   if silence.from is some(from) and silence.to is some(to) and track.is_berth_move(from, to) {
@@ -53,17 +92,33 @@ pub fn chances(silence: Silence, top_speed: TopSpeed, chart: Chart) -> List<Chan
 }
 
 fn chances_by_speed(silence: Silence, speed: F64, chart: Chart) -> List<Chance> {
+  claim has_borders(result, silence, speed, chart)
+  claim covers(result, silence.span())
+
   var found = List<Chance>()
-  for group in chart.borders {
+  for done, group in chart.borders {
+    invariant every earlier in chart.borders[..done] {
+      if is_out_of_reach(earlier.bounds, silence, speed) returns false {
+        every border in earlier.items { has_border(found, border, silence, speed) }
+      }
+    }
+
     if is_out_of_reach(group.bounds, silence, speed) { continue }
-    for border in group.items {
+    for at, border in group.items {
+      invariant every earlier in group.items[..at] { has_border(found, earlier, silence, speed) }
+
       span = minutes_at_border(border, silence, speed) else continue
       add_chance(edit found, Chance { place: border.inside, span })
       add_chance(edit found, Chance { place: border.outside, span })
     }
   }
 
-  for span in uncovered(silence.span(), found.map(chance => chance.span)) {
+  gaps = uncovered(silence.span(), found.map(chance => chance.span))
+  for at, span in gaps {
+    invariant every minute in silence.span().start..silence.span().end {
+      (any chance in found { chance.span.has(minute) }) or any gap in gaps[at..] { gap.has(minute) }
+    }
+
     place = match (silence.from, silence.to) {
       (some(from), some(to)) => place_on_course(from, to, span, chart)
       (some(only), none) | (none, some(only)) => only.place
@@ -90,6 +145,15 @@ fn is_out_of_reach(bounds: Bounds, silence: Silence, speed: F64) -> Bool {
 // Neighboring borders mostly part the same two places at about the same time, so joining a chance
 // to one of the last two saves keeping thousands for each long silence.
 fn add_chance(edit chances: List<Chance>, added: Chance) {
+  // Joining loses no minute, and adds none.
+  claim every minute in first_minute..end_minute {
+    every place: Place {
+      is_possible(chances, place, minute)
+        == (is_possible(old chances, place, minute)
+          or (place == added.place and added.span.has(minute)))
+    }
+  }
+
   for edit known in chances[max(chances.size - 2, 0)..] {
     if known.place == added.place
         and known.span.start <= added.span.end
@@ -107,9 +171,17 @@ fn add_chance(edit chances: List<Chance>, added: Chance) {
 }
 
 fn uncovered(whole: Span, take parts: List<Span>) -> List<Span> {
+  claim every minute in whole.start..whole.end {
+    (any part in old parts { part.has(minute) }) or any gap in result { gap.has(minute) }
+  }
+
   parts.sort_by_int(part => part.start)
   var gaps = List<Span>(), start = whole.start
   for part in parts {
+    invariant every minute in whole.start..start {
+      (any other in parts { other.has(minute) }) or any gap in gaps { gap.has(minute) }
+    }
+
     if start < part.start { gaps.push(Span { start, end: part.start }) }
     start = max(start, part.end)
   }

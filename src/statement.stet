@@ -2,9 +2,11 @@
 part promises, proofs/statement
 
 import ./chart { Chart, Kroner, Place, Rate }
-import ./clock { Span, minutes_a_day }
-import ./fleet { Cover }
+import ./clock { Span, micros_a_minute, minutes_a_day }
+import ./fleet { Cover, TopSpeed }
+import ./reach { Chance }
 import ./timeline { Stretch, Timeline }
+import ./track { Fix }
 
 // Bounds on the minutes that a boat spent in some waters. The possible ones include the certain.
 pub data Presence { certain: Int, possible: Int }

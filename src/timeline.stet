@@ -32,28 +32,38 @@ pub spec fn silence_before(at: Int, fixes: [Fix]) -> Silence {
   Silence { from: fixes.get(at - 1), to: fixes.get(at) }
 }
 
+pub spec fn gives_chance(
+  at: Int,
+  fixes: [Fix],
+  top_speed: TopSpeed,
+  chart: Chart,
+  place: Place,
+  minute: Int,
+) -> Bool {
+  opaque
+  silence = silence_before(at, fixes)
+  reach.chances(silence, top_speed, chart) returns _
+    and is_possible(reach.chances(silence, top_speed, chart), place, minute)
+}
+
 pub fn of(fixes: [Fix], top_speed: TopSpeed, chart: Chart) -> Timeline {
   // Each minute has the place of every chance that it's in, from any silence, and no other place.
   claim every minute in first_minute..end_minute {
     every place: Place {
-      result.places_at(minute).has(place) == any at in 0..=fixes.size {
-        is_possible(reach.chances(silence_before(at, fixes), top_speed, chart), place, minute)
-      }
+      result.places_at(minute).has(place)
+        == any at in 0..=fixes.size { gives_chance(at, fixes, top_speed, chart, place, minute) }
     }
   }
 
   var chances = List<Chance>()
   for at in 0..fixes.size + 1 {
-    invariant every minute in first_minute..end_minute {
-      every place: Place {
-        is_possible(chances, place, minute) == any done in 0..at {
-          is_possible(reach.chances(silence_before(done, fixes), top_speed, chart), place, minute)
-        }
-      }
-    }
+    invariant are_all_chances(chances, at, fixes, top_speed, chart)
 
     silence = Silence { from: fixes.get(at - 1), to: fixes.get(at) }
-    chances.append(reach.chances(silence, top_speed, chart))
+    prove identical(silence, silence_before(at, fixes))
+    added = reach.chances(silence, top_speed, chart)
+    proof one_more_silence(chances, added, at, fixes, top_speed, chart)
+    chances.append(added)
   }
 
   from_chances(chances)

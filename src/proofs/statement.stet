@@ -87,3 +87,8 @@ proof fn splits_charge(whole: Charge, first: Charge, second: Charge, minutes_per
   require is_charge(whole, first.minutes + second.minutes, whole.rate, minutes_per_unit)
   claim is_split(whole, first, second)
 }
+
+proof fn never_certain(timeline: Timeline, period: Span, place: Place, waters: Waters) {
+  require every minute in period.start..period.end { timeline.places_at(minute).has(place) }
+  claim waters.has(place) or certain_minutes(timeline, period, waters) == 0
+}

@@ -123,3 +123,52 @@ proof fn has_stretch_places(timeline: Timeline, at: Int) {
     ends_before(timeline, earlier, at)
   }
 }
+
+// `chances` say just what the first `count` silences do.
+spec fn are_all_chances(
+  chances: [Chance],
+  count: Int,
+  fixes: [Fix],
+  top_speed: TopSpeed,
+  chart: Chart,
+) -> Bool {
+  opaque
+  every minute in first_minute..end_minute {
+    every place: Place {
+      is_possible(chances, place, minute)
+        == any at in 0..count { gives_chance(at, fixes, top_speed, chart, place, minute) }
+    }
+  }
+}
+
+proof fn one_more_silence(
+  chances: [Chance],
+  added: [Chance],
+  at: Int,
+  fixes: [Fix],
+  top_speed: TopSpeed,
+  chart: Chart,
+) {
+  require at >= 0, are_all_chances(chances, at, fixes, top_speed, chart)
+  require every minute in first_minute..end_minute {
+    every place: Place {
+      gives_chance(at, fixes, top_speed, chart, place, minute) == is_possible(added, place, minute)
+    }
+  }
+
+  claim are_all_chances(chances + added, at + 1, fixes, top_speed, chart)
+
+  prove every minute in first_minute..end_minute {
+    every place: Place {
+      is_possible(chances + added, place, minute)
+        == any done in 0..at + 1 { gives_chance(done, fixes, top_speed, chart, place, minute) }
+    }
+  } by {
+    prove is_possible(chances + added, place, minute)
+      == (is_possible(chances, place, minute) or is_possible(added, place, minute))
+    prove gives_chance(at, fixes, top_speed, chart, place, minute)
+      == is_possible(added, place, minute)
+    prove is_possible(chances, place, minute)
+      == any done in 0..at { gives_chance(done, fixes, top_speed, chart, place, minute) }
+  }
+}
