@@ -1,6 +1,6 @@
 // Splits a boat's track into voyages, and narrows down when each began and ended.
 import ./chart { Place }
-import ./clock { Span, end_minute, first_minute }
+import ./clock { Span, end_minute, first_minute, micros_a_minute }
 import ./reach { Silence }
 import ./timeline { Timeline }
 import ./track { Fix }
@@ -73,7 +73,23 @@ pub fn Voyage.span(self) -> Span {
   }
 }
 
+spec fn is_leaving(call: PortCall, berth: Fix, next: Fix) -> Bool {
+  berth.place == call.harbor
+    and next.place != call.harbor
+    and berth.report.time < (call.window.start + 1) * micros_a_minute
+    and (call.window.end - 1) * micros_a_minute < next.report.time
+}
+
 pub fn of(fixes: [Fix], timeline: Timeline) -> List<Voyage> {
+  claim result.size == extents(fixes).size
+
+  // A boat only departs between a report from a harbor and a next one from somewhere else.
+  claim every voyage in result {
+    if voyage.departure is some(call) {
+      any at in 1..fixes.size { is_leaving(call, fixes[at - 1], fixes[at]) }
+    }
+  }
+
   extents(fixes).map(extent => {
     (first, last) = (fixes[extent.first], fixes[extent.last])
     Voyage {
@@ -93,6 +109,8 @@ pub fn of(fixes: [Fix], timeline: Timeline) -> List<Voyage> {
 
 // The boat left after it was last sure to be in the harbor, and while it could still be there.
 fn departure(berth: Fix, next: Fix, timeline: Timeline) -> PortCall {
+  claim next.place == berth.place or is_leaving(result, berth, next)
+
   var window = Silence { from: berth, to: next }.span()
   stretches = timeline.during(window)
   if stretches.first() is some(first) and first.places == [berth.place] {
