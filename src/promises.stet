@@ -92,7 +92,6 @@ pub proof fn splitting_keeps_every_minute(
     is_split(line.charge, first.zones[index].charge, second.zones[index].charge)
   } by {
     splits_minutes(timeline, whole.period, first.period, second.period, :only(:zone(index)))
-    splits_charge(line.charge, first.zones[index].charge, second.zones[index].charge, 60)
   }
 
   splits_minutes(timeline, whole.period, first.period, second.period, :harbors)
@@ -102,9 +101,8 @@ pub proof fn splitting_keeps_every_minute(
   splits_charge(whole.outer_charge, first.outer_charge, second.outer_charge, 60)
 }
 
-// A minute that's charged as outer waters had no chance of a harbor or an insured zone, from any of
-// the boat's silences. Splitting a period keeps its minutes, so this holds within longer periods
-// too.
+// While any silence gives the boat a chance of being in a place, it isn't charged for waters that
+// leave that place out. Splitting a period keeps its minutes, so that holds in a longer period too.
 pub proof fn a_chance_is_enough(
   bill: Statement,
   fixes: [Fix],
@@ -136,10 +134,6 @@ pub proof fn a_chance_is_enough(
 
   prove every minute in bill.period.start..bill.period.end {
     timeline.gives_chance(at, fixes, top_speed, chart, chance.place, minute)
-  }
-
-  prove every minute in bill.period.start..bill.period.end {
-    timeline.of(fixes, top_speed, chart).places_at(minute).has(chance.place)
   }
 
   never_certain(timeline.of(fixes, top_speed, chart), bill.period, chance.place, :sea)

@@ -65,6 +65,17 @@ spec fn has_borders(chances: [Chance], silence: Silence, speed: F64, chart: Char
   }
 }
 
+proof fn keeps_borders(
+  chances: [Chance],
+  added: Chance,
+  silence: Silence,
+  speed: F64,
+  chart: Chart,
+) {
+  require has_borders(chances, silence, speed, chart)
+  claim has_borders(chances + [added], silence, speed, chart)
+}
+
 pub fn chances(silence: Silence, top_speed: TopSpeed, chart: Chart) -> List<Chance> {
   // A boat that's back in the same harbor may have been there all along.
   claim if silence.from is some(from) and silence.to is some(to) and track.is_berth_move(from, to) {
@@ -85,7 +96,11 @@ pub fn chances(silence: Silence, top_speed: TopSpeed, chart: Chart) -> List<Chan
     stay = Chance { place: from.place, span: silence.span() }
     started_minutes = (to.report.time - from.report.time).ceil_div(micros_a_minute)
     if started_minutes <= chart.trusted_harbor_minutes { return [stay] }
-    return chances_by_speed(silence, speed, chart) + [stay]
+    by_speed = chances_by_speed(silence, speed, chart)
+
+    // Without this step, the proof needs a long search.
+    proof keeps_borders(by_speed, stay, silence, speed, chart)
+    return by_speed + [stay]
   }
 
   chances_by_speed(silence, speed, chart)

@@ -57,6 +57,7 @@ pub fn of(fixes: [Fix], top_speed: TopSpeed, chart: Chart) -> Timeline {
 
   var chances = List<Chance>()
   for at in 0..fixes.size + 1 {
+    // The chances so far are those of the earlier silences.
     invariant are_all_chances(chances, at, fixes, top_speed, chart)
 
     silence = Silence { from: fixes.get(at - 1), to: fixes.get(at) }

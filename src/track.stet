@@ -52,7 +52,6 @@ pub fn of(boat: Boat, chart: Chart) -> Track {
   var reports =
     boat.reports.sorted_by(report => (report.time, report.position.x, report.position.y))
   reports.dedup()
-  prove every report: Report { boat.reports.has(report) == reports.has(report) }
   prove every report: Report { reports.has(report) == (reports.count_of(report) > 0) }
   screen(reports, boat.top_speed, chart)
 }

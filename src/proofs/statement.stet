@@ -62,7 +62,6 @@ proof fn bounds_waters(timeline: Timeline, period: Span, course: [Place], waters
       course[..course.size - 1],
       waters,
     )
-    prove timeline.places_at(period.end - 1).has(last)
   }
 }
 
@@ -76,8 +75,6 @@ proof fn splits_minutes(
   require first.start == whole.start, first.end == second.start, second.end == whole.end
   claim certain_minutes(timeline, whole, waters)
     == certain_minutes(timeline, first, waters) + certain_minutes(timeline, second, waters)
-
-  range_list_join(whole.start, first.end, whole.end)
 }
 
 proof fn splits_charge(whole: Charge, first: Charge, second: Charge, minutes_per_unit: Int) {

@@ -57,8 +57,6 @@ proof fn events_tally(unsorted: [Event], events: [Event], chances: [Chance]) {
     }
   } by {
     net_counts_chances(chances, place, minute)
-    prove net_by(events, place, minute) == net_by(unsorted, place, minute)
-    count_range(chances, chance => chance.place == place and chance.span.has(minute))
   }
 }
 
@@ -72,11 +70,7 @@ proof fn between_events(events: [Event], at: Int, places: [Place], chances: [Cha
   prove every minute in last_minute(events, at)..next_minute(events, at) {
     every place: Place { places.has(place) == is_possible(chances, place, minute) }
   } by {
-    prove every event in events[..at] { event.minute <= minute }
-    prove every event in events[at..] { event.minute > minute }
     prove net_by(events[..at], place, minute) == net(events[..at], place)
-    prove net_by(events[at..], place, minute) == 0
-    prove net_by(events, place, minute) == net(events[..at], place)
   }
 }
 
@@ -103,14 +97,6 @@ proof fn is_right_throughout(timeline: Timeline, chances: [Chance]) {
   }
 }
 
-proof fn ends_before(timeline: Timeline, earlier: Int, later: Int) {
-  require 0 <= earlier < later < timeline.stretches.size
-  claim timeline.stretches[earlier].span.end <= timeline.stretches[later].span.start
-  decreases later
-
-  if earlier < later - 1 { ends_before(timeline, earlier, later - 1) }
-}
-
 proof fn has_stretch_places(timeline: Timeline, at: Int) {
   require 0 <= at < timeline.stretches.size
   claim every minute in timeline.stretches[at].span.start..timeline.stretches[at].span.end {
@@ -119,8 +105,6 @@ proof fn has_stretch_places(timeline: Timeline, at: Int) {
 
   prove every earlier in 0..at {
     timeline.stretches[earlier].span.end <= timeline.stretches[at].span.start
-  } by {
-    ends_before(timeline, earlier, at)
   }
 }
 
@@ -157,18 +141,4 @@ proof fn one_more_silence(
   }
 
   claim are_all_chances(chances + added, at + 1, fixes, top_speed, chart)
-
-  prove every minute in first_minute..end_minute {
-    every place: Place {
-      is_possible(chances + added, place, minute)
-        == any done in 0..at + 1 { gives_chance(done, fixes, top_speed, chart, place, minute) }
-    }
-  } by {
-    prove is_possible(chances + added, place, minute)
-      == (is_possible(chances, place, minute) or is_possible(added, place, minute))
-    prove gives_chance(at, fixes, top_speed, chart, place, minute)
-      == is_possible(added, place, minute)
-    prove is_possible(chances, place, minute)
-      == any done in 0..at { gives_chance(done, fixes, top_speed, chart, place, minute) }
-  }
 }
