@@ -35,8 +35,18 @@ pub fn Span.of_days(first: time.Date, last: time.Date) -> Span {
   Span { start: first.day_number() * minutes_a_day, end: (last.day_number() + 1) * minutes_a_day }
 }
 
-pub fn minute_at_or_before(instant: Instant) -> Minute { instant.floor_div(micros_a_minute) }
-pub fn minute_at_or_after(instant: Instant) -> Minute { instant.ceil_div(micros_a_minute) }
+pub fn minute_at_or_before(instant: Instant) -> Minute {
+  claim 0 <= instant - result * 60_000_000 < 60_000_000
+
+  instant.floor_div(micros_a_minute)
+}
+
+pub fn minute_at_or_after(instant: Instant) -> Minute {
+  claim 0 <= result * 60_000_000 - instant < 60_000_000
+
+  instant.ceil_div(micros_a_minute)
+}
+
 pub fn seconds(micros: Int) -> F64 { F64(micros) / 1_000_000.0 }
 
 test "the calendar's first and last days are in range" {

@@ -36,6 +36,25 @@ test "a boat passes through a zone that it never reported from" {
   expect window(from, to, :open_sea) == (49, 60)
 }
 
+// Returns the minutes in which a boat that makes 0.31 m a minute could be in a zone, if it reports
+// from this far outside at minutes 0 and 10.
+fn minutes_inside(metres_outside: Int) -> List<(Int, Int)> {
+  small = chart_of([], [("Coast", rectangle(0, 0, 100, 100))])
+  silence = Silence {
+    from: fix_on(small, report_at(0, 100 + metres_outside, 50)),
+    to: fix_on(small, report_at(10, 100 + metres_outside, 50)),
+  }
+
+  inside = chances(silence, 0.01, small).filter(chance => chance.place == :zone(0))
+  inside.map(chance => (Int(chance.span.start), Int(chance.span.end)))
+}
+
+test "a boat within 3 m of a border may be on either side" {
+  expect minutes_inside(3) == [(0, 10)]
+  expect minutes_inside(4) == [(3, 7)]
+  expect minutes_inside(5).is_empty()
+}
+
 // A model that knows nothing of borders. For each point of a grid around the chart, it marks the
 // minutes in which the boat could be within `slack` metres of that point, up to minute 40.
 fn marks_by_grid(chart: Chart, silence: Silence, knots: TopSpeed, slack: F64) -> Set<(Place, Int)> {
