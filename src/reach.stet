@@ -7,7 +7,7 @@
 import ./chart { Border, Chart, Place }
 import ./clock { Minute, Span, end_minute, first_minute, micros_a_minute }
 import ./fleet { Report, TopSpeed }
-import ./geometry { Bounds, Edge, Point }
+import ./geometry { Bounds, Edge, Group, Point }
 import ./track { Fix }
 
 // Each circle is made this much wider, so that rounding can only turn a certainty into a
@@ -56,9 +56,14 @@ spec fn has_border(chances: [Chance], border: Border, silence: Silence, speed: F
   }
 }
 
-spec fn has_borders(chances: [Chance], silence: Silence, speed: F64, chart: Chart) -> Bool {
+spec fn has_borders(
+  chances: [Chance],
+  groups: [Group<Border>],
+  silence: Silence,
+  speed: F64,
+) -> Bool {
   opaque
-  every group in chart.borders {
+  every group in groups {
     if is_out_of_reach(group.bounds, silence, speed) returns false {
       every border in group.items { has_border(chances, border, silence, speed) }
     }
@@ -72,8 +77,8 @@ proof fn keeps_borders(
   speed: F64,
   chart: Chart,
 ) {
-  require has_borders(chances, silence, speed, chart)
-  claim has_borders(chances + [added], silence, speed, chart)
+  require has_borders(chances, chart.borders, silence, speed)
+  claim has_borders(chances + [added], chart.borders, silence, speed)
 }
 
 pub fn chances(silence: Silence, top_speed: TopSpeed, chart: Chart) -> List<Chance> {
@@ -87,7 +92,7 @@ pub fn chances(silence: Silence, top_speed: TopSpeed, chart: Chart) -> List<Chan
 
   // Unless the silence is trusted, both sides of a border are possible while it's within reach.
   claim is_trusted(silence, chart)
-    or has_borders(result, silence, track.metres_a_second(top_speed), chart)
+    or has_borders(result, chart.borders, silence, track.metres_a_second(top_speed))
 
   speed = track.metres_a_second(top_speed)
   if silence.from is some(from) and silence.to is some(to) and track.is_berth_move(from, to) {
@@ -107,20 +112,17 @@ pub fn chances(silence: Silence, top_speed: TopSpeed, chart: Chart) -> List<Chan
 }
 
 fn chances_by_speed(silence: Silence, speed: F64, chart: Chart) -> List<Chance> {
-  claim has_borders(result, silence, speed, chart)
+  claim has_borders(result, chart.borders, silence, speed)
   claim covers(result, silence.span())
 
   var found = List<Chance>()
   for done, group in chart.borders {
-    invariant every earlier in chart.borders[..done] {
-      if is_out_of_reach(earlier.bounds, silence, speed) returns false {
-        every border in earlier.items { has_border(found, border, silence, speed) }
-      }
-    }
+    invariant has_borders(found, chart.borders[..done], silence, speed)
 
     if is_out_of_reach(group.bounds, silence, speed) { continue }
     for at, border in group.items {
       invariant every earlier in group.items[..at] { has_border(found, earlier, silence, speed) }
+      invariant has_borders(found, chart.borders[..done], silence, speed)
 
       span = minutes_at_border(border, silence, speed) else continue
       add_chance(edit found, Chance { place: border.inside, span })
@@ -128,8 +130,11 @@ fn chances_by_speed(silence: Silence, speed: F64, chart: Chart) -> List<Chance> 
     }
   }
 
+  // This, and the step that keeps it true below, spare the proof a long search.
+  prove has_borders(found, chart.borders, silence, speed)
   gaps = uncovered(silence.span(), found.map(chance => chance.span))
   for at, span in gaps {
+    invariant has_borders(found, chart.borders, silence, speed)
     invariant every minute in silence.span().start..silence.span().end {
       (any chance in found { chance.span.has(minute) }) or any gap in gaps[at..] { gap.has(minute) }
     }
@@ -140,6 +145,7 @@ fn chances_by_speed(silence: Silence, speed: F64, chart: Chart) -> List<Chance> 
       (none, none) => :open_sea  // With no fix, only a chart that has no borders leaves a gap.
     }
 
+    proof keeps_borders(found, Chance { place, span }, silence, speed, chart)
     found.push(Chance { place, span })
   }
 
