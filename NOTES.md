@@ -7,6 +7,10 @@
 - **Is a boat in harbor between two reports from the same harbor?** By its top speed it could have
   slipped out, so those minutes are unknown, unless the chart says how long a silence to trust.
   The possible hours then leave out any trip that fits in such a silence (rule 4).
+- **How exact is a report?** It's taken as true to the metre and the microsecond. If members round
+  their times to the minute, a boat near its top speed may be charged for minutes that were only
+  possible, or have true reports set aside. Listing a top speed with some room in it makes that
+  less likely.
 - **Are periods in Norwegian time?** They're whole days in UTC here.
 - **Is the insured area the same for every boat?** Here each boat has its own list of zones.
 
@@ -30,7 +34,7 @@
   is charged until it could have got back.
 - If a report is too far from the last one kept (by over 2 m), both are set aside, since either may
   be wrong.
-- A report that's sent twice counts once. A time is taken as exact, to the microsecond.
+- A report that's sent twice counts once.
 - A row that can't be read, or names an unknown boat or zone, stops the whole run.
 - A boat has to be insured for at least one zone. One with no reports has only unknown time.
 - A chart is refused if two harbors overlap, an outline touches itself, a zone is wholly hidden, or
