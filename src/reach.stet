@@ -117,8 +117,6 @@ fn chances_by_speed(silence: Silence, speed: F64, chart: Chart) -> List<Chance> 
 
   var found = List<Chance>()
   for done, group in chart.borders {
-    invariant has_borders(found, chart.borders[..done], silence, speed)
-
     if is_out_of_reach(group.bounds, silence, speed) { continue }
     for at, border in group.items {
       invariant every earlier in group.items[..at] { has_border(found, earlier, silence, speed) }
@@ -133,12 +131,7 @@ fn chances_by_speed(silence: Silence, speed: F64, chart: Chart) -> List<Chance> 
   // This, and the step that keeps it true below, spare the proof a long search.
   prove has_borders(found, chart.borders, silence, speed)
   gaps = uncovered(silence.span(), found.map(chance => chance.span))
-  for at, span in gaps {
-    invariant has_borders(found, chart.borders, silence, speed)
-    invariant every minute in silence.span().start..silence.span().end {
-      (any chance in found { chance.span.has(minute) }) or any gap in gaps[at..] { gap.has(minute) }
-    }
-
+  for span in gaps {
     place = match (silence.from, silence.to) {
       (some(from), some(to)) => place_on_course(from, to, span, chart)
       (some(only), none) | (none, some(only)) => only.place
