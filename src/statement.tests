@@ -54,6 +54,18 @@ test "a trip to outer waters during a trusted silence isn't seen, and is free" {
   expect (bill.harbor_minutes, bill.outer_waters.possible, bill.total()) == (60, 0, 0)
 }
 
+test "a stray report isn't charged for, though those that contradict it were already set aside" {
+  at_once: List<Report> = [report_at(60, 0), report_at(60, 900), report_at(60, 900_000)]
+  scattered: List<Report> = [
+    report_at(0, 0),
+    report_at(60, 0),
+    report_at(61, 300_000),
+    report_at(62, 0, 400_000),
+    report_at(63, 200_000, -90_000),
+  ]
+  expect statement_of(each(at_once, scattered), 0, 1440, sample_chart()).total() == 0
+}
+
 test "a boat with no reports has only unknown time, and pays nothing" {
   bill = statement_of([], 0, 1440, sample_chart())
   expect (bill.unknown_minutes, bill.total()) == (1440, 0)
