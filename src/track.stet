@@ -59,7 +59,9 @@ pub fn of(boat: Boat, chart: Chart) -> Track {
 // Nothing says which report of a conflict is the wrong one, so neither is kept.
 fn screen(reports: [Report], speed: TopSpeed, chart: Chart) -> Track {
   proved require every later in 0..reports.size {
-    every earlier in 0..later { reports[earlier].time <= reports[later].time }
+    every earlier in 0..later {
+      reports[earlier].time <= reports[later].time and reports[earlier] != reports[later]
+    }
   }
 
   claim every fix in result.fixes { fix.place == chart.place_at(fix.report.position) }
@@ -68,6 +70,12 @@ fn screen(reports: [Report], speed: TopSpeed, chart: Chart) -> Track {
   }
 
   claim every conflict in result.conflicts { not can_sail(speed, conflict.earlier, conflict.later) }
+
+  // If the boat can't have sailed from one report to the next, neither is used.
+  claim every at in 1..reports.size {
+    can_sail(speed, reports[at - 1], reports[at])
+      or every fix in result.fixes { fix.report != reports[at - 1] and fix.report != reports[at] }
+  }
 
   // Each report is either used or named in a conflict.
   claim every report: Report {

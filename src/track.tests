@@ -49,6 +49,16 @@ test "the order of the reports doesn't matter" (sent: List<(Few, Few)>) {
   expect track_of(reports) == track_of(reports.reversed())
 }
 
+// Within these minutes, a stray contradicts every other report.
+test "no stray is used, however many there are among the true reports" (sent: List<(Few, Bool)>) {
+  var reports: List<Report> = [report_at(3, 0)]
+  for at, (minute, is_stray) in sent {
+    reports.push(report_at(minute, if is_stray { (at + 1) * 10_000 } else { 0 }))
+  }
+
+  expect track_of(reports).fixes.all(fix => fix.report.position.x == 0)
+}
+
 test "a conflict affects the periods that its silence reaches into" {
   track = track_of([report_at(10, 0), report_at(20, 0), report_at(20, 900), report_at(30, 0)])
   for (start, end, count) in [(0, 10, 0), (0, 11, 1), (29, 40, 1), (30, 40, 0)] {
