@@ -22,8 +22,9 @@
    least its certain hours there. Its real time there outside trusted silences is at most its
    possible hours. A trusted silence counts as time in harbor, so a boat that slips out and back
    during one isn't seen, and isn't charged.
-5. A track never has a step that the boat couldn't have sailed, and no report is dropped without a
-   word: one that's set aside is listed in every period that its silence reaches into.
+5. A track never has a step that the boat couldn't have sailed, nor a report that contradicts the one
+   just before or after it. No report is dropped without a word: one that's set aside is listed in
+   every period that its silence reaches into.
 6. No minute is charged twice, or lost, when a period is split into two statements.
 
 ## Other rules that a user would notice
@@ -32,8 +33,8 @@
 - A point on an outline is inside it. A boat within 3 m of a border may be on either side.
 - Top speed also bounds a boat before its first report and after its last, so one last seen far out
   is charged until it could have got back.
-- If a report is too far from the last one kept (by over 2 m), both are set aside, since either may
-  be wrong.
+- If a report is too far (by over 2 m) from the last one kept, or else from the one just before it,
+  both are set aside, since either may be wrong. So a report may be listed in two pairs.
 - A report that's sent twice counts once.
 - A row that can't be read, or names an unknown boat or zone, stops the whole run.
 - A boat has to be insured for at least one zone. One with no reports has only unknown time.

@@ -95,7 +95,7 @@ fn run(command: Command) -> Int {
     ]
     conflicts = boat_track.conflicts_affecting(period)
     if not conflicts.is_empty() { parts.push(render.conflicts_table(conflicts)) }
-    set_aside += 2 * conflicts.size
+    set_aside += track.count_reports(conflicts)
     io.write_stdout(if index == 0 { parts.join("\n") } else { "\n\n" + parts.join("\n") })
   }
 

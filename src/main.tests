@@ -132,9 +132,10 @@ test "reports that contradict each other are listed, and the exit code says so" 
     outcome = run_command("statement more.csv {one_day} --boat Terna")
     expect outcome.exit_code == 1
     expect outcome.stderr
-      == "covered-waters: 2 reports were set aside, and are listed under their boats\n"
+      == "covered-waters: 3 reports were set aside, and are listed under their boats\n"
     expect outcome.stdout.ends_with(
-      "2027-01-04 06:40:00  [35500, 0]  2027-01-04 06:41:30  [900000, 0]\n"
+      "2027-01-04 06:40:00  [35500, 0]   2027-01-04 06:41:30  [900000, 0]\n"
+        + "2027-01-04 06:41:30  [900000, 0]  2027-01-04 06:50:00  [35500, 0]\n"
     )
     expect run_command("statement more.csv {inputs} --from 2027-01-05 --to 2027-01-05").exit_code
       == 0
@@ -152,14 +153,15 @@ test "each command lists every pair that was set aside, under its own boat" with
     """
   ternas = """
     Reports set aside, since the boat can't have sailed between them:
-    2027-01-04 06:40:00  [35500, 0]  2027-01-04 06:41:00  [900000, 0]
-    2027-01-04 07:50:00  [0, 40000]  2027-01-04 07:51:00  [0, -900000]
+    2027-01-04 06:40:00  [35500, 0]   2027-01-04 06:41:00  [900000, 0]
+    2027-01-04 06:41:00  [900000, 0]  2027-01-04 06:50:00  [35500, 0]
+    2027-01-04 07:50:00  [0, 40000]   2027-01-04 07:51:00  [0, -900000]
     """
   command = each(CommandName.all)
   with_tool(() => {
     write_file("wrong.csv", wrong)
     outcome = run_command("{command.name} wrong.csv {one_day}")
-    expect outcome.exit_code == 1 and outcome.stderr.contains(": 6 reports were set aside")
+    expect outcome.exit_code == 1 and outcome.stderr.contains(": 7 reports were set aside")
     expect outcome.stdout.contains("\n\n{ternas}\n\n\nMåken, ")
     expect outcome.stdout.ends_with("2027-01-05 12:00:00  [0, 0]  2027-01-05 12:00:00  [0, 900]\n")
   })

@@ -76,17 +76,20 @@ fn trip_of(seed: Int, setting: Setting) -> Trip {
   trip
 }
 
-// Each wrong report is thousands of kilometres off, and takes the last true one that's left with
-// it.
+// Each wrong report is thousands of kilometres off, and takes with it the last true one that's
+// left, and the next true one.
 fn Trip.add_wrong_reports(edit self, edit rng: random.Rng) {
   true_reports = replace(edit @kept, [])
+  var follows_wrong = false
   for at, report in true_reports {
-    @kept.push(report)
+    if not follows_wrong { @kept.push(report) }
+    follows_wrong = false
     end = true_reports.get(at + 1)?.time else report.time + micros_a_minute
     while not @kept.is_empty() and report.time + 1 < end and rng.chance(0.25) {
       position = Point { x: -rng.between(5_000_000, 100_000_000), y: 0 }
       @boat.reports.push(Report { time: rng.between(report.time + 1, end - 1), position })
       _ = @kept.pop()
+      follows_wrong = true
     }
   }
 
@@ -184,7 +187,7 @@ test "the right reports are kept, and the boat was always in a place that's call
   chart = trip.chart
   screened = track.of(trip.boat, chart)
   expect screened.fixes.map(fix => fix.report) == trip.kept
-  expect screened.conflicts.size * 2 == trip.boat.reports.size - trip.kept.size
+  expect track.count_reports(screened.conflicts) == trip.boat.reports.size - trip.kept.size
   for stretch in timeline_of(trip.boat, chart).during(period) {
     for sample in trip.samples_during(stretch.span) {
       expect stretch.places.has(sample.place) or trip.has_slipped_out(sample)

@@ -33,11 +33,7 @@ fn can_sail(speed: TopSpeed, from: Report, to: Report) -> Bool {
 }
 
 pub fn of(boat: Boat, chart: Chart) -> Track {
-  // The track has just the boat's reports, each of which is used or named in a conflict.
-  claim every report: Report {
-    boat.reports.has(report) == (uses_of(report, result.fixes, result.conflicts) > 0)
-  }
-
+  claim is_accounted_for(boat.reports, result.fixes, result.conflicts)
   claim every at in 1..result.fixes.size {
     can_sail(boat.top_speed, result.fixes[at - 1].report, result.fixes[at].report)
   }
@@ -77,21 +73,27 @@ fn screen(reports: [Report], speed: TopSpeed, chart: Chart) -> Track {
       or every fix in result.fixes { fix.report != reports[at - 1] and fix.report != reports[at] }
   }
 
-  // Each report is either used or named in a conflict.
-  claim every report: Report {
-    reports.count_of(report) == uses_of(report, result.fixes, result.conflicts)
-  }
+  claim is_accounted_for(reports, result.fixes, result.conflicts)
 
   var fixes = List<Fix>(), conflicts = List<Conflict>()
   for at, report in reports {
-    // The reports so far are all accounted for.
-    invariant every seen: Report {
-      reports[..at].count_of(seen) == uses_of(seen, fixes, conflicts)
+    invariant is_accounted_for(reports[..at], fixes, conflicts)
+    invariant at == 0
+      or fixes.last()?.report == reports[at - 1]
+      or is_named(reports[at - 1], conflicts)
+    invariant every done in 1..at {
+      can_sail(speed, reports[done - 1], reports[done])
+        or (is_named(reports[done - 1], conflicts) and is_named(reports[done], conflicts))
     }
+
+    prove not reports[..at].has(report)
 
     if fixes.last()?.report is some(earlier) and not can_sail(speed, earlier, report) {
       conflicts.push(Conflict { earlier, later: report })
       _ = fixes.pop()
+    } else if reports.get(at - 1) is some(previous) and not can_sail(speed, previous, report) {
+      // That one has been set aside, but it may still be the true one.
+      conflicts.push(Conflict { earlier: previous, later: report })
     } else {
       fixes.push(Fix { report, place: chart.place_at(report.position) })
     }
@@ -100,10 +102,24 @@ fn screen(reports: [Report], speed: TopSpeed, chart: Chart) -> Track {
   Track { fixes, conflicts }
 }
 
+// Each of the reports is either used once or named in a conflict, and no other report is.
+spec fn is_accounted_for(reports: [Report], fixes: [Fix], conflicts: [Conflict]) -> Bool {
+  every report: Report {
+    uses_of(report, fixes, conflicts) == if reports.has(report) { 1 } else { 0 }
+  }
+}
+
 spec fn uses_of(report: Report, fixes: [Fix], conflicts: [Conflict]) -> Int {
-  fixes.count(fix => fix.report == report)
-    + conflicts.count(conflict => conflict.earlier == report)
-    + conflicts.count(conflict => conflict.later == report)
+  fixes.count(fix => fix.report == report) + if is_named(report, conflicts) { 1 } else { 0 }
+}
+
+spec fn is_named(report: Report, conflicts: [Conflict]) -> Bool {
+  any conflict in conflicts { conflict.earlier == report or conflict.later == report }
+}
+
+// A report that's in two of the conflicts counts once.
+pub fn count_reports(conflicts: [Conflict]) -> Int {
+  Set.of(conflicts.map(it => it.earlier) + conflicts.map(it => it.later)).size
 }
 
 // Whether a fix lies between `period` and all the times from `first` to `last`.
