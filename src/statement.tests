@@ -54,6 +54,14 @@ test "a trip to outer waters during a trusted silence isn't seen, and is free" {
   expect (bill.harbor_minutes, bill.outer_waters.possible, bill.total()) == (60, 0, 0)
 }
 
+test "a boat that reported from sea isn't taken to have stayed in harbor" {
+  // The two reports from Bank are too far apart, so they're set aside.
+  reports = [report_at(0, 0), report_at(29, 25_000), report_at(30, 27_000), report_at(60, 0)]
+  trusting = chart.parse(chart_json.replace(`"zones"`, `"trusted_harbor_minutes": 60, "zones"`))
+  bill = statement_of(reports, 0, 60, trusting)
+  expect (bill.harbor_minutes, bill.outer_waters.possible, bill.total()) == (2, 22, 0)
+}
+
 test "a stray report isn't charged for, though those that contradict it were already set aside" {
   at_once: List<Report> = [report_at(60, 0), report_at(60, 900), report_at(60, 900_000)]
   scattered: List<Report> = [
