@@ -147,8 +147,8 @@ fn sail(edit rng: random.Rng, take boat: Boat, take chart: Chart, square: Square
   Trip { chart, boat: Boat { ..boat, reports }, course, kept: reports }
 }
 
-// Whether the boat was out of a harbor at a moment when the chart takes it to have stayed there.
-// Rule 4 makes an exception for just these moments.
+// Whether the boat was out of a harbor in a silence that the chart trusts, when it sent no report
+// at all. Rule 4 makes an exception for just these moments.
 fn Trip.has_slipped_out(self, sample: Sample) -> Bool {
   if @chart.trusted_harbor_minutes == 0 { return false }
 
@@ -157,7 +157,10 @@ fn Trip.has_slipped_out(self, sample: Sample) -> Bool {
   if after.time - before.time > @chart.trusted_harbor_minutes * micros_a_minute { return false }
 
   berth = @chart.place_at(before.position)
-  berth is :harbor(_) and @chart.place_at(after.position) == berth and sample.place != berth
+  berth is :harbor(_)
+    and @chart.place_at(after.position) == berth
+    and sample.place != berth
+    and not @boat.reports.any(report => before.time < report.time < after.time)
 }
 
 // Counts the minutes that the boat really spent wholly in some places, and those that it spent at

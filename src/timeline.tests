@@ -77,3 +77,17 @@ test "a silence between two harbors, or at sea, is never trusted" {
   ]
   expect describe(reports, 0, 200, trusting) == describe(reports, 0, 200, sample_chart())
 }
+
+type Tens = Int where 1 <= it <= 9
+type Steps = Int where 0 <= it <= 4
+
+test "trust changes nothing at a time when the boat reported from sea" (sent: List<(Tens, Steps)>) {
+  trusting = chart.parse(chart_json.replace(`"zones"`, `"trusted_harbor_minutes": 999, "zones"`))
+  reports = sent.map(((tens, steps)) => report_at(tens * 10, steps * 9000))
+    + [report_at(-20, 0), report_at(120, 0)]
+  for (tens, steps) in sent {
+    if steps == 0 { continue }
+    (start, end) = (tens * 10 - 1, tens * 10 + 1)
+    expect describe(reports, start, end, trusting) == describe(reports, start, end, sample_chart())
+  }
+}
