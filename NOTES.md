@@ -35,6 +35,7 @@
   is charged until it could have got back.
 - If a report is too far (by over 2 m) from the last one kept, or else from the one just before it,
   both are set aside, since either may be wrong. So a report may be listed in two pairs.
+- A silence in harbor isn't trusted if any report was set aside during it, wherever that came from.
 - A report that's sent twice counts once.
 - A row that can't be read, or names an unknown boat or zone, stops the whole run.
 - A boat has to be insured for at least one zone. One with no reports has only unknown time.

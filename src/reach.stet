@@ -37,6 +37,7 @@ spec fn is_trusted(silence: Silence, chart: Chart) -> Bool {
     and silence.to is some(to)
     and from.place is :harbor(_)
     and to.place == from.place
+    and not to.follows_conflict
     and to.report.time - from.report.time <= chart.trusted_harbor_minutes * micros_a_minute
 }
 
@@ -100,7 +101,7 @@ pub fn chances(silence: Silence, top_speed: TopSpeed, chart: Chart) -> List<Chan
     // could otherwise seem to have cut across the waters outside.
     stay = Chance { place: from.place, span: silence.span() }
     started_minutes = (to.report.time - from.report.time).ceil_div(micros_a_minute)
-    if started_minutes <= chart.trusted_harbor_minutes { return [stay] }
+    if started_minutes <= chart.trusted_harbor_minutes and not to.follows_conflict { return [stay] }
     by_speed = chances_by_speed(silence, speed, chart)
 
     // Without this step, the proof needs a long search.

@@ -8,7 +8,11 @@ import ./fleet { Boat, Report, TopSpeed }
 pub const rounding_metres = 2.0
 
 // A report that's used as evidence, and the place that it came from.
-pub data Fix { report: Report, place: Place }
+pub data Fix {
+  report: Report,
+  place: Place,
+  follows_conflict: Bool = false,  // The report just before this one was set aside.
+}
 
 // Two reports that the boat couldn't have sailed between.
 pub data Conflict { earlier: Report, later: Report }
@@ -95,7 +99,8 @@ fn screen(reports: [Report], speed: TopSpeed, chart: Chart) -> Track {
       // That one has been set aside, but it may still be the true one.
       conflicts.push(Conflict { earlier: previous, later: report })
     } else {
-      fixes.push(Fix { report, place: chart.place_at(report.position) })
+      follows_conflict = reports.get(at - 1) != fixes.last()?.report
+      fixes.push(Fix { report, place: chart.place_at(report.position), follows_conflict })
     }
   }
 
