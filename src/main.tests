@@ -95,6 +95,24 @@ test "crossings say where outer waters begin and end" with scenarios {
   })
 }
 
+test "a boat that's charged for outer waters has crossed into them" with scenarios {
+  // The boat sails over a bay in Coast, along the line between Bank and the open sea.
+  with_bay = chart_json.replace(
+    "[20000, 500000], [-500000",
+    "[20000, 0], [90000, 0], [90000, 9000], [20000, 9000], [20000, 29000], [90000, 29000], [90000, 500000], [-500000",
+  )
+  reports =
+    "boat,time,x,y\nTerna,2027-01-04T06:00Z,60000,7500\nTerna,2027-01-04T06:30Z,60000,30500\n"
+  with_tool(() => {
+    write_file("chart.json", with_bay)
+    write_file("reports.csv", reports)
+    expect run_command("statement {one_day} --boat Terna").stdout.contains("0:12       600.00 / h")
+    stdout = run_command("crossings {one_day} --boat Terna").stdout
+    expect stdout.contains("06:01 and 06:09  into outer waters")
+    expect stdout.contains("06:21 and 06:29  out of outer waters")
+  })
+}
+
 test "every boat gets a statement, even one that never reported" with scenarios {
   with_tool(() => {
     stdout = run_command("statement {one_day}").stdout
