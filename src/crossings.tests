@@ -1,5 +1,7 @@
+import random
 import ./fleet { Report }
-import ./samples { boat_with, report_at, sample_chart, timeline_of }
+import ./geometry { Point }
+import ./samples { Square, boat_with, random_chart, report_at, rounded, sample_chart, timeline_of }
 
 fn describe(reports: [Report]) -> List<Text> {
   (boat, sample) = (boat_with(reports), sample_chart())
@@ -25,4 +27,36 @@ test "a zone that the boat must have been in is listed, though it never reported
 test "a report just over the line shows a crossing, though no whole minute there is certain" {
   expect describe([report_at(0, 15_500), report_at(10, 20_001), report_at(20, 15_500)])
     == ["Coast to Bank, 4 to 10", "Bank to Coast, 10 to 16"]
+}
+
+test "a crossing is listed between a certain minute in outer waters and one out of them" (
+  seed: Int,
+) {
+  var rng = random.new(seed)
+  drawn = random_chart(edit rng, Square { left: 0, bottom: 0, side: 40_000 })
+
+  // The boat is always near its top speed, so that it's often certain where it never reported.
+  var reports: List<Report> = [report_at(0, 0)], minute = 0
+  for at in 0..20 {
+    position = Point { x: rng.below(40_000), y: rng.below(40_000) }
+    minute += rounded(reports[at].position.metres_to(position)) / 1000 + 1
+    reports.push(report_at(minute, position.x, position.y))
+  }
+
+  boat = boat_with(reports)
+  line = timeline_of(boat, drawn)
+  listed = of(track.of(boat, drawn).fixes, line)
+  certain = line.stretches.filter_map(stretch => {
+    outer = stretch.places.count(place => boat.cover.is_outer(place))
+    if 0 < outer < stretch.places.size { none } else { (stretch.span, outer > 0) }
+  })
+
+  for at in 1..certain.size {
+    ((before, was_outer), (after, is_outer)) = (certain[at - 1], certain[at])
+    expect was_outer == is_outer or listed.any(it => {
+      (boat.cover.is_outer(it.from), boat.cover.is_outer(it.to)) == (was_outer, is_outer)
+        and it.window.start <= after.start
+        and before.end <= it.window.end
+    })
+  }
 }
