@@ -45,5 +45,6 @@
   the same harbor never are, however long the silence.
 - A voyage or a crossing is listed in every period that it could reach into. A voyage's hours are
   just those in the period.
-- A crossing goes from one certain place to the next, which needn't be its neighbor.
+- A crossing goes from one certain place to the next, which needn't be its neighbor. A stay in outer
+  waters, or out of them, with no certain place is listed as "Outer waters" or "Covered waters".
 - Each charge is rounded down to the øre.

@@ -1,41 +1,69 @@
 // Finds the boundary crossings that a boat must have made. It may have made others unseen.
 import ./chart { Place }
 import ./clock { Span, micros_a_minute }
+import ./fleet { Cover }
 import ./timeline { Timeline }
 import ./track { Fix }
 
-// The boat was in one place at the start of the window, and in the other at its end, to the minute.
-// Where the two aren't neighbors, it went through others on the way.
-pub data Crossing { from: Place, to: Place, window: Span }
+// Where a boat certainly was. That it was in outer waters, or out of them, can be certain even when
+// no one place is.
+pub type Whereabouts = place(Place) | outer_waters | covered_waters
 
-// A moment, in microseconds, at which the boat's place is certain.
-data Sighting { time: Int, place: Place }
+pub fn Whereabouts.is_outer(self, cover: Cover) -> Bool {
+  match self {
+    :place(place) => cover.is_outer(place)
+    :outer_waters => true
+    :covered_waters => false
+  }
+}
 
-pub fn of(fixes: [Fix], timeline: Timeline) -> List<Crossing> {
-  // Top speed alone can put a boat in a place that it never reported from.
-  certain = timeline.stretches.filter(stretch => stretch.places.size == 1)
+// The boat was in `from` at the start of the window, and in `to` at its end, to the minute. Where
+// the two aren't neighbors, it went through other places on the way.
+pub data Crossing { from: Whereabouts, to: Whereabouts, window: Span }
 
-  // The sort is stable, so at any one moment a stretch ends, then fixes come, then a stretch
-  // starts.
-  var sightings = certain.map(it => Sighting {
-    time: it.span.end * micros_a_minute,
-    place: it.places[0],
+// Its time is in microseconds.
+data Sighting { time: Int, whereabouts: Whereabouts }
+
+pub fn of(fixes: [Fix], timeline: Timeline, cover: Cover) -> List<Crossing> {
+  // Each stay in outer waters, or out of them, is told by its places if any of those is certain.
+  seen = sightings(fixes, timeline, cover)
+  told = seen.chunks_by(it => it.whereabouts.is_outer(cover)).flat_map(stay => {
+    placed = stay.filter(it => it.whereabouts is :place(_))
+    if placed.is_empty() { copy stay } else { placed }
   })
-    + fixes.map(fix => Sighting { time: fix.report.time, place: fix.place })
-    + certain.map(it => Sighting { time: it.span.start * micros_a_minute, place: it.places[0] })
-  sightings.sort_by_int(sighting => sighting.time)
 
   var found = List<Crossing>()
-  for at in 1..sightings.size {
-    (before, after) = (sightings[at - 1], sightings[at])
-    if before.place == after.place { continue }
+  for at in 1..told.size {
+    (before, after) = (told[at - 1], told[at])
+    if before.whereabouts == after.whereabouts { continue }
     window = Span {
       start: before.time.floor_div(micros_a_minute),
       end: after.time.ceil_div(micros_a_minute),
     }
 
-    found.push(Crossing { from: before.place, to: after.place, window })
+    found.push(Crossing { from: before.whereabouts, to: after.whereabouts, window })
   }
 
   found
+}
+
+fn sightings(fixes: [Fix], timeline: Timeline, cover: Cover) -> List<Sighting> {
+  // Top speed alone can put a boat in a place that it never reported from.
+  var starts = List<Sighting>(), ends = List<Sighting>()
+  for stretch in timeline.stretches {
+    whereabouts = certain_among(stretch.places, cover) else continue
+    starts.push(Sighting { time: stretch.span.start * micros_a_minute, whereabouts })
+    ends.push(Sighting { time: stretch.span.end * micros_a_minute, whereabouts })
+  }
+
+  // The sort is stable, so at any one moment a stretch ends, then fixes come, then a stretch
+  // starts.
+  reported = fixes.map(fix => Sighting { time: fix.report.time, whereabouts: :place(fix.place) })
+  (ends + reported + starts).sorted_by(sighting => sighting.time)
+}
+
+fn certain_among(possible: [Place], cover: Cover) -> Whereabouts? {
+  if possible is [only] { return :place(only) }
+  if possible.all(place => cover.is_outer(place)) { return :outer_waters }
+  if possible.any(place => cover.is_outer(place)) { none } else { :covered_waters }
 }

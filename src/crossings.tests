@@ -5,8 +5,9 @@ import ./samples { Square, boat_with, random_chart, report_at, rounded, sample_c
 
 fn describe(reports: [Report]) -> List<Text> {
   (boat, sample) = (boat_with(reports), sample_chart())
-  of(track.of(boat, sample).fixes, timeline_of(boat, sample)).map(it => {
-    "{sample.name_of(it.from)} to {sample.name_of(it.to)}, {it.window.start} to {it.window.end}"
+  of(track.of(boat, sample).fixes, timeline_of(boat, sample), boat.cover).map(it => {
+    (:place(from), :place(to)) = (it.from, it.to) else panic("both places are certain")
+    "{sample.name_of(from)} to {sample.name_of(to)}, {it.window.start} to {it.window.end}"
   })
 }
 
@@ -45,7 +46,7 @@ test "a crossing is listed between a certain minute in outer waters and one out 
 
   boat = boat_with(reports)
   line = timeline_of(boat, drawn)
-  listed = of(track.of(boat, drawn).fixes, line)
+  listed = of(track.of(boat, drawn).fixes, line, boat.cover)
   certain = line.stretches.filter_map(stretch => {
     outer = stretch.places.count(place => boat.cover.is_outer(place))
     if 0 < outer < stretch.places.size { none } else { (stretch.span, outer > 0) }
@@ -54,7 +55,7 @@ test "a crossing is listed between a certain minute in outer waters and one out 
   for at in 1..certain.size {
     ((before, was_outer), (after, is_outer)) = (certain[at - 1], certain[at])
     expect was_outer == is_outer or listed.any(it => {
-      (boat.cover.is_outer(it.from), boat.cover.is_outer(it.to)) == (was_outer, is_outer)
+      (it.from.is_outer(boat.cover), it.to.is_outer(boat.cover)) == (was_outer, is_outer)
         and it.window.start <= after.start
         and before.end <= it.window.end
     })

@@ -74,8 +74,8 @@ fn describe(command: Command, boat: Boat, fixes: [Fix], period: Span, waters: Ch
       if tables.is_empty() { "No voyages.\n" } else { tables.join("\n") }
     }
     :crossings(_, _) => {
-      found =
-        crossings.of(fixes, line).filter(crossing => crossing.window.within(period) is not none)
+      found = crossings.of(fixes, line, boat.cover)
+        .filter(crossing => crossing.window.within(period) is not none)
       if found.is_empty() { "No crossings.\n" } else { render.crossings_table(found, boat, waters) }
     }
   }

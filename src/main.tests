@@ -108,8 +108,12 @@ test "a boat that's charged for outer waters has crossed into them" with scenari
     write_file("reports.csv", reports)
     expect run_command("statement {one_day} --boat Terna").stdout.contains("0:12       600.00 / h")
     stdout = run_command("crossings {one_day} --boat Terna").stdout
-    expect stdout.contains("06:01 and 06:09  into outer waters")
-    expect stdout.contains("06:21 and 06:29  out of outer waters")
+    expect stdout.contains(
+      "\nCoast         Outer waters  between 2027-01-04 06:01 and 06:09  into outer waters"
+    )
+    expect stdout.contains(
+      "\nOuter waters  Coast         between 2027-01-04 06:21 and 06:29  out of outer waters"
+    )
   })
 }
 

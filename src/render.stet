@@ -5,7 +5,7 @@ import unicode
 import zone
 import ./chart { Chart, Kroner }
 import ./clock { Minute, Span }
-import ./crossings { Crossing }
+import ./crossings { Crossing, Whereabouts }
 import ./fleet { Boat, Report }
 import ./statement { Charge, Presence, Statement }
 import ./track { Conflict }
@@ -100,11 +100,11 @@ pub fn crossings_table(found: [Crossing], boat: Boat, chart: Chart) -> Text {
   var rows: List<List<Text>> = [["From", "To", "When"]]
   for crossing in found {
     var row: List<Text> = [
-      chart.name_of(crossing.from),
-      chart.name_of(crossing.to),
+      name_of(crossing.from, chart),
+      name_of(crossing.to, chart),
       window(crossing.window),
     ]
-    match (boat.cover.is_outer(crossing.from), boat.cover.is_outer(crossing.to)) {
+    match (crossing.from.is_outer(boat.cover), crossing.to.is_outer(boat.cover)) {
       (false, true) => row.push("into outer waters")
       (true, false) => row.push("out of outer waters")
       (false, false) | (true, true) => {}
@@ -114,6 +114,14 @@ pub fn crossings_table(found: [Crossing], boat: Boat, chart: Chart) -> Text {
   }
 
   unicode.format_table(rows, [])
+}
+
+fn name_of(whereabouts: Whereabouts, chart: Chart) -> Str {
+  match whereabouts {
+    :place(place) => chart.name_of(place)
+    :outer_waters => "Outer waters"
+    :covered_waters => "Covered waters"
+  }
 }
 
 fn bounds(presence: Presence) -> Text {

@@ -3,7 +3,7 @@
 import random
 import ./chart { Chart, Place }
 import ./clock { Span, micros_a_minute }
-import ./crossings
+import ./crossings { Whereabouts }
 import ./fleet { Boat, Cover, Knots, Report }
 import ./geometry { Bounds, Point }
 import ./samples { Square, chart_of, random_chart, rectangle, rounded, timeline_of }
@@ -216,14 +216,23 @@ test "the real time is between the certain and the possible hours" (seed: Int) {
   }
 }
 
+fn Trip.is_among(self, place: Place, whereabouts: Whereabouts) -> Bool {
+  match whereabouts {
+    :place(only) => place == only
+    :outer_waters => @boat.cover.is_outer(place)
+    :covered_waters => not @boat.cover.is_outer(place)
+  }
+}
+
 test "each crossing, departure and arrival really happened within its window" (seed: Int) {
   set_time_limit(120s)
   trip = trip_of(seed, each(Setting.all))
   chart = trip.chart
   (fixes, timeline) = (track.of(trip.boat, chart).fixes, timeline_of(trip.boat, chart))
-  for crossing in crossings.of(fixes, timeline) {
+  for crossing in crossings.of(fixes, timeline, trip.boat.cover) {
     places = trip.places_during(crossing.window)
-    expect places.find(crossing.from) is some(at) and places[at..].has(crossing.to)
+    expect places.find_where(place => trip.is_among(place, crossing.from)) is some(at)
+      and places[at..].any(place => trip.is_among(place, crossing.to))
   }
 
   for voyage in voyages.of(fixes, timeline) {
