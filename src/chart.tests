@@ -70,6 +70,12 @@ test "harbors may touch, but not overlap" {
   expect chart_of([vik, ("Nes", nes)], []) fails ChartError { message: "Vik overlaps Nes" }
 }
 
+test "a chart with no harbor is refused, since every boat would be at sea for ever" {
+  expect chart_of([], [("Coast", rectangle(0, 0, 9, 9))]) fails ChartError {
+    message: "it needs at least one harbor",
+  }
+}
+
 test "a zone that no boat could ever be in is a mistake" {
   expect chart_of(
     [],
