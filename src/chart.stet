@@ -19,8 +19,11 @@ pub data Tariff { day_rate: Rate, outer_hour_rate: Rate }
 // length, and `inside` is the place whose outline it's on.
 pub data Border { edge: Edge, start: F64, end: F64, inside: Place, outside: Place }
 
+// With no harbor to be in, even a boat that never reported would certainly be at sea.
+pub type Harbors = List<Harbor> where it.size > 0
+
 pub type Chart {
-  pub readonly harbors: List<Harbor>,
+  pub readonly harbors: Harbors,
   pub readonly zones: List<Zone>,
   pub readonly tariff: Tariff,
 
