@@ -39,8 +39,8 @@
 - A report that's sent twice counts once.
 - A row that can't be read, or names an unknown boat or zone, stops the whole run.
 - A boat has to be insured for at least one zone. One with no reports has only unknown time.
-- A chart is refused if two harbors overlap, an outline touches itself, a zone is wholly hidden, or
-  two places share a name.
+- A chart is refused if it has no harbor, two harbors overlap, an outline touches itself, a zone is
+  wholly hidden, or two places share a name.
 - Two reports in a row from different harbors are a voyage, even if those harbors touch. Two from
   the same harbor never are, however long the silence.
 - A voyage or a crossing is listed in every period that it could reach into. A voyage's hours are

@@ -57,6 +57,8 @@ ChartFile is Json
 
 pub fn parse(source: [u8]) -> Chart {
   file = json.decode_strict<ChartFile>(source) catch e { fail ChartError { message: "{e}" } }
+  if file.harbors.is_empty() { fail ChartError { message: "it needs at least one harbor" } }
+
   var chart = Chart {
     harbors: file.harbors.map(entry => {
       Harbor { name: entry.name, outline: outline_of(entry.name, entry.outline) }

@@ -1,4 +1,4 @@
-import ./samples { chart_json, chart_of, rectangle, sample_chart }
+import ./samples { chart_json, chart_of, far_harbor, rectangle, sample_chart }
 
 fn name_at(x: Coordinate, y: Coordinate) -> Text {
   sample = sample_chart()
@@ -17,7 +17,8 @@ test name_at {
 }
 
 test "where zones overlap, the first one listed wins" {
-  nested = chart_of([], [("Fjord", rectangle(2, 2, 4, 4)), ("Coast", rectangle(0, 0, 9, 9))])
+  nested =
+    chart_of([far_harbor()], [("Fjord", rectangle(2, 2, 4, 4)), ("Coast", rectangle(0, 0, 9, 9))])
   expect nested.place_at(Point { x: 3, y: 3 }) == :zone(0)
   expect nested.place_at(Point { x: 5, y: 3 }) == :zone(1)
 }
@@ -78,7 +79,7 @@ test "a chart with no harbor is refused, since every boat would be at sea for ev
 
 test "a zone that no boat could ever be in is a mistake" {
   expect chart_of(
-    [],
+    [far_harbor()],
     [("Coast", rectangle(0, 0, 9, 9)), ("Fjord", rectangle(0, 2, 4, 4))],
   ) fails ChartError { message: "Fjord is hidden by harbors, or by zones listed before it" }
 }

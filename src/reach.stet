@@ -136,7 +136,7 @@ fn chances_by_speed(silence: Silence, speed: F64, chart: Chart) -> List<Chance> 
     place = match (silence.from, silence.to) {
       (some(from), some(to)) => place_on_course(from, to, span, chart)
       (some(only), none) | (none, some(only)) => only.place
-      (none, none) => :open_sea  // With no fix, only a chart that has no borders leaves a gap.
+      (none, none) => panic("with no fix, a harbor's border is always within reach")
     }
 
     proof keeps_borders(found, Chance { place, span }, silence, speed, chart)

@@ -1,5 +1,7 @@
 import random
-import ./samples { Square, chart_of, random_chart, rectangle, report_at, rounded, sample_chart }
+import ./samples {
+  Square, chart_of, far_harbor, random_chart, rectangle, report_at, rounded, sample_chart,
+}
 
 fn fix_on(chart: Chart, report: Report) -> Fix {
   Fix { report, place: chart.place_at(report.position) }
@@ -39,7 +41,7 @@ test "a boat passes through a zone that it never reported from" {
 // Returns the minutes in which a boat that makes 0.31 m a minute could be in a zone, if it reports
 // from this far outside at minutes 0 and 10.
 fn minutes_inside(metres_outside: Int) -> List<(Int, Int)> {
-  small = chart_of([], [("Coast", rectangle(0, 0, 100, 100))])
+  small = chart_of([far_harbor()], [("Coast", rectangle(0, 0, 100, 100))])
   silence = Silence {
     from: fix_on(small, report_at(0, 100 + metres_outside, 50)),
     to: fix_on(small, report_at(10, 100 + metres_outside, 50)),

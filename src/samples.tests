@@ -38,6 +38,9 @@ pub fn chart_of(harbors: [(Text, Text)], zones: [(Text, Text)], trusted_minutes:
   )
 }
 
+// A harbor for a chart that's only drawn for its zones.
+pub fn far_harbor() -> (Text, Text) { ("Vik", rectangle(-9000, -9000, -8000, -8000)) }
+
 fn entries(areas: [(Text, Text)]) -> Text {
   areas.map(((name, outline)) => "\{\"name\": \"{name}\", \"outline\": {outline}}").join(", ")
 }
@@ -49,18 +52,20 @@ pub fn rectangle(left: Int, bottom: Int, right: Int, top: Int) -> Text {
 // The part of the grid that a random chart is drawn in.
 pub data Square { left: Int, bottom: Int, side: Int }
 
-// Draws up to three harbors and one to four zones. They may be concave, go around either way, and
+// Draws one to three harbors and one to four zones. They may be concave, go around either way, and
 // have more corners than one group holds. On half of the charts the corners lie on a coarse
 // lattice, so that outlines often share a corner or run along each other.
 pub fn random_chart(edit rng: random.Rng, square: Square, trusted_minutes: Int = 0) -> Chart {
   step = if rng.chance(0.5) { square.side / 10 } else { 1 }
   var harbors = List<(Text, Text)>(), zones = List<(Text, Text)>()
-  for index in 0..rng.between(1, 3) {
-    harbors.push(("Harbor {index}", random_outline(edit rng, square, 0.25, step)))
+  var tries = rng.between(1, 3)
+  while tries > 0 or harbors.is_empty() {
+    harbors.push(("Harbor {harbors.size}", random_outline(edit rng, square, 0.25, step)))
     _ = chart_of(harbors, zones) catch _ { _ = harbors.pop() }
+    tries -= 1
   }
 
-  var tries = rng.between(1, 4)
+  tries = rng.between(1, 4)
   while tries > 0 or zones.is_empty() {
     zones.push(("Zone {zones.size}", random_outline(edit rng, square, 0.6, step)))
     _ = chart_of(harbors, zones) catch _ { _ = zones.pop() }

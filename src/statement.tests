@@ -1,5 +1,5 @@
 import ./clock { Minute, end_minute, first_minute }
-import ./fleet { Report }
+import ./fleet { Boat, Report }
 import ./samples { boat_with, chart_json, report_at, sample_chart, timeline_of }
 
 fn statement_of(reports: [Report], start: Minute, end: Minute, chart: Chart) -> Statement {
@@ -82,7 +82,12 @@ test "a boat with no reports has only unknown time, and pays nothing" {
 test "charges are rounded down to the øre" { expect charge(59, 0.01, 60).amount == 0 }
 
 test "the highest rates over the whole calendar still add up" {
-  dear =
-    chart.parse(`{"day_rate": 1000000, "outer_hour_rate": 1000000, "harbors": [], "zones": []}`)
-  expect statement_of([], first_minute, end_minute, dear).total() == 3_652_425 * 25 * 1_000_000
+  dear = chart.parse(chart_json.replace(": 1440,", ": 1000000,").replace(": 600,", ": 1000000,"))
+
+  // At this speed, the boat needs 600 years to get in from the open sea.
+  reports = List.filled_by(11, at => report_at(first_minute + at * 500_000_000, 100_000_000))
+  boat = Boat { ..boat_with(reports), top_speed: 0.01 }
+  calendar = Span { start: first_minute, end: end_minute }
+  expect of(timeline_of(boat, dear), calendar, boat.cover, dear).total()
+    == 3_652_425 * 25 * 1_000_000
 }

@@ -1,6 +1,8 @@
 import ./fleet { Report }
 import ./geometry { Point }
-import ./samples { boat_with, chart_json, chart_of, report_at, sample_chart, timeline_of }
+import ./samples {
+  boat_with, chart_json, chart_of, far_harbor, report_at, sample_chart, timeline_of,
+}
 
 fn describe(reports: [Report], start: Minute, end: Minute, chart: Chart) -> List<Text> {
   timeline_of(boat_with(reports), chart).during(Span { start, end }).map(stretch => {
@@ -23,7 +25,7 @@ test "a boat is certain to be in one place until another is within reach" {
 
 test "a boat that never reported could have been anywhere" {
   expect describe([], 0, 9, sample_chart()) == ["0 to 9: Bank or Coast or Nes or Open sea or Vik"]
-  expect describe([], 0, 9, chart_of([], [])) == ["0 to 9: Open sea"]
+  expect describe([], 0, 9, chart_of([far_harbor()], [])) == ["0 to 9: Open sea or Vik"]
 }
 
 test "a minute with a report in it has the places from both sides of that report" {
