@@ -43,3 +43,15 @@ def check(title, outlines):
 
 
 check("one zone inside another", [ring(500_000, CORNERS), ring(600_000, CORNERS)])
+check("one long outline", [ring(500_000, 2 * CORNERS), ring(600_000, 100)])
+
+coast = ring(500_000, CORNERS)
+east_coast = coast[-CORNERS // 4:] + coast[:CORNERS // 4]
+bank = east_coast + [[0, 700_000], [700_000, 700_000], [700_000, -700_000], [0, -700_000]]
+check("a shared border", [coast, bank])
+
+grounds = [
+    [[x - 600_000 - n % 40 * 5000, y + n // 40 * 5000] for x, y in ring(2000, 100)]
+    for n in range(CORNERS // 100)
+]
+check("many small zones", [coast] + grounds + [bank])
