@@ -68,6 +68,23 @@ pub fn Edge.side_of(self, point: Point) -> Int {
   (@to.x - @from.x) * (point.y - @from.y) - (@to.y - @from.y) * (point.x - @from.x)
 }
 
+// Whether all of the rectangle is on one side of the edge's line, and none of it on that line.
+pub fn Edge.line_misses(self, bounds: Bounds) -> Bool {
+  claim if result {
+    (every point: Point {
+      if bounds.contains(point) { @side_of(point) > 0 }
+    })
+      or every point: Point {
+        if bounds.contains(point) { @side_of(point) < 0 }
+      }
+  }
+
+  (east, north) = (@to.x - @from.x, @to.y - @from.y)
+  (bottom, top) = (east * (bounds.bottom - @from.y), east * (bounds.top - @from.y))
+  (left, right) = (north * (bounds.left - @from.x), north * (bounds.right - @from.x))
+  min(bottom, top) > max(left, right) or max(bottom, top) < min(left, right)
+}
+
 fn Edge.contains(self, point: Point) -> Bool { @side_of(point) == 0 and @bounds().contains(point) }
 
 fn Edge.meets(self, other: Edge) -> Bool {
@@ -80,7 +97,7 @@ fn Edge.meets(self, other: Edge) -> Bool {
 pub type Outline {
   pub readonly edges: List<Edge>,
   pub readonly bounds: Bounds,
-  groups: List<Group<Edge>>,
+  pub readonly groups: List<Group<Edge>>,
 }
 
 pub type OutlineError = too_few_corners | touches_itself(near: Point)
@@ -94,23 +111,28 @@ pub fn Outline.new(corners: [Point]) -> Outline {
   }
 
   if edges.size < 3 { fail OutlineError.too_few_corners }
-  if find_self_contact(edges) is some(corner) { fail OutlineError.touches_itself(corner) }
+
+  groups = grouped(edges, edge => edge.bounds())
+  if find_self_contact(edges, groups) is some(corner) { fail OutlineError.touches_itself(corner) }
 
   var bounds = edges[0].bounds()
   for edge in edges { bounds = bounds.union(edge.bounds()) }
-  Outline { edges, bounds, groups: grouped(edges, edge => edge.bounds()) }
+  Outline { edges, bounds, groups }
 }
 
 // Returns a corner of an edge that meets another anywhere but at the corner that they share.
-fn find_self_contact(ring: [Edge]) -> Point? {
+fn find_self_contact(ring: [Edge], groups: [Group<Edge>]) -> Point? {
   for at, edge in ring {
     next = ring[(at + 1) % ring.size]
     if edge.contains(next.to) or next.contains(edge.from) { return edge.to }
 
     // The last edge is the first one's neighbor.
     end = if at == 0 { ring.size - 1 } else { ring.size }
-    for later in at + 2..end {
-      if edge.meets(ring[later]) { return edge.from }
+    for index in at / group_size..groups.size {
+      if not groups[index].bounds.overlaps(edge.bounds()) { continue }
+      for later in max(at + 2, index * group_size)..min(end, (index + 1) * group_size) {
+        if edge.meets(ring[later]) { return edge.from }
+      }
     }
   }
 

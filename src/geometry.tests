@@ -55,3 +55,17 @@ test "an outline with many groups of edges holds just what a plain one does" {
     }
   }
 }
+
+test "an outline with many groups of edges can't touch itself anywhere" {
+  // It's a long strip, with one corner of its south side pulled north.
+  var corners = List<(Coordinate, Coordinate)>()
+  for step in 0..50 { corners.push((2 * step, 0)) }
+  for step in reverse 0..50 { corners.push((2 * step - 1, 2)) }
+  for pulled in 0..49 {
+    var bent = copy corners
+    bent[pulled] = (2 * pulled, 1)
+    expect outline(bent).edges.size == 100
+    bent[pulled] = (2 * pulled, 2)
+    expect outline(bent) fails :touches_itself(_)
+  }
+}

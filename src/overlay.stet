@@ -27,19 +27,22 @@ fn cuts_along(edge: Edge, outlines: [Outline]) -> List<Cut> {
   var cuts = List<Cut>()
   for index, outline in outlines {
     if not outline.bounds.overlaps(edge.bounds()) { continue }
-    for other in outline.edges {
-      from = edge.side_of(other.from)
-      to = edge.side_of(other.to)
-      is_on_left = (from > 0) != (to > 0)
-      is_on_right = (from < 0) != (to < 0)
-      if not is_on_left and not is_on_right { continue }
+    for group in outline.groups {
+      if edge.line_misses(group.bounds) { continue }
+      for other in group.items {
+        from = edge.side_of(other.from)
+        to = edge.side_of(other.to)
+        is_on_left = (from > 0) != (to > 0)
+        is_on_right = (from < 0) != (to < 0)
+        if not is_on_left and not is_on_right { continue }
 
-      at = Share {
-        numerator: other.side_of(edge.from) * (to - from).sign(),
-        denominator: (to - from).abs(),
+        at = Share {
+          numerator: other.side_of(edge.from) * (to - from).sign(),
+          denominator: (to - from).abs(),
+        }
+
+        cuts.push(Cut { at, outline: index, is_on_left, is_on_right })
       }
-
-      cuts.push(Cut { at, outline: index, is_on_left, is_on_right })
     }
   }
 
