@@ -57,6 +57,15 @@ test "a boat within 3 m of a border may be on either side" {
   expect minutes_inside(5).is_empty()
 }
 
+test "the search along a border overshoots, by at most 0.1 m" (half_width: u16, away: u16) {
+  // A boat that comes back to where it was can visit the spots within a circle.
+  offset = Offset { along: 0.0, away: F64(away) }
+  farthest = F64(half_width) + 1.0
+  detour = Detour { from: offset, to: offset, max_metres: 2.0 * farthest.hypot(offset.away) }
+  side = each(-1.0, 1.0)
+  expect -0.001 <= side * detour.spot_toward(side * 100_000.0, 0.0) - farthest <= 0.101
+}
+
 // A model that knows nothing of borders. For each point of a grid around the chart, it marks the
 // minutes in which the boat could be within `slack` metres of that point, up to minute 40.
 fn marks_by_grid(chart: Chart, silence: Silence, knots: TopSpeed, slack: F64) -> Set<(Place, Int)> {
