@@ -1,6 +1,16 @@
 # Notes
 
 ## Open questions about the spec
+- **May two reports that agree outvote one that contradicts them?** They may here, so a stuck receiver
+  can get a moored boat charged. After a report from harbor at 06:00 and two from 150 km out at 06:01
+  and 06:02, the last is used, and a 9-knot boat pays for about 14 hours in outer waters. The first
+  two are listed, and the exit code is 1. The alternative is to use no report that any other
+  contradicts. That never overcharges, but one position that's 7,000 km off would then make five
+  weeks of that boat's time unknown, and free.
+- **Is a report from just outside a harbor's outline a voyage?** It is here, even if it's only
+  rounding to the metre that puts a berth on a slanted quay outside. The voyage and its crossings
+  are listed, and within 3 m they cost nothing. Farther out, or in a harbor that the chart lacks, a
+  moored boat is charged as at sea. The alternative is a margin around each harbor.
 - **Is a day at sea a started day, or 24 hours?** It's 24 hours here, charged by the minute.
 - **Should unknown time cost anything?** It's free here, so a member who reports less pays less. The
   statement shows the unknown time, for the mutual to follow up.
@@ -9,8 +19,9 @@
   The possible hours then leave out any trip that fits in such a silence (rule 4).
 - **How exact is a report?** It's taken as true to the metre and the microsecond. If members round
   their times to the minute, a boat near its top speed may be charged for minutes that were only
-  possible, or have true reports set aside. Listing a top speed with some room in it makes that
-  less likely.
+  possible, or have true reports set aside. On a run along a border, dropping 50 seconds from one
+  report turns 6 charged minutes into 62. Listing a top speed with some room in it makes that less
+  likely. The alternative is to allow each report a minute either way, which lowers every bill.
 - **Are periods in Norwegian time?** They're whole days in UTC here.
 - **Is the insured area the same for every boat?** Here each boat has its own list of zones.
 
@@ -47,4 +58,5 @@
   just those in the period.
 - A crossing goes from one certain place to the next, which needn't be its neighbor. A stay in outer
   waters, or out of them, with no certain place is listed as "Outer waters" or "Covered waters".
+  One with no report and no whole certain minute, as across a narrow strip, isn't listed.
 - Each charge is rounded down to the øre.
