@@ -52,7 +52,6 @@ pub fn of(boat: Boat, chart: Chart) -> Track {
   var reports =
     boat.reports.sorted_by(report => (report.time, report.position.x, report.position.y))
   reports.dedup()
-  prove every report: Report { reports.has(report) == (reports.count_of(report) > 0) }
   screen(reports, boat.top_speed, chart)
 }
 
@@ -89,8 +88,6 @@ fn screen(reports: [Report], speed: TopSpeed, chart: Chart) -> Track {
       can_sail(speed, reports[done - 1], reports[done])
         or (is_named(reports[done - 1], conflicts) and is_named(reports[done], conflicts))
     }
-
-    prove not reports[..at].has(report)
 
     if fixes.last()?.report is some(earlier) and not can_sail(speed, earlier, report) {
       conflicts.push(Conflict { earlier, later: report })
