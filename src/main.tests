@@ -285,3 +285,102 @@ test "extreme speeds, positions and times give an answer" with scenarios {
     expect (outcome.exit_code, outcome.stderr) == (0, "")
   })
 }
+
+// From east to west: Coast, with the harbor Vik in it, then Bank and the open sea.
+const vik_chart = """
+  \{"day_rate": 480, "outer_hour_rate": 150, "trusted_harbor_minutes": 720,
+   "harbors": [\{"name": "Vik", "outline": [[-500, -500], [500, -500], [500, 500], [-500, 500]]}],
+   "zones": [
+     \{"name": "Coast",
+      "outline": [[-20000, -200000], [200000, -200000], [200000, 200000], [-20000, 200000]]},
+     \{"name": "Bank",
+      "outline": [[-70000, -200000], [-20000, -200000], [-20000, 200000], [-70000, 200000]]}]}
+  """
+
+// Runs a command for 4 January on that chart, for a 9-knot boat that's insured for Coast. Each word
+// of `reports` is a row that starts at the day of the month.
+fn run_from_vik(command: Str, reports: Str) -> CommandResult {
+  write_file("chart.json", vik_chart)
+  write_file("boats.csv", "boat,top_speed_knots,insured_zones\nMåken,9,Coast\n")
+  rows = reports.words().map(row => "Måken,2027-01-{row}\n")
+  write_file("reports.csv", "boat,time,x,y\n{rows.join("")}")
+  run_command("{command} {one_day}")
+}
+
+// `time` has the hours in harbor and at sea. `waters` has the certain and the possible hours in
+// Coast, Bank and the open sea.
+data Bill { time: Text, waters: Text, total: Text, set_aside: List<Text> = [] }
+
+fn bill_for(reports: Str) -> Bill {
+  outcome = run_from_vik("statement", reports)
+  rows = outcome.stdout.lines().map(line => line.words().list().join(" "))
+  set_aside =
+    rows.filter(row => row.starts_with("2027-")).map(row => row.replace("2027-01-04 ", ""))
+  expect outcome.exit_code == if set_aside.is_empty() { 0 } else { 1 }
+  Bill {
+    time: cells_after(rows, ["In harbor ", "At sea "]),
+    waters: cells_after(rows, ["Coast insured ", "Bank outer ", "Open sea outer "]),
+    total: cells_after(rows, ["Total "]),
+    set_aside,
+  }
+}
+
+fn cells_after(rows: [Text], labels: [Text]) -> Text {
+  labels.map(label => rows.filter_map(row => row.strip_prefix(label))[0]).join(", ")
+}
+
+test "a moored boat pays nothing for a stuck receiver" with scenarios {
+  reports = """
+    03T18:00:00Z,0,0 04T06:00:00Z,0,0 04T06:01:00Z,-150000,0 04T06:02:00Z,-150000,0
+    04T18:00:00Z,0,0 05T02:00:00Z,0,0
+    """
+  with_tool(() => {
+    expect bill_for(reports) == Bill {
+      time: "6:01, 0:00",
+      waters: "0:00 17:59, 0:00 16:49, 0:00 13:49",
+      total: "0.00",
+      set_aside: ["06:00:00 [0, 0] 06:01:00 [-150000, 0]", "06:00:00 [0, 0] 06:02:00 [-150000, 0]"],
+    }
+  })
+}
+
+test "each report that's set aside is paired with the nearest that it clashes with" with scenarios {
+  reports = """
+    03T20:00:00Z,0,0 04T07:00:00Z,0,0 04T08:00:00Z,0,0 04T09:00:00Z,0,0
+    04T09:30:00Z,-30000,0 04T10:00:00Z,-30000,0 04T10:30:00Z,-30000,0
+    04T11:00:00Z,0,0 04T12:00:00Z,0,0 04T13:00:00Z,0,0 04T20:00:00Z,0,0 05T02:00:00Z,0,0
+    """
+  with_tool(() => {
+    expect bill_for(reports) == Bill {
+      time: "18:02, 0:00",
+      waters: "0:00 5:58, 0:00 3:38, 0:00 0:00",
+      total: "0.00",
+      set_aside: [
+        "08:00:00 [0, 0] 09:30:00 [-30000, 0]",
+        "09:00:00 [0, 0] 09:30:00 [-30000, 0]",
+        "09:00:00 [0, 0] 10:00:00 [-30000, 0]",
+        "10:30:00 [-30000, 0] 11:00:00 [0, 0]",
+        "10:30:00 [-30000, 0] 12:00:00 [0, 0]",
+      ],
+    }
+  })
+}
+
+test "a lone stray takes just its two neighbors with it" with scenarios {
+  reports = """
+    03T20:00:00Z,0,0 04T05:00:00Z,0,0 04T06:00:00Z,-14100,0 04T07:00:00Z,-28100,0
+    04T08:00:00Z,-36100,0 04T09:00:00Z,-36100,-7000000 04T10:00:00Z,-36100,0
+    04T11:00:00Z,-28100,0 04T12:00:00Z,-14100,0 04T13:00:00Z,0,0 04T20:00:00Z,0,0 05T02:00:00Z,0,0
+    """
+  with_tool(() => {
+    expect bill_for(reports) == Bill {
+      time: "16:02, 6:54",
+      waters: "2:18 6:02, 1:56 5:18, 0:00 0:00",
+      total: "428.00",
+      set_aside: [
+        "08:00:00 [-36100, 0] 09:00:00 [-36100, -7000000]",
+        "09:00:00 [-36100, -7000000] 10:00:00 [-36100, 0]",
+      ],
+    }
+  })
+}
