@@ -1,4 +1,6 @@
 // Puts a boat's reports in order, and sets aside those that contradict each other.
+part clashes
+
 import ./chart { Chart, Place }
 import ./clock { Span, micros_a_minute }
 import ./fleet { Boat, Report, TopSpeed }
@@ -74,6 +76,12 @@ fn screen(reports: [Report], speed: TopSpeed, chart: Chart) -> Track {
   claim every at in 1..reports.size {
     can_sail(speed, reports[at - 1], reports[at])
       or every fix in result.fixes { fix.report != reports[at - 1] and fix.report != reports[at] }
+  }
+
+  // A report is used if, and only if, it clashes with no other.
+  claim every at, report in reports {
+    (any fix in result.fixes { fix.report == report })
+      == every other in 0..reports.size { not clash(reports, at, other, speed) }
   }
 
   claim is_accounted_for(reports, result.fixes, result.conflicts)

@@ -1,6 +1,9 @@
+import math { tau }
+import random
 import ./fleet { Knots }
 import ./geometry { Point }
-import ./samples { boat_with, report_at, sample_chart }
+import ./plain { Screening }
+import ./samples { boat_with, report_at, rounded, sample_chart }
 
 fn track_of(reports: [Report]) -> Track { of(boat_with(reports), sample_chart()) }
 
@@ -57,6 +60,53 @@ test "no stray is used, however many there are among the true reports" (sent: Li
   }
 
   expect track_of(reports).fixes.all(fix => fix.report.position.x == 0)
+}
+
+fn screening_of(reports: [Report]) -> Screening {
+  track = track_of(reports)
+  Screening { used: track.fixes.map(fix => fix.report), conflicts: track.conflicts }
+}
+
+test "a few reports, with many ties, are screened as the plain model says" (
+  sent: List<(Few, Few)>,
+) {
+  reports = sent.map(((minute, km)) => report_at(minute, km * 900))
+  expect screening_of(reports) == plain.screening(boat_with(reports))
+}
+
+// The boat keeps its course for a while, and goes at up to 1% over its top speed. Now and then its
+// receiver gives a wrong position, which may be near or far, and may stick.
+fn long_track(edit rng: random.Rng) -> List<Report> {
+  (fault_rate, stick_rate) = (rng.float().powi(3) * 0.3, rng.float())
+  var reports = List<Report>(), wrong: Point? = none
+  var minute = 0, x = 0, y = 0, east = 0, north = 0
+  for _ in 0..rng.below(300) {
+    if rng.chance(0.05) {
+      (angle, metres) =
+        (rng.float() * tau, rng.choice([0.0, 500.0, 999.0, 1000.0, 1010.0]) else 0.0)
+      (east, north) = (rounded(metres * angle.cos()), rounded(metres * angle.sin()))
+    }
+
+    if not rng.chance(stick_rate) { wrong = none }
+    if rng.chance(fault_rate) {
+      off = 1 << rng.below(19)
+      wrong = Point { x: x + rng.between(-off, off), y: y + rng.between(-off, off) }
+    }
+
+    minutes = rng.below(4)
+    (minute, x, y) = (minute + minutes, x + minutes * east, y + minutes * north)
+    reports.push(report_at(minute, wrong?.x else x, wrong?.y else y))
+  }
+
+  reports
+}
+
+test "a long track, with strays and a stuck receiver, is screened as the plain model says" (
+  seed: Int,
+) {
+  var rng = random.new(seed)
+  reports = long_track(edit rng)
+  expect screening_of(reports) == plain.screening(boat_with(reports))
 }
 
 test "a conflict affects the periods that its silence reaches into" {

@@ -1,0 +1,39 @@
+// A slow model of which reports are set aside. It tries every pair, and shares no code with the
+// program.
+import ./fleet { Boat, Report }
+import ./track { Conflict }
+
+pub data Screening { used: List<Report>, conflicts: List<Conflict> }
+
+fn is_too_far(boat: Boat, one: Report, other: Report) -> Bool {
+  hours = F64((one.time - other.time).abs()) / 3.6e9
+  metres = F64(one.position.x - other.position.x).hypot(F64(one.position.y - other.position.y))
+  metres - 2.0 > hours * F64(boat.top_speed) * 1852.0
+}
+
+pub fn screening(boat: Boat) -> Screening {
+  reports = Set.of(boat.reports).keys().sorted_by(it => (it.time, it.position.x, it.position.y))
+  all = List.filled_by(reports.size, at => at)
+  is_lone = all.map(at => {
+    (some(before), some(after)) = (reports.get(at - 1), reports.get(at + 1)) else return false
+    is_too_far(boat, before, reports[at])
+      and is_too_far(boat, reports[at], after)
+      and not is_too_far(boat, before, after)
+  })
+
+  var used = List<Report>(), pairs = Set<(Int, Int)>()
+  for at, report in reports {
+    clashing = all.filter(other => {
+      is_too_far(boat, report, reports[other])
+        and ((at - other).abs() == 1 or not (is_lone[at] or is_lone[other]))
+    })
+
+    match clashing.min_by(other => ((reports[other].time - report.time).abs(), other)) {
+      some(other) => pairs.add((min(at, other), max(at, other)))
+      none => used.push(report)
+    }
+  }
+
+  conflicts = pairs.keys().sorted().map(((a, b)) => Conflict { earlier: reports[a], later: reports[b] })
+  Screening { used, conflicts }
+}
