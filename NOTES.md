@@ -1,12 +1,6 @@
 # Notes
 
 ## Open questions about the spec
-- **May two reports that agree outvote one that contradicts them?** They may here, so a stuck receiver
-  can get a moored boat charged. After a report from harbor at 06:00 and two from 150 km out at 06:01
-  and 06:02, the last is used, and a 9-knot boat pays for about 14 hours in outer waters. The first
-  two are listed, and the exit code is 1. The alternative is to use no report that any other
-  contradicts. That never overcharges, but one position that's 7,000 km off would then make five
-  weeks of that boat's time unknown, and free.
 - **Is a report from just outside a harbor's outline a voyage?** It is here, even if it's only
   rounding to the metre that puts a berth on a slanted quay outside. The voyage and its crossings
   are listed, and within 3 m they cost nothing. Farther out, or in a harbor that the chart lacks, a
@@ -33,8 +27,8 @@
    least its certain hours there. Its real time there outside trusted silences is at most its
    possible hours. A trusted silence counts as time in harbor, so a boat that slips out and back
    during one isn't seen, and isn't charged.
-5. A track never has a step that the boat couldn't have sailed, nor a report that contradicts the one
-   just before or after it. No report is dropped without a word: one that's set aside is listed in
+5. A report is used if, and only if, it clashes with no other, so a track never has a step that the
+   boat couldn't have sailed. No report is dropped without a word: one that's set aside is listed in
    every period that its silence reaches into.
 6. No minute is charged twice, or lost, when a period is split into two statements.
 
@@ -44,8 +38,11 @@
 - A point on an outline is inside it. A boat within 3 m of a border may be on either side.
 - Top speed also bounds a boat before its first report and after its last, so one last seen far out
   is charged until it could have got back.
-- If a report is too far (by over 2 m) from the last one kept, or else from the one just before it,
-  both are set aside, since either may be wrong. So a report may be listed in two pairs.
+- Reports are ordered by time, then by x, then by y. Two are too far apart if the boat's top speed
+  leaves it more than 2 m short.
+- Each report that's set aside is paired with the one nearest in time that it clashes with, the
+  earlier in order on a tie. Each pair is listed once, by its earlier report and then its later one,
+  unless a report that's used lies between it and the period.
 - A silence in harbor isn't trusted if any report was set aside during it, wherever that came from.
 - A report that's sent twice counts once.
 - A row that can't be read, or names an unknown boat or zone, stops the whole run.

@@ -165,7 +165,8 @@ test "reports that contradict each other are listed, and the exit code says so" 
 }
 
 test "each command lists every pair that was set aside, under its own boat" with scenarios {
-  // Måken's pair is on the next day, but in a silence that reaches into this one.
+  // Måken's pair is on the next day, but in a silence that reaches into this one. Terna's last
+  // report has none after it, so it's no lone stray, and clashes with her first.
   wrong = """
     boat,time,x,y
     Terna,2027-01-04T06:41Z,900000,0
@@ -175,6 +176,7 @@ test "each command lists every pair that was set aside, under its own boat" with
     """
   ternas = """
     Reports set aside, since the boat can't have sailed between them:
+    2027-01-04 06:00:00  [0, 0]       2027-01-04 07:51:00  [0, -900000]
     2027-01-04 06:40:00  [35500, 0]   2027-01-04 06:41:00  [900000, 0]
     2027-01-04 06:41:00  [900000, 0]  2027-01-04 06:50:00  [35500, 0]
     2027-01-04 07:50:00  [0, 40000]   2027-01-04 07:51:00  [0, -900000]
@@ -183,7 +185,7 @@ test "each command lists every pair that was set aside, under its own boat" with
   with_tool(() => {
     write_file("wrong.csv", wrong)
     outcome = run_command("{command.name} wrong.csv {one_day}")
-    expect outcome.exit_code == 1 and outcome.stderr.contains(": 7 reports were set aside")
+    expect outcome.exit_code == 1 and outcome.stderr.contains(": 8 reports were set aside")
     expect outcome.stdout.contains("\n\n{ternas}\n\n\nMåken, ")
     expect outcome.stdout.ends_with("2027-01-05 12:00:00  [0, 0]  2027-01-05 12:00:00  [0, 900]\n")
   })

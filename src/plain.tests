@@ -34,6 +34,7 @@ pub fn screening(boat: Boat) -> Screening {
     }
   }
 
-  conflicts = pairs.keys().sorted().map(((a, b)) => Conflict { earlier: reports[a], later: reports[b] })
+  conflicts =
+    pairs.keys().sorted().map(((a, b)) => Conflict { earlier: reports[a], later: reports[b] })
   Screening { used, conflicts }
 }

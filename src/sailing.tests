@@ -6,6 +6,7 @@ import ./clock { Span, micros_a_minute }
 import ./crossings { Whereabouts }
 import ./fleet { Boat, Cover, Knots, Report }
 import ./geometry { Bounds, Point }
+import ./plain
 import ./samples { Square, chart_of, random_chart, rectangle, rounded, timeline_of }
 import ./statement { Presence }
 import ./track
@@ -45,8 +46,8 @@ fn Trip.places_during(self, span: Span) -> List<Place> {
 
 // A drawn trip has a random chart, cover and top speed, and may be in a far corner of the grid.
 // A trusting one is the same, except that its chart trusts some silences in harbor. A garbled
-// one has wrong reports as well.
-type Setting = crooked | drawn | trusting | garbled
+// one has far strays as well, and a stuck one has a run of wrong reports from nearby.
+type Setting = crooked | drawn | trusting | garbled | stuck
 
 fn trip_of(seed: Int, setting: Setting) -> Trip {
   var rng = random.new(seed)
@@ -63,7 +64,7 @@ fn trip_of(seed: Int, setting: Setting) -> Trip {
     Square { left: 100_000_000 - side, bottom: -100_000_000, side }
   }
 
-  trusted_minutes = if setting is :trusting | :garbled { rng.between(1, 180) } else { 0 }
+  trusted_minutes = if setting is :trusting | :garbled | :stuck { rng.between(1, 180) } else { 0 }
   chart = random_chart(edit rng, square, trusted_minutes)
   var zones = List<Size>()
   for index in 0..chart.zones.size {
@@ -72,28 +73,39 @@ fn trip_of(seed: Int, setting: Setting) -> Trip {
 
   boat = Boat { name: "Terna", top_speed: Knots.units(hundredths), cover: Cover { zones } }
   var trip = sail(edit rng, boat, chart, square)
-  if setting == :garbled { trip.add_wrong_reports(edit rng) }
+  if setting == :garbled { trip.add_strays(edit rng) }
+  if setting == :stuck { trip.add_stuck_run(edit rng, square) }
   trip
 }
 
-// Each wrong report is thousands of kilometres off, and takes with it the last true one that's
-// left, and the next true one.
-fn Trip.add_wrong_reports(edit self, edit rng: random.Rng) {
-  true_reports = replace(edit @kept, [])
-  var follows_wrong = false
-  for at, report in true_reports {
-    if not follows_wrong { @kept.push(report) }
-    follows_wrong = false
-    end = true_reports.get(at + 1)?.time else report.time + micros_a_minute
-    while not @kept.is_empty() and report.time + 1 < end and rng.chance(0.25) {
-      position = Point { x: -rng.between(5_000_000, 100_000_000), y: 0 }
-      @boat.reports.push(Report { time: rng.between(report.time + 1, end - 1), position })
-      _ = @kept.pop()
-      follows_wrong = true
-    }
+// Each stray is thousands of kilometres off. It comes between two true reports, and takes both with
+// it.
+fn Trip.add_strays(edit self, edit rng: random.Rng) {
+  true_reports = copy @kept
+  for at in 1..true_reports.size {
+    (before, after) = (true_reports[at - 1], true_reports[at])
+    if before.time + 1 >= after.time or not rng.chance(0.25) { continue }
+    position = Point { x: -rng.between(5_000_000, 100_000_000), y: 0 }
+    @boat.reports.push(Report { time: rng.between(before.time + 1, after.time - 1), position })
+    @kept.retain(report => report != before and report != after)
   }
 
   rng.shuffle(edit @boat.reports)
+}
+
+// Within a second of a true report, the receiver repeats a position that's half the chart away.
+fn Trip.add_stuck_run(edit self, edit rng: random.Rng, square: Square) {
+  true_reports = copy @kept
+  last_true = rng.choice(true_reports) else return
+  x = square.left + (last_true.position.x - square.left + square.side / 2) % square.side
+  position = Point { ..last_true.position, x }
+  for _ in 0..rng.between(2, 5) {
+    @boat.reports.push(Report { time: last_true.time + rng.between(1, 1_000_000), position })
+  }
+
+  rng.shuffle(edit @boat.reports)
+  @kept = plain.screening(@boat).used
+  expect @kept.all(report => true_reports.has(report))
 }
 
 // A position that isn't rounded to whole metres.
@@ -190,7 +202,7 @@ test "the right reports are kept, and the boat was always in a place that's call
   chart = trip.chart
   screened = track.of(trip.boat, chart)
   expect screened.fixes.map(fix => fix.report) == trip.kept
-  expect track.count_reports(screened.conflicts) == trip.boat.reports.size - trip.kept.size
+  expect track.count_reports(screened.conflicts) == Set.of(trip.boat.reports).size - trip.kept.size
   for stretch in timeline_of(trip.boat, chart).during(period) {
     for sample in trip.samples_during(stretch.span) {
       expect stretch.places.has(sample.place) or trip.has_slipped_out(sample)
@@ -253,7 +265,8 @@ test "each crossing, departure and arrival really happened within its window" (s
 // Otherwise the tests above could pass on trips that try nothing.
 test "the random trips include charges, voyages, wrong reports and boats that slip out" {
   set_time_limit(120s)
-  trips = List.filled_by(40, seed => trip_of(seed, :garbled))
+  setting: Setting = each(:garbled, :stuck)
+  trips = List.filled_by(40, seed => trip_of(seed, setting))
   expect trips.any(trip => 0 < trip.kept.size < trip.boat.reports.size)
   expect trips.any(trip => trip.course.any(sample => trip.has_slipped_out(sample)))
   expect trips.any(trip => {

@@ -1,4 +1,4 @@
-// Puts a boat's reports in order, and sets aside those that contradict each other.
+// Puts a boat's reports in order, and sets aside those that clash.
 part clashes
 
 import ./chart { Chart, Place }
@@ -32,10 +32,10 @@ pub fn is_berth_move(from: Fix, to: Fix) -> Bool {
 
 pub fn metres_a_second(speed: TopSpeed) -> F64 { F64(speed) * 1852.0 / 3600.0 }
 
-fn can_sail(speed: TopSpeed, from: Report, to: Report) -> Bool {
-  from.time <= to.time
-    and from.position.metres_to(to.position)
-      <= metres_a_second(speed) * clock.seconds(to.time - from.time) + rounding_metres
+// Whether the boat can have sailed between the two, whichever came first.
+fn can_sail(speed: TopSpeed, one: Report, other: Report) -> Bool {
+  one.position.metres_to(other.position)
+    <= metres_a_second(speed) * clock.seconds((other.time - one.time).abs()) + rounding_metres
 }
 
 pub fn of(boat: Boat, chart: Chart) -> Track {
@@ -86,29 +86,20 @@ fn screen(reports: [Report], speed: TopSpeed, chart: Chart) -> Track {
 
   claim is_accounted_for(reports, result.fixes, result.conflicts)
 
-  var fixes = List<Fix>(), conflicts = List<Conflict>()
+  partners = nearest_clashes(reports, speed)
+  var fixes = List<Fix>(), pairs = List<(Size, Size)>()
   for at, report in reports {
-    invariant is_accounted_for(reports[..at], fixes, conflicts)
-    invariant at == 0
-      or fixes.last()?.report == reports[at - 1]
-      or is_named(reports[at - 1], conflicts)
-    invariant every done in 1..at {
-      can_sail(speed, reports[done - 1], reports[done])
-        or (is_named(reports[done - 1], conflicts) and is_named(reports[done], conflicts))
-    }
-
-    if fixes.last()?.report is some(earlier) and not can_sail(speed, earlier, report) {
-      conflicts.push(Conflict { earlier, later: report })
-      _ = fixes.pop()
-    } else if reports.get(at - 1) is some(previous) and not can_sail(speed, previous, report) {
-      // That one has been set aside, but it may still be the true one.
-      conflicts.push(Conflict { earlier: previous, later: report })
+    if partners[at] is some(other) {
+      pairs.push((min(at, other), max(at, other)))
     } else {
-      follows_conflict = reports.get(at - 1) != fixes.last()?.report
+      follows_conflict = at > 0 and partners[at - 1] is not none
       fixes.push(Fix { report, place: chart.place_at(report.position), follows_conflict })
     }
   }
 
+  pairs.sort()
+  pairs.dedup()
+  conflicts = pairs.map(pair => Conflict { earlier: reports[pair.0], later: reports[pair.1] })
   Track { fixes, conflicts }
 }
 
