@@ -30,22 +30,27 @@ pub fn is_berth_move(from: Fix, to: Fix) -> Bool {
   from.place is :harbor(_) and to.place == from.place
 }
 
-pub fn metres_a_second(speed: TopSpeed) -> F64 { F64(speed) * 1852.0 / 3600.0 }
+// In metres a second. No top speed that can be written is over this.
+pub type Speed = F64 where 0.0 <= it <= 1e17
+
+pub fn metres_a_second(speed: TopSpeed) -> Speed { F64(speed) * 1852.0 / 3600.0 }
+
+fn micros_between(one: Report, other: Report) -> Int { (other.time - one.time).abs() }
 
 // Whether the boat can have sailed between the two, whichever came first.
-fn can_sail(speed: TopSpeed, one: Report, other: Report) -> Bool {
+fn can_sail(speed: Speed, one: Report, other: Report) -> Bool {
   one.position.metres_to(other.position)
-    <= metres_a_second(speed) * clock.seconds((other.time - one.time).abs()) + rounding_metres
+    <= speed * clock.seconds(micros_between(one, other)) + rounding_metres
 }
 
 pub fn of(boat: Boat, chart: Chart) -> Track {
   claim is_accounted_for(boat.reports, result.fixes, result.conflicts)
   claim every at in 1..result.fixes.size {
-    can_sail(boat.top_speed, result.fixes[at - 1].report, result.fixes[at].report)
+    can_sail(metres_a_second(boat.top_speed), result.fixes[at - 1].report, result.fixes[at].report)
   }
 
   claim every conflict in result.conflicts {
-    not can_sail(boat.top_speed, conflict.earlier, conflict.later)
+    not can_sail(metres_a_second(boat.top_speed), conflict.earlier, conflict.later)
   }
 
   claim every fix in result.fixes { fix.place == chart.place_at(fix.report.position) }
@@ -54,11 +59,11 @@ pub fn of(boat: Boat, chart: Chart) -> Track {
   var reports =
     boat.reports.sorted_by(report => (report.time, report.position.x, report.position.y))
   reports.dedup()
-  screen(reports, boat.top_speed, chart)
+  screen(reports, metres_a_second(boat.top_speed), chart)
 }
 
 // Nothing says which report of a conflict is the wrong one, so neither is kept.
-fn screen(reports: [Report], speed: TopSpeed, chart: Chart) -> Track {
+fn screen(reports: [Report], speed: Speed, chart: Chart) -> Track {
   proved require every later in 0..reports.size {
     every earlier in 0..later {
       reports[earlier].time <= reports[later].time and reports[earlier] != reports[later]

@@ -25,7 +25,7 @@ type Positive = u16 where it > 0
 
 test "the speed check agrees with exact arithmetic" (hundredths: Positive, size: Positive) {
   // The step is 5 m for each unit of its size, and rounding excuses 2 m.
-  speed = Knots.units(hundredths)
+  speed = metres_a_second(Knots.units(hundredths))
   needed = ((5 * Int(size) - 2) * 3600 * 1_000_000 * 100) / (1852 * Int(hundredths))
   from = report_at(each(-1_000_000_000, 0, 3_000_000_000), 100_000_000)
   position = Point { x: from.position.x - 3 * Int(size), y: 4 * Int(size) }
