@@ -11,8 +11,12 @@ fn is_too_far(boat: Boat, one: Report, other: Report) -> Bool {
   metres - 2.0 > hours * F64(boat.top_speed) * 1852.0
 }
 
+pub fn in_order(sent: [Report]) -> List<Report> {
+  Set.of(sent).keys().sorted_by(it => (it.time, it.position.x, it.position.y))
+}
+
 pub fn screening(boat: Boat) -> Screening {
-  reports = Set.of(boat.reports).keys().sorted_by(it => (it.time, it.position.x, it.position.y))
+  reports = in_order(boat.reports)
   all = List.filled_by(reports.size, at => at)
   is_lone = all.map(at => {
     (some(before), some(after)) = (reports.get(at - 1), reports.get(at + 1)) else return false

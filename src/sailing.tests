@@ -1,6 +1,7 @@
 // Sails a boat on a random course, keeps a few of its positions as reports, and compares what the
 // program makes of those with what really happened.
 import random
+import zone
 import ./chart { Chart, Place }
 import ./clock { Span, micros_a_minute }
 import ./crossings { Whereabouts }
@@ -47,7 +48,9 @@ fn Trip.places_during(self, span: Span) -> List<Place> {
 // A drawn trip has a random chart, cover and top speed, and may be in a far corner of the grid.
 // A trusting one is the same, except that its chart trusts some silences in harbor. A garbled
 // one has far strays as well, and a stuck one has a run of wrong reports from nearby.
-type Setting = crooked | drawn | trusting | garbled | stuck
+// A rough one leaves the seconds off most of its times, and a crowded one does so even for reports
+// that are so close together that their order is lost.
+type Setting = crooked | drawn | trusting | garbled | stuck | rough | crowded
 
 fn trip_of(seed: Int, setting: Setting) -> Trip {
   var rng = random.new(seed)
@@ -64,7 +67,9 @@ fn trip_of(seed: Int, setting: Setting) -> Trip {
     Square { left: 100_000_000 - side, bottom: -100_000_000, side }
   }
 
-  trusted_minutes = if setting is :trusting | :garbled | :stuck { rng.between(1, 180) } else { 0 }
+  is_rough = setting is :rough | :crowded
+  is_trusting = setting != :drawn and (not is_rough or rng.chance(0.5))
+  trusted_minutes = if is_trusting { rng.between(1, 180) } else { 0 }
   chart = random_chart(edit rng, square, trusted_minutes)
   var zones = List<Size>()
   for index in 0..chart.zones.size {
@@ -75,7 +80,34 @@ fn trip_of(seed: Int, setting: Setting) -> Trip {
   var trip = sail(edit rng, boat, chart, square)
   if setting == :garbled { trip.add_strays(edit rng) }
   if setting == :stuck { trip.add_stuck_run(edit rng, square) }
+  if is_rough {
+    trip.leave_off_seconds(edit rng, if setting == :rough { 90 } else { 0 })
+  }
+
   trip
+}
+
+// Writes the reports down, at least `seconds_apart`, and reads them back as the program does. Each
+// time is cut to the minute, rounded to it or written in full.
+fn Trip.leave_off_seconds(edit self, edit rng: random.Rng, seconds_apart: Int) {
+  var text = "boat,time,x,y\n", next_time = period.start * micros_a_minute
+  for report in @kept {
+    if report.time < next_time { continue }
+    next_time = report.time + seconds_apart * 1_000_000
+    (pattern, shift) = match rng.below(5) {
+      0 | 1 => ("%FT%RZ", 0)
+      2 | 3 => ("%FT%RZ", micros_a_minute / 2)
+      else => ("%FT%T%.6fZ", 0)
+    }
+
+    moment = Moment.checked_from_micros(report.time + shift) else panic("it's near 1970")
+    text.add("Terna,{zone.format(pattern, moment)},{report.position.x},{report.position.y}\n")
+  }
+
+  var members = fleet.parse("boat,top_speed_knots,insured_zones\nTerna,1,Zone 0", @chart)
+  members.add_reports(text)
+  @boat.reports = members.boats.values()[0].reports
+  @kept = plain.in_order(@boat.reports)
 }
 
 // Each stray is thousands of kilometres off. It comes between two true reports, and takes both with
@@ -164,7 +196,12 @@ fn sail(edit rng: random.Rng, take boat: Boat, take chart: Chart, square: Square
 fn Trip.has_slipped_out(self, sample: Sample) -> Bool {
   if @chart.trusted_harbor_minutes == 0 { return false }
 
-  at = @kept.partition_point(report => report.time <= sample.time)
+  // A written time ends one silence and starts the next.
+  @has_slipped_out_before(@kept.partition_point(report => report.time < sample.time), sample)
+    or @has_slipped_out_before(@kept.partition_point(report => report.time <= sample.time), sample)
+}
+
+fn Trip.has_slipped_out_before(self, at: Int, sample: Sample) -> Bool {
   (some(before), some(after)) = (@kept.get(at - 1), @kept.get(at)) else return false
   if after.time - before.time > @chart.trusted_harbor_minutes * micros_a_minute { return false }
 
@@ -202,7 +239,8 @@ test "the right reports are kept, and the boat was always in a place that's call
   chart = trip.chart
   screened = track.of(trip.boat, chart)
   expect screened.fixes.map(fix => fix.report) == trip.kept
-  expect track.count_reports(screened.conflicts) == Set.of(trip.boat.reports).size - trip.kept.size
+  expect track.count_reports(screened.conflicts)
+    == plain.in_order(trip.boat.reports).size - trip.kept.size
   for stretch in timeline_of(trip.boat, chart).during(period) {
     for sample in trip.samples_during(stretch.span) {
       expect stretch.places.has(sample.place) or trip.has_slipped_out(sample)
@@ -238,26 +276,30 @@ fn Trip.is_among(self, place: Place, whereabouts: Whereabouts) -> Bool {
 
 test "each crossing, departure and arrival really happened within its window" (seed: Int) {
   set_time_limit(120s)
-  trip = trip_of(seed, each(Setting.all))
+  setting = each(Setting.all)
+  trip = trip_of(seed, setting)
   chart = trip.chart
   (fixes, timeline) = (track.of(trip.boat, chart).fixes, timeline_of(trip.boat, chart))
+
+  // Where the order of the reports is lost, the boat may have gone the other way.
+  is_ordered = setting != :crowded
   for crossing in crossings.of(fixes, timeline, trip.boat.cover) {
     places = trip.places_during(crossing.window)
     expect places.find_where(place => trip.is_among(place, crossing.from)) is some(at)
-      and places[at..].any(place => trip.is_among(place, crossing.to))
+      and places[if is_ordered { at } else { 0 }..].any(place => trip.is_among(place, crossing.to))
   }
 
   for voyage in voyages.of(fixes, timeline) {
     if voyage.departure is some(call) {
       places = trip.places_during(call.window)
       expect places.find(call.harbor) is some(at)
-        and places[at..].any(place => place != call.harbor)
+        and places[if is_ordered { at } else { 0 }..].any(place => place != call.harbor)
     }
 
     if voyage.arrival is some(call) {
       places = trip.places_during(call.window)
       expect places.find_where(place => place != call.harbor) is some(at)
-        and places[at..].has(call.harbor)
+        and places[if is_ordered { at } else { 0 }..].has(call.harbor)
     }
   }
 }
