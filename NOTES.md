@@ -1,23 +1,13 @@
 # Notes
 
 ## Open questions about the spec
-- **Is a report from just outside a harbor's outline a voyage?** It is here, even if it's only
-  rounding to the metre that puts a berth on a slanted quay outside. The voyage and its crossings
-  are listed, and within 3 m they cost nothing. Farther out, or in a harbor that the chart lacks, a
-  moored boat is charged as at sea. The alternative is a margin around each harbor.
-- **Is a day at sea a started day, or 24 hours?** It's 24 hours here, charged by the minute.
-- **Should unknown time cost anything?** It's free here, so a member who reports less pays less. The
-  statement shows the unknown time, for the mutual to follow up.
-- **Is a boat in harbor between two reports from the same harbor?** By its top speed it could have
-  slipped out, so those minutes are unknown, unless the chart says how long a silence to trust.
-  The possible hours then leave out any trip that fits in such a silence (rule 4).
-- **How exact is a report?** It's taken as true to the metre and the microsecond. If members round
-  their times to the minute, a boat near its top speed may be charged for minutes that were only
-  possible, or have true reports set aside. On a run along a border, dropping 50 seconds from one
-  report turns 6 charged minutes into 62. Listing a top speed with some room in it makes that less
-  likely. The alternative is to allow each report a minute either way, which lowers every bill.
-- **Are periods in Norwegian time?** They're whole days in UTC here.
-- **Is the insured area the same for every boat?** Here each boat has its own list of zones.
+- **Should reports whose order is lost make voyages and crossings?** The written times decide the
+  order, and two from one minute go by position. So a boat that reports several times a minute as it
+  crosses a border, and leaves the seconds off, may be listed as going back and forth, or as making
+  an extra voyage of a minute or two. That's never charged for. The alternative is to list nothing
+  that rests on the order of such reports.
+- **Is `08:00` and `08:00:00`, from one position, one report?** It is here, and it's exact. Taking it
+  as a minute out would forgive a padded copy, but could use a report that the exact one clashes with.
 
 ## Rules that must always hold
 1. A boat is never charged for outer waters on possibility alone.
@@ -31,15 +21,24 @@
    boat couldn't have sailed. No report is dropped without a word: one that's set aside is listed in
    every period that its silence reaches into.
 6. No minute is charged twice, or lost, when a period is split into two statements.
+7. Leaving the seconds off true reports, by cutting or rounding, never gets one set aside, and never
+   gets a boat charged for a minute in waters that it wasn't in.
 
 ## Other rules that a user would notice
+- A day at sea is 24 hours, charged by the minute. Unknown time is free.
+- Periods are whole days in UTC. Each boat has its own cover.
+- A report from outside a harbor's outline is from sea, even if only rounding put it there, or the
+  chart lacks that harbor.
 - A minute is in harbor or at sea only if it certainly is, all through. Any other is unknown.
 - A zone's hours leave out its harbors, and time in any harbor is never time in outer waters.
 - A point on an outline is inside it. A boat within 3 m of a border may be on either side.
 - Top speed also bounds a boat before its first report and after its last, so one last seen far out
   is charged until it could have got back.
 - Reports are ordered by time, then by x, then by y. Two are too far apart if the boat's top speed
-  leaves it more than 2 m short.
+  leaves it more than 2 m short, given one more minute for each that has no seconds.
+- A silence runs between the written times, and is bounded by the reports at its two ends. The
+  written times also decide the order, what's printed, and whether a silence is short enough to trust.
+- The window of a departure, an arrival or a crossing may reach a minute past a time without seconds.
 - Each report that's set aside is paired with the one nearest in time that it clashes with, the
   earlier in order on a tie. Each pair is listed once, by its earlier report and then its later one,
   unless a report that's used lies between it and the period.

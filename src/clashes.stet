@@ -94,10 +94,11 @@ fn Search.try_all_pairs(edit self, members: [Size]) -> Run {
   Run { members, halves, lead, trail }
 }
 
-// How many metres the boat would have left to go from one report to the other. It's negative if
-// there's time to spare.
-fn shortfall(speed: Speed, one: Report, other: Report) -> F64 {
-  one.position.metres_to(other.position) - speed * clock.seconds(micros_between(one, other))
+// How many metres the boat would have left to go between a run's end and a report, or less than 0
+// with time to spare. The end is only a point on the way, so it gets no leeway.
+fn shortfall(speed: Speed, end: Report, report: Report) -> F64 {
+  micros = micros_between(end, report) + report.leeway()
+  end.position.metres_to(report.position) - speed * clock.seconds(micros)
 }
 
 // This leaves room for the rounding of floats.

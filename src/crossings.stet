@@ -1,6 +1,6 @@
 // Finds the boundary crossings that a boat must have made. It may have made others unseen.
 import ./chart { Place }
-import ./clock { Span, micros_a_minute }
+import ./clock { Minute, Span, micros_a_minute }
 import ./fleet { Cover }
 import ./timeline { Timeline }
 import ./track { Fix }
@@ -17,12 +17,20 @@ pub fn Whereabouts.is_outer(self, cover: Cover) -> Bool {
   }
 }
 
-// The boat was in `from` at the start of the window, and in `to` at its end, to the minute. Where
-// the two aren't neighbors, it went through other places on the way.
+// Within the window, the boat was in `from` and then in `to`. Where the two aren't neighbors, it
+// went through other places on the way.
 pub data Crossing { from: Whereabouts, to: Whereabouts, window: Span }
 
-// Its time is in microseconds.
-data Sighting { time: Int, whereabouts: Whereabouts }
+// `time` is in microseconds, and decides the order. The boat was there at some time in `window`.
+data Sighting { time: Int, window: Span, whereabouts: Whereabouts }
+
+fn Sighting.at(minute: Minute, whereabouts: Whereabouts) -> Sighting {
+  Sighting {
+    time: minute * micros_a_minute,
+    window: Span { start: minute, end: minute },
+    whereabouts,
+  }
+}
 
 pub fn of(fixes: [Fix], timeline: Timeline, cover: Cover) -> List<Crossing> {
   // Each stay in outer waters, or out of them, is told by its places if any of those is certain.
@@ -36,11 +44,7 @@ pub fn of(fixes: [Fix], timeline: Timeline, cover: Cover) -> List<Crossing> {
   for at in 1..told.size {
     (before, after) = (told[at - 1], told[at])
     if before.whereabouts == after.whereabouts { continue }
-    window = Span {
-      start: before.time.floor_div(micros_a_minute),
-      end: after.time.ceil_div(micros_a_minute),
-    }
-
+    window = Span { start: before.window.start, end: after.window.end }
     found.push(Crossing { from: before.whereabouts, to: after.whereabouts, window })
   }
 
@@ -52,13 +56,16 @@ fn sightings(fixes: [Fix], timeline: Timeline, cover: Cover) -> List<Sighting> {
   var starts = List<Sighting>(), ends = List<Sighting>()
   for stretch in timeline.stretches {
     whereabouts = certain_among(stretch.places, cover) else continue
-    starts.push(Sighting { time: stretch.span.start * micros_a_minute, whereabouts })
-    ends.push(Sighting { time: stretch.span.end * micros_a_minute, whereabouts })
+    starts.push(Sighting.at(stretch.span.start, whereabouts))
+    ends.push(Sighting.at(stretch.span.end, whereabouts))
   }
 
   // The sort is stable, so at any one moment a stretch ends, then fixes come, then a stretch
   // starts.
-  reported = fixes.map(fix => Sighting { time: fix.report.time, whereabouts: :place(fix.place) })
+  reported = fixes.map(fix => {
+    Sighting { time: fix.report.time, window: fix.report.window(), whereabouts: :place(fix.place) }
+  })
+
   (ends + reported + starts).sorted_by(sighting => sighting.time)
 }
 

@@ -1,7 +1,9 @@
 import random
 import ./fleet { Report }
 import ./geometry { Point }
-import ./samples { Square, boat_with, random_chart, report_at, rounded, sample_chart, timeline_of }
+import ./samples {
+  Square, boat_with, random_chart, report_at, rough_at, rounded, sample_chart, timeline_of,
+}
 
 fn describe(reports: [Report]) -> List<Text> {
   (boat, sample) = (boat_with(reports), sample_chart())
@@ -28,6 +30,11 @@ test "a zone that the boat must have been in is listed, though it never reported
 test "a report just over the line shows a crossing, though no whole minute there is certain" {
   expect describe([report_at(0, 15_500), report_at(10, 20_001), report_at(20, 15_500)])
     == ["Coast to Bank, 4 to 10", "Bank to Coast, 10 to 16"]
+}
+
+test "a window allows for times without seconds" {
+  expect describe([rough_at(0, 10_500), rough_at(30, 30_500)]) == ["Coast to Bank, 8 to 21"]
+  expect describe([rough_at(0, 19_900), rough_at(10, 20_100)]) == ["Coast to Bank, -1 to 11"]
 }
 
 test "a crossing is listed between a certain minute in outer waters and one out of them" (

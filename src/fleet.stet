@@ -2,7 +2,7 @@
 import csv
 import zone
 import ./chart { Chart, Place }
-import ./clock { Instant }
+import ./clock { Instant, Span, micros_a_minute }
 import ./geometry { Coordinate, Point }
 
 pub type Knots = Decimal(2)
@@ -20,7 +20,26 @@ pub fn Cover.is_outer(self, place: Place) -> Bool {
   }
 }
 
-pub data Report { time: Instant, position: Point }
+// `time` is as it was written.
+pub data Report { time: Instant, position: Point, has_seconds: Bool = true }
+
+// How far out its time may be, either way, in microseconds.
+pub fn Report.leeway(self) -> Int {
+  if @has_seconds { 0 } else { micros_a_minute }
+}
+
+// The boat was at the report's position at some time from the one to the other.
+pub fn Report.earliest(self) -> Int { @time - @leeway() }
+pub fn Report.latest(self) -> Int { @time + @leeway() }
+
+// The same in whole minutes, as far as the calendar goes.
+pub fn Report.window(self) -> Span {
+  Span {
+    start: max(@earliest().floor_div(micros_a_minute), clock.first_minute),
+    end: min(@latest().ceil_div(micros_a_minute), clock.end_minute),
+  }
+}
+
 pub data Boat { name: Text, top_speed: TopSpeed, cover: Cover, reports: List<Report> = [] }
 
 // The boats are in the order of their file.
@@ -63,15 +82,22 @@ pub fn Fleet.add_reports(edit self, text: Str) {
   each_row<ReportRow>(text, row => {
     edit boat = @boats.get(row.boat)
       else fail RowError { message: "\"{row.boat}\" isn't in the list of boats" }
-    time = parse_time(row.time)
+    (time, has_seconds) = parse_time(row.time)
       else fail RowError { message: "time: must be like 2027-01-04T06:30Z, with an offset" }
-    boat.reports.push(Report { time, position: Point { x: row.x, y: row.y } })
+    boat.reports.push(Report { time, position: Point { x: row.x, y: row.y }, has_seconds })
   })
 }
 
-fn parse_time(text: Str) -> Instant? {
+const date_ends = ascii_set("Tt ")
+const clock_chars = ascii_set("0123456789:")
+
+// Returns the time, and whether it has seconds. It's none if it doesn't even have minutes.
+fn parse_time(text: Str) -> (Instant, Bool)? {
   moment = try zone.parse_iso8601(text)?.moment()
-  Instant.of(moment.micros())
+  start = (try text.bytes.find_in(date_ends)) + 1
+  digits = text.bytes[start..text.bytes.skip(start, clock_chars)].count(byte => byte.is_digit())
+  if digits < 4 { return none }
+  (try Instant.of(moment.micros()), digits > 4)
 }
 
 // Calls `handle` with each row, and puts the line's number on whatever is wrong with it.

@@ -23,10 +23,28 @@ test "outer waters are the open sea and the zones that aren't insured" {
 }
 
 test "a time may have any offset, and is read to the microsecond" {
-  time = each("1970-01-02T00:01Z", "1970-01-02 01:01:00+01:00", "1970-01-02T00:01:00.0000009Z")
+  time = each("1970-01-02T00:01:00Z", "1970-01-02 01:01:00+01:00", "1970-01-02T00:01:00.0000009Z")
   expect reports_of("Måken,{time},-5,7")
     == [Report { time: 86_460_000_000, position: Point { x: -5, y: 7 } }]
   expect reports_of("Måken,1970-01-02T00:01:00.9Z,-5,7")[0].time == 86_460_900_000
+}
+
+test "in every form of time, seconds make it exact, and minutes are required" {
+  (date, colon) = each(
+    ("2027-01-04T", ":"),
+    ("2027-01-04t", ":"),
+    ("2027-01-04 ", ":"),
+    ("2027-W01-1T", ":"),
+    ("2027-004T", ":"),
+    ("20270104T", ""),
+    ("2027W011T", ""),
+  )
+  offset = each("Z", "+01", "-01:00", "+0100", "+01:00[GMT+01:00]")
+  (hour, minute) = ("Måken,{date}06", "Måken,{date}06{colon}30")
+  exact = reports_of("{minute}{colon}00{offset},0,0")[0]
+  expect exact.has_seconds and reports_of("{minute}{colon}00.5{offset},0,0")[0].has_seconds
+  expect reports_of("{minute}{offset},0,0") == [Report { ..exact, has_seconds: false }]
+  expect reports_of("{hour}{offset},0,0") fails RowError { .. }
 }
 
 fn boat_complaint(rows: Str) -> Text {

@@ -7,10 +7,10 @@ const boats_csv = "boat,top_speed_knots,insured_zones\nTerna,32.4,Coast\nMåken,
 // Terna goes from Vik out to Bank, and then in to Nes.
 const reports_csv = """
   boat,time,x,y
-  Terna,2027-01-04T06:00Z,0,0
-  Terna,2027-01-04T06:40Z,35500,0
-  Terna,2027-01-04T06:50Z,35500,0
-  Terna,2027-01-04T07:50Z,0,40000
+  Terna,2027-01-04T06:00:00Z,0,0
+  Terna,2027-01-04T06:40:00Z,35500,0
+  Terna,2027-01-04T06:50:00Z,35500,0
+  Terna,2027-01-04T07:50:00Z,0,40000
   """
 
 const inputs = "reports.csv --chart chart.json --boats boats.csv"
@@ -102,7 +102,7 @@ test "a boat that's charged for outer waters has crossed into them" with scenari
     "[20000, 0], [90000, 0], [90000, 9000], [20000, 9000], [20000, 29000], [90000, 29000], [90000, 500000], [-500000",
   )
   reports =
-    "boat,time,x,y\nTerna,2027-01-04T06:00Z,60000,7500\nTerna,2027-01-04T06:30Z,60000,30500\n"
+    "boat,time,x,y\nTerna,2027-01-04T06:00:00Z,60000,7500\nTerna,2027-01-04T06:30:00Z,60000,30500\n"
   with_tool(() => {
     write_file("chart.json", with_bay)
     write_file("reports.csv", reports)
@@ -169,10 +169,10 @@ test "each command lists every pair that was set aside, under its own boat" with
   // report has none after it, so it's no lone stray, and clashes with her first.
   wrong = """
     boat,time,x,y
-    Terna,2027-01-04T06:41Z,900000,0
-    Terna,2027-01-04T07:51Z,0,-900000
-    Måken,2027-01-05T12:00Z,0,0
-    Måken,2027-01-05T12:00Z,0,900
+    Terna,2027-01-04T06:41:00Z,900000,0
+    Terna,2027-01-04T07:51:00Z,0,-900000
+    Måken,2027-01-05T12:00:00Z,0,0
+    Måken,2027-01-05T12:00:00Z,0,900
     """
   ternas = """
     Reports set aside, since the boat can't have sailed between them:
@@ -274,11 +274,12 @@ test "damaged input is either used or refused, and never crashes the program" (
 test "extreme speeds, positions and times give an answer" with scenarios {
   speed = each("0.01", "92233720368547758.07")
   command = each(CommandName.all)
+  (first, last) = each(("00:00:00", "23:59:59"), ("00:00", "23:59"))
   reports = """
     boat,time,x,y
-    Terna,0000-01-01T00:00Z,-100000000,-100000000
+    Terna,0000-01-01T{first}Z,-100000000,-100000000
     Terna,2027-01-04T06:00Z,0,0
-    Terna,9999-12-31T23:59:59Z,100000000,100000000
+    Terna,9999-12-31T{last}Z,100000000,100000000
     """
   with_tool(() => {
     write_file("boats.csv", boats_csv.replace("32.4", speed))

@@ -6,13 +6,17 @@ import ./track { Conflict }
 pub data Screening { used: List<Report>, conflicts: List<Conflict> }
 
 fn is_too_far(boat: Boat, one: Report, other: Report) -> Bool {
-  hours = F64((one.time - other.time).abs()) / 3.6e9
+  extra_minutes = [one, other].count(it => not it.has_seconds)
+  hours = F64((one.time - other.time).abs()) / 3.6e9 + F64(extra_minutes) / 60.0
   metres = F64(one.position.x - other.position.x).hypot(F64(one.position.y - other.position.y))
   metres - 2.0 > hours * F64(boat.top_speed) * 1852.0
 }
 
 pub fn in_order(sent: [Report]) -> List<Report> {
-  Set.of(sent).keys().sorted_by(it => (it.time, it.position.x, it.position.y))
+  distinct = Set.of(sent)
+  distinct.keys()
+    .filter(it => it.has_seconds or not distinct.has(Report { ..it, has_seconds: true }))
+    .sorted_by(it => (it.time, it.position.x, it.position.y))
 }
 
 pub fn screening(boat: Boat) -> Screening {

@@ -4,6 +4,9 @@
 // next one. The overlap of the two is all in one piece. While it touches a border, the boat may be
 // on either side of it. While it touches none, it lies in a single place, which is the one that a
 // straight course at an even speed is in.
+//
+// The circles grow from the earliest time that the last report can have been sent, and shrink until
+// the latest for the next one. The silence itself runs between their written times.
 import ./chart { Border, Chart, Place }
 import ./clock { Minute, Span, end_minute, first_minute, micros_a_minute }
 import ./fleet { Report, TopSpeed }
@@ -148,7 +151,7 @@ fn chances_by_speed(silence: Silence, speed: F64, chart: Chart) -> List<Chance> 
 
 // The length of the longest course that the boat had time for.
 fn max_metres(from: Fix, to: Fix, speed: F64) -> F64 {
-  speed * clock.seconds(to.report.time - from.report.time) + 2.0 * margin_metres
+  speed * clock.seconds(to.report.latest() - from.report.earliest()) + 2.0 * margin_metres
 }
 
 fn is_out_of_reach(bounds: Bounds, silence: Silence, speed: F64) -> Bool {
@@ -207,12 +210,12 @@ fn uncovered(whole: Span, take parts: List<Span>) -> List<Span> {
 
 // Returns the place that the straight course is in during `span`, when no border is within reach.
 fn place_on_course(from: Fix, to: Fix, span: Span, chart: Chart) -> Place {
-  if span.start * micros_a_minute <= from.report.time { return from.place }
-  if span.end * micros_a_minute >= to.report.time { return to.place }
+  (earliest, latest) = (from.report.earliest(), to.report.latest())
+  if span.start * micros_a_minute <= earliest { return from.place }
+  if span.end * micros_a_minute >= latest { return to.place }
 
   (start, end) = (from.report.position, to.report.position)
-  share =
-    F64(span.start * micros_a_minute - from.report.time) / F64(to.report.time - from.report.time)
+  share = F64(span.start * micros_a_minute - earliest) / F64(latest - earliest)
   east = (F64(end.x - start.x) * share).round().to_int() else panic("it's within the grid")
   north = (F64(end.y - start.y) * share).round().to_int() else panic("it's within the grid")
   chart.place_at(Point { x: start.x + east, y: start.y + north })
@@ -237,12 +240,12 @@ fn minutes_at_border(border: Border, silence: Silence, speed: F64) -> Span? {
   (metres_after, metres_before) = try metres_from_fixes(border, silence, speed)
   var span = silence.span()
   if silence.from is some(from) {
-    earliest = clock.seconds(from.report.time) + (metres_after - margin_metres) / speed
+    earliest = clock.seconds(from.report.earliest()) + (metres_after - margin_metres) / speed
     span.start = (earliest / 60.0).floor().to_int_clamped(span.start, span.end)
   }
 
   if silence.to is some(to) {
-    latest = clock.seconds(to.report.time) - (metres_before - margin_metres) / speed
+    latest = clock.seconds(to.report.latest()) - (metres_before - margin_metres) / speed
     span.end = (latest / 60.0).ceil().to_int_clamped(span.start, span.end)
   }
 

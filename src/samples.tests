@@ -99,6 +99,11 @@ pub fn report_at(minute: Int, x: Coordinate, y: Coordinate = 0) -> Report {
   Report { time: minute * micros_a_minute, position: Point { x, y } }
 }
 
+// Its time was written without seconds.
+pub fn rough_at(minute: Int, x: Coordinate, y: Coordinate = 0) -> Report {
+  Report { ..report_at(minute, x, y), has_seconds: false }
+}
+
 // This boat is insured for Coast, and makes a hair over 1,000 m a minute.
 pub fn boat_with(reports: [Report]) -> Boat {
   Boat { name: "Terna", top_speed: 32.4, cover: Cover { zones: [0] }, reports }

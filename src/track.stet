@@ -39,12 +39,12 @@ fn micros_between(one: Report, other: Report) -> Int { (other.time - one.time).a
 
 // Whether the boat can have sailed between the two, whichever came first.
 fn can_sail(speed: Speed, one: Report, other: Report) -> Bool {
-  one.position.metres_to(other.position)
-    <= speed * clock.seconds(micros_between(one, other)) + rounding_metres
+  micros = micros_between(one, other) + one.leeway() + other.leeway()
+  one.position.metres_to(other.position) <= speed * clock.seconds(micros) + rounding_metres
 }
 
 pub fn of(boat: Boat, chart: Chart) -> Track {
-  claim is_accounted_for(boat.reports, result.fixes, result.conflicts)
+  claim is_accounted_for(in_order(boat.reports), result.fixes, result.conflicts)
   claim every at in 1..result.fixes.size {
     can_sail(metres_a_second(boat.top_speed), result.fixes[at - 1].report, result.fixes[at].report)
   }
@@ -55,11 +55,29 @@ pub fn of(boat: Boat, chart: Chart) -> Track {
 
   claim every fix in result.fixes { fix.place == chart.place_at(fix.report.position) }
 
-  // The position breaks ties, so that the order of the files and their lines never matters.
-  var reports =
-    boat.reports.sorted_by(report => (report.time, report.position.x, report.position.y))
-  reports.dedup()
-  screen(reports, metres_a_second(boat.top_speed), chart)
+  screen(in_order(boat.reports), metres_a_second(boat.top_speed), chart)
+}
+
+// Two reports with the same key are one that was sent twice. The position breaks ties in time, so
+// that the order of the files and their lines never matters.
+fn key(report: Report) -> (Int, Int, Int) { (report.time, report.position.x, report.position.y) }
+
+fn in_order(sent: [Report]) -> List<Report> {
+  // Each report is there once, and has seconds if any copy of it had.
+  claim every report in result { sent.has(report) }
+  claim every report in sent {
+    any kept in result {
+      key(kept) == key(report) and (kept.has_seconds or not report.has_seconds)
+    }
+  }
+
+  claim every later in 0..result.size {
+    every earlier in 0..later { key(result[earlier]) < key(result[later]) }
+  }
+
+  var reports = sent.sorted_by(report => (key(report), not report.has_seconds))
+  reports.dedup_by(report => key(report))
+  reports
 }
 
 // Nothing says which report of a conflict is the wrong one, so neither is kept.
@@ -166,8 +184,8 @@ pub proof fn no_report_vanishes(
   require track == of(boat, chart), listed == track.conflicts_affecting(period)
 
   claim every report in boat.reports {
-    track.fixes.any(fix => fix.report == report)
-      or listed.any(conflict => conflict.earlier == report or conflict.later == report)
+    track.fixes.any(fix => key(fix.report) == key(report))
+      or listed.any(it => key(it.earlier) == key(report) or key(it.later) == key(report))
       or track.is_cut_off(report.time, report.time, period)
   }
 }

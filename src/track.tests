@@ -3,7 +3,7 @@ import random
 import ./fleet { Knots }
 import ./geometry { Point }
 import ./plain { Screening }
-import ./samples { boat_with, report_at, rounded, sample_chart }
+import ./samples { boat_with, report_at, rough_at, rounded, sample_chart }
 
 fn track_of(reports: [Report]) -> Track { of(boat_with(reports), sample_chart()) }
 
@@ -13,6 +13,11 @@ test "reports are sorted and placed, and one that was sent twice counts once" {
     fixes: [Fix { report: first, place: :harbor(0) }, Fix { report: second, place: :zone(1) }],
     conflicts: [],
   }
+}
+
+test "a report that's sent both with and without seconds counts once, and is exact" {
+  (exact, rough) = (report_at(0, 0), rough_at(0, 0))
+  expect track_of(each([exact, rough], [rough, exact])) == track_of([exact])
 }
 
 test "a boat may sail at its top speed, and no faster" {
@@ -68,9 +73,10 @@ fn screening_of(reports: [Report]) -> Screening {
 }
 
 test "a few reports, with many ties, are screened as the plain model says" (
-  sent: List<(Few, Few)>,
+  sent: List<(Few, Few, Bool)>,
 ) {
-  reports = sent.map(((minute, km)) => report_at(minute, km * 900))
+  reports =
+    sent.map(((minute, km, has_seconds)) => Report { ..report_at(minute, km * 900), has_seconds })
   expect screening_of(reports) == plain.screening(boat_with(reports))
 }
 
@@ -78,6 +84,7 @@ test "a few reports, with many ties, are screened as the plain model says" (
 // receiver gives a wrong position, which may be near or far, and may stick.
 fn long_track(edit rng: random.Rng) -> List<Report> {
   (fault_rate, stick_rate) = (rng.float().powi(3) * 0.3, rng.float())
+  seconds_rate = F64(rng.below(3)) / 2.0
   var reports = List<Report>(), wrong: Point? = none
   var minute = 0, x = 0, y = 0, east = 0, north = 0
   for _ in 0..rng.below(300) {
@@ -95,7 +102,8 @@ fn long_track(edit rng: random.Rng) -> List<Report> {
 
     minutes = rng.below(4)
     (minute, x, y) = (minute + minutes, x + minutes * east, y + minutes * north)
-    reports.push(report_at(minute, wrong?.x else x, wrong?.y else y))
+    report = report_at(minute, wrong?.x else x, wrong?.y else y)
+    reports.push(Report { ..report, has_seconds: rng.chance(seconds_rate) })
   }
 
   reports

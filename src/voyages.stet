@@ -76,8 +76,8 @@ pub fn Voyage.span(self) -> Span {
 spec fn is_leaving(call: PortCall, berth: Fix, next: Fix) -> Bool {
   berth.place == call.harbor
     and next.place != call.harbor
-    and berth.report.time < (call.window.start + 1) * micros_a_minute
-    and (call.window.end - 1) * micros_a_minute < next.report.time
+    and berth.report.earliest() < (call.window.start + 1) * micros_a_minute
+    and (call.window.end - 1) * micros_a_minute < next.report.latest()
 }
 
 pub fn of(fixes: [Fix], timeline: Timeline) -> List<Voyage> {
@@ -111,30 +111,45 @@ pub fn of(fixes: [Fix], timeline: Timeline) -> List<Voyage> {
 fn departure(berth: Fix, next: Fix, timeline: Timeline) -> PortCall {
   claim next.place == berth.place or is_leaving(result, berth, next)
 
-  var window = Silence { from: berth, to: next }.span()
-  stretches = timeline.during(window)
-  if stretches.first() is some(first) and first.places == [berth.place] {
-    window.start = first.span.end
+  silence = Silence { from: berth, to: next }.span()
+  stretches = timeline.during(silence)
+  leeway = Span { start: berth.report.window().start, end: silence.start }
+  start = if stretches.first() is some(first) and first.places == [berth.place] {
+    first.span.end
+  } else if is_at_sea(timeline, leeway) {
+    silence.start
+  } else {
+    leeway.start
   }
 
-  if stretches.last_where(stretch => stretch.places.has(berth.place)) is some(last) {
-    window.end = last.span.end
-  }
-
-  PortCall { harbor: berth.place, window }
+  last = stretches.last_where(stretch => stretch.places.has(berth.place))
+  left_by = last?.span.end else silence.start
+  end = if left_by == silence.end { next.report.window().end } else { left_by }
+  PortCall { harbor: berth.place, window: Span { start, end } }
 }
 
 // It arrived once it could have reached the harbor, and before it was sure to be there.
 fn arrival(previous: Fix, berth: Fix, timeline: Timeline) -> PortCall {
-  var window = Silence { from: previous, to: berth }.span()
-  stretches = timeline.during(window)
-  if stretches.first_where(stretch => stretch.places.has(berth.place)) is some(first) {
-    window.start = first.span.start
+  silence = Silence { from: previous, to: berth }.span()
+  stretches = timeline.during(silence)
+  first = stretches.first_where(stretch => stretch.places.has(berth.place))
+  out_until = first?.span.start else silence.end
+  start = if out_until == silence.start { previous.report.window().start } else { out_until }
+
+  leeway = Span { start: silence.end, end: berth.report.window().end }
+  end = if stretches.last() is some(last) and last.places == [berth.place] {
+    last.span.start
+  } else if is_at_sea(timeline, leeway) {
+    silence.end
+  } else {
+    leeway.end
   }
 
-  if stretches.last() is some(last) and last.places == [berth.place] {
-    window.end = last.span.start
-  }
+  PortCall { harbor: berth.place, window: Span { start, end } }
+}
 
-  PortCall { harbor: berth.place, window }
+// No report came from a berth in such minutes. They belong to the voyage on its other side, and
+// mustn't be counted in both.
+fn is_at_sea(timeline: Timeline, span: Span) -> Bool {
+  timeline.during(span).all(stretch => stretch.places.all(place => place is not :harbor(_)))
 }

@@ -1,6 +1,6 @@
 import ./clock { Minute }
 import ./fleet { Report }
-import ./samples { boat_with, report_at, sample_chart, timeline_of }
+import ./samples { boat_with, report_at, rough_at, sample_chart, timeline_of }
 
 fn voyages_of(reports: [Report]) -> List<Voyage> {
   (boat, sample) = (boat_with(reports), sample_chart())
@@ -49,4 +49,23 @@ test "a track may begin or end at sea" {
 test "two reports at one moment may be on either side of a harbor's edge" {
   expect voyages_of([report_at(5, 2000), report_at(5, 2001)])
     == [Voyage { departure: vik(5, 5), arrival: none }]
+}
+
+test "a window may reach a minute past a time without seconds" {
+  expect voyages_of([rough_at(0, 1900), rough_at(10, 2100), rough_at(20, 1900)])
+    == [Voyage { departure: vik(-1, 11), arrival: vik(9, 21) }]
+}
+
+test "a minute that's certainly at sea isn't part of two voyages" {
+  // The boat has to have left the berth before the time that it wrote.
+  expect voyages_of([report_at(0, 9500), rough_at(20, 1900), report_at(30, 12_500)]) == [
+    Voyage { departure: none, arrival: vik(7, 20) },
+    Voyage { departure: vik(19, 20), arrival: none },
+  ]
+
+  // Here it can't have reached the berth by then.
+  expect voyages_of([report_at(10, 12_500), rough_at(20, 1900), report_at(40, 9500)]) == [
+    Voyage { departure: none, arrival: vik(20, 21) },
+    Voyage { departure: vik(20, 33), arrival: none },
+  ]
 }

@@ -9,7 +9,7 @@ import subprocess
 import time
 
 MINUTES = 365 * 1440
-MAX_SECONDS = 30  # Each takes a second or two. Trying every pair would take many minutes.
+MAX_SECONDS = 30  # Each takes a second at most. Trying every pair would take many minutes.
 FAR = (0, 7_000_000)  # At 9 knots, that takes 25,197 minutes from the harbor.
 START = datetime.datetime(2026, 1, 1)
 STAMPS = [f"{START + datetime.timedelta(minutes=n):%Y-%m-%dT%H:%M:%SZ}" for n in range(MINUTES)]
@@ -67,6 +67,7 @@ middle = MINUTES // 2
 lone, week = range(50, MINUTES, 100), range(middle, middle + 7 * 1440)
 assert set_aside("true reports", trips) == 0
 assert set_aside("full speed", full_speed) == 0
+assert set_aside("no seconds", full_speed, [stamp[:-4] + "Z" for stamp in STAMPS]) == 0
 assert set_aside("lone strays", with_wrong(lone, lambda: FAR)) == 3 * len(lone)
 assert set_aside("two strays", with_wrong([middle, middle + 1], lambda: FAR)) == 2 + 2 * 25_197
 assert set_aside("stuck for a week", with_wrong(week, lambda: FAR)) == len(week) + 2 * 25_197
