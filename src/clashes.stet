@@ -1,29 +1,45 @@
 // Finds the reports that clash. In this file, reports are in order, and none is there twice.
 part of track
 
+spec fn is_too_far(reports: [Report], one: Int, other: Int, speed: Speed) -> Bool {
+  opaque
+  0 <= one < reports.size
+    and 0 <= other < reports.size
+    and not can_sail(speed, reports[one], reports[other])
+}
+
 // It's too far from the reports on both sides of it, and those two agree.
 spec fn is_lone_stray(reports: [Report], at: Int, speed: Speed) -> Bool {
-  0 < at < reports.size - 1
-    and not can_sail(speed, reports[at - 1], reports[at])
-    and not can_sail(speed, reports[at], reports[at + 1])
-    and can_sail(speed, reports[at - 1], reports[at + 1])
+  is_too_far(reports, at - 1, at, speed)
+    and is_too_far(reports, at, at + 1, speed)
+    and not is_too_far(reports, at - 1, at + 1, speed)
 }
 
 // Two reports clash if the boat can't have sailed between them, but a lone stray only clashes with
 // its neighbors.
 spec fn clash(reports: [Report], one: Int, other: Int, speed: Speed) -> Bool {
-  (earlier, later) = (min(one, other), max(one, other))
-  0 <= earlier < later < reports.size
-    and not can_sail(speed, reports[earlier], reports[later])
-    and (later == earlier + 1
+  is_too_far(reports, one, other, speed)
+    and ((one - other).abs() == 1
       or not (is_lone_stray(reports, one, speed) or is_lone_stray(reports, other, speed)))
 }
 
 // For each report, returns the position of the nearest one that it clashes with, if there is one.
 fn nearest_clashes(reports: [Report], speed: Speed) -> List<Size?> {
+  proved require is_in_order(reports)
+  claim are_partners(result, reports, speed)
+
   var search = Search { reports, speed, nearest: List.filled(reports.size, none) }
   var members = List<Size>()
+  proof all_are_mutual(reports, speed)
   for at, report in reports {
+    invariant identical(search.reports, reports) and identical(search.speed, speed)
+    invariant are_members(members, reports, speed)
+    invariant every member in members { member < at }
+    invariant every done in 0..at { is_lone_stray(reports, done, speed) or members.has(done) }
+    invariant every done in 0..at {
+      search.has_tried(done - 1, done) and search.has_tried(done, done - 1)
+    }
+
     before = reports.get(at - 1)
     if before is some(previous) and not can_sail(speed, previous, report) {
       search.try_pair(at - 1, at)
@@ -43,6 +59,10 @@ fn nearest_clashes(reports: [Report], speed: Speed) -> List<Size?> {
 
 // For each report, `nearest` has the position of the nearest clash that's been found so far.
 type Search { reports: [Report], speed: Speed, nearest: List<Size?> }
+  claim is_in_order(@reports) and @nearest.size == @reports.size
+  claim every own, found in @nearest {
+    if found is some(other) { clash(@reports, own, other, @speed) }
+  }
 
 // Whether a clash that's `micros` away, at the position `other`, would be the nearest so far. The
 // earlier in order wins a tie.
@@ -52,6 +72,10 @@ fn Search.is_nearer(self, own: Size, micros: Int, other: Size) -> Bool {
 }
 
 fn Search.try_pair(edit self, own: Size, other: Size) {
+  proved require (own - other).abs() == 1
+    or not (is_lone_stray(@reports, own, @speed) or is_lone_stray(@reports, other, @speed))
+  claim @goes_on_from(old self) and @has_tried(own, other)
+
   if @is_nearer(own, micros_between(@reports[own], @reports[other]), other)
       and not can_sail(@speed, @reports[own], @reports[other]) {
     @nearest[own] = other
@@ -71,22 +95,35 @@ const max_unsplit = 8
 
 // Tries each member against each other one, and returns them as a run.
 fn Search.try_all_pairs(edit self, members: [Size]) -> Run {
+  proved require members.size > 0, are_members(members, @reports, @speed)
+  claim @goes_on_from(old self) and @has_tried_all(members, members)
+  claim result.members == members and is_run(result, @reports, @speed)
+
   var halves = List<Run>()
   if members.size <= max_unsplit {
-    for own in members {
-      for other in members { @try_pair(own, other) }
+    for done, own in members {
+      invariant @goes_on_from(old self) and @has_tried_all(members[..done], members)
+
+      @try_each(own, members)
     }
   } else {
     early = @try_all_pairs(members[..members.size / 2])
     late = @try_all_pairs(members[members.size / 2..])
-    for own in early.members { @try_run(own, late) }
-    for own in late.members { @try_run(own, early) }
+    @try_against(early.members, late)
+    @try_against(late.members, early)
+    prove members == early.members + late.members
     halves = [early, late]
   }
 
   (first, last) = (@reports[members[0]], @reports[members[members.size - 1]])
   var lead = 0.0, trail = 0.0
-  for member in members {
+  for done, member in members {
+    invariant 0.0 <= lead <= geometry.max_metres and 0.0 <= trail <= geometry.max_metres
+    invariant every other in members[..done] {
+      is_near(@reports, members[0], other, lead, @speed)
+        and is_near(@reports, members[members.size - 1], other, trail, @speed)
+    }
+
     lead = max(lead, shortfall(@speed, first, @reports[member]))
     trail = max(trail, shortfall(@speed, last, @reports[member]))
   }
@@ -97,21 +134,57 @@ fn Search.try_all_pairs(edit self, members: [Size]) -> Run {
 // How many metres the boat would have left to go between a run's end and a report, or less than 0
 // with time to spare. The end is only a point on the way, so it gets no leeway.
 fn shortfall(speed: Speed, end: Report, report: Report) -> F64 {
+  claim -2e30 <= result <= geometry.max_metres
+
   micros = micros_between(end, report) + report.leeway()
-  end.position.metres_to(report.position) - speed * clock.seconds(micros)
+  end.position.metres_to(report.position) - metres_sailed(speed, micros)
 }
 
 // This leaves room for the rounding of floats.
 const max_shortfall = rounding_metres - 0.02
 
+fn Search.try_each(edit self, own: Size, members: [Size]) {
+  proved require are_members(members, @reports, @speed), not is_lone_stray(@reports, own, @speed)
+  claim @goes_on_from(old self)
+  claim every other in members { @has_tried(own, other) }
+
+  for done, other in members {
+    invariant @goes_on_from(old self)
+    invariant every earlier in members[..done] { @has_tried(own, earlier) }
+
+    @try_pair(own, other)
+  }
+}
+
+fn Search.try_against(edit self, members: [Size], run: Run) {
+  proved require are_members(members, @reports, @speed), is_run(run, @reports, @speed)
+  proved require every own in members { is_outside(own, run) }
+  claim @goes_on_from(old self) and @has_tried_all(members, run.members)
+
+  for done, own in members {
+    invariant @goes_on_from(old self) and @has_tried_all(members[..done], run.members)
+
+    @try_run(own, run)
+  }
+}
+
 // Tries a report against each member of a run that's all before it, or all after it.
 fn Search.try_run(edit self, own: Size, run: Run) {
+  proved require is_run(run, @reports, @speed), is_outside(own, run)
+  proved require not is_lone_stray(@reports, own, @speed)
+  claim @goes_on_from(old self)
+  claim every other in run.members { @has_tried(own, other) }
+
   is_ahead = own < run.members[0]
   near_end = @reports[if is_ahead { run.members[0] } else { run.members[run.members.size - 1] }]
   beyond = if is_ahead { run.lead } else { run.trail }
 
   // Nearly always, the boat can reach every member even by way of the run's near end.
-  if shortfall(@speed, near_end, @reports[own]) + beyond <= max_shortfall { return }
+  if shortfall(@speed, near_end, @reports[own]) + beyond <= max_shortfall {
+    proof reaches_all(@reports, own, run, @speed)
+    return
+  }
+
   if not @is_nearer(own, micros_between(@reports[own], near_end), run.members[0]) { return }
 
   if run.halves is [early, late] {
@@ -120,6 +193,6 @@ fn Search.try_run(edit self, own: Size, run: Run) {
     @try_run(own, if is_early_first { early } else { late })
     @try_run(own, if is_early_first { late } else { early })
   } else {
-    for other in run.members { @try_pair(own, other) }
+    @try_each(own, run.members)
   }
 }

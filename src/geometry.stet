@@ -1,5 +1,6 @@
 // Points and outlines on the mutual's flat grid. Coordinates are whole metres, so every test of
 // what touches or contains what is exact.
+part proofs/geometry
 
 // This is wider than the Earth, and small enough that a product of two distances fits in an Int.
 pub type Coordinate = Int where -100_000_000 <= it <= 100_000_000
@@ -7,10 +8,23 @@ pub type Coordinate = Int where -100_000_000 <= it <= 100_000_000
 pub data Point { x: Coordinate, y: Coordinate }
 pub data Edge { from: Point, to: Point }
 
-pub fn Point.metres_to(self, other: Point) -> F64 {
+// No two points of the grid are farther apart.
+pub const max_metres = 3e8
+
+type SquareMetres = Int where 0 <= it <= 80_000_000_000_000_000
+
+fn Point.square_to(self, other: Point) -> SquareMetres {
   (east, north) = (other.x - @x, other.y - @y)
-  F64(east * east + north * north).sqrt()
+  east * east + north * north
 }
+
+fn root(square: SquareMetres) -> F64 {
+  claim 0.0 <= result <= max_metres
+
+  F64(square).sqrt()
+}
+
+pub fn Point.metres_to(self, other: Point) -> F64 { root(@square_to(other)) }
 
 // A rectangle along the grid, including its sides.
 pub data Bounds { left: Int, right: Int, bottom: Int, top: Int }

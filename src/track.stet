@@ -1,9 +1,10 @@
 // Puts a boat's reports in order, and sets aside those that clash.
-part clashes
+part clashes, proofs/clashes
 
 import ./chart { Chart, Place }
 import ./clock { Span, micros_a_minute }
 import ./fleet { Boat, Report, TopSpeed }
+import ./geometry
 
 // Two positions that were rounded to whole metres may be this much farther apart than the boat
 // went.
@@ -35,16 +36,30 @@ pub type Speed = F64 where 0.0 <= it <= 1e17
 
 pub fn metres_a_second(speed: TopSpeed) -> Speed { F64(speed) * 1852.0 / 3600.0 }
 
+// The whole calendar is shorter.
+type Micros = Int where 0 <= it <= 400_000_000_000_000_000
+
+fn metres_sailed(speed: Speed, micros: Micros) -> F64 {
+  claim 0.0 <= result <= 1e30
+
+  speed * clock.seconds(micros)
+}
+
 fn micros_between(one: Report, other: Report) -> Int { (other.time - one.time).abs() }
 
 // Whether the boat can have sailed between the two, whichever came first.
 fn can_sail(speed: Speed, one: Report, other: Report) -> Bool {
   micros = micros_between(one, other) + one.leeway() + other.leeway()
-  one.position.metres_to(other.position) <= speed * clock.seconds(micros) + rounding_metres
+  one.position.metres_to(other.position) <= metres_sailed(speed, micros) + rounding_metres
 }
 
 pub fn of(boat: Boat, chart: Chart) -> Track {
   claim is_accounted_for(in_order(boat.reports), result.fixes, result.conflicts)
+  claim uses_what_is_undisputed(
+    in_order(boat.reports),
+    result.fixes,
+    metres_a_second(boat.top_speed),
+  )
   claim every at in 1..result.fixes.size {
     can_sail(metres_a_second(boat.top_speed), result.fixes[at - 1].report, result.fixes[at].report)
   }
@@ -101,17 +116,29 @@ fn screen(reports: [Report], speed: Speed, chart: Chart) -> Track {
       or every fix in result.fixes { fix.report != reports[at - 1] and fix.report != reports[at] }
   }
 
-  // A report is used if, and only if, it clashes with no other.
-  claim every at, report in reports {
-    (any fix in result.fixes { fix.report == report })
-      == every other in 0..reports.size { not clash(reports, at, other, speed) }
-  }
-
+  claim uses_what_is_undisputed(reports, result.fixes, speed)
   claim is_accounted_for(reports, result.fixes, result.conflicts)
 
   partners = nearest_clashes(reports, speed)
   var fixes = List<Fix>(), pairs = List<(Size, Size)>()
+  proof all_are_mutual(reports, speed)
   for at, report in reports {
+    invariant every fix in fixes {
+      any done in 0..at { fix.report == reports[done] and partners[done] is none }
+    }
+
+    invariant every done in 0..at {
+      if partners[done] is some(other) {
+        pairs.has((min(done, other), max(done, other)))
+      } else {
+        fixes.count(fix => fix.report == reports[done]) == 1
+      }
+    }
+
+    invariant every pair in pairs {
+      pair.0 <= pair.1 < reports.size and clash(reports, pair.0, pair.1, speed)
+    }
+
     if partners[at] is some(other) {
       pairs.push((min(at, other), max(at, other)))
     } else {
@@ -123,7 +150,35 @@ fn screen(reports: [Report], speed: Speed, chart: Chart) -> Track {
   pairs.sort()
   pairs.dedup()
   conflicts = pairs.map(pair => Conflict { earlier: reports[pair.0], later: reports[pair.1] })
+  prove every pair in pairs {
+    partners[pair.0] is not none and partners[pair.1] is not none
+  }
+
+  prove every at, report in reports { is_named(report, conflicts) == (partners[at] is not none) }
+  prove every at, report in reports {
+    fixes.count(fix => fix.report == report) == if partners[at] is none { 1 } else { 0 }
+  }
+
+  prove every report: Report {
+    reports.has(report) or uses_of(report, fixes, conflicts) == 0
+  }
+
+  prove every pair in pairs { is_too_far(reports, pair.0, pair.1, speed) }
+  prove every conflict in conflicts { not can_sail(speed, conflict.earlier, conflict.later) }
+  prove every at in 1..reports.size {
+    can_sail(speed, reports[at - 1], reports[at])
+      or (clash(reports, at - 1, at, speed) and clash(reports, at, at - 1, speed))
+  }
+
   Track { fixes, conflicts }
+}
+
+// A report is used if, and only if, it clashes with no other.
+spec fn uses_what_is_undisputed(reports: [Report], fixes: [Fix], speed: Speed) -> Bool {
+  every at, report in reports {
+    (any fix in fixes { fix.report == report })
+      == every other in 0..reports.size { not clash(reports, at, other, speed) }
+  }
 }
 
 // Each of the reports is either used once or named in a conflict, and no other report is.
