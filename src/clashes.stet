@@ -32,8 +32,6 @@ fn nearest_clashes(reports: [Report], speed: Speed) -> List<Size?> {
   var members = List<Size>()
   proof all_are_mutual(reports, speed)
   for at, report in reports {
-    invariant identical(search.reports, reports) and identical(search.speed, speed)
-    invariant are_members(members, reports, speed)
     invariant every member in members { member < at }
     invariant every done in 0..at { is_lone_stray(reports, done, speed) or members.has(done) }
     invariant every done in 0..at {
@@ -111,7 +109,6 @@ fn Search.try_all_pairs(edit self, members: [Size]) -> Run {
     late = @try_all_pairs(members[members.size / 2..])
     @try_against(early.members, late)
     @try_against(late.members, early)
-    prove members == early.members + late.members
     halves = [early, late]
   }
 
@@ -148,12 +145,7 @@ fn Search.try_each(edit self, own: Size, members: [Size]) {
   claim @goes_on_from(old self)
   claim every other in members { @has_tried(own, other) }
 
-  for done, other in members {
-    invariant @goes_on_from(old self)
-    invariant every earlier in members[..done] { @has_tried(own, earlier) }
-
-    @try_pair(own, other)
-  }
+  for other in members { @try_pair(own, other) }
 }
 
 fn Search.try_against(edit self, members: [Size], run: Run) {
@@ -161,11 +153,7 @@ fn Search.try_against(edit self, members: [Size], run: Run) {
   proved require every own in members { is_outside(own, run) }
   claim @goes_on_from(old self) and @has_tried_all(members, run.members)
 
-  for done, own in members {
-    invariant @goes_on_from(old self) and @has_tried_all(members[..done], run.members)
-
-    @try_run(own, run)
-  }
+  for own in members { @try_run(own, run) }
 }
 
 // Tries a report against each member of a run that's all before it, or all after it.
@@ -185,10 +173,11 @@ fn Search.try_run(edit self, own: Size, run: Run) {
     return
   }
 
+  // No member is nearer in time than that end, or earlier in order than the first.
   if not @is_nearer(own, micros_between(@reports[own], near_end), run.members[0]) { return }
 
   if run.halves is [early, late] {
-    // A clash in the nearer half mostly saves looking in the other.
+    // A clash in the nearer half mostly saves looking in the other. The earlier wins a tie in time.
     is_early_first = is_ahead or @reports[late.members[0]].time == near_end.time
     @try_run(own, if is_early_first { early } else { late })
     @try_run(own, if is_early_first { late } else { early })

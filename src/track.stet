@@ -1,5 +1,5 @@
 // Puts a boat's reports in order, and sets aside those that clash.
-part clashes, proofs/clashes
+part clashes, proofs/clashes, proofs/track
 
 import ./chart { Chart, Place }
 import ./clock { Span, micros_a_minute }
@@ -121,23 +121,9 @@ fn screen(reports: [Report], speed: Speed, chart: Chart) -> Track {
 
   partners = nearest_clashes(reports, speed)
   var fixes = List<Fix>(), pairs = List<(Size, Size)>()
-  proof all_are_mutual(reports, speed)
   for at, report in reports {
-    invariant every fix in fixes {
-      any done in 0..at { fix.report == reports[done] and partners[done] is none }
-    }
-
-    invariant every done in 0..at {
-      if partners[done] is some(other) {
-        pairs.has((min(done, other), max(done, other)))
-      } else {
-        fixes.count(fix => fix.report == reports[done]) == 1
-      }
-    }
-
-    invariant every pair in pairs {
-      pair.0 <= pair.1 < reports.size and clash(reports, pair.0, pair.1, speed)
-    }
+    invariant are_fixes_until(at, fixes, reports, partners)
+    invariant are_pairs_until(at, pairs, partners)
 
     if partners[at] is some(other) {
       pairs.push((min(at, other), max(at, other)))
@@ -150,26 +136,7 @@ fn screen(reports: [Report], speed: Speed, chart: Chart) -> Track {
   pairs.sort()
   pairs.dedup()
   conflicts = pairs.map(pair => Conflict { earlier: reports[pair.0], later: reports[pair.1] })
-  prove every pair in pairs {
-    partners[pair.0] is not none and partners[pair.1] is not none
-  }
-
-  prove every at, report in reports { is_named(report, conflicts) == (partners[at] is not none) }
-  prove every at, report in reports {
-    fixes.count(fix => fix.report == report) == if partners[at] is none { 1 } else { 0 }
-  }
-
-  prove every report: Report {
-    reports.has(report) or uses_of(report, fixes, conflicts) == 0
-  }
-
-  prove every pair in pairs { is_too_far(reports, pair.0, pair.1, speed) }
-  prove every conflict in conflicts { not can_sail(speed, conflict.earlier, conflict.later) }
-  prove every at in 1..reports.size {
-    can_sail(speed, reports[at - 1], reports[at])
-      or (clash(reports, at - 1, at, speed) and clash(reports, at, at - 1, speed))
-  }
-
+  proof follows_partners(reports, speed, partners, fixes, pairs, conflicts)
   Track { fixes, conflicts }
 }
 

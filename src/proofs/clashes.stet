@@ -104,15 +104,7 @@ proof fn all_are_mutual(reports: [Report], speed: Speed) {
     every other in 0..reports.size {
       is_too_far(reports, one, other, speed) == is_too_far(reports, other, one, speed)
     }
-  } by {
-    is_mutual(speed, reports[one], reports[other])
   }
-}
-
-proof fn is_mutual(speed: Speed, one: Report, other: Report) {
-  claim can_sail(speed, one, other) == can_sail(speed, other, one)
-
-  geometry.is_symmetric(one.position, other.position)
 }
 
 proof fn sails_by_way_of(speed: Speed, own: Report, end: Report, member: Report, beyond: F64) {
@@ -124,7 +116,6 @@ proof fn sails_by_way_of(speed: Speed, own: Report, end: Report, member: Report,
   first = micros_between(end, own) + own.leeway()
   second = micros_between(end, member) + member.leeway()
   whole = micros_between(own, member) + own.leeway() + member.leeway()
-  geometry.is_symmetric(end.position, own.position)
   geometry.no_shortcut(own.position, end.position, member.position)
   sailing_adds_up(speed, first, second, whole)
   legs_add_up(

@@ -2,12 +2,6 @@
 // whole millimetres.
 part of geometry
 
-pub proof fn is_symmetric(one: Point, other: Point) {
-  claim identical(one.metres_to(other), other.metres_to(one))
-
-  prove one.square_to(other) == other.square_to(one)
-}
-
 pub proof fn no_shortcut(from: Point, via: Point, to: Point) {
   claim from.metres_to(to) <= from.metres_to(via) + via.metres_to(to) + 0.01
 
@@ -68,7 +62,7 @@ proof fn adds_vectors(a: Int, b: Int, c: Int, d: Int, first: Int, second: Int) {
   require second >= 0, (c * c + d * d) * 1_000_000 <= second * second
   claim ((a + c) * (a + c) + (b + d) * (b + d)) * 1_000_000 <= (first + second) * (first + second)
 
-  prove (a * d - b * c) * (a * d - b * c) >= 0
+  // The two sides differ by the square of a * d - b * c.
   prove (a * c + b * d) * (a * c + b * d) <= (a * a + b * b) * (c * c + d * d)
 
   orders_products(

@@ -1,0 +1,92 @@
+// Why `screen` uses each report that has no partner, and names each one that has.
+part of track
+
+spec fn are_fixes_until(end: Int, fixes: [Fix], reports: [Report], partners: [Size?]) -> Bool {
+  0 <= end <= reports.size
+    and partners.size == reports.size
+    and (every fix in fixes {
+      any at in 0..end { fix.report == reports[at] and partners[at] is none }
+    })
+    and every at in 0..end {
+      partners[at] is not none or fixes.count(fix => fix.report == reports[at]) == 1
+    }
+}
+
+spec fn are_pairs_until(end: Int, pairs: [(Size, Size)], partners: [Size?]) -> Bool {
+  0 <= end <= partners.size
+    and (every pair in pairs {
+      pair.0 <= pair.1 < partners.size
+        and (partners[pair.0] == pair.1 or partners[pair.1] == pair.0)
+    })
+    and every at in 0..end {
+      if partners[at] is some(other) { pairs.has((min(at, other), max(at, other))) }
+    }
+}
+
+proof fn follows_partners(
+  reports: [Report],
+  speed: Speed,
+  partners: [Size?],
+  fixes: [Fix],
+  pairs: [(Size, Size)],
+  conflicts: [Conflict],
+) {
+  require every later in 0..reports.size {
+    every earlier in 0..later { reports[earlier] != reports[later] }
+  }
+
+  require are_partners(partners, reports, speed)
+  require are_fixes_until(reports.size, fixes, reports, partners)
+  require are_pairs_until(reports.size, pairs, partners)
+  require conflicts.size == pairs.size,
+    every at, pair in pairs {
+      conflicts[at].earlier == reports[pair.0] and conflicts[at].later == reports[pair.1]
+    }
+
+  claim uses_what_is_undisputed(reports, fixes, speed)
+  claim is_accounted_for(reports, fixes, conflicts)
+  claim every one in fixes {
+    every other in fixes { can_sail(speed, one.report, other.report) }
+  }
+
+  claim every conflict in conflicts { not can_sail(speed, conflict.earlier, conflict.later) }
+  claim every at in 1..reports.size {
+    can_sail(speed, reports[at - 1], reports[at])
+      or (partners[at - 1] is not none and partners[at] is not none)
+  }
+
+  all_are_mutual(reports, speed)
+
+  // A lone stray clashes with its neighbors, so its exception never applies to a report that's
+  // used.
+  prove every at in 0..reports.size {
+    partners[at] is not none or not is_lone_stray(reports, at, speed)
+  }
+
+  prove every pair in pairs {
+    clash(reports, pair.0, pair.1, speed) and clash(reports, pair.1, pair.0, speed)
+  }
+
+  prove every at in 1..reports.size {
+    can_sail(speed, reports[at - 1], reports[at])
+      or (clash(reports, at - 1, at, speed) and clash(reports, at, at - 1, speed))
+  }
+
+  prove every pair in pairs {
+    partners[pair.0] is not none and partners[pair.1] is not none
+  }
+
+  prove every pair in pairs {
+    is_named(reports[pair.0], conflicts) and is_named(reports[pair.1], conflicts)
+  }
+
+  prove every at, report in reports { partners[at] is none or is_named(report, conflicts) }
+  prove every at, report in reports { partners[at] is not none or not is_named(report, conflicts) }
+  prove every at, report in reports {
+    fixes.count(fix => fix.report == report) == if partners[at] is none { 1 } else { 0 }
+  }
+
+  prove every report: Report {
+    reports.has(report) or uses_of(report, fixes, conflicts) == 0
+  }
+}
