@@ -449,6 +449,13 @@ test "those minutes don't add up along a track" with scenarios {
   })
 }
 
+test "the written times decide whether a silence is short enough to trust" with scenarios {
+  with_tool(() => {
+    expect bill_for("04T00:00Z,0,0 04T12:00Z,0,0").time == "12:00, 0:00"
+    expect bill_for("04T00:00Z,0,0 04T12:01Z,0,0").time == "0:00, 0:00"
+  })
+}
+
 test "a time with an hour but no minutes is refused" with scenarios {
   with_tool(() => {
     expect run_from_vik("statement", "04T06Z,0,0")
