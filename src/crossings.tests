@@ -37,6 +37,15 @@ test "a window allows for times without seconds" {
   expect describe([rough_at(0, 19_900), rough_at(10, 20_100)]) == ["Coast to Bank, -1 to 11"]
 }
 
+test "a time without seconds may be on either side of an exact one that's written the same" {
+  expect describe([rough_at(5, 19_900), report_at(5, 20_100)]) == ["Coast to Bank, 4 to 6"]
+  expect describe([report_at(5, 19_900), rough_at(5, 20_100)]) == ["Coast to Bank, 4 to 6"]
+}
+
+test "a certain minute closes a window, even beside a time without seconds" {
+  expect describe([rough_at(5, 19_900), report_at(15, 30_500)]) == ["Coast to Bank, 4 to 5"]
+}
+
 test "a crossing is listed between a certain minute in outer waters and one out of them" (
   seed: Int,
 ) {

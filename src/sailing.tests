@@ -6,9 +6,12 @@ import ./chart { Chart, Place }
 import ./clock { Span, micros_a_minute }
 import ./crossings { Whereabouts }
 import ./fleet { Boat, Cover, Knots, Report }
-import ./geometry { Bounds, Point }
+import ./geometry { Bounds, Coordinate, Point }
 import ./plain
-import ./samples { Square, chart_of, random_chart, rectangle, rounded, timeline_of }
+import ./samples {
+  Square, boat_with, chart_of, random_chart, rectangle, rough_at, rounded, sample_chart,
+  timeline_of,
+}
 import ./statement { Presence }
 import ./track
 import ./voyages
@@ -301,6 +304,25 @@ test "each crossing, departure and arrival really happened within its window" (s
       expect places.find_where(place => place != call.harbor) is some(at)
         and places[if is_ordered { at } else { 0 }..].has(call.harbor)
     }
+  }
+}
+
+// Tries the time cut to the minute, rounded to it and written in full.
+fn sent_at(second: Int, x: Coordinate) -> Report {
+  exact = Report { time: second * 1_000_000, position: Point { x, y: 0 } }
+  each(rough_at(second / 60, x), rough_at((second + 30) / 60, x), exact)
+}
+
+// The reports are a metre apart, so the boat may have crossed at any moment between them.
+test "a window holds all the time between two reports at a harbor's edge, however they're written" {
+  (inside, outside) = (each(0..=6) * 20, each(0..=6) * 20)
+  (boat, chart) = (boat_with([sent_at(inside, 2000), sent_at(outside, 2001)]), sample_chart())
+  (fixes, timeline) = (track.of(boat, chart).fixes, timeline_of(boat, chart))
+  calls = voyages.of(fixes, timeline).filter_map(it => it.departure else it.arrival)
+  crossed = crossings.of(fixes, timeline, boat.cover)
+  expect calls.size == 1 and crossed.size == 1
+  for window in [calls[0].window, crossed[0].window] {
+    expect window.start * 60 <= min(inside, outside) and max(inside, outside) <= window.end * 60
   }
 }
 
