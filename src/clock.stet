@@ -25,6 +25,11 @@ pub fn Span.within(self, period: Span) -> Span? {
   Span { start: max(@start, period.start), end: min(@end, period.end) }
 }
 
+// The shortest span that holds both.
+pub fn Span.joined(self, other: Span) -> Span {
+  Span { start: min(@start, other.start), end: max(@end, other.end) }
+}
+
 pub fn Span.of_days(first: time.Date, last: time.Date) -> Span {
   require first.day_number() <= last.day_number()
 

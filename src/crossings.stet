@@ -22,13 +22,22 @@ pub fn Whereabouts.is_outer(self, cover: Cover) -> Bool {
 pub data Crossing { from: Whereabouts, to: Whereabouts, window: Span }
 
 // `time` is in microseconds, and decides the order. The boat was there at some time in `window`.
-data Sighting { time: Int, window: Span, whereabouts: Whereabouts }
+data Sighting { time: Int, window: Span, whereabouts: Whereabouts, is_reported: Bool = false }
 
 fn Sighting.at(minute: Minute, whereabouts: Whereabouts) -> Sighting {
   Sighting {
     time: minute * micros_a_minute,
     window: Span { start: minute, end: minute },
     whereabouts,
+  }
+}
+
+fn Sighting.of(fix: Fix) -> Sighting {
+  Sighting {
+    time: fix.report.time,
+    window: fix.report.window(),
+    whereabouts: :place(fix.place),
+    is_reported: true,
   }
 }
 
@@ -44,7 +53,14 @@ pub fn of(fixes: [Fix], timeline: Timeline, cover: Cover) -> List<Crossing> {
   for at in 1..told.size {
     (before, after) = (told[at - 1], told[at])
     if before.whereabouts == after.whereabouts { continue }
-    window = Span { start: before.window.start, end: after.window.end }
+
+    // Two reports may have been sent the other way around.
+    window = if before.is_reported and after.is_reported {
+      before.window.joined(after.window)
+    } else {
+      Span { start: before.window.start, end: after.window.end }
+    }
+
     found.push(Crossing { from: before.whereabouts, to: after.whereabouts, window })
   }
 
@@ -62,10 +78,7 @@ fn sightings(fixes: [Fix], timeline: Timeline, cover: Cover) -> List<Sighting> {
 
   // The sort is stable, so at any one moment a stretch ends, then fixes come, then a stretch
   // starts.
-  reported = fixes.map(fix => {
-    Sighting { time: fix.report.time, window: fix.report.window(), whereabouts: :place(fix.place) }
-  })
-
+  reported = fixes.map(fix => Sighting.of(fix))
   (ends + reported + starts).sorted_by(sighting => sighting.time)
 }
 

@@ -76,8 +76,9 @@ pub fn Voyage.span(self) -> Span {
 spec fn is_leaving(call: PortCall, berth: Fix, next: Fix) -> Bool {
   berth.place == call.harbor
     and next.place != call.harbor
-    and berth.report.earliest() < (call.window.start + 1) * micros_a_minute
-    and (call.window.end - 1) * micros_a_minute < next.report.latest()
+    and min(berth.report.earliest(), next.report.earliest())
+      < (call.window.start + 1) * micros_a_minute
+    and (call.window.end - 1) * micros_a_minute < max(berth.report.latest(), next.report.latest())
 }
 
 pub fn of(fixes: [Fix], timeline: Timeline) -> List<Voyage> {
@@ -113,7 +114,8 @@ fn departure(berth: Fix, next: Fix, timeline: Timeline) -> PortCall {
 
   silence = Silence { from: berth, to: next }.span()
   stretches = timeline.during(silence)
-  leeway = Span { start: berth.report.window().start, end: silence.start }
+  widest = window_between(berth, next)
+  leeway = Span { start: widest.start, end: silence.start }
   start = if stretches.first() is some(first) and first.places == [berth.place] {
     first.span.end
   } else if is_at_sea(timeline, leeway) {
@@ -124,7 +126,7 @@ fn departure(berth: Fix, next: Fix, timeline: Timeline) -> PortCall {
 
   last = stretches.last_where(stretch => stretch.places.has(berth.place))
   left_by = last?.span.end else silence.start
-  end = if left_by == silence.end { next.report.window().end } else { left_by }
+  end = if left_by == silence.end { widest.end } else { left_by }
   PortCall { harbor: berth.place, window: Span { start, end } }
 }
 
@@ -132,11 +134,12 @@ fn departure(berth: Fix, next: Fix, timeline: Timeline) -> PortCall {
 fn arrival(previous: Fix, berth: Fix, timeline: Timeline) -> PortCall {
   silence = Silence { from: previous, to: berth }.span()
   stretches = timeline.during(silence)
+  widest = window_between(previous, berth)
   first = stretches.first_where(stretch => stretch.places.has(berth.place))
   out_until = first?.span.start else silence.end
-  start = if out_until == silence.start { previous.report.window().start } else { out_until }
+  start = if out_until == silence.start { widest.start } else { out_until }
 
-  leeway = Span { start: silence.end, end: berth.report.window().end }
+  leeway = Span { start: silence.end, end: widest.end }
   end = if stretches.last() is some(last) and last.places == [berth.place] {
     last.span.start
   } else if is_at_sea(timeline, leeway) {
@@ -147,6 +150,9 @@ fn arrival(previous: Fix, berth: Fix, timeline: Timeline) -> PortCall {
 
   PortCall { harbor: berth.place, window: Span { start, end } }
 }
+
+// The two may have been sent the other way around, if either has no seconds.
+fn window_between(from: Fix, to: Fix) -> Span { from.report.window().joined(to.report.window()) }
 
 // No report came from a berth in such minutes. They belong to the voyage on its other side, and
 // mustn't be counted in both.
