@@ -1,13 +1,7 @@
 # Notes
 
 ## Open questions about the spec
-- **Should reports whose order is lost make voyages and crossings?** The written times decide the
-  order, and two from one minute go by position. So a boat that reports several times a minute as it
-  crosses a border, and leaves the seconds off, may be listed as going back and forth, or as making
-  an extra voyage of a minute or two. That's never charged for. The alternative is to list nothing
-  that rests on the order of such reports.
-- **Is `08:00` and `08:00:00`, from one position, one report?** It is here, and it's exact. Taking it
-  as a minute out would forgive a padded copy, but could use a report that the exact one clashes with.
+None.
 
 ## Rules that must always hold
 1. A boat is never charged for outer waters on possibility alone.
@@ -20,12 +14,16 @@
 5. A report is used if, and only if, it clashes with no other, so a track never has a step that the
    boat couldn't have sailed. No report is dropped without a word: one that's set aside is listed in
    every period that its silence reaches into.
-6. No minute is charged twice, or lost, when a period is split into two statements.
+6. No minute is charged twice, or lost, when a period is split into two statements. Splitting never
+   changes which minutes are charged as overdue.
 7. Leaving the seconds off true reports, by cutting or rounding, never gets one set aside, and never
    gets a boat charged for a minute in waters that it wasn't in.
+8. A boat that truly reports within `report_minutes` of each departure, and of each report from sea,
+   never pays for overdue time, with or without seconds.
+9. The charged minutes that `silences` lists add up to the statement's.
 
 ## Other rules that a user would notice
-- A day at sea is 24 hours, charged by the minute. Unknown time is free.
+- A day at sea is 24 hours, charged by the minute. Unknown time is free, unless it's overdue.
 - Periods are whole days in UTC. Each boat has its own cover.
 - A report from outside a harbor's outline is from sea, even if only rounding put it there, or the
   chart lacks that harbor.
@@ -38,12 +36,16 @@
   leaves it more than 2 m short, given one more minute for each that has no seconds.
 - A silence runs between the written times, and is bounded by the reports at its two ends. The
   written times also decide the order, what's printed, and whether a silence is short enough to trust.
+- Reports whose order is lost still make voyages and crossings. So a boat that reports several times
+  a minute as it crosses a border, and leaves the seconds off, may be listed as going back and forth,
+  or as making an extra voyage of a minute or two. That's never charged for.
 - The window of a departure, an arrival or a crossing may reach a minute past a time without seconds.
 - Each report that's set aside is paired with the one nearest in time that it clashes with, the
   earlier in order on a tie. Each pair is listed once, by its earlier report and then its later one,
   unless a report that's used lies between it and the period.
 - A silence in harbor isn't trusted if any report was set aside during it, wherever that came from.
-- A report that's sent twice counts once.
+- A report that's sent twice counts once. `08:00` and `08:00:00` from one position are one report,
+  and it's exact.
 - A row that can't be read, or names an unknown boat or zone, stops the whole run.
 - A boat has to be insured for at least one zone. One with no reports has only unknown time.
 - A chart is refused if it has no harbor, two harbors overlap, an outline touches itself, a zone is
@@ -56,3 +58,11 @@
   waters, or out of them, with no certain place is listed as "Outer waters" or "Covered waters".
   One with no report and no whole certain minute, as across a narrow strip, isn't listed.
 - Each charge is rounded down to the øre.
+- With a duty, the next report is due `report_minutes` after a report from sea, or after the end of
+  a departure's window. Nothing is due before a boat's first used report, or without a departure.
+- A minute is overdue if all of it lies after the due time and before the next used report, if any.
+  Missing seconds start the clock a minute later at sea, and stop it a minute earlier anywhere.
+- Only a silence's first `max_charged_minutes` overdue minutes can be charged, in whichever periods.
+- A silence is in doubt, and isn't charged as overdue, if a report in it was set aside, or if it
+  begins with a report from sea that may really have been sent before the preceding one from harbor.
+- An overdue minute that's even partly inside an excuse is free, and still counts toward the limit.
