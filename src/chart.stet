@@ -15,6 +15,10 @@ pub data Harbor { name: Text, outline: Outline }
 pub data Zone { name: Text, outline: Outline, hour_rate: Rate }
 pub data Tariff { day_rate: Rate, outer_hour_rate: Rate }
 
+// How often a boat has to report while it's at sea, and what it pays for being overdue.
+pub data Duty { report_minutes: DutyMinutes, hour_rate: Rate, max_charged_minutes: DutyMinutes }
+pub type DutyMinutes = Int where it > 0
+
 // A straight part of the boundary between two places. `start` and `end` are shares of the edge's
 // length, and `inside` is the place whose outline it's on.
 pub data Border { edge: Edge, start: F64, end: F64, inside: Place, outside: Place }
@@ -26,6 +30,7 @@ pub type Chart {
   pub readonly harbors: Harbors,
   pub readonly zones: List<Zone>,
   pub readonly tariff: Tariff,
+  pub readonly duty: Duty?,
 
   // Between two reports from one harbor that are no further apart than this, a boat is taken to
   // have stayed there.
@@ -41,6 +46,7 @@ data ChartFile {
   day_rate: Rate,
   outer_hour_rate: Rate,
   trusted_harbor_minutes: Size = 0,
+  duty: Duty?,
   harbors: List<HarborEntry>,
   zones: List<ZoneEntry>,
 }
@@ -68,6 +74,7 @@ pub fn parse(source: [u8]) -> Chart {
       Zone { name: entry.name, outline, hour_rate: entry.hour_rate }
     }),
     tariff: Tariff { day_rate: file.day_rate, outer_hour_rate: file.outer_hour_rate },
+    duty: file.duty,
     trusted_harbor_minutes: file.trusted_harbor_minutes,
   }
 

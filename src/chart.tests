@@ -1,4 +1,4 @@
-import ./samples { chart_json, chart_of, far_harbor, rectangle, sample_chart }
+import ./samples { chart_json, chart_of, far_harbor, rectangle, sample_chart, with_duty }
 
 fn name_at(x: Coordinate, y: Coordinate) -> Text {
   sample = sample_chart()
@@ -42,6 +42,27 @@ test "a mistake in the chart is named" {
     == "the outline of Vik touches itself, on an edge at [2000, -2000]"
   expect complaint(", [2000, 2000], [-2000, 2000]", "")
     == "the outline of Vik needs at least three corners"
+}
+
+test "a chart may have a duty" {
+  expect sample_chart().duty is none
+  expect parse(with_duty(chart_json, 90, 600)).duty
+    == Duty { report_minutes: 90, hour_rate: 120, max_charged_minutes: 600 }
+}
+
+fn duty_complaint(before: Str, after: Str) -> Text {
+  _ = parse(with_duty(chart_json, 91, 601).replace(before, after)) catch e { return e.message }
+  "nothing"
+}
+
+test duty_complaint {
+  "91", "0"                         => `"duty.report_minutes": must be at least 1`
+  "91", "1.5"                       => `"duty.report_minutes": must be a whole number`
+  "601", "0"                        => `"duty.max_charged_minutes": must be at least 1`
+  "120", "-1"                       => `"duty.hour_rate": must be 0 to 1000000`
+  `"report_minutes": 91,`, ""       => `"duty.report_minutes": is needed`
+  `"max_charged_minutes": 601,`, "" => `"duty.max_charged_minutes": is needed`
+  `, "hour_rate": 120`, ""          => `"duty.hour_rate": is needed`
 }
 
 // Returns the length of the border between two places.

@@ -1,6 +1,6 @@
 // These tests run the real main on a simulated machine.
 import server/scenarios { CommandResult, run_command, start_command, write_file }
-import ./samples { chart_json }
+import ./samples { chart_json, with_duty }
 
 const boats_csv = "boat,top_speed_knots,insured_zones\nTerna,32.4,Coast\nMåken,9,Coast;Bank\n"
 
@@ -460,5 +460,18 @@ test "a time with an hour but no minutes is refused" with scenarios {
   with_tool(() => {
     expect run_from_vik("statement", "04T06Z,0,0")
       == refusal("reports.csv: time: must be like 2027-01-04T06:30Z, with an offset, on line 2")
+  })
+}
+
+test "a duty is stated in each command's heading" with scenarios {
+  heading = """
+    Terna, 2027-01-04 to 2027-01-04 UTC
+    Top speed 32.4 knots. Insured for Coast.
+    A report is due every 1:30 at sea. Up to 10:00 overdue is charged for each silence.
+    """
+  command = each(CommandName.all)
+  with_tool(() => {
+    write_file("chart.json", with_duty(chart_json, 90, 600))
+    expect run_command("{command.name} {one_day}").stdout.starts_with("{heading}\n\n")
   })
 }

@@ -24,6 +24,13 @@ pub fn heading(boat: Boat, period: Span, chart: Chart) -> Text {
     lines.push("Silences of up to {limit} between reports from one harbor count as time there.")
   }
 
+  if chart.duty is some(duty) {
+    (interval, limit) = (hours(duty.report_minutes), hours(duty.max_charged_minutes))
+    lines.push(
+      "A report is due every {interval} at sea. Up to {limit} overdue is charged for each silence."
+    )
+  }
+
   lines.map(line => "{printf.replace_control_chars(line)}\n").join("")
 }
 

@@ -29,6 +29,12 @@ pub const chart_json = """
 
 pub fn sample_chart() -> Chart { chart.parse(chart_json) }
 
+// Adds a duty to a chart's JSON. Each overdue minute costs 2 kroner.
+pub fn with_duty(json: Str, report_minutes: Int, max_charged_minutes: Int) -> Text {
+  minutes = "\"report_minutes\": {report_minutes}, \"max_charged_minutes\": {max_charged_minutes}"
+  json.replace(`"zones"`, "\"duty\": \{{minutes}, \"hour_rate\": 120}, \"zones\"")
+}
+
 // Makes a chart from its harbors and zones, each of which is a name and an outline in JSON.
 pub fn chart_of(harbors: [(Text, Text)], zones: [(Text, Text)], trusted_minutes: Int = 0) -> Chart {
   rates = `"day_rate": 1440, "outer_hour_rate": 600`
