@@ -7,10 +7,11 @@ import ./chart { Chart }
 import ./clock { Span }
 import ./crossings
 import ./fleet { Boat }
+import ./overdue
 import ./render
 import ./statement
 import ./timeline
-import ./track { Fix }
+import ./track { Track }
 import ./voyages
 
 // Rebuilds fishing voyages from position reports, and bounds each boat's time in outer waters.
@@ -18,6 +19,7 @@ type Command =
   | statement(reports: ReportFiles, Options)  // show certain and possible hours, and the charges
   | voyages(reports: ReportFiles, Options)    // list the voyages
   | crossings(reports: ReportFiles, Options)  // list the boundary crossings
+  | silences(reports: ReportFiles, Options)   // list the silences in which a report was overdue
 
 type ReportFiles = List<cli.File> where it.size > 0
 
@@ -60,7 +62,8 @@ fn read_inputs(report_files: [cli.File], options: Options) -> (Chart, List<Boat>
   (waters, [boat])
 }
 
-fn describe(command: Command, boat: Boat, fixes: [Fix], period: Span, waters: Chart) -> Text {
+fn describe(command: Command, boat: Boat, boat_track: Track, period: Span, waters: Chart) -> Text {
+  fixes = boat_track.fixes
   line = timeline.of(fixes, boat.top_speed, waters)
   match command {
     :statement(_, _) =>
@@ -78,20 +81,37 @@ fn describe(command: Command, boat: Boat, fixes: [Fix], period: Span, waters: Ch
         .filter(crossing => crossing.window.within(period) is not none)
       if found.is_empty() { "No crossings.\n" } else { render.crossings_table(found, boat, waters) }
     }
+    :silences(_, _) => {
+      rows = overdue.lapses(boat_track, line, waters).filter_map(lapse => {
+        share = try lapse.during(period)
+        bill = statement.of(line, share.overdue, boat.cover, waters)
+        render.silence_row(lapse, share, bill, waters)
+      })
+
+      if rows.is_empty() { "No overdue reports.\n" } else { render.silences_table(rows) }
+    }
   }
 }
 
 // Returns the number of reports that were set aside and could have mattered.
 fn run(command: Command) -> Int {
-  :statement(files, options) | :voyages(files, options) | :crossings(files, options) = command
+  (files, options) = match command {
+    :statement(reports, given) | :voyages(reports, given) => (reports, given)
+    :crossings(reports, given) | :silences(reports, given) => (reports, given)
+  }
+
   (waters, boats) = read_inputs(files, options)
+  if command is :silences(_, _) and waters.duty is none {
+    fail in_file(options.chart, "it has no duty, so no report can be overdue")
+  }
+
   period = Span.of_days(options.from, options.to)
   var set_aside = 0
   for index, boat in boats {
     boat_track = track.of(boat, waters)
     var parts: List<Text> = [
       render.heading(boat, period, waters),
-      describe(command, boat, boat_track.fixes, period, waters),
+      describe(command, boat, boat_track, period, waters),
     ]
     conflicts = boat_track.conflicts_affecting(period)
     if not conflicts.is_empty() { parts.push(render.conflicts_table(conflicts)) }

@@ -13,6 +13,8 @@ const reports_csv = """
   Terna,2027-01-04T07:50:00Z,0,40000
   """
 
+const duty_json: Text = with_duty(chart_json, 30, 600)
+
 const inputs = "reports.csv --chart chart.json --boats boats.csv"
 const one_day = "{inputs} --from 2027-01-04 --to 2027-01-04"
 
@@ -183,6 +185,7 @@ test "each command lists every pair that was set aside, under its own boat" with
     """
   command = each(CommandName.all)
   with_tool(() => {
+    write_chart_for(command)
     write_file("wrong.csv", wrong)
     outcome = run_command("{command.name} wrong.csv {one_day}")
     expect outcome.exit_code == 1 and outcome.stderr.contains(": 8 reports were set aside")
@@ -244,13 +247,19 @@ test "output that's lost is reported" with scenarios {
   })
 }
 
-table Input | file: Str     | text: Str {
-  chart     | "chart.json"  | chart_json
-  boats     | "boats.csv"   | boats_csv
-  reports   | "reports.csv" | reports_csv
+table Input  | file: Str     | text: Str {
+  chart      | "chart.json"  | chart_json
+  duty_chart | "chart.json"  | duty_json
+  boats      | "boats.csv"   | boats_csv
+  reports    | "reports.csv" | reports_csv
 }
 
-type CommandName = statement | voyages | crossings
+type CommandName = statement | voyages | crossings | silences
+
+// Tries the command with a duty, and without one if it can do without.
+fn write_chart_for(command: CommandName) {
+  if command == :silences or each(false, true) { write_file("chart.json", duty_json) }
+}
 
 // Changes one byte of a valid input, or truncates the input there.
 test "damaged input is either used or refused, and never crashes the program" (
@@ -263,6 +272,7 @@ test "damaged input is either used or refused, and never crashes the program" (
   index = Int(position) % damaged.size
   if new_byte is some(byte) { damaged[index] = byte } else { damaged.truncate(index) }
   with_tool(() => {
+    write_chart_for(command)
     write_file(input.file, damaged)
     outcome = run_command("{command.name} {one_day}")
     expect outcome.exit_code <= 2
@@ -282,6 +292,7 @@ test "extreme speeds, positions and times give an answer" with scenarios {
     Terna,9999-12-31T{last}Z,100000000,100000000
     """
   with_tool(() => {
+    write_chart_for(command)
     write_file("boats.csv", boats_csv.replace("32.4", speed))
     write_file("reports.csv", reports)
     outcome = run_command("{command.name} {inputs} --from 0000-01-01 --to 9999-12-31")
@@ -473,5 +484,113 @@ test "a duty is stated in each command's heading" with scenarios {
   with_tool(() => {
     write_file("chart.json", with_duty(chart_json, 90, 600))
     expect run_command("{command.name} {one_day}").stdout.starts_with("{heading}\n\n")
+  })
+}
+
+// Vik's chart with a duty, and with the harbor Nes 90 km to the north.
+fn duty_chart() -> Text {
+  duty = `"duty": {"report_minutes": 120, "hour_rate": 100, "max_charged_minutes": 720}`
+  nes = `{"name": "Nes", "outline": [[-500, 89500], [500, 89500], [500, 90500], [-500, 90500]]}`
+  vik_chart.replace("]]}],", "]]}, {nes}], {duty},")
+}
+
+// Runs a command for 4 January on that chart. Each boat has a name and its reports, which are
+// written as for `run_from_vik`.
+fn run_with_duty(command: Str, boats: [(Text, Text)]) -> CommandResult {
+  var boat_rows = "boat,top_speed_knots,insured_zones\n", report_rows = "boat,time,x,y\n"
+  for (name, reports) in boats {
+    boat_rows.add("{name},9,Coast\n")
+    for row in reports.words() { report_rows.add("{name},2027-01-{row}\n") }
+  }
+
+  write_file("chart.json", duty_chart())
+  write_file("boats.csv", boat_rows)
+  write_file("reports.csv", report_rows)
+  run_command("{command} {one_day}")
+}
+
+// All that's printed on that chart, given each boat's name and what's under its heading.
+fn printed(sections: [(Text, Text)]) -> Text {
+  terms = """
+    Top speed 9 knots. Insured for Coast.
+    Silences of up to 12:00 between reports from one harbor count as time there.
+    A report is due every 2:00 at sea. Up to 12:00 overdue is charged for each silence.
+    """
+  sections
+    .map(((name, body)) => "{name}, 2027-01-04 to 2027-01-04 UTC\n{terms}\n\n{body}\n")
+    .join("\n\n")
+}
+
+const late_trip = """
+  03T22:00:00Z,0,0 04T05:00:00Z,0,0 04T06:00:00Z,-12000,0 04T10:00:00Z,-15000,3000
+  04T12:00:00Z,-11000,0 04T14:20:00Z,0,0 05T02:00:00Z,0,0
+  """
+
+const punctual_trip = """
+  03T22:00:00Z,0,0 04T05:00:00Z,0,0 04T06:00:00Z,-12000,0 04T08:00:00Z,-15000,3000
+  04T10:00:00Z,-15000,3000 04T12:00:00Z,-11000,0 04T14:00:00Z,0,0 05T02:00:00Z,0,0
+  """
+
+test "silences lists each one with an overdue minute, and that's no error" with scenarios {
+  late = """
+    Last report          From   Next report          Overdue  Charged  Possibly outer  Note
+    2027-01-04 06:00:00  Coast  2027-01-04 10:00:00     2:00     2:00            1:43
+    2027-01-04 12:00:00  Coast  2027-01-04 14:20:00     0:20     0:20            0:00
+    """
+  with_tool(() => {
+    expect run_with_duty("silences", [("Måken", late_trip), ("Terna", punctual_trip)])
+      == CommandResult { stdout: printed([("Måken", late), ("Terna", "No overdue reports.")]) }
+  })
+}
+
+test "a boat that leaves harbor is overdue only if it must have left too long ago" with scenarios {
+  boats: List<(Text, Text)> = [
+    ("Måken", "01T12:00:00Z,0,0 04T09:00:00Z,-60000,0 04T11:00:00Z,-30000,0 04T13:00:00Z,0,0"),
+    ("Terna", "04T01:00:00Z,0,0 04T20:00:00Z,0,90000"),
+    ("Skarven", "01T12:00:00Z,0,0 04T15:00:00Z,200,100"),
+    ("Lunden", "01T12:00:00Z,0,0 04T15:00:00Z,-8000,0 04T16:00:00Z,0,0"),
+  ]
+  far_out = """
+    Last report          From  Next report          Overdue  Charged  Possibly outer  Note
+    2027-01-01 12:00:00  Vik   2027-01-04 09:00:00     1:34     1:34            1:34
+    """
+  to_nes = """
+    Last report          From  Next report          Overdue  Charged  Possibly outer  Note
+    2027-01-04 01:00:00  Vik   2027-01-04 20:00:00     3:22     3:22            2:11
+    """
+  stdout = printed([
+    ("Måken", far_out),
+    ("Terna", to_nes),
+    ("Skarven", "No overdue reports."),
+    ("Lunden", "No overdue reports."),
+  ])
+  with_tool(() => {
+    expect run_with_duty("silences", boats) == CommandResult { stdout }
+  })
+}
+
+test "a silence in which reports were set aside is in doubt, and they're listed" with scenarios {
+  reports = """
+    04T04:00:00Z,8000,0 04T07:00:00Z,9000,0 04T09:00:00Z,9000,0 04T09:01:00Z,9000,40000
+    04T11:30:00Z,8000,0 04T13:00:00Z,0,0
+    """
+  listed = """
+    Last report          From   Next report          Overdue  Charged  Possibly outer  Note
+    2027-01-04 04:00:00  Coast  2027-01-04 11:30:00     5:30     0:00            3:50  in doubt
+
+    Reports set aside, since the boat can't have sailed between them:
+    2027-01-04 07:00:00  [9000, 0]  2027-01-04 09:01:00  [9000, 40000]
+    2027-01-04 09:00:00  [9000, 0]  2027-01-04 09:01:00  [9000, 40000]
+    """
+  with_tool(() => {
+    outcome = run_with_duty("silences", [("Måken", reports)])
+    expect (outcome.exit_code, outcome.stdout) == (1, printed([("Måken", listed)]))
+  })
+}
+
+test "silences needs a duty" with scenarios {
+  with_tool(() => {
+    expect run_command("silences {one_day}")
+      == refusal("chart.json: it has no duty, so no report can be overdue")
   })
 }

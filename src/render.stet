@@ -7,6 +7,7 @@ import ./chart { Chart, Kroner }
 import ./clock { Minute, Span }
 import ./crossings { Crossing, Whereabouts }
 import ./fleet { Boat, Report }
+import ./overdue { Lapse, Share }
 import ./statement { Charge, Presence, Statement }
 import ./track { Conflict }
 import ./voyages { Voyage }
@@ -147,6 +148,32 @@ test window {
   Span { start: clock.first_minute, end: clock.end_minute } => "between 0000-01-01 00:00 and 9999-12-31 23:59"
 }
 
+pub fn silences_table(rows: [List<Text>]) -> Text {
+  titles: List<Text> = [
+    "Last report", "From", "Next report", "Overdue", "Charged", "Possibly outer", "Note",
+  ]
+  unicode.format_table([titles] + rows, [:left, :left, :left, :right, :right, :right])
+}
+
+// `bill` covers the lapse's overdue minutes in the period.
+pub fn silence_row(lapse: Lapse, share: Share, bill: Statement, chart: Chart) -> List<Text> {
+  [
+    written_time(lapse.from.report),
+    chart.name_of(lapse.from.place),
+    lapse.to.map(report => written_time(report)) else "none",
+    hours(share.overdue.minutes()),
+    hours(share.charged_minutes),
+    hours(bill.outer_waters.possible),
+    note(lapse.is_in_doubt, share.is_over_limit),
+  ]
+}
+
+table note(is_in_doubt: Bool, is_over_limit: Bool) -> Str {
+  true  | _     => "in doubt"
+  false | true  => "over the limit"
+  false | false => ""
+}
+
 pub fn conflicts_table(conflicts: [Conflict]) -> Text {
   rows = conflicts.map(conflict => report_cells(conflict.earlier) + report_cells(conflict.later))
   "Reports set aside, since the boat can't have sailed between them:\n"
@@ -154,9 +181,12 @@ pub fn conflicts_table(conflicts: [Conflict]) -> Text {
 }
 
 fn report_cells(report: Report) -> List<Text> {
+  [written_time(report), "[{report.position.x}, {report.position.y}]"]
+}
+
+fn written_time(report: Report) -> Text {
   moment = Moment.checked_from_micros(report.time) else panic("it's within the calendar")
-  sent = zone.format("%Y-%m-%d %H:%M:%S%.f", moment)
-  [sent, "[{report.position.x}, {report.position.y}]"]
+  zone.format("%Y-%m-%d %H:%M:%S%.f", moment)
 }
 
 // Hours are shown with their minutes and not as decimals, so that they add up exactly.

@@ -168,6 +168,12 @@ pub fn count_reports(conflicts: [Conflict]) -> Int {
   Set.of(conflicts.map(it => it.earlier) + conflicts.map(it => it.later)).size
 }
 
+// Whether a report was set aside in the silence that follows the fix at this position.
+pub fn Track.has_conflict_after(self, at: Size) -> Bool {
+  @fixes.get(at + 1)?.follows_conflict
+    else @conflicts.any(conflict => key(@fixes[at].report) < key(conflict.later))
+}
+
 // Whether a fix lies between `period` and all the times from `first` to `last`.
 spec fn Track.is_cut_off(self, first: Int, last: Int, period: Span) -> Bool {
   any fix in @fixes {

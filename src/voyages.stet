@@ -109,7 +109,7 @@ pub fn of(fixes: [Fix], timeline: Timeline) -> List<Voyage> {
 }
 
 // The boat left after it was last sure to be in the harbor, and while it could still be there.
-fn departure(berth: Fix, next: Fix, timeline: Timeline) -> PortCall {
+pub fn departure(berth: Fix, next: Fix, timeline: Timeline) -> PortCall {
   claim next.place == berth.place or is_leaving(result, berth, next)
 
   silence = Silence { from: berth, to: next }.span()

@@ -1,0 +1,67 @@
+// Finds the silences in which a boat was overdue with a report, and which minutes it pays for.
+import ./chart { Chart, Duty }
+import ./clock { Minute, Span, end_minute }
+import ./fleet { Report }
+import ./timeline { Timeline }
+import ./track { Fix, Track }
+import ./voyages
+
+// A silence that has at least one overdue minute.
+pub data Lapse {
+  from: Fix,
+  to: Report?,
+  overdue: Span,
+  limit: Minute,  // The overdue minutes from this one on are over the limit.
+  is_in_doubt: Bool,
+}
+
+// Returns a boat's lapses over the whole calendar, in order, so that no period can change them.
+pub fn lapses(boat_track: Track, timeline: Timeline, chart: Chart) -> List<Lapse> {
+  duty = chart.duty else return []
+  var found = List<Lapse>()
+  for at, from in boat_track.fixes {
+    to = boat_track.fixes.get(at + 1)
+    overdue = overdue_minutes(from, to, timeline, duty) else continue
+    found.push(Lapse {
+      from,
+      to: to?.report,
+      overdue,
+      limit: overdue.start + min(duty.max_charged_minutes, overdue.minutes()),
+      is_in_doubt: boat_track.has_conflict_after(at),
+    })
+  }
+
+  found
+}
+
+fn overdue_minutes(from: Fix, to: Fix?, timeline: Timeline, duty: Duty) -> Span? {
+  start = try clock_start(from, to, timeline)
+  end = to?.report.window().start else end_minute
+  if end - start <= duty.report_minutes { return none }
+  Span { start: start + duty.report_minutes, end }
+}
+
+// Returns the first whole minute of the time that the boat has for its next report, or none if no
+// report is due.
+fn clock_start(from: Fix, to: Fix?, timeline: Timeline) -> Minute? {
+  if from.place is not :harbor(_) { return from.report.window().end }
+  next = try to
+  if track.is_berth_move(from, next) { return none }
+  voyages.departure(from, next, timeline).window.end
+}
+
+// What a lapse comes to in one period.
+pub data Share { overdue: Span, charged_minutes: Int, is_over_limit: Bool }
+
+// It's none if none of the lapse's overdue minutes is in the period.
+pub fn Lapse.during(self, period: Span) -> Share? {
+  (start, end) = (max(@overdue.start, period.start), min(@overdue.end, period.end))
+  if start >= end { return none }
+
+  chargeable = Span { start, end: @limit.clamp(start, end) }
+  Share {
+    overdue: Span { start, end },
+    charged_minutes: if @is_in_doubt { 0 } else { chargeable.minutes() },
+    is_over_limit: @limit < end,
+  }
+}

@@ -1,0 +1,78 @@
+import ./fleet { Boat }
+import ./samples { boat_with, chart_json, report_at, rough_at, timeline_of, with_duty }
+
+// A report is due every hour, and two hours of each silence can be charged.
+fn lapses_of(boat: Boat, report_minutes: Int = 60, max_charged_minutes: Int = 120) -> List<Lapse> {
+  waters = chart.parse(with_duty(chart_json, report_minutes, max_charged_minutes))
+  lapses(track.of(boat, waters), timeline_of(boat, waters), waters)
+}
+
+fn overdue_of(reports: [Report]) -> List<(Int, Int)> {
+  lapses_of(boat_with(reports)).map(lapse => (lapse.overdue.start, lapse.overdue.end))
+}
+
+fn shifted(report: Report, micros: Int) -> Report {
+  Report { ..report, time: report.time + micros }
+}
+
+test "a minute is overdue only if all of it is, even if the boat is home by then" {
+  (at_sea, home) = (report_at(0, 9000), report_at(62, 0))
+  expect overdue_of([at_sea, home]) == [(60, 62)]
+  expect overdue_of([shifted(at_sea, 1), home]) == [(61, 62)]
+  expect overdue_of([at_sea, shifted(home, -1)]) == [(60, 61)]
+  expect overdue_of([shifted(at_sea, 1), shifted(home, -1)]).is_empty()
+}
+
+test "missing seconds start the clock later, and stop it earlier" {
+  expect overdue_of([rough_at(0, 9000), report_at(70, 0)]) == [(61, 70)]
+  expect overdue_of([report_at(0, 9000), rough_at(70, 0)]) == [(60, 69)]
+}
+
+test "from harbor, the clock starts when the departure's window ends" {
+  // The boat needs 98 minutes from the harbor's edge.
+  far_out = report_at(1000, -100_000)
+  expect overdue_of([each(report_at(0, 0), rough_at(0, 0)), far_out])
+    == [(963, 1000), (1060, end_minute)]
+}
+
+test "nothing is due before the first report, or without a departure" {
+  expect overdue_of([]).is_empty()
+  expect overdue_of([report_at(0, 0), report_at(5000, 2000), report_at(9000, 0)]).is_empty()
+  expect overdue_of([report_at(5000, 90_000), report_at(5030, 90_000)]) == [(5090, end_minute)]
+}
+
+fn share_of_minutes_60_to_300(start: Minute, end: Minute) -> (Int, Int, Bool)? {
+  lapse = lapses_of(boat_with([report_at(0, 9000), report_at(300, 0)]))[0]
+  share = try lapse.during(Span { start, end })
+  (share.overdue.minutes(), share.charged_minutes, share.is_over_limit)
+}
+
+test share_of_minutes_60_to_300 {
+  0, 60    => none
+  0, 180   => (120, 120, false)
+  0, 181   => (121, 120, true)
+  170, 400 => (130, 10, true)
+  180, 400 => (120, 0, true)
+  300, 400 => none
+}
+
+fn doubts_of(reports: [Report]) -> List<Bool> {
+  lapses_of(boat_with(reports)).map(lapse => lapse.is_in_doubt)
+}
+
+test "only the silence that a report was set aside in is in doubt, even if it's the last" {
+  true_reports: List<Report> = [report_at(0, 9000), report_at(100, 9000), report_at(200, 9000)]
+  (minute, doubts) = each(
+    (-50, [false, false, false]),
+    (50, [true, false, false]),
+    (150, [false, true, false]),
+    (250, [false, false, true]),
+  )
+  expect doubts_of(true_reports + [report_at(minute, 9000), report_at(minute, 9900)]) == doubts
+}
+
+test "a duty's minutes may be longer than the calendar" {
+  boat = boat_with([report_at(0, 9000)])
+  expect lapses_of(boat, report_minutes: Int.max_value()).is_empty()
+  expect lapses_of(boat, max_charged_minutes: Int.max_value())[0].limit == end_minute
+}
