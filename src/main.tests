@@ -588,6 +588,27 @@ test "a silence in which reports were set aside is in doubt, and they're listed"
   })
 }
 
+test "missing seconds shorten a silence, and may put it in doubt" with scenarios {
+  barely_late = """
+    04T04:00Z,8000,0 04T06:02Z,9000,0 04T08:05Z,8000,0 04T10:05:30Z,9000,0 04T12:06:40Z,8000,0
+    04T14:08:00Z,0,0
+    """
+  coming_in = "04T13:00Z,8000,0 04T14:00Z,520,0 04T14:00Z,400,0 04T22:00Z,0,0"
+  charged = """
+    Last report          From   Next report          Overdue  Charged  Possibly outer  Note
+    2027-01-04 06:02:00  Coast  2027-01-04 08:05:00     0:01     0:01            0:00
+    2027-01-04 12:06:40  Coast  2027-01-04 14:08:00     0:01     0:01            0:00
+    """
+  doubted = """
+    Last report          From   Next report          Overdue  Charged  Possibly outer  Note
+    2027-01-04 14:00:00  Coast  2027-01-04 22:00:00     5:58     0:00            4:49  in doubt
+    """
+  with_tool(() => {
+    expect run_with_duty("silences", [("Måken", barely_late), ("Terna", coming_in)])
+      == CommandResult { stdout: printed([("Måken", charged), ("Terna", doubted)]) }
+  })
+}
+
 test "silences needs a duty" with scenarios {
   with_tool(() => {
     expect run_command("silences {one_day}")

@@ -18,8 +18,9 @@ pub data Lapse {
 // Returns a boat's lapses over the whole calendar, in order, so that no period can change them.
 pub fn lapses(boat_track: Track, timeline: Timeline, chart: Chart) -> List<Lapse> {
   duty = chart.duty else return []
-  var found = List<Lapse>()
+  var found = List<Lapse>(), last_in_harbor: Report? = none
   for at, from in boat_track.fixes {
+    if from.place is :harbor(_) { last_in_harbor = from.report }
     to = boat_track.fixes.get(at + 1)
     overdue = overdue_minutes(from, to, timeline, duty) else continue
     found.push(Lapse {
@@ -27,7 +28,7 @@ pub fn lapses(boat_track: Track, timeline: Timeline, chart: Chart) -> List<Lapse
       to: to?.report,
       overdue,
       limit: overdue.start + min(duty.max_charged_minutes, overdue.minutes()),
-      is_in_doubt: boat_track.has_conflict_after(at),
+      is_in_doubt: boat_track.has_conflict_after(at) or may_be_home(from, last_in_harbor),
     })
   }
 
@@ -48,6 +49,13 @@ fn clock_start(from: Fix, to: Fix?, timeline: Timeline) -> Minute? {
   next = try to
   if track.is_berth_move(from, next) { return none }
   voyages.departure(from, next, timeline).window.end
+}
+
+// Whether a report from sea may really have been sent before the preceding one from harbor.
+fn may_be_home(from: Fix, last_in_harbor: Report?) -> Bool {
+  from.place is not :harbor(_)
+    and last_in_harbor is some(berth)
+    and from.report.earliest() < berth.latest()
 }
 
 // What a lapse comes to in one period.

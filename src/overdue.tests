@@ -71,6 +71,24 @@ test "only the silence that a report was set aside in is in doubt, even if it's 
   expect doubts_of(true_reports + [report_at(minute, 9000), report_at(minute, 9900)]) == doubts
 }
 
+fn is_doubted(in_harbor: Report, at_sea: Report) -> Bool {
+  doubts_of([in_harbor, at_sea]) == [true]
+}
+
+test is_doubted {
+  rough_at(0, 1900), rough_at(0, 2100)   => true
+  rough_at(0, 1900), rough_at(1, 2100)   => true
+  rough_at(0, 1900), rough_at(2, 2100)   => false
+  rough_at(0, 1900), report_at(1, 2100)  => false
+  report_at(0, 1900), rough_at(0, 2100)  => true
+  report_at(0, 1900), rough_at(1, 2100)  => false
+  report_at(0, 2000), report_at(0, 2001) => false
+}
+
+test "other reports from sea may lie between those two" {
+  expect doubts_of([rough_at(0, 1900), rough_at(0, 2100), rough_at(1, 2200)]) == [true]
+}
+
 test "a duty's minutes may be longer than the calendar" {
   boat = boat_with([report_at(0, 9000)])
   expect lapses_of(boat, report_minutes: Int.max_value()).is_empty()
