@@ -66,8 +66,10 @@ fn describe(command: Command, boat: Boat, boat_track: Track, period: Span, water
   fixes = boat_track.fixes
   line = timeline.of(fixes, boat.top_speed, waters)
   match command {
-    :statement(_, _) =>
-      render.statement_tables(statement.of(line, period, boat.cover, waters), boat, waters)
+    :statement(_, _) => {
+      lapses = overdue.of(boat_track, line, waters)
+      render.statement_tables(statement.of(line, period, boat.cover, waters, lapses), boat, waters)
+    }
     :voyages(_, _) => {
       tables = voyages.of(fixes, line).filter_map(voyage => {
         part = try voyage.span().within(period)
@@ -82,7 +84,7 @@ fn describe(command: Command, boat: Boat, boat_track: Track, period: Span, water
       if found.is_empty() { "No crossings.\n" } else { render.crossings_table(found, boat, waters) }
     }
     :silences(_, _) => {
-      rows = overdue.lapses(boat_track, line, waters).filter_map(lapse => {
+      rows = overdue.of(boat_track, line, waters).filter_map(lapse => {
         share = try lapse.during(period)
         bill = statement.of(line, share.overdue, boat.cover, waters)
         render.silence_row(lapse, share, bill, waters)

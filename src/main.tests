@@ -615,3 +615,82 @@ test "silences needs a duty" with scenarios {
       == refusal("chart.json: it has no duty, so no report can be overdue")
   })
 }
+
+test "a statement charges for overdue reports, and has that line even at 0:00" with scenarios {
+  late = """
+    Time          Hours
+    In harbor     14:42
+    At sea         4:20
+    Unknown        4:58
+    Whole period  24:00
+
+    Waters            Cover    Certain  Possible
+    Coast             insured     2:47      9:18
+    Bank              outer       0:00      5:03
+    Open sea          outer       0:00      0:00
+    All outer waters              0:00      5:03
+
+    Charges           Hours           Rate     NOK
+    At sea             4:20  480.00 / 24 h   86.66
+    All outer waters   0:00     150.00 / h    0.00
+    Overdue reports    2:20     100.00 / h  233.33
+    Total                                   319.99
+    """
+  punctual = """
+    Time          Hours
+    In harbor     15:02
+    At sea         6:04
+    Unknown        2:54
+    Whole period  24:00
+
+    Waters            Cover    Certain  Possible
+    Coast             insured     3:21      8:58
+    Bank              outer       0:00      4:09
+    Open sea          outer       0:00      0:00
+    All outer waters              0:00      4:09
+
+    Charges           Hours           Rate     NOK
+    At sea             6:04  480.00 / 24 h  121.33
+    All outer waters   0:00     150.00 / h    0.00
+    Overdue reports    0:00     100.00 / h    0.00
+    Total                                   121.33
+    """
+  with_tool(() => {
+    expect run_with_duty("statement", [("Måken", late_trip), ("Terna", punctual_trip)])
+      == CommandResult { stdout: printed([("Måken", late), ("Terna", punctual)]) }
+  })
+}
+
+test "the limit counts the overdue minutes of earlier periods" with scenarios {
+  bill = """
+    Time          Hours
+    In harbor      0:00
+    At sea         0:00
+    Unknown       24:00
+    Whole period  24:00
+
+    Waters            Cover    Certain  Possible
+    Coast             insured     0:00     24:00
+    Bank              outer       0:00     24:00
+    Open sea          outer       0:00     24:00
+    All outer waters              0:00     24:00
+
+    Charges           Hours           Rate     NOK
+    At sea             0:00  480.00 / 24 h    0.00
+    All outer waters   0:00     150.00 / h    0.00
+    Overdue reports    6:00     100.00 / h  600.00
+    Total                                   600.00
+    """
+  with_tool(() => {
+    expect run_with_duty("statement", [("Måken", "03T14:00:00Z,0,0 03T16:00:00Z,8000,0")])
+      == CommandResult { stdout: printed([("Måken", bill)]) }
+  })
+}
+
+test "the overdue charge is rounded down once, and not for each silence" with scenarios {
+  reports = "04T00:00:00Z,8000,0 04T02:01:00Z,8000,0 04T04:02:00Z,8000,0 04T06:03:00Z,0,0"
+  with_tool(() => {
+    expect run_with_duty("statement", [("Måken", reports)]).stdout
+      .contains("\nOverdue reports    0:03     100.00 / h   5.00\n")
+  })
+}

@@ -16,7 +16,7 @@ pub data Lapse {
 }
 
 // Returns a boat's lapses over the whole calendar, in order, so that no period can change them.
-pub fn lapses(boat_track: Track, timeline: Timeline, chart: Chart) -> List<Lapse> {
+pub fn of(boat_track: Track, timeline: Timeline, chart: Chart) -> List<Lapse> {
   duty = chart.duty else return []
   var found = List<Lapse>(), last_in_harbor: Report? = none
   for at, from in boat_track.fixes {
@@ -72,4 +72,8 @@ pub fn Lapse.during(self, period: Span) -> Share? {
     charged_minutes: if @is_in_doubt { 0 } else { chargeable.minutes() },
     is_over_limit: @limit < end,
   }
+}
+
+pub fn charged_minutes(lapses: [Lapse], period: Span) -> Int {
+  lapses.sum(lapse => lapse.during(period)?.charged_minutes else 0)
 }

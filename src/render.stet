@@ -77,6 +77,7 @@ fn charges_table(bill: Statement, chart: Chart) -> Text {
   }
 
   rows.push(charge_row("All outer waters", bill.outer_charge, "h"))
+  if bill.overdue_charge is some(charge) { rows.push(charge_row("Overdue reports", charge, "h")) }
   rows.push(["Total", "", "", kroner(bill.total())])
   unicode.format_table(rows, [:left, :right, :right, :right])
 }

@@ -4,6 +4,7 @@ part promises, proofs/statement
 import ./chart { Chart, Kroner, Place, Rate }
 import ./clock { Span, micros_a_minute, minutes_a_day }
 import ./fleet { Cover, TopSpeed }
+import ./overdue { Lapse }
 import ./reach { Chance }
 import ./timeline { Stretch, Timeline }
 import ./track { Fix }
@@ -26,11 +27,18 @@ pub type Statement {
   pub readonly outer_waters: Presence,
   pub readonly sea_charge: Charge,
   pub readonly outer_charge: Charge,
+  pub readonly overdue_charge: Charge?,  // It's none if the chart has no duty.
 }
   claim @harbor_minutes >= 0 and @sea_minutes >= 0 and @unknown_minutes >= 0
   claim @harbor_minutes + @sea_minutes + @unknown_minutes == @period.end - @period.start
 
-pub fn of(timeline: Timeline, period: Span, cover: Cover, chart: Chart) -> Statement {
+pub fn of(
+  timeline: Timeline,
+  period: Span,
+  cover: Cover,
+  chart: Chart,
+  lapses: [Lapse] = [],
+) -> Statement {
   // Each figure counts single minutes of the timeline, and each charge is for the certain ones.
   claim result.period == period and result.zones.size == chart.zones.size
   claim result.harbor_minutes == certain_minutes(timeline, period, :harbors)
@@ -74,6 +82,9 @@ pub fn of(timeline: Timeline, period: Span, cover: Cover, chart: Chart) -> State
     outer_waters,
     sea_charge: charge(sea_minutes, chart.tariff.day_rate, minutes_a_day),
     outer_charge: charge(outer_waters.certain, chart.tariff.outer_hour_rate, 60),
+    overdue_charge: chart.duty.map(duty => {
+      charge(overdue.charged_minutes(lapses, period), duty.hour_rate, 60)
+    }),
   }
 }
 
@@ -158,6 +169,10 @@ pub fn Statement.total(self) -> Kroner {
     == @sea_charge.amount.units
       + @zones.sum(line => line.charge.amount.units)
       + @outer_charge.amount.units
+      + (@overdue_charge?.amount.units else 0)
 
-  @sea_charge.amount + @zones.sum(line => line.charge.amount) + @outer_charge.amount
+  @sea_charge.amount
+    + @zones.sum(line => line.charge.amount)
+    + @outer_charge.amount
+    + (@overdue_charge?.amount else 0)
 }
