@@ -1,4 +1,4 @@
-// The members' boats, and the position reports that they submit.
+// The members' boats, the position reports that they submit, and the excuses that they're granted.
 import csv
 import zone
 import ./chart { Chart, Place }
@@ -40,7 +40,16 @@ pub fn Report.window(self) -> Span {
   }
 }
 
-pub data Boat { name: Text, top_speed: TopSpeed, cover: Cover, reports: List<Report> = [] }
+// The office accepts that the boat couldn't report between these times, which are exact.
+pub data Excuse { from: Instant, to: Instant } where from < to
+
+pub data Boat {
+  name: Text,
+  top_speed: TopSpeed,
+  cover: Cover,
+  reports: List<Report> = [],
+  excuses: List<Excuse> = [],
+}
 
 // The boats are in the order of their file.
 pub type Fleet { pub readonly boats: Map<Text, Boat> }
@@ -49,9 +58,11 @@ pub data RowError { message: Text }
 
 data BoatRow { boat: Text, top_speed_knots: TopSpeed, insured_zones: Text }
 data ReportRow { boat: Text, time: Text, x: Coordinate, y: Coordinate }
+data ExcuseRow { boat: Text, from: Text, to: Text }
 
 BoatRow is csv.Csv
 ReportRow is csv.Csv
+ExcuseRow is csv.Csv
 
 pub fn parse(text: Str, chart: Chart) -> Fleet {
   var boats = Map<Text, Boat>()
@@ -80,12 +91,28 @@ fn parse_cover(names: Str, chart: Chart) -> Cover {
 
 pub fn Fleet.add_reports(edit self, text: Str) {
   each_row<ReportRow>(text, row => {
-    edit boat = @boats.get(row.boat)
-      else fail RowError { message: "\"{row.boat}\" isn't in the list of boats" }
-    (time, has_seconds) = parse_time(row.time)
-      else fail RowError { message: "time: must be like 2027-01-04T06:30Z, with an offset" }
+    edit boat = @boats.get(row.boat) else fail unknown_boat(row.boat)
+    (time, has_seconds) = parse_time(row.time) else fail bad_time("time")
     boat.reports.push(Report { time, position: Point { x: row.x, y: row.y }, has_seconds })
   })
+}
+
+pub fn Fleet.add_excuses(edit self, text: Str) {
+  each_row<ExcuseRow>(text, row => {
+    edit boat = @boats.get(row.boat) else fail unknown_boat(row.boat)
+    (from, _) = parse_time(row.from) else fail bad_time("from")
+    (to, _) = parse_time(row.to) else fail bad_time("to")
+    if to <= from { fail RowError { message: "to: must be after from" } }
+    boat.excuses.push(Excuse { from, to })
+  })
+}
+
+fn unknown_boat(name: Str) -> RowError {
+  RowError { message: "\"{name}\" isn't in the list of boats" }
+}
+
+fn bad_time(column: Str) -> RowError {
+  RowError { message: "{column}: must be like 2027-01-04T06:30Z, with an offset" }
 }
 
 const date_ends = ascii_set("Tt ")

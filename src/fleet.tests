@@ -82,3 +82,29 @@ test "a file without its header is refused, even if that was its only line" {
     message: "the first line has no column called boat",
   }
 }
+
+fn excuses_of(rows: Str) -> List<Excuse> {
+  var fleet = fleet_of("A,9,Coast")
+  fleet.add_excuses("boat,from,to\n{rows}")
+  fleet.boats.values()[0].excuses
+}
+
+test "an excuse's times are exact, with or without seconds" {
+  expect excuses_of("A,1970-01-01T01:01+01:00,1970-01-01T00:01:00.5Z")
+    == [Excuse { from: 60_000_000, to: 60_500_000 }]
+  expect excuses_of("").is_empty()
+}
+
+fn excuse_complaint(rows: Str) -> Text {
+  _ = excuses_of(rows) catch RowError(e) { return e.message }
+  "nothing"
+}
+
+test "a mistake in an excuse is named" {
+  expect excuse_complaint("B,2027-01-04T06:30Z,2027-01-04T07:30Z")
+    == `"B" isn't in the list of boats, on line 2`
+  expect excuse_complaint("A,2027-01-04T06Z,2027-01-04T07:30Z").starts_with("from: must be like")
+  expect excuse_complaint("A,2027-01-04T06:30Z,").starts_with("to: must be like")
+  expect excuse_complaint("A,2027-01-04T06:30Z,2027-01-04T{each("06:30:00Z", "07:29+01:00")}")
+    == "to: must be after from, on line 2"
+}

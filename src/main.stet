@@ -24,11 +24,12 @@ type Command =
 type ReportFiles = List<cli.File> where it.size > 0
 
 data Options {
-  chart: cli.File,  // the harbors, zones and rates, as JSON
-  boats: cli.File,  // each boat's top speed and insured zones, as CSV
-  from: time.Date,  // the period's first day, in UTC
-  to: time.Date,    // the period's last day, in UTC
-  boat: Text?,      // show only this boat
+  chart: cli.File,     // the harbors, zones and rates, as JSON
+  boats: cli.File,     // each boat's top speed and insured zones, as CSV
+  excuses: cli.File?,  // when boats are excused from reporting, as CSV
+  from: time.Date,     // the period's first day, in UTC
+  to: time.Date,       // the period's last day, in UTC
+  boat: Text?,         // show only this boat
 } where from <= to, "--from is after --to"
 
 Command is cli.Cli
@@ -57,6 +58,11 @@ fn read_inputs(report_files: [cli.File], options: Options) -> (Chart, List<Boat>
     members.add_reports(text) catch e { fail in_file(file, e.message) }
   }
 
+  if options.excuses is some(file) {
+    text = read_text(file)
+    members.add_excuses(text) catch e { fail in_file(file, e.message) }
+  }
+
   name = options.boat else return (waters, members.boats.values())
   boat = members.boats.get(name) else fail in_file(options.boats, "no boat is called \"{name}\"")
   (waters, [boat])
@@ -67,7 +73,7 @@ fn describe(command: Command, boat: Boat, boat_track: Track, period: Span, water
   line = timeline.of(fixes, boat.top_speed, waters)
   match command {
     :statement(_, _) => {
-      lapses = overdue.of(boat_track, line, waters)
+      lapses = overdue.of(boat_track, boat.excuses, line, waters)
       render.statement_tables(statement.of(line, period, boat.cover, waters, lapses), boat, waters)
     }
     :voyages(_, _) => {
@@ -84,7 +90,7 @@ fn describe(command: Command, boat: Boat, boat_track: Track, period: Span, water
       if found.is_empty() { "No crossings.\n" } else { render.crossings_table(found, boat, waters) }
     }
     :silences(_, _) => {
-      rows = overdue.of(boat_track, line, waters).filter_map(lapse => {
+      rows = overdue.of(boat_track, boat.excuses, line, waters).filter_map(lapse => {
         share = try lapse.during(period)
         bill = statement.of(line, share.overdue, boat.cover, waters)
         render.silence_row(lapse, share, bill, waters)

@@ -13,6 +13,8 @@ const reports_csv = """
   Terna,2027-01-04T07:50:00Z,0,40000
   """
 
+const excuses_csv = "boat,from,to\nTerna,2027-01-04T06:35Z,2027-01-04T07:30:10+00:00\n"
+
 const duty_json: Text = with_duty(chart_json, 30, 600)
 
 const inputs = "reports.csv --chart chart.json --boats boats.csv"
@@ -252,6 +254,7 @@ table Input  | file: Str     | text: Str {
   duty_chart | "chart.json"  | duty_json
   boats      | "boats.csv"   | boats_csv
   reports    | "reports.csv" | reports_csv
+  excuses    | "excuses.csv" | excuses_csv
 }
 
 type CommandName = statement | voyages | crossings | silences
@@ -273,8 +276,9 @@ test "damaged input is either used or refused, and never crashes the program" (
   if new_byte is some(byte) { damaged[index] = byte } else { damaged.truncate(index) }
   with_tool(() => {
     write_chart_for(command)
+    write_file("excuses.csv", excuses_csv)
     write_file(input.file, damaged)
-    outcome = run_command("{command.name} {one_day}")
+    outcome = run_command("{command.name} {one_day}{each("", " --excuses excuses.csv")}")
     expect outcome.exit_code <= 2
     expect outcome.stdout.is_empty() or outcome.exit_code != 2
     expect outcome.stderr.is_empty() == (outcome.exit_code == 0)
@@ -692,5 +696,58 @@ test "the overdue charge is rounded down once, and not for each silence" with sc
   with_tool(() => {
     expect run_with_duty("statement", [("Måken", reports)]).stdout
       .contains("\nOverdue reports    0:03     100.00 / h   5.00\n")
+  })
+}
+
+const long_silence = "04T02:00:00Z,8000,0 04T20:00:00Z,0,0"
+
+test "excused minutes are free, and count toward the limit" with scenarios {
+  excuses = """
+    boat,from,to
+    Måken,2027-01-04T03:00Z,2027-01-04T05:00Z
+    Måken,2027-01-04T04:30Z,2027-01-04T06:00:10Z
+    """
+  excused = """
+    Last report          From   Next report          Overdue  Charged  Possibly outer  Note
+    2027-01-04 02:00:00  Coast  2027-01-04 20:00:00    16:00     9:59           14:49  excused, over the limit
+    """
+  never_back = """
+    Last report          From   Next report  Overdue  Charged  Possibly outer  Note
+    2027-01-03 16:00:00  Coast  none           24:00     6:00           24:00  over the limit
+    """
+  boats: List<(Text, Text)> = [("Måken", long_silence), ("Terna", "03T16:00:00Z,8000,0")]
+  with_tool(() => {
+    write_file("excuses.csv", excuses)
+    expect run_with_duty("silences --excuses excuses.csv", boats)
+      == CommandResult { stdout: printed([("Måken", excused), ("Terna", never_back)]) }
+    expect run_with_duty("statement --excuses excuses.csv --boat Måken", boats).stdout
+      .contains("\nOverdue reports    9:59     100.00 / h    998.33\n")
+  })
+}
+
+test "a note fits the overdue minutes in the period, and in doubt stands alone" with scenarios {
+  (reports, from, to, ending) = each(
+    (long_silence, "04T02:00", "04T04:00", "12:00 14:49 over the limit"),
+    (long_silence, "04T19:59", "04T23:00", "12:00 14:49 excused, over the limit"),
+    ("04T20:00:00Z,8000,0", "04T23:00", "05T23:00", "1:00 2:00 excused"),
+    ("04T20:00:00Z,8000,0", "05T00:00", "05T23:00", "2:00 2:00"),
+    ("04T02:00Z,400,0 04T02:00Z,520,0", "04T05:00", "04T06:00", "0:00 19:59 in doubt"),
+  )
+  with_tool(() => {
+    write_file("excuses.csv", "boat,from,to\nMåken,2027-01-{from}Z,2027-01-{to}Z\n")
+    stdout = run_with_duty("silences --excuses excuses.csv", [("Måken", reports)]).stdout
+    expect stdout.words().list().join(" ").ends_with(" {ending}")
+  })
+}
+
+test "every command checks the excuses, and without a duty they change nothing" with scenarios {
+  command = each("statement", "voyages", "crossings")
+  with_tool(() => {
+    write_file("excuses.csv", excuses_csv)
+    expect run_command("{command} {one_day} --excuses excuses.csv")
+      == run_command("{command} {one_day}")
+    write_file("excuses.csv", excuses_csv.replace("Terna", "Alka"))
+    expect run_command("{command} {one_day} --excuses excuses.csv --boat Terna")
+      == refusal(`excuses.csv: "Alka" isn't in the list of boats, on line 2`)
   })
 }

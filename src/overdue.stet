@@ -1,7 +1,8 @@
 // Finds the silences in which a boat was overdue with a report, and which minutes it pays for.
 import ./chart { Chart, Duty }
 import ./clock { Minute, Span, end_minute }
-import ./fleet { Report }
+import ./excuses { Excused }
+import ./fleet { Excuse, Report }
 import ./timeline { Timeline }
 import ./track { Fix, Track }
 import ./voyages
@@ -13,11 +14,13 @@ pub data Lapse {
   overdue: Span,
   limit: Minute,  // The overdue minutes from this one on are over the limit.
   is_in_doubt: Bool,
+  excused: Frozen<Excused>,  // A boat's lapses share all of its excuses.
 }
 
 // Returns a boat's lapses over the whole calendar, in order, so that no period can change them.
-pub fn of(boat_track: Track, timeline: Timeline, chart: Chart) -> List<Lapse> {
+pub fn of(boat_track: Track, granted: [Excuse], timeline: Timeline, chart: Chart) -> List<Lapse> {
   duty = chart.duty else return []
+  excused = Frozen.of(excuses.of(granted))
   var found = List<Lapse>(), last_in_harbor: Report? = none
   for at, from in boat_track.fixes {
     if from.place is :harbor(_) { last_in_harbor = from.report }
@@ -29,6 +32,7 @@ pub fn of(boat_track: Track, timeline: Timeline, chart: Chart) -> List<Lapse> {
       overdue,
       limit: overdue.start + min(duty.max_charged_minutes, overdue.minutes()),
       is_in_doubt: boat_track.has_conflict_after(at) or may_be_home(from, last_in_harbor),
+      excused,
     })
   }
 
@@ -59,17 +63,19 @@ fn may_be_home(from: Fix, last_in_harbor: Report?) -> Bool {
 }
 
 // What a lapse comes to in one period.
-pub data Share { overdue: Span, charged_minutes: Int, is_over_limit: Bool }
+pub data Share { overdue: Span, charged_minutes: Int, is_excused: Bool, is_over_limit: Bool }
 
 // It's none if none of the lapse's overdue minutes is in the period.
 pub fn Lapse.during(self, period: Span) -> Share? {
   (start, end) = (max(@overdue.start, period.start), min(@overdue.end, period.end))
   if start >= end { return none }
 
-  chargeable = Span { start, end: @limit.clamp(start, end) }
+  overdue = Span { start, end }
+  chargeable = Span { start, end: if @is_in_doubt { start } else { @limit.clamp(start, end) } }
   Share {
-    overdue: Span { start, end },
-    charged_minutes: if @is_in_doubt { 0 } else { chargeable.minutes() },
+    overdue,
+    charged_minutes: chargeable.minutes() - @excused.minutes_in(chargeable),
+    is_excused: @excused.minutes_in(overdue) > 0,
     is_over_limit: @limit < end,
   }
 }

@@ -4,7 +4,7 @@ import ./samples { boat_with, chart_json, report_at, rough_at, timeline_of, with
 // A report is due every hour, and two hours of each silence can be charged.
 fn lapses_of(boat: Boat, report_minutes: Int = 60, max_charged_minutes: Int = 120) -> List<Lapse> {
   waters = chart.parse(with_duty(chart_json, report_minutes, max_charged_minutes))
-  of(track.of(boat, waters), timeline_of(boat, waters), waters)
+  of(track.of(boat, waters), boat.excuses, timeline_of(boat, waters), waters)
 }
 
 fn overdue_of(reports: [Report]) -> List<(Int, Int)> {

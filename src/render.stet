@@ -165,14 +165,16 @@ pub fn silence_row(lapse: Lapse, share: Share, bill: Statement, chart: Chart) ->
     hours(share.overdue.minutes()),
     hours(share.charged_minutes),
     hours(bill.outer_waters.possible),
-    note(lapse.is_in_doubt, share.is_over_limit),
+    note(lapse.is_in_doubt, share.is_excused, share.is_over_limit),
   ]
 }
 
-table note(is_in_doubt: Bool, is_over_limit: Bool) -> Str {
-  true  | _     => "in doubt"
-  false | true  => "over the limit"
-  false | false => ""
+table note(is_in_doubt: Bool, is_excused: Bool, is_over_limit: Bool) -> Str {
+  true  | _     | _     => "in doubt"
+  false | true  | true  => "excused, over the limit"
+  false | true  | false => "excused"
+  false | false | true  => "over the limit"
+  false | false | false => ""
 }
 
 pub fn conflicts_table(conflicts: [Conflict]) -> Text {
