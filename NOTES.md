@@ -1,7 +1,11 @@
 # Notes
 
 ## Open questions about the spec
-None.
+- **Should more silences be in doubt than the two kinds that the duty names?** A third kind is, here,
+  since rule 8 would break without it. For want of seconds, another report may really have begun or
+  ended a silence: one from a harbor next door, one from harbor that was set aside or wasn't the
+  preceding one, or one that's written the same as an exact time. If that would leave no minute
+  overdue, the silence is in doubt. The alternative is to charge some boats that reported in time.
 
 ## Rules that must always hold
 1. A boat is never charged for outer waters on possibility alone.
@@ -65,4 +69,6 @@ None.
 - Only a silence's first `max_charged_minutes` overdue minutes can be charged, in whichever periods.
 - A silence is in doubt, and isn't charged as overdue, if a report in it was set aside, or if it
   begins with a report from sea that may really have been sent before the preceding one from harbor.
+  That's the last used one from any harbor, even if other reports from sea lie between. The open
+  question has a third kind.
 - An overdue minute that's even partly inside an excuse is free, and still counts toward the limit.

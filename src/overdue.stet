@@ -26,12 +26,15 @@ pub fn of(boat_track: Track, granted: [Excuse], timeline: Timeline, chart: Chart
     if from.place is :harbor(_) { last_in_harbor = from.report }
     to = boat_track.fixes.get(at + 1)
     overdue = overdue_minutes(from, to, timeline, duty) else continue
+    is_in_doubt = boat_track.has_conflict_after(at)
+      or may_be_home(from, last_in_harbor)
+      or may_be_on_time(from, to, boat_track, timeline, duty, chart)
     found.push(Lapse {
       from,
       to: to?.report,
       overdue,
       limit: overdue.start + min(duty.max_charged_minutes, overdue.minutes()),
-      is_in_doubt: boat_track.has_conflict_after(at) or may_be_home(from, last_in_harbor),
+      is_in_doubt,
       excused,
     })
   }
@@ -60,6 +63,28 @@ fn may_be_home(from: Fix, last_in_harbor: Report?) -> Bool {
   from.place is not :harbor(_)
     and last_in_harbor is some(berth)
     and from.report.earliest() < berth.latest()
+}
+
+// Whether other reports may really have begun or ended the silence, and would leave no minute of it
+// overdue. Without this, a boat that reported in time could pay for how its reports were sorted.
+fn may_be_on_time(
+  from: Fix,
+  to: Fix?,
+  boat_track: Track,
+  timeline: Timeline,
+  duty: Duty,
+  chart: Chart,
+) -> Bool {
+  var end: Minute = end_minute
+  if to is some(next) {
+    for report in boat_track.mixed_with(next.report) { end = min(end, report.window().start) }
+  }
+
+  boat_track.mixed_with(from.report).any(report => {
+    other = Fix { report, place: chart.place_at(report.position) }
+    start = clock_start(other, to, timeline) else return true
+    end - start <= duty.report_minutes
+  })
 }
 
 // What a lapse comes to in one period.

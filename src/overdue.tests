@@ -89,6 +89,28 @@ test "other reports from sea may lie between those two" {
   expect doubts_of([rough_at(0, 1900), rough_at(0, 2100), rough_at(1, 2200)]) == [true]
 }
 
+test "a report from harbor that may have been the last puts a silence in doubt, if it would do" {
+  // The boat may have been out at 0:00:30 and back by 0:01. In the second list, a stray takes that
+  // report with it.
+  (harbor, sea) = (rough_at(0, 1900), shifted(report_at(0, 2100), 30_000_000))
+  before: List<Report> = each(
+    [harbor, shifted(report_at(0, 1950), 10_000_000)],
+    [report_at(-9, 0), report_at(-5, 900_000), harbor],
+  )
+  expect doubts_of(before + [sea]) == [true]
+  expect doubts_of(before + [sea, report_at(500, 0)]) == [true]
+
+  // A boat that left the harbor for this spot would have been overdue too.
+  expect doubts_of(before + [sea, report_at(500, -100_000)]) == [false, false]
+}
+
+test "a boat doesn't pay for how reports that are written the same were sorted" {
+  // The two without seconds may be from 0:00:50 and 1:00:40.
+  first: List<Report> = [rough_at(0, 9000), report_at(0, 9100)]
+  expect doubts_of(first + [report_at(61, 9000), rough_at(61, 9100)]) == [true, false]
+  expect doubts_of(first + [report_at(63, 9000), rough_at(63, 9100)]) == [false, false]
+}
+
 test "a duty's minutes may be longer than the calendar" {
   boat = boat_with([report_at(0, 9000)])
   expect lapses_of(boat, report_minutes: Int.max_value()).is_empty()

@@ -20,7 +20,11 @@ pub data Fix {
 // Two reports that the boat couldn't have sailed between.
 pub data Conflict { earlier: Report, later: Report }
 
-pub type Track { pub readonly fixes: List<Fix>, pub readonly conflicts: List<Conflict> }
+pub type Track {
+  pub readonly reports: List<Report>,  // These are in order, and include those that were set aside.
+  pub readonly fixes: List<Fix>,
+  pub readonly conflicts: List<Conflict>,
+}
   claim every later in 0..@fixes.size {
     every earlier in 0..later { @fixes[earlier].report.time <= @fixes[later].report.time }
   }
@@ -137,7 +141,7 @@ fn screen(reports: [Report], speed: Speed, chart: Chart) -> Track {
   pairs.dedup()
   conflicts = pairs.map(pair => Conflict { earlier: reports[pair.0], later: reports[pair.1] })
   proof follows_partners(reports, speed, partners, fixes, pairs, conflicts)
-  Track { fixes, conflicts }
+  Track { reports, fixes, conflicts }
 }
 
 // A report is used if, and only if, it clashes with no other.
@@ -172,6 +176,15 @@ pub fn count_reports(conflicts: [Conflict]) -> Int {
 pub fn Track.has_conflict_after(self, at: Size) -> Bool {
   @fixes.get(at + 1)?.follows_conflict
     else @conflicts.any(conflict => key(@fixes[at].report) < key(conflict.later))
+}
+
+// Returns this report, and any others that missing seconds could have put on the wrong side of it.
+pub fn Track.mixed_with(self, report: Report) -> List<Report> {
+  first = @reports.partition_point(it => it.time < report.time - 2 * micros_a_minute)
+  end = @reports.partition_point(it => it.time <= report.time + 2 * micros_a_minute)
+  @reports[first..end].filter(
+    it => it == report or (it.earliest() < report.latest() and report.earliest() < it.latest())
+  )
 }
 
 // Whether a fix lies between `period` and all the times from `first` to `last`.

@@ -10,6 +10,7 @@ fn track_of(reports: [Report]) -> Track { of(boat_with(reports), sample_chart())
 test "reports are sorted and placed, and one that was sent twice counts once" {
   (first, second) = (report_at(0, 0), report_at(30, 25_000))
   expect track_of([second, first, second]) == Track {
+    reports: [first, second],
     fixes: [Fix { report: first, place: :harbor(0) }, Fix { report: second, place: :zone(1) }],
     conflicts: [],
   }
