@@ -7,10 +7,10 @@ import ./chart { Chart }
 import ./clock { Span }
 import ./crossings
 import ./fleet { Boat }
-import ./overdue
+import ./overdue { Lapse }
 import ./render
 import ./statement
-import ./timeline
+import ./timeline { Timeline }
 import ./track { Track }
 import ./voyages
 
@@ -68,12 +68,17 @@ fn read_inputs(report_files: [cli.File], options: Options) -> (Chart, List<Boat>
   (waters, [boat])
 }
 
+fn lapses_of(boat: Boat, boat_track: Track, line: Timeline, waters: Chart) -> List<Lapse> {
+  duty = waters.duty else return []
+  overdue.of(boat_track, boat.excuses, line, duty, waters)
+}
+
 fn describe(command: Command, boat: Boat, boat_track: Track, period: Span, waters: Chart) -> Text {
   fixes = boat_track.fixes
   line = timeline.of(fixes, boat.top_speed, waters)
   match command {
     :statement(_, _) => {
-      lapses = overdue.of(boat_track, boat.excuses, line, waters)
+      lapses = lapses_of(boat, boat_track, line, waters)
       render.statement_tables(statement.of(line, period, boat.cover, waters, lapses), boat, waters)
     }
     :voyages(_, _) => {
@@ -90,7 +95,7 @@ fn describe(command: Command, boat: Boat, boat_track: Track, period: Span, water
       if found.is_empty() { "No crossings.\n" } else { render.crossings_table(found, boat, waters) }
     }
     :silences(_, _) => {
-      rows = overdue.of(boat_track, boat.excuses, line, waters).filter_map(lapse => {
+      rows = lapses_of(boat, boat_track, line, waters).filter_map(lapse => {
         share = try lapse.during(period)
         bill = statement.of(line, share.overdue, boat.cover, waters)
         render.silence_row(lapse, share, bill, waters)

@@ -1,4 +1,5 @@
 // These tests run the real main on a simulated machine.
+import random
 import server/scenarios { CommandResult, run_command, start_command, write_file }
 import ./samples { chart_json, with_duty }
 
@@ -133,7 +134,11 @@ test "every boat gets a statement, even one that never reported" with scenarios 
 // them.
 fn printed_minutes(first_day: Str, last_day: Str) -> List<Int> {
   outcome = run_command("statement {inputs} --from {first_day} --to {last_day} --boat Terna")
-  outcome.stdout.words().filter_map(word => {
+  minutes_in(outcome.stdout)
+}
+
+fn minutes_in(text: Str) -> List<Int> {
+  text.words().filter_map(word => {
     (hours, minutes) = word.cut(':')
     (try hours.to_int()) * 60 + (try (try minutes).to_int())
   })
@@ -750,4 +755,43 @@ test "every command checks the excuses, and without a duty they change nothing" 
     expect run_command("{command} {one_day} --excuses excuses.csv --boat Terna")
       == refusal(`excuses.csv: "Alka" isn't in the list of boats, on line 2`)
   })
+}
+
+// Returns Terna's charged overdue minutes, as her statement has them and as `silences` adds up.
+fn printed_overdue(first_day: Int, last_day: Int) -> (Int, Int) {
+  options = "{inputs} --excuses excuses.csv --boat Terna --from 2027-01-0{first_day} --to 2027-01-0{last_day}"
+  bill = run_command("statement {options}").stdout.lines()
+  listing = run_command("silences {options}").stdout
+  rows = listing.cut_text("Reports set aside").0.lines().filter(line => line.starts_with("2027-"))
+  (
+    minutes_in(bill.filter(line => line.starts_with("Overdue reports"))[0])[0],
+    rows.sum(row => minutes_in(row)[1]),
+  )
+}
+
+test "the listed minutes add up to the statement's, however the period is split" (seed: Int)
+    with scenarios {
+  var rng = random.new(seed), reports = "boat,time,x,y\n", excuses = "boat,from,to\n"
+  for _ in 0..rng.below(12) {
+    reports.add("Terna,{random_time(edit rng)},{30_000 * rng.below(3)},0\n")
+  }
+
+  for _ in 0..rng.below(4) {
+    (one, other) = (random_time(edit rng), random_time(edit rng))
+    if one != other { excuses.add("Terna,{min(one, other)},{max(one, other)}\n") }
+  }
+
+  with_tool(() => {
+    write_file("chart.json", duty_json)
+    write_file("reports.csv", reports)
+    write_file("excuses.csv", excuses)
+    (first, second, both) = (printed_overdue(3, 4), printed_overdue(5, 6), printed_overdue(3, 6))
+    expect [first, second, both].all(((billed, listed)) => billed == listed)
+    expect first.0 + second.0 == both.0
+  })
+}
+
+fn random_time(edit rng: random.Rng) -> Text {
+  (hour, minute) = (rng.below(24).zero_pad(2), rng.below(60).zero_pad(2))
+  "2027-01-0{rng.between(4, 5)}T{hour}:{minute}{if rng.chance(0.5) { ":30" } else { "" }}Z"
 }

@@ -18,8 +18,13 @@ pub data Lapse {
 }
 
 // Returns a boat's lapses over the whole calendar, in order, so that no period can change them.
-pub fn of(boat_track: Track, granted: [Excuse], timeline: Timeline, chart: Chart) -> List<Lapse> {
-  duty = chart.duty else return []
+pub fn of(
+  boat_track: Track,
+  granted: [Excuse],
+  timeline: Timeline,
+  duty: Duty,
+  chart: Chart,
+) -> List<Lapse> {
   excused = Frozen.of(excuses.of(granted))
   var found = List<Lapse>(), last_in_harbor: Report? = none
   for at, from in boat_track.fixes {

@@ -1,10 +1,10 @@
 import ./fleet { Boat }
-import ./samples { boat_with, chart_json, report_at, rough_at, timeline_of, with_duty }
+import ./samples { boat_with, report_at, rough_at, sample_chart, timeline_of }
 
 // A report is due every hour, and two hours of each silence can be charged.
 fn lapses_of(boat: Boat, report_minutes: Int = 60, max_charged_minutes: Int = 120) -> List<Lapse> {
-  waters = chart.parse(with_duty(chart_json, report_minutes, max_charged_minutes))
-  of(track.of(boat, waters), boat.excuses, timeline_of(boat, waters), waters)
+  (waters, duty) = (sample_chart(), Duty { report_minutes, hour_rate: 0, max_charged_minutes })
+  of(track.of(boat, waters), boat.excuses, timeline_of(boat, waters), duty, waters)
 }
 
 fn overdue_of(reports: [Report]) -> List<(Int, Int)> {

@@ -1,12 +1,12 @@
 // Sails boats in and out of two harbors that touch, with bursts of reports whose order gets lost.
 // Each is given the strictest duty that it really kept, and mustn't pay anything for it.
 import random
-import ./chart { Chart }
+import ./chart { Chart, Duty }
 import ./clock { Span }
 import ./fleet { Report }
 import ./geometry { Point }
 import ./overdue { Lapse }
-import ./samples { boat_with, rough_at, timeline_of, with_duty }
+import ./samples { boat_with, rough_at, timeline_of }
 import ./track
 
 // Vik is 9 km long. Nes is at its east end, and beyond that is the open sea.
@@ -76,11 +76,12 @@ fn random_logbook(edit rng: random.Rng, waters: Chart) -> Logbook {
 // Returns the lapses under a duty that's `minutes_less` than the one that was kept, and the period.
 fn lapses_of(seed: Int, minutes_less: Int) -> (List<Lapse>, Span) {
   var rng = random.new(seed)
-  log = random_logbook(edit rng, chart.parse(harbors_json))
+  waters = chart.parse(harbors_json)
+  log = random_logbook(edit rng, waters)
   report_minutes = max(log.longest_wait.ceil_div(60) - minutes_less, 1)
-  waters = chart.parse(with_duty(harbors_json, report_minutes, 720))
+  duty = Duty { report_minutes, hour_rate: 0, max_charged_minutes: 720 }
   boat = boat_with(log.reports)
-  lapses = overdue.of(track.of(boat, waters), [], timeline_of(boat, waters), waters)
+  lapses = overdue.of(track.of(boat, waters), [], timeline_of(boat, waters), duty, waters)
   (lapses, Span { start: -10, end: log.second / 60 })
 }
 

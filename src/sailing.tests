@@ -2,11 +2,12 @@
 // program makes of those with what really happened.
 import random
 import zone
-import ./chart { Chart, Place }
+import ./chart { Chart, Duty, Place }
 import ./clock { Span, micros_a_minute }
 import ./crossings { Whereabouts }
 import ./fleet { Boat, Cover, Knots, Report }
 import ./geometry { Bounds, Coordinate, Point }
+import ./overdue { Lapse }
 import ./plain
 import ./samples {
   Square, boat_with, chart_of, random_chart, rectangle, rough_at, rounded, sample_chart,
@@ -35,8 +36,15 @@ fn crooked_chart() -> Chart {
 // Where the boat really was. A trip has one of these for each second, and for each report.
 data Sample { time: Int, place: Place }
 
-// `kept` has the boat's reports that shouldn't be set aside.
-data Trip { chart: Chart, boat: Boat, course: List<Sample>, kept: List<Report> }
+// `kept` has the boat's reports that shouldn't be set aside, and `sent_times` has the real
+// times of all its true ones.
+data Trip {
+  chart: Chart,
+  boat: Boat,
+  course: List<Sample>,
+  kept: List<Report>,
+  sent_times: List<Int>,
+}
 
 // Includes the moment at which the span ends.
 fn Trip.samples_during(self, span: Span) -> [Sample] {
@@ -94,8 +102,10 @@ fn trip_of(seed: Int, setting: Setting) -> Trip {
 // time is cut to the minute, rounded to it or written in full.
 fn Trip.leave_off_seconds(edit self, edit rng: random.Rng, seconds_apart: Int) {
   var text = "boat,time,x,y\n", next_time = period.start * micros_a_minute
+  @sent_times.clear()
   for report in @kept {
     if report.time < next_time { continue }
+    @sent_times.push(report.time)
     next_time = report.time + seconds_apart * 1_000_000
     (pattern, shift) = match rng.below(5) {
       0 | 1 => ("%FT%RZ", 0)
@@ -191,7 +201,13 @@ fn sail(edit rng: random.Rng, take boat: Boat, take chart: Chart, square: Square
     }
   }
 
-  Trip { chart, boat: Boat { ..boat, reports }, course, kept: reports }
+  Trip {
+    chart,
+    boat: Boat { ..boat, reports },
+    course,
+    kept: reports,
+    sent_times: reports.map(it => it.time),
+  }
 }
 
 // Whether the boat was out of a harbor in a silence that the chart trusts, when it sent no report
@@ -362,4 +378,46 @@ test "split statements, and the voyages, account for the same minutes as the who
   for index, line in whole.zones {
     expect parts.sum(part => part.zones[index].charge.minutes) == line.charge.minutes
   }
+}
+
+// The longest that the boat really took to report, after a departure or a report from sea.
+fn Trip.longest_wait(self) -> Int {
+  var longest = 0
+  for at, sample in @course {
+    next = @sent_times.partition_point(time => time <= sample.time)
+    starts_clock = if sample.place is :harbor(_) {
+      @course.get(at + 1) is some(after) and after.place != sample.place
+    } else {
+      @sent_times.get(next - 1) == sample.time
+    }
+
+    if starts_clock {
+      longest =
+        max(longest, (@sent_times.get(next) else period.end * micros_a_minute) - sample.time)
+    }
+  }
+
+  longest
+}
+
+fn Trip.lapses(self, report_minutes: Int) -> List<Lapse> {
+  duty = Duty { report_minutes, hour_rate: 0, max_charged_minutes: 720 }
+  overdue.of(track.of(@boat, @chart), [], timeline_of(@boat, @chart), duty, @chart)
+}
+
+test "a boat pays nothing for the strictest duty that it really kept" (seed: Int) {
+  set_time_limit(120s)
+  trip = trip_of(seed, each(Setting.all))
+  report_minutes = max(trip.longest_wait().ceil_div(micros_a_minute), 1)
+  expect overdue.charged_minutes(trip.lapses(report_minutes), period) == 0
+}
+
+test "the random trips include charges for overdue time, from harbor and from sea" {
+  set_time_limit(120s)
+  charged = List
+    .filled_by(40, seed => trip_of(seed, :rough))
+    .flat_map(trip => trip.lapses(5))
+    .filter(lapse => overdue.charged_minutes([lapse], period) > 0)
+  expect charged.any(lapse => lapse.from.place is :harbor(_))
+  expect charged.any(lapse => lapse.from.place is not :harbor(_))
 }
