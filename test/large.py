@@ -40,7 +40,9 @@ def write_inputs():
         for name, radius in [("Coast", 230_000), ("Bank", 290_000), ("Deep", 400_000)]
     ]
     with open("chart.json", "w") as out:
-        json.dump({"day_rate": 480, "outer_hour_rate": 150, "harbors": harbors, "zones": zones}, out)
+        duty = {"report_minutes": 30, "hour_rate": 100, "max_charged_minutes": 720}
+        rates = {"day_rate": 480, "outer_hour_rate": 150, "duty": duty}
+        json.dump({**rates, "harbors": harbors, "zones": zones}, out)
 
     start = datetime.datetime(2026, 1, 1)
     hours = [f"{start + datetime.timedelta(hours=n):%Y-%m-%dT%H:%MZ}" for n in range(DAYS * 24)]
@@ -80,3 +82,7 @@ voyages = run("voyages")
 assert voyages.count("Left Harbor") == 53 * BOATS
 assert voyages.count("Reached Harbor") == 52 * BOATS
 assert run("crossings").count("out of outer waters") == 52 * BOATS
+
+# The boats only report hourly, so each report from sea begins an overdue silence. A whole trip has
+# 95 of them, and the last has 11.
+assert run("silences").count("\n2026-") == (52 * 95 + 11) * BOATS
