@@ -95,10 +95,8 @@ fn describe(command: Command, boat: Boat, boat_track: Track, period: Span, water
       if found.is_empty() { "No crossings.\n" } else { render.crossings_table(found, boat, waters) }
     }
     :silences(_, _) => {
-      rows = lapses_of(boat, boat_track, line, waters).filter_map(lapse => {
-        share = try lapse.during(period)
-        bill = statement.of(line, share.overdue, boat.cover, waters)
-        render.silence_row(lapse, share, bill, waters)
+      rows = overdue.shares(lapses_of(boat, boat_track, line, waters), period).map(share => {
+        render.silence_row(share, statement.of(line, share.overdue, boat.cover, waters), waters)
       })
 
       if rows.is_empty() { "No overdue reports.\n" } else { render.silences_table(rows) }

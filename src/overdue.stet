@@ -17,6 +17,57 @@ pub data Lapse {
   excused: Frozen<Excused>,  // A boat's lapses share all of its excuses.
 }
 
+// The time at which the report after `from` is due, in microseconds.
+spec fn due_time(from: Fix, to: Fix?, timeline: Timeline, duty: Duty) -> Int? {
+  if from.place is not :harbor(_) {
+    return from.report.time
+      + (duty.report_minutes + if from.report.has_seconds { 0 } else { 1 }) * 60_000_000
+  }
+
+  if to is some(next)
+      and next.place != from.place
+      and voyages.departure(from, next, timeline) returns call {
+    return (call.window.end + duty.report_minutes) * 60_000_000
+  }
+
+  none
+}
+
+// All of the minute lies after the due time, and before the next report.
+spec fn is_overdue(minute: Int, from: Fix, to: Fix?, timeline: Timeline, duty: Duty) -> Bool {
+  opaque
+  due_time(from, to, timeline, duty) is some(due) and due <= minute * 60_000_000 and match to {
+    some(next) =>
+      (minute + if next.report.has_seconds { 1 } else { 2 }) * 60_000_000 <= next.report.time
+    none => minute < end_minute
+  }
+}
+
+spec fn is_lapse_after(
+  lapse: Lapse,
+  fixes: [Fix],
+  at: Int,
+  timeline: Timeline,
+  duty: Duty,
+) -> Bool {
+  opaque
+  fixes.get(at) == lapse.from and fixes.get(at + 1)?.report == lapse.to and every minute: Int {
+    lapse.overdue.has(minute) == is_overdue(minute, lapse.from, fixes.get(at + 1), timeline, duty)
+  }
+}
+
+// No minute that's even partly between two fixes in a row from one harbor is overdue.
+pub spec fn spare_berth_moves(lapses: [Lapse], fixes: [Fix]) -> Bool {
+  every lapse in lapses {
+    every at in 1..fixes.size {
+      if fixes[at].place is :harbor(_) and fixes[at - 1].place == fixes[at].place {
+        lapse.overdue.end * 60_000_000 <= fixes[at - 1].report.time
+          or fixes[at].report.time <= lapse.overdue.start * 60_000_000
+      }
+    }
+  }
+}
+
 // Returns a boat's lapses over the whole calendar, in order, so that no period can change them.
 pub fn of(
   boat_track: Track,
@@ -25,9 +76,40 @@ pub fn of(
   duty: Duty,
   chart: Chart,
 ) -> List<Lapse> {
+  // Each lapse has just the overdue minutes of one silence, and no overdue minute is left out.
+  claim every lapse in result {
+    any at in 0..boat_track.fixes.size {
+      is_lapse_after(lapse, boat_track.fixes, at, timeline, duty)
+    }
+  }
+
+  claim every at, from in boat_track.fixes {
+    every minute: Int {
+      if is_overdue(minute, from, boat_track.fixes.get(at + 1), timeline, duty) {
+        any lapse in result { lapse.overdue.has(minute) }
+      }
+    }
+  }
+
+  claim spare_berth_moves(result, boat_track.fixes)
+
+  // They're in order, and no minute is in two of them.
+  claim every at in 1..result.size { result[at - 1].overdue.end <= result[at].overdue.start }
+
+  claim every lapse in result {
+    lapse.limit == min(lapse.overdue.start + duty.max_charged_minutes, lapse.overdue.end)
+      and every minute: Int {
+        lapse.excused.has(minute) == excuses.reach_into(granted, minute)
+      }
+  }
+
   excused = Frozen.of(excuses.of(granted))
   var found = List<Lapse>(), last_in_harbor: Report? = none
   for at, from in boat_track.fixes {
+    invariant if found.last() is some(last) and boat_track.fixes.get(at) is some(next) {
+      last.overdue.end * 60_000_000 <= next.report.time
+    }
+
     if from.place is :harbor(_) { last_in_harbor = from.report }
     to = boat_track.fixes.get(at + 1)
     overdue = overdue_minutes(from, to, timeline, duty) else continue
@@ -48,6 +130,16 @@ pub fn of(
 }
 
 fn overdue_minutes(from: Fix, to: Fix?, timeline: Timeline, duty: Duty) -> Span? {
+  claim every minute: Int {
+    (result is some(span) and span.has(minute)) == is_overdue(minute, from, to, timeline, duty)
+  }
+
+  claim if result is some(span) {
+    from.report.time < span.start * 60_000_000 and span.start < span.end
+  }
+
+  claim if result is some(span) and to is some(next) { span.end * 60_000_000 <= next.report.time }
+
   start = try clock_start(from, to, timeline)
   end = to?.report.window().start else end_minute
   if end - start <= duty.report_minutes { return none }
@@ -93,16 +185,34 @@ fn may_be_on_time(
 }
 
 // What a lapse comes to in one period.
-pub data Share { overdue: Span, charged_minutes: Int, is_excused: Bool, is_over_limit: Bool }
+pub data Share {
+  lapse: Lapse,
+  overdue: Span,
+  charged_minutes: Int,
+  is_excused: Bool,
+  is_over_limit: Bool,
+}
+
+pub spec fn Lapse.is_charged(self, minute: Int) -> Bool {
+  @overdue.has(minute) and minute < @limit and not @is_in_doubt and not @excused.has(minute)
+}
+
+pub spec fn Lapse.charged_in(self, period: Span) -> Int {
+  range_list(period.start, period.end).count(minute => @is_charged(minute))
+}
 
 // It's none if none of the lapse's overdue minutes is in the period.
-pub fn Lapse.during(self, period: Span) -> Share? {
+fn Lapse.during(self, period: Span) -> Share? {
+  claim (result?.charged_minutes else 0) == @charged_in(period)
+
   (start, end) = (max(@overdue.start, period.start), min(@overdue.end, period.end))
   if start >= end { return none }
 
   overdue = Span { start, end }
   chargeable = Span { start, end: if @is_in_doubt { start } else { @limit.clamp(start, end) } }
+  proof counts_chargeable(self, period, chargeable)
   Share {
+    lapse: self,
     overdue,
     charged_minutes: chargeable.minutes() - @excused.minutes_in(chargeable),
     is_excused: @excused.minutes_in(overdue) > 0,
@@ -110,6 +220,32 @@ pub fn Lapse.during(self, period: Span) -> Share? {
   }
 }
 
+// Returns the rows that `silences` lists.
+pub fn shares(lapses: [Lapse], period: Span) -> List<Share> {
+  claim result.sum(share => share.charged_minutes) == lapses.sum(lapse => lapse.charged_in(period))
+
+  lapses.filter_map(lapse => lapse.during(period))
+}
+
 pub fn charged_minutes(lapses: [Lapse], period: Span) -> Int {
-  lapses.sum(lapse => lapse.during(period)?.charged_minutes else 0)
+  claim result == lapses.sum(lapse => lapse.charged_in(period))
+
+  shares(lapses, period).sum(share => share.charged_minutes)
+}
+
+proof fn counts_chargeable(lapse: Lapse, period: Span, chargeable: Span) {
+  require period.start <= chargeable.start, chargeable.end <= period.end
+  require every minute in period.start..period.end {
+    lapse.is_charged(minute) == (chargeable.has(minute) and not lapse.excused.has(minute))
+  }
+
+  claim lapse.charged_in(period)
+    == chargeable.end
+      - chargeable.start
+      - range_list(chargeable.start, chargeable.end).count(minute => lapse.excused.has(minute))
+
+  range_list_join(period.start, chargeable.start, period.end)
+  range_list_join(chargeable.start, chargeable.end, period.end)
+  prove range_list(period.start, chargeable.start).count(minute => lapse.is_charged(minute)) == 0
+  prove range_list(chargeable.end, period.end).count(minute => lapse.is_charged(minute)) == 0
 }

@@ -43,7 +43,7 @@ test "nothing is due before the first report, or without a departure" {
 
 fn share_of_minutes_60_to_300(start: Minute, end: Minute) -> (Int, Int, Bool)? {
   lapse = lapses_of(boat_with([report_at(0, 9000), report_at(300, 0)]))[0]
-  share = try lapse.during(Span { start, end })
+  share = try shares([lapse], Span { start, end }).first()
   (share.overdue.minutes(), share.charged_minutes, share.is_over_limit)
 }
 

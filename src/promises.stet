@@ -9,8 +9,9 @@ pub proof fn possibility_is_free(
   period: Span,
   cover: Cover,
   chart: Chart,
+  lapses: [Lapse],
 ) {
-  require bill == of(timeline, period, cover, chart)
+  require bill == of(timeline, period, cover, chart, lapses)
   require every minute in period.start..period.end {
     any place in timeline.places_at(minute) {
       place is :harbor(_) or (place is :zone(index) and cover.zones.has(index))
@@ -39,6 +40,7 @@ pub proof fn bounds_any_course(
   period: Span,
   cover: Cover,
   chart: Chart,
+  lapses: [Lapse],
   course: [Place],
 ) {
   require bill == of(timeline, period, cover, chart), could_sail(course, timeline, period)
@@ -75,10 +77,11 @@ pub proof fn splitting_keeps_every_minute(
   timeline: Timeline,
   cover: Cover,
   chart: Chart,
+  lapses: [Lapse],
 ) {
-  require whole == of(timeline, whole.period, cover, chart)
-  require first == of(timeline, first.period, cover, chart)
-  require second == of(timeline, second.period, cover, chart)
+  require whole == of(timeline, whole.period, cover, chart, lapses)
+  require first == of(timeline, first.period, cover, chart, lapses)
+  require second == of(timeline, second.period, cover, chart, lapses)
   require first.period.start == whole.period.start,
     first.period.end == second.period.start,
     second.period.end == whole.period.end
@@ -88,6 +91,12 @@ pub proof fn splitting_keeps_every_minute(
   claim first.unknown_minutes + second.unknown_minutes == whole.unknown_minutes
   claim is_split(whole.sea_charge, first.sea_charge, second.sea_charge)
   claim is_split(whole.outer_charge, first.outer_charge, second.outer_charge)
+  claim if whole.overdue_charge is some(both) {
+    first.overdue_charge is some(early)
+      and second.overdue_charge is some(late)
+      and is_split(both, early, late)
+  }
+
   claim every index, line in whole.zones {
     is_split(line.charge, first.zones[index].charge, second.zones[index].charge)
   } by {
@@ -97,8 +106,28 @@ pub proof fn splitting_keeps_every_minute(
   splits_minutes(timeline, whole.period, first.period, second.period, :harbors)
   splits_minutes(timeline, whole.period, first.period, second.period, :sea)
   splits_minutes(timeline, whole.period, first.period, second.period, :outside(cover))
+  splits_lapses(lapses, whole.period, first.period, second.period)
+  if (whole.overdue_charge, first.overdue_charge, second.overdue_charge)
+      is (some(both), some(early), some(late)) {
+    splits_charge(both, early, late, 60)
+  }
+
   splits_charge(whole.sea_charge, first.sea_charge, second.sea_charge, 1440)
   splits_charge(whole.outer_charge, first.outer_charge, second.outer_charge, 60)
+}
+
+// The charged minutes that `silences` lists add up to the statement's.
+pub proof fn silences_add_up(
+  bill: Statement,
+  timeline: Timeline,
+  cover: Cover,
+  chart: Chart,
+  lapses: [Lapse],
+) {
+  require chart.duty is not none, bill == of(timeline, bill.period, cover, chart, lapses)
+
+  claim bill.overdue_charge is some(shown)
+    and shown.minutes == overdue.shares(lapses, bill.period).sum(share => share.charged_minutes)
 }
 
 // While any silence gives the boat a chance of being in a place, it isn't charged for waters that
@@ -109,13 +138,14 @@ pub proof fn a_chance_is_enough(
   top_speed: TopSpeed,
   cover: Cover,
   chart: Chart,
+  lapses: [Lapse],
   at: Int,
   chance: Chance,
 ) {
   require 0 <= at <= fixes.size
   require reach.chances(timeline.silence_before(at, fixes), top_speed, chart) returns _
   require reach.chances(timeline.silence_before(at, fixes), top_speed, chart).has(chance)
-  require bill == of(timeline.of(fixes, top_speed, chart), bill.period, cover, chart)
+  require bill == of(timeline.of(fixes, top_speed, chart), bill.period, cover, chart, lapses)
   require chance.span.start <= bill.period.start, bill.period.end <= chance.span.end
 
   claim cover.is_outer(chance.place) or bill.outer_charge.minutes == 0
@@ -147,11 +177,13 @@ pub proof fn a_berth_move_is_free(
   top_speed: TopSpeed,
   cover: Cover,
   chart: Chart,
+  lapses: [Lapse],
   at: Int,
 ) {
   require 1 <= at < fixes.size
   require fixes[at].place is :harbor(_), fixes[at - 1].place == fixes[at].place
-  require bill == of(timeline.of(fixes, top_speed, chart), bill.period, cover, chart)
+  require overdue.spare_berth_moves(lapses, fixes)
+  require bill == of(timeline.of(fixes, top_speed, chart), bill.period, cover, chart, lapses)
   require fixes[at - 1].report.time < (bill.period.start + 1) * micros_a_minute
   require (bill.period.end - 1) * micros_a_minute < fixes[at].report.time
   require reach.chances(timeline.silence_before(at, fixes), top_speed, chart) returns _
@@ -159,5 +191,6 @@ pub proof fn a_berth_move_is_free(
   claim bill.sea_minutes == 0 and bill.total() == 0
 
   stay = Chance { place: fixes[at].place, span: timeline.silence_before(at, fixes).span() }
-  a_chance_is_enough(bill, fixes, top_speed, cover, chart, at, stay)
+  a_chance_is_enough(bill, fixes, top_speed, cover, chart, lapses, at, stay)
+  prove every lapse in lapses { lapse.charged_in(bill.period) == 0 }
 }

@@ -7,7 +7,7 @@ import ./chart { Chart, Kroner }
 import ./clock { Minute, Span }
 import ./crossings { Crossing, Whereabouts }
 import ./fleet { Boat, Report }
-import ./overdue { Lapse, Share }
+import ./overdue { Share }
 import ./statement { Charge, Presence, Statement }
 import ./track { Conflict }
 import ./voyages { Voyage }
@@ -157,7 +157,8 @@ pub fn silences_table(rows: [List<Text>]) -> Text {
 }
 
 // `bill` covers the lapse's overdue minutes in the period.
-pub fn silence_row(lapse: Lapse, share: Share, bill: Statement, chart: Chart) -> List<Text> {
+pub fn silence_row(share: Share, bill: Statement, chart: Chart) -> List<Text> {
+  lapse = share.lapse
   [
     written_time(lapse.from.report),
     chart.name_of(lapse.from.place),

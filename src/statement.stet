@@ -57,6 +57,13 @@ pub fn of(
       and is_charge(line.charge, line.presence.certain, chart.zones[index].hour_rate, 60)
   }
 
+  claim match (chart.duty, result.overdue_charge) {
+    (some(duty), some(shown)) =>
+      is_charge(shown, lapses.sum(lapse => lapse.charged_in(period)), duty.hour_rate, 60)
+    (none, none) => true
+    else => false
+  }
+
   stretches = timeline.during(period)
   proof counts_waters(timeline, stretches, period)
   harbor_minutes = minutes_where(stretches, stretch => status(stretch) == :harbor)

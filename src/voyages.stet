@@ -111,6 +111,7 @@ pub fn of(fixes: [Fix], timeline: Timeline) -> List<Voyage> {
 // The boat left after it was last sure to be in the harbor, and while it could still be there.
 pub fn departure(berth: Fix, next: Fix, timeline: Timeline) -> PortCall {
   claim next.place == berth.place or is_leaving(result, berth, next)
+  claim berth.report.time < (result.window.end + 1) * micros_a_minute
 
   silence = Silence { from: berth, to: next }.span()
   stretches = timeline.during(silence)
