@@ -68,6 +68,25 @@ pub spec fn spare_berth_moves(lapses: [Lapse], fixes: [Fix]) -> Bool {
   }
 }
 
+// Whenever they were really sent, no report that's written from the lapse's end on came in time
+// after any from sea that's written up to its start.
+spec fn is_surely_late(
+  from: Report,
+  to: Report,
+  reports: [Report],
+  duty: Duty,
+  chart: Chart,
+) -> Bool {
+  opaque
+  every last in reports {
+    if last.time <= from.time and chart.place_at(last.position) is not :harbor(_) {
+      every next in reports {
+        next.time < to.time or next.earliest() - last.latest() > duty.report_minutes * 60_000_000
+      }
+    }
+  }
+}
+
 // Returns a boat's lapses over the whole calendar, in order, so that no period can change them.
 pub fn of(
   boat_track: Track,
@@ -92,6 +111,13 @@ pub fn of(
   }
 
   claim spare_berth_moves(result, boat_track.fixes)
+
+  // A boat that may have followed a report from sea in time doesn't pay for that silence.
+  claim every lapse in result {
+    if lapse.to is some(to) {
+      lapse.is_in_doubt or is_surely_late(lapse.from.report, to, boat_track.reports, duty, chart)
+    }
+  }
 
   // They're in order, and no minute is in two of them.
   claim every at in 1..result.size { result[at - 1].overdue.end <= result[at].overdue.start }
@@ -172,16 +198,28 @@ fn may_be_on_time(
   duty: Duty,
   chart: Chart,
 ) -> Bool {
-  var end: Minute = end_minute
-  if to is some(next) {
-    for report in boat_track.mixed_with(next.report) { end = min(end, report.window().start) }
+  proved require boat_track.fixes.has(from), if to is some(next) { boat_track.fixes.has(next) }
+  claim if not result and to is some(next) {
+    is_surely_late(from.report, next.report, boat_track.reports, duty, chart)
   }
 
+  end = to.map(next => earliest_stop(next, boat_track)) else end_minute
   boat_track.mixed_with(from.report).any(report => {
     other = Fix { report, place: chart.place_at(report.position) }
     start = clock_start(other, to, timeline) else return true
     end - start <= duty.report_minutes
   })
+}
+
+// Returns the earliest minute at which this fix, or a report after it, may have stopped the clock.
+fn earliest_stop(fix: Fix, boat_track: Track) -> Minute {
+  proved require boat_track.fixes.has(fix)
+  claim result == clock.first_minute or every report in boat_track.reports {
+    report.time < fix.report.time or result * 60_000_000 <= report.earliest()
+  }
+
+  starts = boat_track.mixed_with(fix.report).map(report => report.window().start)
+  starts.min() else panic("the fix's own report is among them")
 }
 
 // What a lapse comes to in one period.

@@ -28,6 +28,10 @@ pub type Track {
   claim every later in 0..@fixes.size {
     every earlier in 0..later { @fixes[earlier].report.time <= @fixes[later].report.time }
   }
+  claim every later in 0..@reports.size {
+    every earlier in 0..later { @reports[earlier].time <= @reports[later].time }
+  }
+  claim every fix in @fixes { @reports.has(fix.report) }
   claim every conflict in @conflicts { conflict.earlier.time <= conflict.later.time }
 
 // Two fixes in a row from the same harbor are at most a move between its berths.
@@ -58,6 +62,7 @@ fn can_sail(speed: Speed, one: Report, other: Report) -> Bool {
 }
 
 pub fn of(boat: Boat, chart: Chart) -> Track {
+  claim result.reports == in_order(boat.reports)
   claim is_accounted_for(in_order(boat.reports), result.fixes, result.conflicts)
   claim uses_what_is_undisputed(
     in_order(boat.reports),
@@ -120,6 +125,7 @@ fn screen(reports: [Report], speed: Speed, chart: Chart) -> Track {
       or every fix in result.fixes { fix.report != reports[at - 1] and fix.report != reports[at] }
   }
 
+  claim result.reports == reports
   claim uses_what_is_undisputed(reports, result.fixes, speed)
   claim is_accounted_for(reports, result.fixes, result.conflicts)
 
@@ -180,6 +186,13 @@ pub fn Track.has_conflict_after(self, at: Size) -> Bool {
 
 // Returns this report, and any others that missing seconds could have put on the wrong side of it.
 pub fn Track.mixed_with(self, report: Report) -> List<Report> {
+  claim every other: Report {
+    result.has(other)
+      == (@reports.has(other)
+        and (other == report
+          or (other.earliest() < report.latest() and report.earliest() < other.latest())))
+  }
+
   first = @reports.partition_point(it => it.time < report.time - 2 * micros_a_minute)
   end = @reports.partition_point(it => it.time <= report.time + 2 * micros_a_minute)
   @reports[first..end].filter(
