@@ -1,4 +1,6 @@
 // The minutes that a boat's excuses reach into.
+part proofs/excuses
+
 import ./clock { Span }
 import ./fleet { Excuse }
 
@@ -47,12 +49,8 @@ pub fn Excused.minutes_in(self, span: Span) -> Int {
   var minutes = 0, at = @spans.partition_point(it => it.end <= span.start)
   spec var done = span.start
   while at < @spans.size and @spans[at].start < span.end {
-    invariant span.start <= done <= span.end
     invariant minutes == range_list(span.start, done).count(minute => @has(minute))
     invariant done == span.end or every earlier in 0..at { @spans[earlier].end <= done }
-    invariant every later in at..@spans.size {
-      done <= max(@spans[later].start, span.start) and span.start < @spans[later].end
-    }
 
     proof counts_next_span(self, at, done, min(@spans[at].end, span.end), span.start)
     spec done = min(@spans[at].end, span.end)
@@ -60,23 +58,6 @@ pub fn Excused.minutes_in(self, span: Span) -> Int {
     at += 1
   }
 
-  proof range_list_join(span.start, done, span.end)
   prove range_list(done, span.end).count(minute => @has(minute)) == 0
   minutes
-}
-
-proof fn counts_next_span(excused: Excused, at: Int, done: Int, end: Int, first: Int) {
-  require 0 <= at < excused.spans.size
-  require first <= done <= max(excused.spans[at].start, first) <= end <= excused.spans[at].end
-  require done == end or every earlier in 0..at { excused.spans[earlier].end <= done }
-  claim range_list(first, end).count(minute => excused.has(minute))
-    == range_list(first, done).count(minute => excused.has(minute))
-      + end
-      - max(excused.spans[at].start, first)
-
-  start = max(excused.spans[at].start, first)
-  range_list_join(first, done, start)
-  range_list_join(first, start, end)
-  prove range_list(done, start).count(minute => excused.has(minute)) == 0
-  prove range_list(start, end).count(minute => excused.has(minute)) == end - start
 }

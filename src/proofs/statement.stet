@@ -81,10 +81,6 @@ proof fn splits_lapses(lapses: [Lapse], whole: Span, first: Span, second: Span) 
   require first.start == whole.start, first.end == second.start, second.end == whole.end
   claim lapses.sum(lapse => lapse.charged_in(whole))
     == lapses.sum(lapse => lapse.charged_in(first)) + lapses.sum(lapse => lapse.charged_in(second))
-
-  prove every lapse in lapses {
-    lapse.charged_in(whole) == lapse.charged_in(first) + lapse.charged_in(second)
-  }
 }
 
 proof fn splits_charge(whole: Charge, first: Charge, second: Charge, minutes_per_unit: Int) {
