@@ -6,6 +6,9 @@
   ended a silence: one from a harbor next door, one from harbor that was set aside or wasn't the
   preceding one, or one that's written the same as an exact time. If that would leave no minute
   overdue, the silence is in doubt. The alternative is to charge some boats that reported in time.
+- **Should rule 8 cover two real reports that count as one?** It doesn't here. `08:00` and `08:00:00`
+  from the same metre are one exact report, even if the first was really sent 50 seconds later. The
+  clock then runs from 08:00:00. The alternative is to allow the minute for every padded copy.
 
 ## Rules that must always hold
 1. A boat is never charged for outer waters on possibility alone.
