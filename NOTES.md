@@ -1,14 +1,11 @@
 # Notes
 
 ## Open questions about the spec
-- **Should more silences be in doubt than the two kinds that the duty names?** A third kind is, here,
-  since rule 8 would break without it. For want of seconds, another report may really have begun or
-  ended a silence: one from a harbor next door, one from harbor that was set aside or wasn't the
-  preceding one, or one that's written the same as an exact time. If that would leave no minute
-  overdue, the silence is in doubt. The alternative is to charge some boats that reported in time.
-- **Should rule 8 cover two real reports that count as one?** It doesn't here. `08:00` and `08:00:00`
-  from the same metre are one exact report, even if the first was really sent 50 seconds later. The
-  clock then runs from 08:00:00. The alternative is to allow the minute for every padded copy.
+- **Which statement has the top-up of a voyage that reaches into several periods?** The ticket says
+  "the period's voyages", but `voyages` lists such a one in each, and rule 6 allows only one charge.
+  Here all of it goes to the period with the voyage's last certain minute at sea. One alternative is
+  the first such minute, but that statement may be made before the boat is back. Another is the end of
+  the arrival's window, but that can put a charge on a day spent between two reports from one berth.
 
 ## Rules that must always hold
 1. A boat is never charged for outer waters on possibility alone.
@@ -22,12 +19,14 @@
    boat couldn't have sailed. No report is dropped without a word: one that's set aside is listed in
    every period that its silence reaches into.
 6. No minute is charged twice, or lost, when a period is split into two statements. Splitting never
-   changes which minutes are charged as overdue.
+   changes which minutes are charged as overdue, or what a voyage is topped up by.
 7. Leaving the seconds off true reports, by cutting or rounding, never gets one set aside, and never
    gets a boat charged for a minute in waters that it wasn't in.
 8. A boat that truly reports within `report_minutes` of each departure, and of each report from sea,
-   never pays for overdue time, with or without seconds.
+   never pays for overdue time, with or without seconds. Two reports that count as one are one here.
 9. The charged minutes that `silences` lists add up to the statement's.
+10. `least_voyage_minutes` changes no figure in any command, except the top-up's line and the total.
+11. A top-up never lowers a bill.
 
 ## Other rules that a user would notice
 - A day at sea is 24 hours, charged by the minute. Unknown time is free, unless it's overdue.
@@ -52,7 +51,7 @@
   unless a report that's used lies between it and the period.
 - A silence in harbor isn't trusted if any report was set aside during it, wherever that came from.
 - A report that's sent twice counts once. `08:00` and `08:00:00` from one position are one report,
-  and it's exact.
+  and it's exact. The duty's clock runs from 08:00:00, even if the first was really sent later.
 - A row that can't be read, or names an unknown boat or zone, stops the whole run.
 - A boat has to be insured for at least one zone. One with no reports has only unknown time.
 - A chart is refused if it has no harbor, two harbors overlap, an outline touches itself, a zone is
@@ -72,6 +71,11 @@
 - Only a silence's first `max_charged_minutes` overdue minutes can be charged, in whichever periods.
 - A silence is in doubt, and isn't charged as overdue, if a report in it was set aside, or if it
   begins with a report from sea that may really have been sent before the preceding one from harbor.
-  That's the last used one from any harbor, even if other reports from sea lie between. The open
-  question has a third kind.
+  That's the last used one from any harbor, even if other reports from sea lie between.
+- A silence is also in doubt if, for want of seconds, another report may really have begun or ended
+  it, and would leave no minute overdue. That may be one from a harbor next door, one from harbor that
+  was set aside or wasn't the preceding one, or one that's written the same as an exact time.
 - An overdue minute that's even partly inside an excuse is free, and still counts toward the limit.
+- A top-up goes by the certain minutes at sea of the whole voyage, in whichever periods. It's charged
+  in the period that has the last of them.
+- A voyage is topped up even if reports in it were set aside, and that's why it has too few minutes.
