@@ -43,7 +43,7 @@ pub proof fn bounds_any_course(
   lapses: [Lapse],
   course: [Place],
 ) {
-  require bill == of(timeline, period, cover, chart), could_sail(course, timeline, period)
+  require bill == of(timeline, period, cover, chart, lapses), could_sail(course, timeline, period)
 
   claim bill.harbor_minutes <= course.count(place => place is :harbor(_))
   claim bill.sea_charge.minutes <= course.count(place => place is not :harbor(_))

@@ -37,7 +37,7 @@ pub fn of(
   period: Span,
   cover: Cover,
   chart: Chart,
-  lapses: [Lapse] = [],
+  lapses: [Lapse],
 ) -> Statement {
   // Each figure counts single minutes of the timeline, and each charge is for the certain ones.
   claim result.period == period and result.zones.size == chart.zones.size

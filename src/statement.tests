@@ -4,7 +4,7 @@ import ./samples { boat_with, chart_json, report_at, sample_chart, timeline_of }
 
 fn statement_of(reports: [Report], start: Minute, end: Minute, chart: Chart) -> Statement {
   boat = boat_with(reports)
-  of(timeline_of(boat, chart), Span { start, end }, boat.cover, chart)
+  of(timeline_of(boat, chart), Span { start, end }, boat.cover, chart, [])
 }
 
 test "a trip to outer waters is charged for its certain minutes" {
@@ -40,7 +40,7 @@ test "a boat may be certainly outside without being certainly in any one zone" {
 test "the line between two insured zones isn't the edge of the insured area" {
   sample = sample_chart()
   line = timeline_of(boat_with([report_at(0, 15_000), report_at(20, 25_000)]), sample)
-  bill = of(line, Span { start: 0, end: 20 }, Cover { zones: [0, 1] }, sample)
+  bill = of(line, Span { start: 0, end: 20 }, Cover { zones: [0, 1] }, sample, [])
   expect bill.outer_waters == Presence { certain: 0, possible: 0 }
 }
 
@@ -88,6 +88,6 @@ test "the highest rates over the whole calendar still add up" {
   reports = List.filled_by(11, at => report_at(first_minute + at * 500_000_000, 100_000_000))
   boat = Boat { ..boat_with(reports), top_speed: 0.01 }
   calendar = Span { start: first_minute, end: end_minute }
-  expect of(timeline_of(boat, dear), calendar, boat.cover, dear).total()
+  expect of(timeline_of(boat, dear), calendar, boat.cover, dear, []).total()
     == 3_652_425 * 25 * 1_000_000
 }
