@@ -19,6 +19,8 @@ pub data Tariff { day_rate: Rate, outer_hour_rate: Rate }
 pub data Duty { report_minutes: DutyMinutes, hour_rate: Rate, max_charged_minutes: DutyMinutes }
 pub type DutyMinutes = Int where it > 0
 
+pub type VoyageMinutes = Int where it > 0
+
 // A straight part of the boundary between two places. `start` and `end` are shares of the edge's
 // length, and `inside` is the place whose outline it's on.
 pub data Border { edge: Edge, start: F64, end: F64, inside: Place, outside: Place }
@@ -31,6 +33,9 @@ pub type Chart {
   pub readonly zones: List<Zone>,
   pub readonly tariff: Tariff,
   pub readonly duty: Duty?,
+
+  // A voyage with fewer certain minutes at sea than this is topped up by the difference.
+  pub readonly least_voyage_minutes: VoyageMinutes?,
 
   // Between two reports from one harbor that are no further apart than this, a boat is taken to
   // have stayed there.
@@ -47,6 +52,7 @@ data ChartFile {
   outer_hour_rate: Rate,
   trusted_harbor_minutes: Size = 0,
   duty: Duty?,
+  least_voyage_minutes: VoyageMinutes?,
   harbors: List<HarborEntry>,
   zones: List<ZoneEntry>,
 }
@@ -75,6 +81,7 @@ pub fn parse(source: [u8]) -> Chart {
     }),
     tariff: Tariff { day_rate: file.day_rate, outer_hour_rate: file.outer_hour_rate },
     duty: file.duty,
+    least_voyage_minutes: file.least_voyage_minutes,
     trusted_harbor_minutes: file.trusted_harbor_minutes,
   }
 

@@ -1,4 +1,6 @@
-import ./samples { chart_json, chart_of, far_harbor, rectangle, sample_chart, with_duty }
+import ./samples {
+  chart_json, chart_of, far_harbor, rectangle, sample_chart, with_duty, with_least_voyage,
+}
 
 fn name_at(x: Coordinate, y: Coordinate) -> Text {
   sample = sample_chart()
@@ -63,6 +65,22 @@ test duty_complaint {
   `"report_minutes": 91,`, ""       => `"duty.report_minutes": is needed`
   `"max_charged_minutes": 601,`, "" => `"duty.max_charged_minutes": is needed`
   `, "hour_rate": 120`, ""          => `"duty.hour_rate": is needed`
+}
+
+test "a chart may have a least time for a voyage, and needs no duty for it" {
+  expect sample_chart().least_voyage_minutes is none
+  minutes = each(1, 480, Int.max_value())
+  expect parse(with_least_voyage(chart_json, minutes)).least_voyage_minutes == minutes
+}
+
+fn least_voyage_complaint(value: Str) -> Text {
+  complaint(`"zones"`, "\"least_voyage_minutes\": {value}, \"zones\"")
+}
+
+test least_voyage_complaint {
+  "0"     => `"least_voyage_minutes": must be at least 1`
+  "-480"  => `"least_voyage_minutes": must be at least 1`
+  "480.5" => `"least_voyage_minutes": must be a whole number`
 }
 
 // Returns the length of the border between two places.

@@ -35,6 +35,11 @@ pub fn with_duty(json: Str, report_minutes: Int, max_charged_minutes: Int) -> Te
   json.replace(`"zones"`, "\"duty\": \{{minutes}, \"hour_rate\": 120}, \"zones\"")
 }
 
+// Adds a least time at sea for each voyage to a chart's JSON.
+pub fn with_least_voyage(json: Str, minutes: Int) -> Text {
+  json.replace(`"zones"`, "\"least_voyage_minutes\": {minutes}, \"zones\"")
+}
+
 // Makes a chart from its harbors and zones, each of which is a name and an outline in JSON.
 pub fn chart_of(harbors: [(Text, Text)], zones: [(Text, Text)], trusted_minutes: Int = 0) -> Chart {
   rates = `"day_rate": 1440, "outer_hour_rate": 600`
