@@ -5,7 +5,7 @@ import ./overlay
 
 pub type Kroner = Decimal(2)
 
-// At the highest rate, a charge for the whole calendar still fits in a Kroner.
+// At the highest rate, any charge still fits in a statement's amounts.
 pub type Rate = Kroner where 0 <= it <= 1_000_000
 
 // Every point of the grid is in exactly one place. The numbers are positions in the chart's lists.

@@ -66,7 +66,7 @@ pub proof fn bounds_any_course(
 // Rounding each part down can save the member one øre, and never costs them any.
 spec fn is_split(whole: Charge, first: Charge, second: Charge) -> Bool {
   first.minutes + second.minutes == whole.minutes
-    and 0 <= whole.amount.units - first.amount.units - second.amount.units <= 1
+    and 0 <= whole.amount - first.amount - second.amount <= 1
 }
 
 // No minute is charged twice, or lost, when a period is split into two statements.

@@ -3,12 +3,12 @@ import printf
 import time
 import unicode
 import zone
-import ./chart { Chart, Kroner }
+import ./chart { Chart }
 import ./clock { Minute, Span }
 import ./crossings { Crossing, Whereabouts }
 import ./fleet { Boat, Report }
 import ./overdue { Share }
-import ./statement { Charge, Presence, Statement }
+import ./statement { Charge, Ore, Presence, Statement }
 import ./track { Conflict }
 import ./voyages { Voyage }
 
@@ -83,7 +83,7 @@ fn charges_table(bill: Statement, chart: Chart) -> Text {
 }
 
 fn charge_row(name: Str, charge: Charge, unit: Str) -> List<Text> {
-  [name, hours(charge.minutes), "{kroner(charge.rate)} / {unit}", kroner(charge.amount)]
+  [name, hours(charge.minutes), "{kroner(charge.rate.units)} / {unit}", kroner(charge.amount)]
 }
 
 // `bill` covers the part of the voyage that's in the period.
@@ -194,7 +194,7 @@ fn written_time(report: Report) -> Text {
 }
 
 // Hours are shown with their minutes and not as decimals, so that they add up exactly.
-fn hours(minutes: Int) -> Text { "{minutes / 60}:{(minutes % 60).zero_pad(2)}" }
+fn hours(minutes: i128) -> Text { "{minutes / 60}:{Int(minutes % 60).zero_pad(2)}" }
 
 test hours {
   0      => "0:00"
@@ -202,6 +202,14 @@ test hours {
   44_641 => "744:01"
 }
 
-fn kroner(amount: Kroner) -> Text { amount.text().with_commas() }
+fn kroner(amount: Ore) -> Text {
+  "{amount / 100}.{Int(amount % 100).zero_pad(2)}".with_commas()
+}
+
+test kroner {
+  0                           => "0.00"
+  99_905                      => "999.05"
+  100_000_000_000_000_000_010 => "1,000,000,000,000,000,000.10"
+}
 
 fn date(minute: Minute) -> time.Date { time.date(Moment.from_seconds(minute * 60)) }

@@ -1,7 +1,7 @@
 // Adds up a boat's time over a period, and what it's charged for that.
 part promises, proofs/statement
 
-import ./chart { Chart, Kroner, Place, Rate }
+import ./chart { Chart, Place, Rate }
 import ./clock { Span, micros_a_minute, minutes_a_day }
 import ./fleet { Cover, TopSpeed }
 import ./overdue { Lapse }
@@ -12,7 +12,12 @@ import ./track { Fix }
 // Bounds on the minutes that a boat spent in some waters. The possible ones include the certain.
 pub data Presence { certain: Int, possible: Int }
 
-pub data Charge { minutes: Int, rate: Rate, amount: Kroner }
+// An amount in øre. A chart's least time for a voyage has no limit, so a Kroner may not hold a
+// charge. This holds the longest top-up at the highest rate, for a voyage in each minute of the
+// calendar.
+pub type Ore = i128
+
+pub data Charge { minutes: i128, rate: Rate, amount: Ore }
 
 // A zone's line on a statement.
 pub data ZoneLine { presence: Presence, charge: Charge }
@@ -133,7 +138,7 @@ spec fn is_charge(shown: Charge, minutes: Int, rate: Rate, minutes_per_unit: Int
   shown.minutes == minutes
     and shown.rate == rate
     and minutes_per_unit > 0
-    and shown.amount.units == rate.units * minutes / minutes_per_unit
+    and shown.amount == rate.units * minutes / minutes_per_unit
 }
 
 type Status = harbor | sea | unknown
@@ -164,19 +169,19 @@ fn zone_line(stretches: [Stretch], index: Size, hour_rate: Rate) -> ZoneLine {
 }
 
 // Rounding is in the member's favor.
-fn charge(minutes: Int, rate: Rate, minutes_per_unit: Int) -> Charge {
+fn charge(minutes: i128, rate: Rate, minutes_per_unit: Int) -> Charge {
   require minutes_per_unit > 0
   claim is_charge(result, minutes, rate, minutes_per_unit)
 
-  Charge { minutes, rate, amount: (rate * minutes).div(minutes_per_unit, :down) }
+  Charge { minutes, rate, amount: i128(rate.units) * minutes / minutes_per_unit }
 }
 
-pub fn Statement.total(self) -> Kroner {
-  claim result.units
-    == @sea_charge.amount.units
-      + @zones.sum(line => line.charge.amount.units)
-      + @outer_charge.amount.units
-      + (@overdue_charge?.amount.units else 0)
+pub fn Statement.total(self) -> Ore {
+  claim result
+    == @sea_charge.amount
+      + @zones.sum(line => line.charge.amount)
+      + @outer_charge.amount
+      + (@overdue_charge?.amount else 0)
 
   @sea_charge.amount
     + @zones.sum(line => line.charge.amount)

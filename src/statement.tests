@@ -15,8 +15,8 @@ test "a trip to outer waters is charged for its certain minutes" {
     == [Presence { certain: 12, possible: 29 }, Presence { certain: 40, possible: 51 }]
   expect bill.outer_waters == Presence { certain: 40, possible: 51 }
   expect (bill.sea_charge.amount, bill.zones[1].charge.amount, bill.outer_charge.amount)
-    == (63, 40, 400)
-  expect bill.total() == 503
+    == (6300, 4000, 40_000)
+  expect bill.total() == 50_300
 }
 
 test "a long silence in insured waters makes outer waters possible, but free" {
@@ -89,5 +89,5 @@ test "the highest rates over the whole calendar still add up" {
   boat = Boat { ..boat_with(reports), top_speed: 0.01 }
   calendar = Span { start: first_minute, end: end_minute }
   expect of(timeline_of(boat, dear), calendar, boat.cover, dear, []).total()
-    == 3_652_425 * 25 * 1_000_000
+    == 3_652_425 * 25 * 100_000_000
 }
