@@ -79,12 +79,13 @@ fn describe(command: Command, boat: Boat, boat_track: Track, period: Span, water
   match command {
     :statement(_, _) => {
       lapses = lapses_of(boat, boat_track, line, waters)
-      render.statement_tables(statement.of(line, period, boat.cover, waters, lapses), boat, waters)
+      bill = statement.of(line, period, boat.cover, waters, lapses, voyages.of(fixes, line))
+      render.statement_tables(bill, boat, waters)
     }
     :voyages(_, _) => {
       tables = voyages.of(fixes, line).filter_map(voyage => {
         part = try voyage.span().within(period)
-        render.voyage_table(voyage, statement.of(line, part, boat.cover, waters, []), waters)
+        render.voyage_table(voyage, statement.of(line, part, boat.cover, waters, [], []), waters)
       })
 
       if tables.is_empty() { "No voyages.\n" } else { tables.join("\n") }
@@ -96,7 +97,11 @@ fn describe(command: Command, boat: Boat, boat_track: Track, period: Span, water
     }
     :silences(_, _) => {
       rows = overdue.shares(lapses_of(boat, boat_track, line, waters), period).map(share => {
-        render.silence_row(share, statement.of(line, share.overdue, boat.cover, waters, []), waters)
+        render.silence_row(
+          share,
+          statement.of(line, share.overdue, boat.cover, waters, [], []),
+          waters,
+        )
       })
 
       if rows.is_empty() { "No overdue reports.\n" } else { render.silences_table(rows) }

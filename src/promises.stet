@@ -10,8 +10,9 @@ pub proof fn possibility_is_free(
   cover: Cover,
   chart: Chart,
   lapses: [Lapse],
+  trips: [Voyage],
 ) {
-  require bill == of(timeline, period, cover, chart, lapses)
+  require bill == of(timeline, period, cover, chart, lapses, trips)
   require every minute in period.start..period.end {
     any place in timeline.places_at(minute) {
       place is :harbor(_) or (place is :zone(index) and cover.zones.has(index))
@@ -41,9 +42,11 @@ pub proof fn bounds_any_course(
   cover: Cover,
   chart: Chart,
   lapses: [Lapse],
+  trips: [Voyage],
   course: [Place],
 ) {
-  require bill == of(timeline, period, cover, chart, lapses), could_sail(course, timeline, period)
+  require bill == of(timeline, period, cover, chart, lapses, trips),
+    could_sail(course, timeline, period)
 
   claim bill.harbor_minutes <= course.count(place => place is :harbor(_))
   claim bill.sea_charge.minutes <= course.count(place => place is not :harbor(_))
@@ -78,10 +81,11 @@ pub proof fn splitting_keeps_every_minute(
   cover: Cover,
   chart: Chart,
   lapses: [Lapse],
+  trips: [Voyage],
 ) {
-  require whole == of(timeline, whole.period, cover, chart, lapses)
-  require first == of(timeline, first.period, cover, chart, lapses)
-  require second == of(timeline, second.period, cover, chart, lapses)
+  require whole == of(timeline, whole.period, cover, chart, lapses, trips)
+  require first == of(timeline, first.period, cover, chart, lapses, trips)
+  require second == of(timeline, second.period, cover, chart, lapses, trips)
   require first.period.start == whole.period.start,
     first.period.end == second.period.start,
     second.period.end == whole.period.end
@@ -123,8 +127,9 @@ pub proof fn silences_add_up(
   cover: Cover,
   chart: Chart,
   lapses: [Lapse],
+  trips: [Voyage],
 ) {
-  require chart.duty is not none, bill == of(timeline, bill.period, cover, chart, lapses)
+  require chart.duty is not none, bill == of(timeline, bill.period, cover, chart, lapses, trips)
 
   claim bill.overdue_charge is some(shown)
     and shown.minutes == overdue.shares(lapses, bill.period).sum(share => share.charged_minutes)
@@ -139,13 +144,14 @@ pub proof fn a_chance_is_enough(
   cover: Cover,
   chart: Chart,
   lapses: [Lapse],
+  trips: [Voyage],
   at: Int,
   chance: Chance,
 ) {
   require 0 <= at <= fixes.size
   require reach.chances(timeline.silence_before(at, fixes), top_speed, chart) returns _
   require reach.chances(timeline.silence_before(at, fixes), top_speed, chart).has(chance)
-  require bill == of(timeline.of(fixes, top_speed, chart), bill.period, cover, chart, lapses)
+  require bill == of(timeline.of(fixes, top_speed, chart), bill.period, cover, chart, lapses, trips)
   require chance.span.start <= bill.period.start, bill.period.end <= chance.span.end
 
   claim cover.is_outer(chance.place) or bill.outer_charge.minutes == 0
@@ -178,12 +184,13 @@ pub proof fn a_berth_move_is_free(
   cover: Cover,
   chart: Chart,
   lapses: [Lapse],
+  trips: [Voyage],
   at: Int,
 ) {
   require 1 <= at < fixes.size
   require fixes[at].place is :harbor(_), fixes[at - 1].place == fixes[at].place
   require overdue.spare_berth_moves(lapses, fixes)
-  require bill == of(timeline.of(fixes, top_speed, chart), bill.period, cover, chart, lapses)
+  require bill == of(timeline.of(fixes, top_speed, chart), bill.period, cover, chart, lapses, trips)
   require fixes[at - 1].report.time < (bill.period.start + 1) * micros_a_minute
   require (bill.period.end - 1) * micros_a_minute < fixes[at].report.time
   require reach.chances(timeline.silence_before(at, fixes), top_speed, chart) returns _
@@ -191,6 +198,6 @@ pub proof fn a_berth_move_is_free(
   claim bill.sea_minutes == 0 and bill.total() == 0
 
   stay = Chance { place: fixes[at].place, span: timeline.silence_before(at, fixes).span() }
-  a_chance_is_enough(bill, fixes, top_speed, cover, chart, lapses, at, stay)
+  a_chance_is_enough(bill, fixes, top_speed, cover, chart, lapses, trips, at, stay)
   prove every lapse in lapses { lapse.charged_in(bill.period) == 0 }
 }

@@ -70,6 +70,10 @@ fn waters_row(name: Str, cover: Str, presence: Presence) -> List<Text> {
 fn charges_table(bill: Statement, chart: Chart) -> Text {
   var rows: List<List<Text>> = [["Charges", "Hours", "Rate", "NOK"]]
   rows.push(charge_row("At sea", bill.sea_charge, "24 h"))
+  if (chart.least_voyage_minutes, bill.top_up_charge) is (some(least), some(charge)) {
+    rows.push(charge_row("Top-up to {hours(least)} a voyage", charge, "24 h"))
+  }
+
   for index, line in bill.zones {
     if line.charge.rate > 0 {
       rows.push(charge_row(chart.zones[index].name, line.charge, "h"))

@@ -271,7 +271,7 @@ test "the real time is between the certain and the possible hours" (seed: Int) {
   set_time_limit(120s)
   trip = trip_of(seed, each(Setting.all))
   chart = trip.chart
-  bill = statement.of(timeline_of(trip.boat, chart), period, trip.boat.cover, chart, [])
+  bill = statement.of(timeline_of(trip.boat, chart), period, trip.boat.cover, chart, [], [])
   at_sea = Presence { certain: bill.sea_minutes, possible: bill.sea_minutes + bill.unknown_minutes }
   expect is_bounded(trip.real_minutes(place => place is not :harbor(_)), at_sea)
   outside = trip.real_minutes(place => {
@@ -351,7 +351,7 @@ test "the random trips include charges, voyages, wrong reports and boats that sl
   expect trips.any(trip => trip.course.any(sample => trip.has_slipped_out(sample)))
   expect trips.any(trip => {
     timeline = timeline_of(trip.boat, trip.chart)
-    statement.of(timeline, period, trip.boat.cover, trip.chart, []).outer_charge.amount > 0
+    statement.of(timeline, period, trip.boat.cover, trip.chart, [], []).outer_charge.amount > 0
       and voyages.of(track.of(trip.boat, trip.chart).fixes, timeline).size > 2
   })
 }
@@ -365,14 +365,14 @@ test "split statements, and the voyages, account for the same minutes as the who
   set_time_limit(120s)
   Trip { chart, boat, .. } = trip_of(seed, each(Setting.all))
   timeline = timeline_of(boat, chart)
-  whole = statement.of(timeline, period, boat.cover, chart, [])
+  whole = statement.of(timeline, period, boat.cover, chart, [], [])
   halves: List<Span> = [
     Span { start: period.start, end: split },
     Span { start: split, end: period.end },
   ]
   trips =
     voyages.of(track.of(boat, chart).fixes, timeline).filter_map(it => it.span().within(period))
-  parts = each(halves, trips).map(span => statement.of(timeline, span, boat.cover, chart, []))
+  parts = each(halves, trips).map(span => statement.of(timeline, span, boat.cover, chart, [], []))
   expect parts.sum(part => part.sea_charge.minutes) == whole.sea_charge.minutes
   expect parts.sum(part => part.outer_charge.minutes) == whole.outer_charge.minutes
   for index, line in whole.zones {

@@ -1,13 +1,14 @@
 // Adds up a boat's time over a period, and what it's charged for that.
-part promises, proofs/statement
+part top_up, promises, proofs/statement
 
-import ./chart { Chart, Place, Rate }
+import ./chart { Chart, Place, Rate, VoyageMinutes }
 import ./clock { Span, micros_a_minute, minutes_a_day }
 import ./fleet { Cover, TopSpeed }
 import ./overdue { Lapse }
 import ./reach { Chance }
 import ./timeline { Stretch, Timeline }
 import ./track { Fix }
+import ./voyages { Voyage }
 
 // Bounds on the minutes that a boat spent in some waters. The possible ones include the certain.
 pub data Presence { certain: Int, possible: Int }
@@ -31,6 +32,7 @@ pub type Statement {
   pub readonly open_sea: Presence,
   pub readonly outer_waters: Presence,
   pub readonly sea_charge: Charge,
+  pub readonly top_up_charge: Charge?,  // It's none if the chart has no least time for a voyage.
   pub readonly outer_charge: Charge,
   pub readonly overdue_charge: Charge?,  // It's none if the chart has no duty.
 }
@@ -43,6 +45,7 @@ pub fn of(
   cover: Cover,
   chart: Chart,
   lapses: [Lapse],
+  trips: [Voyage],
 ) -> Statement {
   // Each figure counts single minutes of the timeline, and each charge is for the certain ones.
   claim result.period == period and result.zones.size == chart.zones.size
@@ -93,6 +96,9 @@ pub fn of(
     open_sea,
     outer_waters,
     sea_charge: charge(sea_minutes, chart.tariff.day_rate, minutes_a_day),
+    top_up_charge: chart.least_voyage_minutes.map(least => {
+      charge(top_up_minutes(trips, timeline, period, least), chart.tariff.day_rate, minutes_a_day)
+    }),
     outer_charge: charge(outer_waters.certain, chart.tariff.outer_hour_rate, 60),
     overdue_charge: chart.duty.map(duty => {
       charge(overdue.charged_minutes(lapses, period), duty.hour_rate, 60)
@@ -179,11 +185,13 @@ fn charge(minutes: i128, rate: Rate, minutes_per_unit: Int) -> Charge {
 pub fn Statement.total(self) -> Ore {
   claim result
     == @sea_charge.amount
+      + (@top_up_charge?.amount else 0)
       + @zones.sum(line => line.charge.amount)
       + @outer_charge.amount
       + (@overdue_charge?.amount else 0)
 
   @sea_charge.amount
+    + (@top_up_charge?.amount else 0)
     + @zones.sum(line => line.charge.amount)
     + @outer_charge.amount
     + (@overdue_charge?.amount else 0)

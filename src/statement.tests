@@ -1,10 +1,14 @@
 import ./clock { Minute, end_minute, first_minute }
 import ./fleet { Boat, Report }
-import ./samples { boat_with, chart_json, report_at, sample_chart, timeline_of }
+import ./samples {
+  boat_with, chart_json, report_at, rough_at, sample_chart, timeline_of, with_least_voyage,
+}
 
 fn statement_of(reports: [Report], start: Minute, end: Minute, chart: Chart) -> Statement {
   boat = boat_with(reports)
-  of(timeline_of(boat, chart), Span { start, end }, boat.cover, chart, [])
+  line = timeline_of(boat, chart)
+  trips = voyages.of(track.of(boat, chart).fixes, line)
+  of(line, Span { start, end }, boat.cover, chart, [], trips)
 }
 
 test "a trip to outer waters is charged for its certain minutes" {
@@ -40,7 +44,7 @@ test "a boat may be certainly outside without being certainly in any one zone" {
 test "the line between two insured zones isn't the edge of the insured area" {
   sample = sample_chart()
   line = timeline_of(boat_with([report_at(0, 15_000), report_at(20, 25_000)]), sample)
-  bill = of(line, Span { start: 0, end: 20 }, Cover { zones: [0, 1] }, sample, [])
+  bill = of(line, Span { start: 0, end: 20 }, Cover { zones: [0, 1] }, sample, [], [])
   expect bill.outer_waters == Presence { certain: 0, possible: 0 }
 }
 
@@ -88,6 +92,38 @@ test "the highest rates over the whole calendar still add up" {
   reports = List.filled_by(11, at => report_at(first_minute + at * 500_000_000, 100_000_000))
   boat = Boat { ..boat_with(reports), top_speed: 0.01 }
   calendar = Span { start: first_minute, end: end_minute }
-  expect of(timeline_of(boat, dear), calendar, boat.cover, dear, []).total()
+  expect of(timeline_of(boat, dear), calendar, boat.cover, dear, [], []).total()
     == 3_652_425 * 25 * 100_000_000
+}
+
+// Returns the minutes at sea, and those that top each voyage up to 100.
+fn topped_up(reports: [Report], start: Minute, end: Minute) -> (Int, i128) {
+  bill = statement_of(reports, start, end, chart.parse(with_least_voyage(chart_json, 100)))
+  (bill.sea_minutes, bill.top_up_charge?.minutes else panic("the chart has a least time"))
+}
+
+test "a voyage is topped up once, in the period with its last certain minute at sea" {
+  // The boat is certainly at sea from minute 3 until minute 37.
+  reports = [report_at(0, 0), report_at(20, 19_500), report_at(40, 0)]
+  expect topped_up(reports, -100, 100) == (34, 66)
+  expect (topped_up(reports, 0, 36), topped_up(reports, 36, 100)) == ((33, 0), (1, 66))
+  expect (topped_up(reports, 0, 37), topped_up(reports, 37, 100)) == ((34, 66), (0, 0))
+  expect (topped_up(reports, 0, 3), topped_up(reports, 3, 100)) == ((0, 0), (34, 66))
+}
+
+test "a long voyage isn't topped up in a period that has little of it" {
+  reports = [report_at(0, 0), report_at(60, 59_500), report_at(120, 0)]
+  expect (topped_up(reports, 0, 60), topped_up(reports, 60, 120)) == ((57, 0), (57, 0))
+}
+
+test "a day at a berth is free, even if an arrival's window reaches into it" {
+  reports = [report_at(-40, 0), report_at(-20, 9500), rough_at(0, 1900), rough_at(1440, 0)]
+  expect (topped_up(reports, -1440, 0), topped_up(reports, 0, 1440)) == ((14, 86), (0, 0))
+}
+
+test "an extra voyage that's only made by how the reports were sorted isn't topped up" {
+  // The boat sails west out of Vik, but its third report is sorted before its second.
+  leaving: List<Report> = [report_at(0, -1700), rough_at(1, -1900), rough_at(1, -2100)]
+  reports = leaving + [report_at(11, -12_500), report_at(22, -1900)]
+  expect topped_up(reports, -100, 100) == (20, 80)
 }
