@@ -779,11 +779,8 @@ fn printed_overdue(first_day: Int, last_day: Int) -> (Int, Int) {
 
 test "the listed minutes add up to the statement's, however the period is split" (seed: Int)
     with scenarios {
-  var rng = random.new(seed), reports = "boat,time,x,y\n", excuses = "boat,from,to\n"
-  for _ in 0..rng.below(12) {
-    reports.add("Terna,{random_time(edit rng)},{30_000 * rng.below(3)},0\n")
-  }
-
+  var rng = random.new(seed), excuses = "boat,from,to\n"
+  reports = random_reports(edit rng)
   for _ in 0..rng.below(4) {
     (one, other) = (random_time(edit rng), random_time(edit rng))
     if one != other { excuses.add("Terna,{min(one, other)},{max(one, other)}\n") }
@@ -797,6 +794,15 @@ test "the listed minutes add up to the statement's, however the period is split"
     expect [first, second, both].all(((billed, listed)) => billed == listed)
     expect first.0 + second.0 == both.0
   })
+}
+
+fn random_reports(edit rng: random.Rng) -> Text {
+  var reports = "boat,time,x,y\n"
+  for _ in 0..rng.below(12) {
+    reports.add("Terna,{random_time(edit rng)},{30_000 * rng.below(3)},0\n")
+  }
+
+  reports
 }
 
 fn random_time(edit rng: random.Rng) -> Text {
@@ -929,5 +935,41 @@ test "the longest least time that can be written is charged exactly" with scenar
   with_tool(() => {
     expect top_up_for(Int.max_value(), reports)
       == "0:48 16.00, 307445734561825859:26 6,148,914,691,236,517,188.66, 6,148,914,691,236,517,204.66"
+  })
+}
+
+// Adds up the øre at the end of each line that starts with the label.
+fn printed_ore(stdout: Str, label: Str) -> i128 {
+  stdout.lines().filter(line => line.starts_with(label)).sum(line => {
+    amount = line.words().last() else panic("it has a label")
+    i128.parse(amount.replace(",", "").replace(".", ""))
+  })
+}
+
+fn other_lines(stdout: Str) -> List<Text> {
+  stdout.lines()
+    .filter(line => not line.starts_with("Top-up") and not line.starts_with("Total"))
+    .map(line => line.words().list().join(" "))
+}
+
+test "a least time adds its line to the total, and changes nothing else in any command" (
+  seed: Int,
+  command: CommandName,
+  least: chart.VoyageMinutes,
+) with scenarios {
+  var rng = random.new(seed)
+  reports = random_reports(edit rng)
+  waters: Text = if command == :silences or each(false, true) { duty_json } else { chart_json }
+  with_tool(() => {
+    write_file("reports.csv", reports)
+    write_file("chart.json", waters)
+    before = run_command("{command.name} {one_day}")
+    write_file("chart.json", with_least_voyage(waters, least))
+    after = run_command("{command.name} {one_day}")
+    expect (after.exit_code, after.stderr) == (before.exit_code, before.stderr)
+    expect other_lines(after.stdout) == other_lines(before.stdout)
+
+    added = printed_ore(after.stdout, "Total") - printed_ore(before.stdout, "Total")
+    expect added >= 0 and added == printed_ore(after.stdout, "Top-up")
   })
 }

@@ -421,3 +421,72 @@ test "the random trips include charges for overdue time, from harbor and from se
   expect charged.any(lapse => lapse.from.place is :harbor(_))
   expect charged.any(lapse => lapse.from.place is not :harbor(_))
 }
+
+fn Trip.top_up(self, span: Span, least: Int) -> i128 {
+  timeline = timeline_of(@boat, @chart)
+  trips = voyages.of(track.of(@boat, @chart).fixes, timeline)
+  statement.top_up_minutes(trips, timeline, span, least)
+}
+
+// A slow model, which knows nothing of voyages or their windows. It tries each minute from one
+// report in a harbor to the next.
+fn Trip.plain_top_up(self, span: Span, least: Int) -> Int {
+  stretches = timeline_of(@boat, @chart).stretches
+  berths = @kept.filter(report => @chart.place_at(report.position) is :harbor(_))
+  var total = 0
+  for at in 1..berths.size {
+    var certain = List<Int>()
+    for minute in berths[at - 1].time.ceil_div(60_000_000)..berths[at].time.floor_div(60_000_000) {
+      places = stretches.filter(it => it.span.start <= minute < it.span.end)[0].places
+      if places.all(place => place is not :harbor(_)) { certain.push(minute) }
+    }
+
+    if certain.size < least and certain.last() is some(last) and span.start <= last < span.end {
+      total += least - certain.size
+    }
+  }
+
+  total
+}
+
+type Least = Int where 1 <= it <= 200
+
+test "top-ups match a plain model, and a split period has each of them once" (
+  seed: Int,
+  split: Split,
+  least: Least,
+) {
+  set_time_limit(120s)
+  trip = trip_of(seed, each(Setting.all))
+  (first, second) = (Span { ..period, end: split }, Span { ..period, start: split })
+  for span in [first, second] {
+    expect trip.top_up(span, least) == trip.plain_top_up(span, least)
+  }
+
+  expect trip.top_up(first, least) + trip.top_up(second, least) == trip.top_up(period, least)
+}
+
+// Counts the times that the boat really left a harbor, and reached one a minute or more later.
+fn Trip.real_voyages(self) -> Int {
+  moored = @course.filter(sample => sample.place is :harbor(_))
+  var count = 0
+  for at in 1..moored.size {
+    if moored[at].time - moored[at - 1].time >= micros_a_minute { count += 1 }
+  }
+
+  count
+}
+
+// No voyage lasts this long, so one more minute of least time adds one for each that's topped up.
+fn Trip.topped_up_voyages(self) -> i128 { @top_up(period, 1001) - @top_up(period, 1000) }
+
+test "no more voyages are topped up than the boat really made" (seed: Int) {
+  set_time_limit(120s)
+  trip = trip_of(seed, each(Setting.all))
+  expect trip.topped_up_voyages() <= trip.real_voyages()
+}
+
+test "the random trips include several top-ups for one boat, even where the order is lost" {
+  set_time_limit(120s)
+  expect List.filled_by(40, seed => trip_of(seed, :crowded)).any(it => it.topped_up_voyages() > 1)
+}

@@ -1,7 +1,12 @@
 // Tops up each voyage that has too few certain minutes at sea.
 part of statement
 
-fn top_up_minutes(trips: [Voyage], timeline: Timeline, period: Span, least: VoyageMinutes) -> i128 {
+pub fn top_up_minutes(
+  trips: [Voyage],
+  timeline: Timeline,
+  period: Span,
+  least: VoyageMinutes,
+) -> i128 {
   trips.sum(voyage => i128(top_up(voyage, timeline, period, least)))
 }
 
