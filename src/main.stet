@@ -79,7 +79,8 @@ fn describe(command: Command, boat: Boat, boat_track: Track, period: Span, water
   match command {
     :statement(_, _) => {
       lapses = lapses_of(boat, boat_track, line, waters)
-      bill = statement.of(line, period, boat.cover, waters, lapses, voyages.of(fixes, line))
+      trips = if waters.least_voyage_minutes is not none { voyages.of(fixes, line) } else { [] }
+      bill = statement.of(line, period, boat.cover, waters, lapses, trips)
       render.statement_tables(bill, boat, waters)
     }
     :voyages(_, _) => {
