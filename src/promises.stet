@@ -20,7 +20,11 @@ pub proof fn possibility_is_free(
   }
 
   claim bill.outer_charge.amount == 0
-  claim every index, line in bill.zones { cover.zones.has(index) or line.charge.amount == 0 }
+  claim every index, line in bill.zones { cover.zones.has(index) or line.charge.amount == 0 } by {
+    prove cover.zones.has(index) or certain_minutes(timeline, period, :only(:zone(index))) == 0
+  }
+
+  prove certain_minutes(timeline, period, :outside(cover)) == 0
 }
 
 // `course` has a place for each minute of the period, and the timeline allows each of them.
@@ -101,6 +105,12 @@ pub proof fn splitting_keeps_every_minute(
       and is_split(both, early, late)
   }
 
+  claim if whole.top_up_charge is some(both) {
+    first.top_up_charge is some(early)
+      and second.top_up_charge is some(late)
+      and is_split(both, early, late)
+  }
+
   claim every index, line in whole.zones {
     is_split(line.charge, first.zones[index].charge, second.zones[index].charge)
   } by {
@@ -114,6 +124,12 @@ pub proof fn splitting_keeps_every_minute(
   if (whole.overdue_charge, first.overdue_charge, second.overdue_charge)
       is (some(both), some(early), some(late)) {
     splits_charge(both, early, late, 60)
+  }
+
+  if (chart.least_voyage_minutes, whole.top_up_charge, first.top_up_charge, second.top_up_charge)
+      is (some(least), some(both), some(early), some(late)) {
+    splits_top_ups(trips, timeline, least, whole.period, first.period, second.period)
+    splits_charge(both, early, late, 1440)
   }
 
   splits_charge(whole.sea_charge, first.sea_charge, second.sea_charge, 1440)
@@ -133,6 +149,48 @@ pub proof fn silences_add_up(
 
   claim bill.overdue_charge is some(shown)
     and shown.minutes == overdue.shares(lapses, bill.period).sum(share => share.charged_minutes)
+}
+
+// A least time for a voyage never lowers a bill, and changes only its own line and the total.
+pub proof fn a_top_up_only_adds(
+  bill: Statement,
+  before: Statement,
+  timeline: Timeline,
+  cover: Cover,
+  chart: Chart,
+  chart_before: Chart,
+  lapses: [Lapse],
+  trips: [Voyage],
+  trips_before: [Voyage],
+) {
+  require chart_before.least_voyage_minutes is none
+  require identical(chart.zones, chart_before.zones)
+  require chart.tariff == chart_before.tariff, chart.duty == chart_before.duty
+  require bill == of(timeline, bill.period, cover, chart, lapses, trips)
+  require before == of(timeline, bill.period, cover, chart_before, lapses, trips_before)
+
+  claim bill.total() >= before.total()
+  claim Statement { ..bill, top_up_charge: none } == before
+}
+
+// A boat that may have been in harbor at each minute of a period pays no top-up for it.
+pub proof fn no_top_up_on_possibility(
+  bill: Statement,
+  timeline: Timeline,
+  cover: Cover,
+  chart: Chart,
+  lapses: [Lapse],
+  trips: [Voyage],
+) {
+  require bill == of(timeline, bill.period, cover, chart, lapses, trips), bill.sea_minutes == 0
+
+  claim if bill.top_up_charge is some(shown) { shown.minutes == 0 and shown.amount == 0 }
+
+  counts_each_minute_at_sea(timeline, bill.period)
+
+  if chart.least_voyage_minutes is some(least) {
+    prove every voyage in trips { top_up_in(voyage, timeline, bill.period, least) == 0 }
+  }
 }
 
 // While any silence gives the boat a chance of being in a place, it isn't charged for waters that
@@ -200,4 +258,5 @@ pub proof fn a_berth_move_is_free(
   stay = Chance { place: fixes[at].place, span: timeline.silence_before(at, fixes).span() }
   a_chance_is_enough(bill, fixes, top_speed, cover, chart, lapses, trips, at, stay)
   prove every lapse in lapses { lapse.charged_in(bill.period) == 0 }
+  no_top_up_on_possibility(bill, timeline.of(fixes, top_speed, chart), cover, chart, lapses, trips)
 }

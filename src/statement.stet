@@ -72,6 +72,13 @@ pub fn of(
     else => false
   }
 
+  claim match (chart.least_voyage_minutes, result.top_up_charge) {
+    (some(least), some(shown)) =>
+      is_charge(shown, top_ups_in(trips, timeline, period, least), chart.tariff.day_rate, 24 * 60)
+    (none, none) => true
+    else => false
+  }
+
   stretches = timeline.during(period)
   proof counts_waters(timeline, stretches, period)
   harbor_minutes = minutes_where(stretches, stretch => status(stretch) == :harbor)

@@ -83,6 +83,19 @@ proof fn splits_lapses(lapses: [Lapse], whole: Span, first: Span, second: Span) 
     == lapses.sum(lapse => lapse.charged_in(first)) + lapses.sum(lapse => lapse.charged_in(second))
 }
 
+proof fn splits_top_ups(
+  trips: [Voyage],
+  timeline: Timeline,
+  least: Int,
+  whole: Span,
+  first: Span,
+  second: Span,
+) {
+  require first.start == whole.start, first.end == second.start, second.end == whole.end
+  claim top_ups_in(trips, timeline, whole, least)
+    == top_ups_in(trips, timeline, first, least) + top_ups_in(trips, timeline, second, least)
+}
+
 proof fn splits_charge(whole: Charge, first: Charge, second: Charge, minutes_per_unit: Int) {
   require first.minutes >= 0, second.minutes >= 0
   require is_charge(first, first.minutes, whole.rate, minutes_per_unit)
@@ -94,4 +107,12 @@ proof fn splits_charge(whole: Charge, first: Charge, second: Charge, minutes_per
 proof fn never_certain(timeline: Timeline, period: Span, place: Place, waters: Waters) {
   require every minute in period.start..period.end { timeline.places_at(minute).has(place) }
   claim waters.has(place) or certain_minutes(timeline, period, waters) == 0
+}
+
+proof fn counts_each_minute_at_sea(timeline: Timeline, span: Span) {
+  claim every minute in span.start..span.end {
+    not is_at_sea(timeline, minute) or certain_minutes(timeline, span, :sea) > 0
+  } by {
+    prove range_list(span.start, span.end)[minute - span.start] == minute
+  }
 }
