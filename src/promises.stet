@@ -187,10 +187,6 @@ pub proof fn no_top_up_on_possibility(
   claim if bill.top_up_charge is some(shown) { shown.minutes == 0 and shown.amount == 0 }
 
   counts_each_minute_at_sea(timeline, bill.period)
-
-  if chart.least_voyage_minutes is some(least) {
-    prove every voyage in trips { top_up_in(voyage, timeline, bill.period, least) == 0 }
-  }
 }
 
 // While any silence gives the boat a chance of being in a place, it isn't charged for waters that
