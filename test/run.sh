@@ -32,6 +32,10 @@ expect_exit 0 "$PROGRAM" silences "$example/reports.csv" --chart "$example/chart
   --boats "$example/boats.csv" --excuses "$example/excuses.csv" --from 2027-01-04 --to 2027-01-06
 diff "$example/silences.txt" out
 
+expect_exit 0 "$PROGRAM" statement "$example/reports.csv" --chart "$example/chart-with-top-up.json" \
+  --boats "$example/boats.csv" --boat Måken --from 2027-01-04 --to 2027-01-06
+diff "$example/top-up.txt" out
+
 expect_exit 2 on_example statement missing.csv
 expect_text err 'no such file or folder'
 
