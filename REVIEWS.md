@@ -73,3 +73,79 @@ with no warning, unless it's given. README.md and NOTES.md don't warn of 1, 2, 3
 10. **Strays can clear a bill** (exit code 1). With the duty, 06:00 [0, 0], 07:00 [-15000, 0],
     21:00 [0, 0] has 11:58 charged as overdue, but none with both [0, 0] and [5000, 0] added at 12:00.
     Two strays in a row from [9000000, 0] set aside all of a day's true reports, and it costs nothing.
+
+## 2027-01-08, a second review, at 85d0501
+Two new bugs were found. Neither changes a charge. The code is as it was for the first review, so
+that one's findings still stand, and cases are written in the same way.
+
+### What was tried
+- About 4,900 random boats on charts whose outlines share corners and edges, with reports exactly on
+  them. Certain and possible hours, 18,700 crossings, and 5,100 departures and arrivals were checked
+  against the real course. Each chart was also mirrored, or turned and moved to the grid's corner,
+  with its edges cut into 20, and all four commands had to print the same. Nothing differed.
+- Charts of up to 3,000 zones that touch, and a year of long silences among 200,000 corners.
+- Two reports in one minute at a harbor's mouth, and the same reports with and without seconds.
+- Extra and repeated columns, stray quotes, decimal commas, odd line ends, files joined end to end,
+  repeated JSON keys, and odd dates and options. Only case 11 came of these.
+
+### Bug 1: a year's statements take minutes on a chart with many zones and harbors
+- **Input:** example/chart.json's settings, with the duty and the top-up, and these in place of the rest:
+  - 600 harbors, each 1 km square, centered on [0, 2000 k] for k from -300 to 299.
+  - 1,000 zones without rates, each 25 km square, which tile x from -495000 to 5000, and y from
+    -625000 to 625000.
+  - 50 boats of 9 knots, insured for the 50 easternmost zones. On each day of 2026, each reports at
+    every hour h from 06:00 to 16:00, from [-8000 (5 - |h - 11|), 0]. The period is all of 2026.
+- **Right answer:** the statements in seconds. `voyages`, `crossings` and `silences` take 3 to 6
+  seconds on these files. With the same waters drawn as two zones, `statement` takes 3.
+- **What it did:** it took 7 minutes 49 seconds, for the same total of 298,083.33 a boat. README.md
+  warns that many places cost more, but its figure is 0.7 seconds a boat, and this is 9. With only 100
+  harbors, 10 km apart, it took 42 seconds. With 700 harbors and 1,500 zones of 20 km, a year of daily
+  reports took 90 seconds for one boat.
+
+### Bug 2: two reports in one minute can put a departure days too early
+- **Input:** `voyages` for 01-04 to 01-07. She comes home at 14:00 on the 4th, reporting at 14:00:10
+  just outside Myre, and at 14:00:50 inside it. She lies there until about 07:00 on the 7th.
+
+      boat,time,x,y
+      Måken,2027-01-04T10:00Z,0,0
+      Måken,2027-01-04T12:00Z,15000,0
+      Måken,2027-01-04T14:00Z,750,0
+      Måken,2027-01-04T14:00Z,590,0
+      Måken,2027-01-07T08:00Z,15000,0
+      Måken,2027-01-07T10:00Z,0,0
+
+- **Right answer:** the second departure's window runs to 07:10 on the 7th, as it does if those two
+  times have their seconds, or if every x is negated. By README.md, a window is when the departure
+  "must have happened". NOTES.md lets a lost order add "an extra voyage of a minute or two", and
+  README.md lets one be listed that went the other way. Neither lets a real departure go missing.
+- **What it did:** it lists two voyages, and the second "Left Myre between 2027-01-04 13:59 and 14:01",
+  which is 65 hours early. `crossings` says the same, and has no way out of Myre on the 7th. Both exit
+  0 with no warning, though with the duty `silences` calls that silence in doubt.
+- **On the way out, the extra voyage can be all night long.** Take [0, 0] at 18:00 on the 3rd, then
+  06:00 [-550, 0], 06:00 [-650, 0], 09:00 [-40000, 0], 15:00 [0, 0]. For 01-03 to 01-04, her night at
+  the berth is listed as a voyage, with 12:02 possible at sea and 9:33 possible in outer waters.
+
+### The first review's bug can change a charge
+It takes a bent harbor, and a move that's too quick to have gone round the bend. With the top-up, add a
+last harbor, Nes: `[[700, -500], [1000, -500], [1000, 1500], [2700, 1500], [2700, -500], [3000, -500],
+[3000, 1800], [700, 1800]]`. 08:00:00 [700, 0] and 08:10:00 [2850, 0] are both in Nes, and should cost
+nothing, as they do with Nes listed first. They cost 160.00.
+
+### For the owner to decide
+These go on from the first review's ten. None breaks a written rule, and README.md and NOTES.md don't
+warn of them. The exit code is 0 unless it's given.
+
+11. **Ditto marks in an extra column swallow reports.** Take 06:00 [0, 0], 07:00 [-15000, 0] and
+    08:00 [0, 0], with a last column, `note`, of `torsk`, `"` and `"`. That's valid CSV, in which the
+    third row is part of the second's note. With the duty, 33.33 becomes 1,233.33.
+12. **Near a border between two waters that both have a rate, she pays neither.** Insured for Coast and
+    Bank, she reports hourly, midnight to midnight, from [-45000, 1000], and pays 1,080.00. Make the part
+    of Bank north of y = 0 a zone of its own, insured and at the same rate, and she pays 520.00. It's also
+    520.00 on the plain chart at [-69000, 0], where she's either in Bank or in the dearer open sea.
+13. **A gap under a metre wide between two zones is open sea.** Insured for both, she reports hourly from
+    [-19000, 10000], and outer waters are possible for 0:00. Give Bank one more corner on its edge with
+    Coast, [-19167, 10000], which is the nearest whole metre, and it's 24:00. The chart is accepted.
+14. **A lone stray that comes twice, once without seconds, counts as two in a row** (exit code 1). She
+    reports from [-45000, 0] at 20 seconds past each hour, 01-01 to 01-07. With [9000000, 0] at 12:30:20,
+    3 reports are set aside, and the day costs 4,633.33. Add it again as 12:30, as a second file might,
+    and all 170 are set aside, and the day is free.
