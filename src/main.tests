@@ -973,3 +973,51 @@ test "a least time adds its line to the total, and changes nothing else in any c
     expect added >= 0 and added == printed_ore(after.stdout, "Top-up")
   })
 }
+
+test "every excuses file is read, checked and used" with scenarios {
+  boats: List<(Text, Text)> = [("Måken", "04T06:00Z,0,0 04T07:00Z,-15000,0 04T21:00Z,0,0")]
+  bill = """
+    Time          Hours
+    In harbor      0:00
+    At sea         1:42
+    Unknown       22:18
+    Whole period  24:00
+
+    Waters            Cover    Certain  Possible
+    Coast             insured     1:07     24:00
+    Bank              outer       0:00     19:14
+    Open sea          outer       0:00      8:24
+    All outer waters              0:00     19:14
+
+    Charges           Hours           Rate     NOK
+    At sea             1:42  480.00 / 24 h   34.00
+    All outer waters   0:00     150.00 / h    0.00
+    Overdue reports    0:59     100.00 / h   98.33
+    Total                                   132.33
+    """
+  with_tool(() => {
+    write_file("excuses.csv", "boat,from,to\nMåken,2027-01-04T08:00Z,2027-01-04T19:00Z\n")
+    write_file("more.csv", "boat,from,to\nMåken,2027-01-04T18:30Z,2027-01-04T20:00Z\n")
+    expect run_with_duty("statement --excuses excuses.csv --excuses more.csv", boats)
+      == CommandResult { stdout: printed([("Måken", bill)]) }
+    expect run_with_duty("statement --excuses gone.csv --excuses more.csv", boats)
+      == refusal("gone.csv: no such file or folder")
+  })
+}
+
+test "any other option that's given twice is refused, even with the same value" with scenarios {
+  (option, value) = each(
+    ("--boat", "Terna"),
+    ("--boats", "boats.csv"),
+    ("--chart", "chart.json"),
+    ("--from", "2027-01-03"),
+    ("--to", "2027-01-04"),
+  )
+  command = each(CommandName.all)
+  with_tool(() => {
+    write_file("chart.json", duty_json)
+    outcome = run_command("{command.name} {one_day} --boat Måken {option}{each(" ", "=")}{value}")
+    expect (outcome.exit_code, outcome.stdout) == (2, "")
+    expect outcome.stderr.contains("{option} was given twice")
+  })
+}
