@@ -779,13 +779,8 @@ fn printed_overdue(first_day: Int, last_day: Int) -> (Int, Int) {
 
 test "the listed minutes add up to the statement's, however the period is split" (seed: Int)
     with scenarios {
-  var rng = random.new(seed), excuses = "boat,from,to\n"
-  reports = random_reports(edit rng)
-  for _ in 0..rng.below(4) {
-    (one, other) = (random_time(edit rng), random_time(edit rng))
-    if one != other { excuses.add("Terna,{min(one, other)},{max(one, other)}\n") }
-  }
-
+  var rng = random.new(seed)
+  (reports, excuses) = (random_reports(edit rng), random_excuses(edit rng))
   with_tool(() => {
     write_file("chart.json", duty_json)
     write_file("reports.csv", reports)
@@ -803,6 +798,16 @@ fn random_reports(edit rng: random.Rng) -> Text {
   }
 
   reports
+}
+
+fn random_excuses(edit rng: random.Rng) -> Text {
+  var excuses = "boat,from,to\n"
+  for _ in 0..rng.below(4) {
+    (one, other) = (random_time(edit rng), random_time(edit rng))
+    if one != other { excuses.add("Terna,{min(one, other)},{max(one, other)}\n") }
+  }
+
+  excuses
 }
 
 fn random_time(edit rng: random.Rng) -> Text {
@@ -1019,5 +1024,31 @@ test "any other option that's given twice is refused, even with the same value" 
     outcome = run_command("{command.name} {one_day} --boat Måken {option}{each(" ", "=")}{value}")
     expect (outcome.exit_code, outcome.stdout) == (2, "")
     expect outcome.stderr.contains("{option} was given twice")
+  })
+}
+
+// Deals the rows out among some files, any of which may get none, and returns the files' names.
+fn deal(edit rng: random.Rng, name: Str, text: Str, count: Int) -> List<Text> {
+  lines = text.lines()
+  var files = List.filled_by(count, _ => "{lines[0]}\n")
+  for row in lines[1..] { files[rng.below(count)].add("{row}\n") }
+  for at, contents in files { write_file("{name}{at}.csv", contents) }
+  List.filled_by(count, at => "{name}{at}.csv")
+}
+
+fn run_dealt(edit rng: random.Rng, reports: Str, excuses: Str, count: Int) -> CommandResult {
+  files = deal(edit rng, "reports", reports, count)
+    + deal(edit rng, "excuses", excuses, count).map(file => "--excuses {file}")
+  run_command("silences {files.join(" ")} {inputs} --from 2027-01-04 --to 2027-01-06")
+}
+
+test "it makes no difference how the reports and excuses are spread over files" (seed: Int)
+    with scenarios {
+  var rng = random.new(seed)
+  (reports, excuses) = (random_reports(edit rng), random_excuses(edit rng))
+  count = rng.between(2, 4)
+  with_tool(() => {
+    write_file("chart.json", duty_json)
+    expect run_dealt(edit rng, reports, excuses, count) == run_dealt(edit rng, reports, excuses, 1)
   })
 }
