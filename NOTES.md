@@ -27,6 +27,7 @@
 9. The charged minutes that `silences` lists add up to the statement's.
 10. `least_voyage_minutes` changes no figure in any command, except the top-up's line and the total.
 11. A top-up never lowers a bill.
+12. No report or excuse that's handed in is dropped without a word.
 
 ## Other rules that a user would notice
 - A day at sea is 24 hours, charged by the minute. Unknown time is free, unless it's overdue.

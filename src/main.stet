@@ -24,12 +24,12 @@ type Command =
 type ReportFiles = List<cli.File> where it.size > 0
 
 data Options {
-  chart: cli.File,     // the harbors, zones and rates, as JSON
-  boats: cli.File,     // each boat's top speed and insured zones, as CSV
-  excuses: cli.File?,  // when boats are excused from reporting, as CSV
-  from: time.Date,     // the period's first day, in UTC
-  to: time.Date,       // the period's last day, in UTC
-  boat: Text?,         // show only this boat
+  chart: cli.File,          // the harbors, zones and rates, as JSON
+  boats: cli.File,          // each boat's top speed and insured zones, as CSV
+  excuses: List<cli.File>,  // when boats are excused from reporting, as CSV
+  from: time.Date,          // the period's first day, in UTC
+  to: time.Date,            // the period's last day, in UTC
+  boat: Text?,              // show only this boat
 } where from <= to, "--from is after --to"
 
 Command is cli.Cli
@@ -58,7 +58,7 @@ fn read_inputs(report_files: [cli.File], options: Options) -> (Chart, List<Boat>
     members.add_reports(text) catch e { fail in_file(file, e.message) }
   }
 
-  if options.excuses is some(file) {
+  for file in options.excuses {
     text = read_text(file)
     members.add_excuses(text) catch e { fail in_file(file, e.message) }
   }
@@ -144,7 +144,10 @@ fn report(exit_code: u8, message: Str) -> u8 {
 }
 
 fn main() -> u8 {
-  command = cli.read<Command>("covered-waters") catch e { return cli.report(e) }
+  command = cli.read<Command>("covered-waters", reject_repeats: true) catch e {
+    return cli.report(e)
+  }
+
   set_aside = run(command) catch failure {
     return match failure {
       BadInput(bad) => report(2, bad.message)
