@@ -1052,3 +1052,19 @@ test "it makes no difference how the reports and excuses are spread over files" 
     expect run_dealt(edit rng, reports, excuses, count) == run_dealt(edit rng, reports, excuses, 1)
   })
 }
+
+test "ditto marks in a column of notes are refused, and don't swallow a report" with scenarios {
+  reports = """
+    boat,time,x,y,note
+    Måken,2027-01-04T06:00Z,0,0,torsk
+    Måken,2027-01-04T07:00Z,-15000,0,"
+    Måken,2027-01-04T08:00Z,0,0,"
+
+    """
+  with_tool(() => {
+    write_file("chart.json", duty_chart())
+    write_file("reports.csv", reports)
+    expect run_command("statement {one_day}")
+      == refusal("reports.csv: a quoted cell holds a line break, on line 3")
+  })
+}
