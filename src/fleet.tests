@@ -108,3 +108,57 @@ test "a mistake in an excuse is named" {
   expect excuse_complaint("A,2027-01-04T06:30Z,2027-01-04T{each("06:30:00Z", "07:29+01:00")}")
     == "to: must be after from, on line 2"
 }
+
+table Sheet | header: Str                          | row: Str {
+  boats     | "boat,top_speed_knots,insured_zones" | "Boat NUMBER,9,Coast"
+  reports   | "boat,time,x,y"                      | "A,2027-01-04T06:30Z,NUMBER,0"
+  excuses   | "boat,from,to"                       | "A,2027-01-04T06:30Z,2027-01-04T07:30Z"
+}
+
+fn count_rows_read(sheet: Sheet, text: Str) -> Int {
+  var fleet = fleet_of("A,9,Coast")
+  match sheet {
+    :boats => return parse(text, sample_chart()).boats.size
+    :reports => fleet.add_reports(text)
+    :excuses => fleet.add_excuses(text)
+  }
+
+  fleet.boats.values().sum(boat => boat.reports.size + boat.excuses.size)
+}
+
+table Note | cell: Str            | is_whole: Bool {
+  empty    | ""                   | true
+  plain    | "torsk"              | true
+  comma    | `"ice, bait"`        | true
+  quotes   | `"the ""old"" quay"` | true
+  ditto    | `"`                  | false
+  opened   | `"ice`               | false
+  closed   | `bait"`              | false
+  lf       | "\"ice\nbait\""      | false
+  cr       | "\"ice\rbait\""      | false
+}
+
+test "each line is read as a row, or else the first that can't be is named" (
+  sheet: Sheet,
+  notes: [Note; 4],
+  is_note_first: Bool,
+  has_blank_lines: Bool,
+) {
+  ending = each("\n", "\r\n")
+  var text = "", first_bad: Int? = none
+  for at, note in notes {
+    if has_blank_lines { text.add(ending) }
+    if not note.is_whole { first_bad = first_bad else (text.count("\n") + 1) }
+    cells: Text = if at == 0 { sheet.header } else { sheet.row.replace("NUMBER", "{at}") }
+    text.add(
+      if is_note_first { "{note.cell},{cells}{ending}" } else { "{cells},{note.cell}{ending}" }
+    )
+  }
+
+  count = count_rows_read(sheet, text) catch RowError(e) {
+    expect first_bad is some(line) and e.message.contains("on line {line}")
+    return
+  }
+
+  expect first_bad is none and count == 3
+}
