@@ -129,7 +129,8 @@ fn parse_time(text: Str) -> (Instant, Bool)? {
 
 // Calls `handle` with each row, and puts the line's number on whatever is wrong with it.
 fn each_row<Row: csv.Csv + Owned>(text: Str, handle: fn(Row) fails RowError) {
-  var reader = csv.named_reader(text, ',') catch e { fail RowError { message: "{e}" } }
+  var reader = csv.named_reader(text, ',') catch e { fail bad_csv(text, e) }
+  if has_line_break(reader.names) { fail line_break(reader.line) }
   for column in csv.column_names<Row>() {
     if not reader.names.any(name => name.trim() == column) {
       fail RowError { message: "the first line has no column called {column}" }
@@ -137,10 +138,24 @@ fn each_row<Row: csv.Csv + Owned>(text: Str, handle: fn(Row) fails RowError) {
   }
 
   options = csv.RecordOptions { trim_cells: true }
-  while (reader.next() catch e { fail RowError { message: "{e}" } }) {
+  while (reader.next() catch e { fail bad_csv(text, e) }) {
+    if has_line_break(reader.row) { fail line_break(reader.line) }
     row = reader.decode<Row>(options) catch e { fail RowError { message: "{e}" } }
     handle(row) catch e {
       fail RowError { message: "{e.message}, on line {reader.line}" }
     }
   }
+}
+
+// CSV allows one, but then two stray quotes make a single cell of all the rows between them.
+fn has_line_break(cells: [Text]) -> Bool { cells.any(cell => cell.has('\n') or cell.has('\r')) }
+
+fn line_break(line: Int) -> RowError {
+  RowError { message: "a quoted cell holds a line break, on line {line}" }
+}
+
+// After a line that leaves a quote open, the reader may not fail until many lines later.
+fn bad_csv(text: Str, failure: csv.ParseError) -> RowError {
+  earlier = text.lines()[..failure.line - 1].find_where(line => line.count(`"`) % 2 == 1)
+  if earlier is some(index) { line_break(index + 1) } else { RowError { message: "{failure}" } }
 }
