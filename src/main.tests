@@ -1068,3 +1068,66 @@ test "ditto marks in a column of notes are refused, and don't swallow a report" 
       == refusal("reports.csv: a quoted cell holds a line break, on line 3")
   })
 }
+
+// Moves Nes next to Vik, so that they share the edge at x = 500.
+fn side_by_side(waters: Str) -> Text {
+  waters.replace(
+    samples.rectangle(-500, 89_500, 500, 90_500),
+    samples.rectangle(500, -500, 1500, 500),
+  )
+}
+
+// All that's printed on a chart without a duty, for some days of January.
+fn printed_for(first_day: Str, last_day: Str, sections: [(Text, Text)]) -> Text {
+  printed(sections)
+    .lines()
+    .filter(line => not line.starts_with("A report is due"))
+    .map(line => line.replace("04 to 2027-01-04", "{first_day} to 2027-01-{last_day}") + "\n")
+    .join("")
+}
+
+test "a berth on the edge between two harbors is in both" with scenarios {
+  boats: List<(Text, Text)> = [
+    ("Måken", "04T00:00Z,1000,0 04T08:00Z,500,0 04T16:00Z,1000,0 05T00:00Z,1000,0"),
+    ("Terna", "04T00:00Z,0,0 04T08:00Z,500,500 04T16:00Z,1000,0 05T00:00Z,1000,0"),
+  ]
+  bill = """
+    Time          Hours
+    In harbor     24:00
+    At sea         0:00
+    Unknown        0:00
+    Whole period  24:00
+
+    Waters            Cover    Certain  Possible
+    Coast             insured     0:00      0:00
+    Bank              outer       0:00      0:00
+    Open sea          outer       0:00      0:00
+    All outer waters              0:00      0:00
+
+    Charges                  Hours           Rate   NOK
+    At sea                    0:00  480.00 / 24 h  0.00
+    Top-up to 8:00 a voyage   0:00  480.00 / 24 h  0.00
+    All outer waters          0:00     150.00 / h  0.00
+    Overdue reports           0:00     100.00 / h  0.00
+    Total                                          0.00
+    """
+  stdout = printed_for("04", "04", [("Måken", "No voyages."), ("Terna", "No voyages.")])
+  with_tool(() => {
+    expect run_on(side_by_side(nes_chart()), "voyages", boats) == CommandResult { stdout }
+    expect run_on(side_by_side(with_least_voyage(duty_chart(), 480)), "statement", boats)
+      == CommandResult { stdout: printed([("Måken", bill), ("Terna", bill)]) }
+  })
+}
+
+test "a quick move from that edge across a bent harbor is free" with scenarios {
+  bent = """
+    [[500, -500], [800, -500], [800, 1500], [2500, 1500], [2500, -500], [2800, -500], [2800, 1800],
+     [500, 1800]]
+    """
+  waters = nes_chart().replace(samples.rectangle(-500, 89_500, 500, 90_500), bent)
+  reports = "04T08:00:00Z,500,0 04T08:10:00Z,2650,0"
+  with_tool(() => {
+    outcome = run_on(with_least_voyage(waters, 480), "statement", [("Måken", reports)])
+    expect (outcome.exit_code, printed_ore(outcome.stdout, "Total")) == (0, 0)
+  })
+}
