@@ -79,6 +79,14 @@ pub fn of(boat: Boat, chart: Chart) -> Track {
 
   claim every fix in result.fixes { fix.place == chart.place_at(fix.report.position) }
 
+  // A step is a move between berths just when some harbor has both its ends, wherever it's listed.
+  claim every at in 1..result.fixes.size {
+    is_berth_move(result.fixes[at - 1], result.fixes[at]) == any harbor in chart.harbors {
+      harbor.outline.contains(result.fixes[at - 1].report.position)
+        and harbor.outline.contains(result.fixes[at].report.position)
+    }
+  }
+
   screen(in_order(boat.reports), metres_a_second(boat.top_speed), chart)
 }
 
