@@ -9,7 +9,7 @@
 
 ## Rules that must always hold
 1. A boat is never charged for outer waters on possibility alone.
-2. Moving between berths inside a harbor never starts a voyage.
+2. Moving between berths inside a harbor never starts a voyage, however the harbors are listed.
 3. Harbor, sea and unknown minutes add up exactly to the statement period.
 4. If the reports that are kept and the top speed are true, a boat's real time in any waters is at
    least its certain hours there. Its real time there outside trusted silences is at most its
@@ -57,8 +57,12 @@
 - A boat has to be insured for at least one zone. One with no reports has only unknown time.
 - A chart is refused if it has no harbor, two harbors overlap, an outline touches itself, a zone is
   wholly hidden, or two places share a name.
-- Two reports in a row from different harbors are a voyage, even if those harbors touch. Two from
-  the same harbor never are, however long the silence.
+- Two reports in a row from harbors with none in common are a voyage, even if those harbors touch. Two
+  with a harbor in common never are, however long the silence.
+- A report on an outline that harbors share is from all of them. Where either name would be true, the
+  first listed is shown. A departure's or an arrival's window allows for a way through any of them.
+- Moves between berths make a crossing only once no one harbor has them all, as from Vik to its edge
+  with Nes and on into Nes. It's listed for the move that settles that.
 - A voyage or a crossing is listed in every period that it could reach into. A voyage's hours are
   just those in the period.
 - A crossing goes from one certain place to the next, which needn't be its neighbor. A stay in outer

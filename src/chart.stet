@@ -162,6 +162,23 @@ pub fn Chart.place_at(self, point: Point) -> Place {
   :open_sea
 }
 
+// There are several for a point on an outline that harbors share.
+pub fn Chart.harbors_at(self, point: Point) -> List<Place> {
+  claim every place: Place {
+    result.has(place)
+      == (place is :harbor(index)
+        and index < @harbors.size
+        and @harbors[index].outline.contains(point))
+  }
+
+  var found = List<Place>()
+  for index, harbor in @harbors {
+    if harbor.outline.contains(point) { found.push(:harbor(index)) }
+  }
+
+  found
+}
+
 pub fn Chart.name_of(self, place: Place) -> Str {
   match place {
     :harbor(index) => @harbors[index].name

@@ -22,13 +22,20 @@ pub fn Whereabouts.is_outer(self, cover: Cover) -> Bool {
 pub data Crossing { from: Whereabouts, to: Whereabouts, window: Span }
 
 // `time` is in microseconds, and decides the order. The boat was there at some time in `window`.
-data Sighting { time: Int, window: Span, whereabouts: Whereabouts, is_reported: Bool = false }
+data Sighting {
+  time: Int,
+  window: Span,
+  whereabouts: Whereabouts,
+  harbors: [Place],  // It was in each of these.
+  is_reported: Bool = false,
+}
 
-fn Sighting.at(minute: Minute, whereabouts: Whereabouts) -> Sighting {
+fn Sighting.at(minute: Minute, whereabouts: Whereabouts, harbors: [Place]) -> Sighting {
   Sighting {
     time: minute * micros_a_minute,
     window: Span { start: minute, end: minute },
     whereabouts,
+    harbors,
   }
 }
 
@@ -37,6 +44,7 @@ fn Sighting.of(fix: Fix) -> Sighting {
     time: fix.report.time,
     window: fix.report.window(),
     whereabouts: :place(fix.place),
+    harbors: fix.harbors,
     is_reported: true,
   }
 }
@@ -49,19 +57,31 @@ pub fn of(fixes: [Fix], timeline: Timeline, cover: Cover) -> List<Crossing> {
     if placed.is_empty() { copy stay } else { placed }
   })
 
-  var found = List<Crossing>()
+  first = told.first() else return []
+
+  // The boat may have stayed in any of these harbors since its last crossing.
+  var stayed_in = copy first.harbors, found = List<Crossing>()
   for at in 1..told.size {
     (before, after) = (told[at - 1], told[at])
-    if before.whereabouts == after.whereabouts { continue }
+    if stayed_in.is_empty() and before.whereabouts == after.whereabouts { continue }
+    if stayed_in.any(harbor => after.harbors.has(harbor)) {
+      stayed_in.retain(harbor => after.harbors.has(harbor))
+      continue
+    }
 
-    // Two reports may have been sent the other way around.
-    window = if before.is_reported and after.is_reported {
+    // A boat that goes on from a shared berth into the next harbor has left the one that it was in.
+    goes_on = before.harbors.any(harbor => after.harbors.has(harbor))
+    from: Whereabouts = if goes_on { :place(stayed_in[0]) } else { before.whereabouts }
+
+    // It may have left as it reported, and two reports may have been sent the other way around.
+    window = if goes_on or (before.is_reported and after.is_reported) {
       before.window.joined(after.window)
     } else {
       Span { start: before.window.start, end: after.window.end }
     }
 
-    found.push(Crossing { from: before.whereabouts, to: after.whereabouts, window })
+    found.push(Crossing { from, to: after.whereabouts, window })
+    stayed_in = copy after.harbors
   }
 
   found
@@ -72,8 +92,9 @@ fn sightings(fixes: [Fix], timeline: Timeline, cover: Cover) -> List<Sighting> {
   var starts = List<Sighting>(), ends = List<Sighting>()
   for stretch in timeline.stretches {
     whereabouts = certain_among(stretch.places, cover) else continue
-    starts.push(Sighting.at(stretch.span.start, whereabouts))
-    ends.push(Sighting.at(stretch.span.end, whereabouts))
+    harbors: [Place] = if whereabouts is :place(:harbor(_)) { stretch.places } else { [] }
+    starts.push(Sighting.at(stretch.span.start, whereabouts, harbors))
+    ends.push(Sighting.at(stretch.span.end, whereabouts, harbors))
   }
 
   // The sort is stable, so at any one moment a stretch ends, then fixes come, then a stretch

@@ -1131,3 +1131,31 @@ test "a quick move from that edge across a bent harbor is free" with scenarios {
     expect (outcome.exit_code, printed_ore(outcome.stdout, "Total")) == (0, 0)
   })
 }
+
+// Returns what's under the heading, with single spaces.
+fn words_from_the_edge(command: Str, reports: Str) -> Text {
+  outcome = run_on(side_by_side(duty_chart()), command, [("Måken", reports)])
+  outcome.stdout.lines()[5..].join(" ").words().list().join(" ")
+}
+
+test "a crossing by way of that edge is listed once, with names that are true" with scenarios {
+  (first, last, listed) = each(
+    (0, 1000, "Vik Nes between 2027-01-04 07:59 and 08:01"),
+    (1000, 0, "Nes Vik between 2027-01-04 07:59 and 08:01"),
+    (1000, 1600, "Vik Coast between 2027-01-04 07:59 and 16:01"),
+  )
+  reports = "04T00:00Z,{first},0 04T08:00Z,500,0 04T16:00Z,{last},0"
+  with_tool(() => {
+    expect words_from_the_edge("crossings", reports) == "From To When {listed}"
+  })
+}
+
+test "from that edge, a boat hasn't departed while she's in either harbor" with scenarios {
+  // At top speed, she's out of Nes at 06:03:36, and her next report is within two hours of that.
+  reports = "04T06:00:00Z,500,0 04T08:03:00Z,34669,0 04T10:03:00Z,1400,0"
+  with_tool(() => {
+    expect words_from_the_edge("voyages", reports)
+      .starts_with("Left Vik between 2027-01-04 06:00 and 06:04 ")
+    expect words_from_the_edge("silences", reports) == "No overdue reports."
+  })
+}

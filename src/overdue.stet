@@ -27,7 +27,7 @@ spec fn due_time(from: Fix, to: Fix?, timeline: Timeline, duty: Duty) -> Int? {
   }
 
   if to is some(next)
-      and next.place != from.place
+      and not track.share_a_harbor(from, next)
       and voyages.departure(from, next, timeline) returns call {
     return (call.window.end + duty.report_minutes) * 60_000_000
   }
@@ -62,7 +62,7 @@ spec fn is_lapse_after(
 pub spec fn spare_berth_moves(lapses: [Lapse], fixes: [Fix]) -> Bool {
   every lapse in lapses {
     every at in 1..fixes.size {
-      if fixes[at].place is :harbor(_) and fixes[at - 1].place == fixes[at].place {
+      if track.share_a_harbor(fixes[at - 1], fixes[at]) {
         lapse.overdue.end * 60_000_000 <= fixes[at - 1].report.time
           or fixes[at].report.time <= lapse.overdue.start * 60_000_000
       }
@@ -177,6 +177,8 @@ fn overdue_minutes(from: Fix, to: Fix?, timeline: Timeline, duty: Duty) -> Span?
 // Returns the first whole minute of the time that the boat has for its next report, or none if no
 // report is due.
 fn clock_start(from: Fix, to: Fix?, timeline: Timeline) -> Minute? {
+  claim from.place is :harbor(_) or result == from.report.window().end
+
   if from.place is not :harbor(_) { return from.report.window().end }
   next = try to
   if track.is_berth_move(from, next) { return none }
@@ -206,11 +208,17 @@ fn may_be_on_time(
   }
 
   end = to.map(next => earliest_stop(next, boat_track)) else end_minute
-  boat_track.mixed_with(from.report).any(report => {
-    other = Fix { report, place: chart.place_at(report.position) }
-    start = clock_start(other, to, timeline) else return true
-    end - start <= duty.report_minutes
-  })
+  mixed = boat_track.mixed_with(from.report)
+  for done, report in mixed {
+    invariant every other in mixed[..done] {
+      chart.place_at(other.position) is :harbor(_) or end - other.window().end > duty.report_minutes
+    }
+
+    start = clock_start(Fix(report, chart), to, timeline) else return true
+    if end - start <= duty.report_minutes { return true }
+  }
+
+  false
 }
 
 // Returns the earliest minute at which this fix, or a report after it, may have stopped the clock.

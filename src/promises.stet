@@ -240,9 +240,10 @@ pub proof fn a_berth_move_is_free(
   lapses: [Lapse],
   trips: [Voyage],
   at: Int,
+  harbor: Place,
 ) {
   require 1 <= at < fixes.size
-  require fixes[at].place is :harbor(_), fixes[at - 1].place == fixes[at].place
+  require fixes[at - 1].harbors.has(harbor), fixes[at].harbors.has(harbor)
   require overdue.spare_berth_moves(lapses, fixes)
   require bill == of(timeline.of(fixes, top_speed, chart), bill.period, cover, chart, lapses, trips)
   require fixes[at - 1].report.time < (bill.period.start + 1) * micros_a_minute
@@ -251,7 +252,7 @@ pub proof fn a_berth_move_is_free(
 
   claim bill.sea_minutes == 0 and bill.total() == 0
 
-  stay = Chance { place: fixes[at].place, span: timeline.silence_before(at, fixes).span() }
+  stay = Chance { place: harbor, span: timeline.silence_before(at, fixes).span() }
   a_chance_is_enough(bill, fixes, top_speed, cover, chart, lapses, trips, at, stay)
   prove every lapse in lapses { lapse.charged_in(bill.period) == 0 }
   no_top_up_on_possibility(bill, timeline.of(fixes, top_speed, chart), cover, chart, lapses, trips)

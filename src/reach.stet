@@ -38,8 +38,7 @@ pub fn Silence.span(self) -> Span {
 spec fn is_trusted(silence: Silence, chart: Chart) -> Bool {
   silence.from is some(from)
     and silence.to is some(to)
-    and from.place is :harbor(_)
-    and to.place == from.place
+    and track.share_a_harbor(from, to)
     and not to.follows_conflict
     and to.report.time - from.report.time <= chart.trusted_harbor_minutes * micros_a_minute
 }
@@ -76,19 +75,21 @@ spec fn has_borders(
 
 proof fn keeps_borders(
   chances: [Chance],
-  added: Chance,
+  added: [Chance],
   silence: Silence,
   speed: F64,
   chart: Chart,
 ) {
   require has_borders(chances, chart.borders, silence, speed)
-  claim has_borders(chances + [added], chart.borders, silence, speed)
+  claim has_borders(chances + added, chart.borders, silence, speed)
 }
 
 pub fn chances(silence: Silence, top_speed: TopSpeed, chart: Chart) -> List<Chance> {
   // A boat that's back in the same harbor may have been there all along.
-  claim if silence.from is some(from) and silence.to is some(to) and track.is_berth_move(from, to) {
-    result.has(Chance { place: from.place, span: silence.span() })
+  claim if silence.from is some(from) and silence.to is some(to) {
+    every place in from.harbors {
+      if to.harbors.has(place) { result.has(Chance { place, span: silence.span() }) }
+    }
   }
 
   // Each minute of the silence is in at least one of the chances.
@@ -100,16 +101,19 @@ pub fn chances(silence: Silence, top_speed: TopSpeed, chart: Chart) -> List<Chan
 
   speed = track.metres_a_second(top_speed)
   if silence.from is some(from) and silence.to is some(to) and track.is_berth_move(from, to) {
-    // This is added whatever the speed says. In a harbor that bends around a headland, a quick move
-    // could otherwise seem to have cut across the waters outside.
-    stay = Chance { place: from.place, span: silence.span() }
+    // These are added whatever the speed says. In a harbor that bends around a headland, a quick
+    // move could otherwise seem to have cut across the waters outside.
+    stays = from.harbors.filter_map(place => {
+      if to.harbors.has(place) { Chance { place, span: silence.span() } } else { none }
+    })
+
     started_minutes = (to.report.time - from.report.time).ceil_div(micros_a_minute)
-    if started_minutes <= chart.trusted_harbor_minutes and not to.follows_conflict { return [stay] }
+    if started_minutes <= chart.trusted_harbor_minutes and not to.follows_conflict { return stays }
     by_speed = chances_by_speed(silence, speed, chart)
 
     // Without this step, the proof needs a long search.
-    proof keeps_borders(by_speed, stay, silence, speed, chart)
-    return by_speed + [stay]
+    proof keeps_borders(by_speed, stays, silence, speed, chart)
+    return by_speed + stays
   }
 
   chances_by_speed(silence, speed, chart)
@@ -142,7 +146,7 @@ fn chances_by_speed(silence: Silence, speed: F64, chart: Chart) -> List<Chance> 
       (none, none) => panic("with no fix, a harbor's border is always within reach")
     }
 
-    proof keeps_borders(found, Chance { place, span }, silence, speed, chart)
+    proof keeps_borders(found, [Chance { place, span }], silence, speed, chart)
     found.push(Chance { place, span })
   }
 

@@ -3,15 +3,11 @@ import ./samples {
   Square, chart_of, far_harbor, random_chart, rectangle, report_at, rounded, sample_chart,
 }
 
-fn fix_on(chart: Chart, report: Report) -> Fix {
-  Fix { report, place: chart.place_at(report.position) }
-}
-
 // Returns the first minute in which a boat that makes 1,000 m a minute could be in `place`, and the
 // minute after the last.
 fn window(from: Report?, to: Report?, place: Place) -> (Int, Int)? {
   sample = sample_chart()
-  silence = Silence { from: from.map(r => fix_on(sample, r)), to: to.map(r => fix_on(sample, r)) }
+  silence = Silence { from: from.map(r => Fix(r, sample)), to: to.map(r => Fix(r, sample)) }
   found = chances(silence, 32.4, sample).filter(chance => chance.place == place)
   (try found.map(c => Int(c.span.start)).min(), try found.map(c => Int(c.span.end)).max())
 }
@@ -43,8 +39,8 @@ test "a boat passes through a zone that it never reported from" {
 fn minutes_inside(metres_outside: Int) -> List<(Int, Int)> {
   small = chart_of([far_harbor()], [("Coast", rectangle(0, 0, 100, 100))])
   silence = Silence {
-    from: fix_on(small, report_at(0, 100 + metres_outside, 50)),
-    to: fix_on(small, report_at(10, 100 + metres_outside, 50)),
+    from: Fix(report_at(0, 100 + metres_outside, 50), small),
+    to: Fix(report_at(10, 100 + metres_outside, 50), small),
   }
 
   inside = chances(silence, 0.01, small).filter(chance => chance.place == :zone(0))
@@ -116,7 +112,7 @@ fn random_silence(edit rng: random.Rng, knots: TopSpeed, chart: Chart) -> Silenc
   spare = 1 + rng.below(1 << rng.below(11))
   from = Report { time: rng.below(micros_a_minute), position: start }
   to = Report { time: from.time + (needed + spare) * 1_000_000, position: end }
-  Silence { from: fix_on(chart, from), to: fix_on(chart, to) }
+  Silence { from: Fix(from, chart), to: Fix(to, chart) }
 }
 
 test "the chances agree with a search of the whole grid" (seed: Int) {

@@ -34,7 +34,7 @@ fn crooked_chart() -> Chart {
 }
 
 // Where the boat really was. A trip has one of these for each second, and for each report.
-data Sample { time: Int, place: Place }
+data Sample { time: Int, position: Point, place: Place }
 
 // `kept` has the boat's reports that shouldn't be set aside, and `sent_times` has the real
 // times of all its true ones.
@@ -183,13 +183,18 @@ fn sail(edit rng: random.Rng, take boat: Boat, take chart: Chart, square: Square
   var spot = random_goal(edit rng, chart, square), speed = 0.0
   var goal = spot
   for second in period.start * 60..=period.end * 60 {
-    course.push(Sample { time: second * 1_000_000, place: chart.place_at(spot.point()) })
+    course.push(Sample {
+      time: second * 1_000_000,
+      position: spot.point(),
+      place: chart.place_at(spot.point()),
+    })
+
     if rng.below(seconds_between_reports) == 0 {
       micros = if has_fractions { rng.below(1_000_000) } else { 0 }
       time = second * 1_000_000 + micros
       position = spot.toward(goal, speed * F64(micros) / 1e6).point()
       reports.push(Report { time, position })
-      course.push(Sample { time, place: chart.place_at(position) })
+      course.push(Sample { time, position, place: chart.place_at(position) })
     }
 
     spot = spot.toward(goal, speed)
@@ -220,14 +225,20 @@ fn Trip.has_slipped_out(self, sample: Sample) -> Bool {
     or @has_slipped_out_before(@kept.partition_point(report => report.time <= sample.time), sample)
 }
 
+fn Trip.is_in_harbor(self, position: Point, place: Place) -> Bool {
+  place is :harbor(index) and @chart.harbors[index].outline.contains(position)
+}
+
 fn Trip.has_slipped_out_before(self, at: Int, sample: Sample) -> Bool {
   (some(before), some(after)) = (@kept.get(at - 1), @kept.get(at)) else return false
   if after.time - before.time > @chart.trusted_harbor_minutes * micros_a_minute { return false }
 
-  berth = @chart.place_at(before.position)
-  berth is :harbor(_)
-    and @chart.place_at(after.position) == berth
-    and sample.place != berth
+  common = @chart.places().filter(place => {
+    @is_in_harbor(before.position, place) and @is_in_harbor(after.position, place)
+  })
+
+  not common.is_empty()
+    and not common.has(sample.place)
     and not @boat.reports.any(report => before.time < report.time < after.time)
 }
 
@@ -285,11 +296,11 @@ test "the real time is between the certain and the possible hours" (seed: Int) {
   }
 }
 
-fn Trip.is_among(self, place: Place, whereabouts: Whereabouts) -> Bool {
+fn Trip.is_among(self, sample: Sample, whereabouts: Whereabouts) -> Bool {
   match whereabouts {
-    :place(only) => place == only
-    :outer_waters => @boat.cover.is_outer(place)
-    :covered_waters => not @boat.cover.is_outer(place)
+    :place(only) => sample.place == only or @is_in_harbor(sample.position, only)
+    :outer_waters => @boat.cover.is_outer(sample.place)
+    :covered_waters => not @boat.cover.is_outer(sample.place)
   }
 }
 
@@ -303,9 +314,9 @@ test "each crossing, departure and arrival really happened within its window" (s
   // Where the order of the reports is lost, the boat may have gone the other way.
   is_ordered = setting != :crowded
   for crossing in crossings.of(fixes, timeline, trip.boat.cover) {
-    places = trip.places_during(crossing.window)
-    expect places.find_where(place => trip.is_among(place, crossing.from)) is some(at)
-      and places[if is_ordered { at } else { 0 }..].any(place => trip.is_among(place, crossing.to))
+    course = trip.samples_during(crossing.window)
+    expect course.find_where(it => trip.is_among(it, crossing.from)) is some(at)
+      and course[if is_ordered { at } else { 0 }..].any(it => trip.is_among(it, crossing.to))
   }
 
   for voyage in voyages.of(fixes, timeline) {

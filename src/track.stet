@@ -10,11 +10,35 @@ import ./geometry
 // went.
 pub const rounding_metres = 2.0
 
-// A report that's used as evidence, and the place that it came from.
-pub data Fix {
-  report: Report,
-  place: Place,
-  follows_conflict: Bool = false,  // The report just before this one was set aside.
+// A report that's used as evidence, and the place that it came from. On an outline that harbors
+// share, it's from all of them, and `place` is only the one that's shown.
+pub type Fix {
+  pub readonly report: Report,
+  pub readonly place: Place,
+  pub readonly harbors: List<Place>,
+  pub readonly follows_conflict: Bool = false,  // The report just before this one was set aside.
+}
+  claim every harbor in @harbors { harbor is :harbor(_) }
+  claim if @place is :harbor(_) { @harbors.has(@place) } else { @harbors.is_empty() }
+
+pub fn Fix.new(report: Report, chart: Chart, follows_conflict: Bool = false) -> Fix {
+  claim result.report == report and result.follows_conflict == follows_conflict
+  claim is_placed(result, chart)
+
+  place = chart.place_at(report.position)
+  harbors = if place is :harbor(_) { chart.harbors_at(report.position) } else { [] }
+  Fix { report, place, harbors, follows_conflict }
+}
+
+spec fn is_placed(fix: Fix, chart: Chart) -> Bool {
+  fix.place == chart.place_at(fix.report.position) and every index: Size {
+    fix.harbors.has(:harbor(index))
+      == (index < chart.harbors.size and chart.harbors[index].outline.contains(fix.report.position))
+  }
+}
+
+pub spec fn share_a_harbor(one: Fix, other: Fix) -> Bool {
+  any harbor in one.harbors { other.harbors.has(harbor) }
 }
 
 // Two reports that the boat couldn't have sailed between.
@@ -34,9 +58,11 @@ pub type Track {
   claim every fix in @fixes { @reports.has(fix.report) }
   claim every conflict in @conflicts { conflict.earlier.time <= conflict.later.time }
 
-// Two fixes in a row from the same harbor are at most a move between its berths.
+// Two fixes in a row that have a harbor in common are at most a move between its berths.
 pub fn is_berth_move(from: Fix, to: Fix) -> Bool {
-  from.place is :harbor(_) and to.place == from.place
+  claim result == share_a_harbor(from, to)
+
+  from.harbors.any(harbor => to.harbors.has(harbor))
 }
 
 // In metres a second. No top speed that can be written is over this.
@@ -85,6 +111,8 @@ pub fn of(boat: Boat, chart: Chart) -> Track {
       harbor.outline.contains(result.fixes[at - 1].report.position)
         and harbor.outline.contains(result.fixes[at].report.position)
     }
+  } by {
+    shares_by_outline(result.fixes[at - 1], result.fixes[at], chart)
   }
 
   screen(in_order(boat.reports), metres_a_second(boat.top_speed), chart)
@@ -120,7 +148,7 @@ fn screen(reports: [Report], speed: Speed, chart: Chart) -> Track {
     }
   }
 
-  claim every fix in result.fixes { fix.place == chart.place_at(fix.report.position) }
+  claim every fix in result.fixes { is_placed(fix, chart) }
   claim every at in 1..result.fixes.size {
     can_sail(speed, result.fixes[at - 1].report, result.fixes[at].report)
   }
@@ -147,7 +175,7 @@ fn screen(reports: [Report], speed: Speed, chart: Chart) -> Track {
       pairs.push((min(at, other), max(at, other)))
     } else {
       follows_conflict = at > 0 and partners[at - 1] is not none
-      fixes.push(Fix { report, place: chart.place_at(report.position), follows_conflict })
+      fixes.push(Fix(report, chart, follows_conflict))
     }
   }
 

@@ -11,7 +11,10 @@ test "reports are sorted and placed, and one that was sent twice counts once" {
   (first, second) = (report_at(0, 0), report_at(30, 25_000))
   expect track_of([second, first, second]) == Track {
     reports: [first, second],
-    fixes: [Fix { report: first, place: :harbor(0) }, Fix { report: second, place: :zone(1) }],
+    fixes: [
+      Fix { report: first, place: :harbor(0), harbors: [:harbor(0)] },
+      Fix { report: second, place: :zone(1), harbors: [] },
+    ],
     conflicts: [],
   }
 }

@@ -2,7 +2,7 @@
 import ./chart { Place }
 import ./clock { Span, end_minute, first_minute, micros_a_minute }
 import ./reach { Silence }
-import ./timeline { Timeline }
+import ./timeline { Stretch, Timeline }
 import ./track { Fix }
 
 // The positions in the track of a voyage's first and last fixes. Both are in a harbor, unless the
@@ -36,6 +36,7 @@ fn extents(fixes: [Fix]) -> List<Extent> {
   for at, fix in fixes {
     invariant (first == 0 or first < at)
       and every step in first + 1..at { fixes[step].place is not :harbor(_) }
+    invariant first == 0 or fixes[first].place is :harbor(_)
 
     if fix.place is not :harbor(_) { continue }
     if at > 0 and not track.is_berth_move(fixes[at - 1], fix) {
@@ -53,9 +54,7 @@ fn extents(fixes: [Fix]) -> List<Extent> {
 }
 
 spec fn stays_in_harbor(fixes: [Fix], at: Int) -> Bool {
-  fixes.get(at)?.place is some(:harbor(from))
-    and fixes.get(at + 1)?.place is some(:harbor(to))
-    and from == to
+  fixes.get(at) is some(from) and fixes.get(at + 1) is some(to) and track.share_a_harbor(from, to)
 }
 
 // The boat left or entered this harbor at some moment from the window's start to its end.
@@ -75,7 +74,7 @@ pub fn Voyage.span(self) -> Span {
 
 spec fn is_leaving(call: PortCall, berth: Fix, next: Fix) -> Bool {
   berth.place == call.harbor
-    and next.place != call.harbor
+    and not track.share_a_harbor(berth, next)
     and min(berth.report.earliest(), next.report.earliest())
       < (call.window.start + 1) * micros_a_minute
     and (call.window.end - 1) * micros_a_minute < max(berth.report.latest(), next.report.latest())
@@ -110,14 +109,14 @@ pub fn of(fixes: [Fix], timeline: Timeline) -> List<Voyage> {
 
 // The boat left after it was last sure to be in the harbor, and while it could still be there.
 pub fn departure(berth: Fix, next: Fix, timeline: Timeline) -> PortCall {
-  claim next.place == berth.place or is_leaving(result, berth, next)
+  claim track.share_a_harbor(berth, next) or is_leaving(result, berth, next)
   claim berth.report.time < (result.window.end + 1) * micros_a_minute
 
   silence = Silence { from: berth, to: next }.span()
   stretches = timeline.during(silence)
   widest = window_between(berth, next)
   leeway = Span { start: widest.start, end: silence.start }
-  start = if stretches.first() is some(first) and first.places == [berth.place] {
+  start = if stretches.first() is some(first) and is_in_harbor(first, berth) {
     first.span.end
   } else if is_at_sea(timeline, leeway) {
     silence.start
@@ -125,7 +124,7 @@ pub fn departure(berth: Fix, next: Fix, timeline: Timeline) -> PortCall {
     leeway.start
   }
 
-  last = stretches.last_where(stretch => stretch.places.has(berth.place))
+  last = stretches.last_where(stretch => may_be_in_harbor(stretch, berth))
   left_by = last?.span.end else silence.start
   end = if left_by == silence.end { widest.end } else { left_by }
   PortCall { harbor: berth.place, window: Span { start, end } }
@@ -136,12 +135,12 @@ fn arrival(previous: Fix, berth: Fix, timeline: Timeline) -> PortCall {
   silence = Silence { from: previous, to: berth }.span()
   stretches = timeline.during(silence)
   widest = window_between(previous, berth)
-  first = stretches.first_where(stretch => stretch.places.has(berth.place))
+  first = stretches.first_where(stretch => may_be_in_harbor(stretch, berth))
   out_until = first?.span.start else silence.end
   start = if out_until == silence.start { widest.start } else { out_until }
 
   leeway = Span { start: silence.end, end: widest.end }
-  end = if stretches.last() is some(last) and last.places == [berth.place] {
+  end = if stretches.last() is some(last) and is_in_harbor(last, berth) {
     last.span.start
   } else if is_at_sea(timeline, leeway) {
     silence.end
@@ -150,6 +149,17 @@ fn arrival(previous: Fix, berth: Fix, timeline: Timeline) -> PortCall {
   }
 
   PortCall { harbor: berth.place, window: Span { start, end } }
+}
+
+// Either of a shared berth's harbors may be the one that's named, and no boat is sure to be in
+// both.
+fn is_in_harbor(stretch: Stretch, berth: Fix) -> Bool {
+  berth.harbors.all(harbor => stretch.places == [harbor])
+}
+
+// A boat can leave or reach a shared berth through either of its harbors.
+fn may_be_in_harbor(stretch: Stretch, berth: Fix) -> Bool {
+  berth.harbors.any(harbor => stretch.places.has(harbor))
 }
 
 // The two may have been sent the other way around, if either has no seconds.
