@@ -513,7 +513,13 @@ fn run_with_duty(command: Str, boats: [(Text, Text)]) -> CommandResult {
   run_on(duty_chart(), command, boats)
 }
 
-fn run_on(waters: Str, command: Str, boats: [(Text, Text)]) -> CommandResult {
+fn run_on(
+  waters: Str,
+  command: Str,
+  boats: [(Text, Text)],
+  first_day: Str = "04",
+  last_day: Str = "04",
+) -> CommandResult {
   var boat_rows = "boat,top_speed_knots,insured_zones\n", report_rows = "boat,time,x,y\n"
   for (name, reports) in boats {
     boat_rows.add("{name},9,Coast\n")
@@ -523,7 +529,7 @@ fn run_on(waters: Str, command: Str, boats: [(Text, Text)]) -> CommandResult {
   write_file("chart.json", waters)
   write_file("boats.csv", boat_rows)
   write_file("reports.csv", report_rows)
-  run_command("{command} {one_day}")
+  run_command("{command} {inputs} --from 2027-01-{first_day} --to 2027-01-{last_day}")
 }
 
 // All that's printed on that chart, given each boat's name and what's under its heading.
@@ -1157,5 +1163,67 @@ test "from that edge, a boat hasn't departed while she's in either harbor" with 
     expect words_from_the_edge("voyages", reports)
       .starts_with("Left Vik between 2027-01-04 06:00 and 06:04 ")
     expect words_from_the_edge("silences", reports) == "No overdue reports."
+  })
+}
+
+const coming_home = """
+  04T10:00Z,0,0 04T12:00Z,15000,0 04T14:00Z,550,0 04T14:00Z,390,0 07T08:00Z,15000,0 07T10:00Z,0,0
+  """
+
+const going_out = "03T18:00Z,0,0 04T06:00Z,-450,0 04T06:00Z,-540,0 04T09:00Z,-40000,0 04T15:00Z,0,0"
+
+test "two reports in one minute on the way in don't put the next departure early" with scenarios {
+  listed = """
+    Left Vik      between 2027-01-04 09:59 and 11:09
+    Reached Vik   between 2027-01-04 13:59 and 14:01
+    At sea        1:42 certain, 4:02 possible
+    Outer waters  0:00 certain, 0:00 possible
+
+    Left Vik      between 2027-01-04 13:59 and 2027-01-07 07:09
+    Reached Vik   between 2027-01-07 08:51 and 10:01
+    At sea        1:42 certain, 68:02 possible
+    Outer waters  0:00 certain, 62:44 possible
+    """
+  with_tool(() => {
+    expect run_on(nes_chart(), "voyages", [("Måken", coming_home)], "04", "07")
+      == CommandResult { stdout: printed_for("04", "07", [("Måken", listed)]) }
+  })
+}
+
+test "two on the way out don't make a voyage of the night at the berth" with scenarios {
+  listed = """
+    Left Vik      between 2027-01-04 05:59 and 06:01
+    Reached Vik   between 2027-01-04 11:21 and 15:01
+    At sea        4:42 certain, 9:01 possible
+    Outer waters  2:20 certain, 6:41 possible
+    """
+  with_tool(() => {
+    expect run_on(nes_chart(), "voyages", [("Måken", going_out)], "03", "04")
+      == CommandResult { stdout: printed_for("03", "04", [("Måken", listed)]) }
+  })
+}
+
+test "crossings take such reports in the same order, whatever the order of the rows"
+    with scenarios {
+  home = """
+    From   To     When
+    Vik    Coast  between 2027-01-04 09:59 and 11:09
+    Coast  Vik    between 2027-01-04 13:59 and 14:01
+    Vik    Coast  between 2027-01-04 13:59 and 2027-01-07 07:09
+    Coast  Vik    between 2027-01-07 08:51 and 10:01
+    """
+  out = """
+    From   To     When
+    Vik    Coast  between 2027-01-04 05:59 and 06:01
+    Coast  Bank   between 2027-01-04 07:09 and 07:50  into outer waters
+    Bank   Vik    between 2027-01-04 10:10 and 15:01  out of outer waters
+    """
+  boats: List<(Text, Text)> = [
+    ("Måken", coming_home.words().list().reversed().join(" ")),
+    ("Terna", going_out.words().list().reversed().join(" ")),
+  ]
+  with_tool(() => {
+    expect run_on(nes_chart(), "crossings", boats, "03", "07")
+      == CommandResult { stdout: printed_for("03", "07", [("Måken", home), ("Terna", out)]) }
   })
 }
