@@ -1,5 +1,5 @@
-// A slow model of which reports are set aside. It tries every pair, and shares no code with the
-// program.
+// A slow model of which reports are set aside, and the order of the rest. It tries every pair, and
+// shares no code with the program.
 import ./fleet { Boat, Report }
 import ./track { Conflict }
 
@@ -17,6 +17,22 @@ pub fn in_order(sent: [Report]) -> List<Report> {
   distinct.keys()
     .filter(it => it.has_seconds or not distinct.has(Report { ..it, has_seconds: true }))
     .sorted_by(it => (it.time, it.position.x, it.position.y))
+}
+
+// Picks one report at a time: the earliest that's left, and of those the nearest.
+pub fn as_sailed(used: [Report]) -> List<Report> {
+  var left = copy used, taken = List<Report>()
+  while left.map(it => it.time).min() is some(time) {
+    last = taken.last_where(it => it.time < time)?.position
+    next = left.find_min_by(it => {
+      (x, y) = (it.position.x, it.position.y)
+      (it.time, last.map(from => (x - from.x).pow(2) + (y - from.y).pow(2)) else 0, x, y)
+    })
+
+    taken.push(left.remove(next else panic("some are left")))
+  }
+
+  taken
 }
 
 pub fn screening(boat: Boat) -> Screening {
@@ -44,5 +60,5 @@ pub fn screening(boat: Boat) -> Screening {
 
   conflicts =
     pairs.keys().sorted().map(((a, b)) => Conflict { earlier: reports[a], later: reports[b] })
-  Screening { used, conflicts }
+  Screening { used: as_sailed(used), conflicts }
 }

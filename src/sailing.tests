@@ -120,7 +120,7 @@ fn Trip.leave_off_seconds(edit self, edit rng: random.Rng, seconds_apart: Int) {
   var members = fleet.parse("boat,top_speed_knots,insured_zones\nTerna,1,Zone 0", @chart)
   members.add_reports(text)
   @boat.reports = members.boats.values()[0].reports
-  @kept = plain.in_order(@boat.reports)
+  @kept = plain.as_sailed(plain.in_order(@boat.reports))
 }
 
 // Each stray is thousands of kilometres off. It comes between two true reports, and takes both with

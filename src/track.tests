@@ -84,6 +84,37 @@ test "a few reports, with many ties, are screened as the plain model says" (
   expect screening_of(reports) == plain.screening(boat_with(reports))
 }
 
+// Many have the same time, and many are equally far from another. Some of the exact ones clash.
+fn crowded_track(edit rng: random.Rng) -> List<Report> {
+  var reports = List<Report>()
+  for _ in 0..rng.below(12) {
+    report = report_at(rng.below(4), 100 * rng.below(4), 100 * rng.below(4))
+    reports.push(Report { ..report, has_seconds: rng.chance(0.3) })
+  }
+
+  reports
+}
+
+test "used reports with the same time are taken nearest first" (seed: Int) {
+  var rng = random.new(seed)
+  reports = crowded_track(edit rng)
+  expect screening_of(reports) == plain.screening(boat_with(reports))
+}
+
+test "time, x and y still decide which silence a report that's set aside falls in" (seed: Int) {
+  var rng = random.new(seed)
+  reports = crowded_track(edit rng)
+  (track, sorted) = (track_of(reports), plain.in_order(reports))
+  used = plain.screening(boat_with(reports)).used
+  var silence = 0
+  for at, report in sorted {
+    if not used.has(report) { continue }
+    expect track.has_conflict_after(silence)
+      == (sorted.get(at + 1) is some(next) and not used.has(next))
+    silence += 1
+  }
+}
+
 // The boat keeps its course for a while, and goes at up to 1% over its top speed. Now and then its
 // receiver gives a wrong position, which may be near or far, and may stick.
 fn long_track(edit rng: random.Rng) -> List<Report> {

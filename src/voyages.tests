@@ -1,6 +1,8 @@
+import math { tau }
+import random
 import ./clock { Minute }
 import ./fleet { Report }
-import ./samples { boat_with, report_at, rough_at, sample_chart, timeline_of }
+import ./samples { boat_with, report_at, rough_at, rounded, sample_chart, timeline_of }
 
 fn voyages_of(reports: [Report]) -> List<Voyage> {
   (boat, sample) = (boat_with(reports), sample_chart())
@@ -68,4 +70,30 @@ test "a minute that's certainly at sea isn't part of two voyages" {
     Voyage { departure: none, arrival: vik(20, 21) },
     Voyage { departure: vik(20, 33), arrival: none },
   ]
+}
+
+test "a boat that sails straight out and in has just its real voyages, on any heading" (seed: Int) {
+  var rng = random.new(seed)
+  var reports: List<Report> = [rough_at(0, 0)], real = List<Int>(), minute = 0
+  angle = rng.float() * tau
+  to_edge = 2000.0 / max(angle.cos().abs(), angle.sin().abs())
+  (x, y) = (to_edge * angle.cos(), to_edge * angle.sin())
+  for passage in 0..4 {
+    // It reports from both sides of the edge, in the minute that it passes.
+    minute += rng.between(30, 3000)
+    real.push(minute)
+    for share in [0.99 - rng.float() * 0.1, 1.01 + rng.float() * 0.1, 0.9 + rng.float() * 0.2] {
+      reports.push(rough_at(minute, rounded(x * share), rounded(y * share)))
+    }
+
+    if passage % 2 == 0 {
+      reports.push(rough_at(minute + 15, rounded(x * 5.0), rounded(y * 5.0)))
+    }
+  }
+
+  calls = voyages_of(reports).flat_map(voyage => [voyage.departure, voyage.arrival])
+  expect calls.size == real.size
+  for at, call in calls {
+    expect call?.window is some(window) and window.start <= real[at] < window.end
+  }
 }
