@@ -28,6 +28,8 @@
 10. `least_voyage_minutes` changes no figure in any command, except the top-up's line and the total.
 11. A top-up never lowers a bill.
 12. No report or excuse that's handed in is dropped without a word.
+13. Whatever order is guessed for reports with the same time, a boat never pays for waters that it
+    wasn't in, or for overdue time if it kept the duty.
 
 ## Other rules that a user would notice
 - A day at sea is 24 hours, charged by the minute. Unknown time is free, unless it's overdue.
@@ -39,13 +41,15 @@
 - A point on an outline is inside it. A boat within 3 m of a border may be on either side.
 - Top speed also bounds a boat before its first report and after its last, so one last seen far out
   is charged until it could have got back.
-- Reports are ordered by time, then by x, then by y. Two are too far apart if the boat's top speed
-  leaves it more than 2 m short, given one more minute for each that has no seconds.
+- Reports are ordered by time, then by x, then by y, to decide which are set aside, how they're listed
+  and which silences they fall in. Only then are used ones with the same time taken nearest first.
+- Two reports are too far apart if the boat's top speed leaves it more than 2 m short, given one more
+  minute for each that has no seconds.
 - A silence runs between the written times, and is bounded by the reports at its two ends. The
   written times also decide the order, what's printed, and whether a silence is short enough to trust.
 - Reports whose order is lost still make voyages and crossings. So a boat that reports several times
   a minute as it crosses a border, and leaves the seconds off, may be listed as going back and forth,
-  or as making an extra voyage of a minute or two. That's never charged for.
+  or as making an extra voyage, as long as the silence beside it. That's never charged for.
 - The window of a departure, an arrival or a crossing may reach a minute past a time without seconds.
 - Each report that's set aside is paired with the one nearest in time that it clashes with, the
   earlier in order on a tie. Each pair is listed once, by its earlier report and then its later one,

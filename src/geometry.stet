@@ -11,9 +11,9 @@ pub data Edge { from: Point, to: Point }
 // No two points of the grid are farther apart.
 pub const max_metres = 3e8
 
-type SquareMetres = Int where 0 <= it <= 80_000_000_000_000_000
+pub type SquareMetres = Int where 0 <= it <= 80_000_000_000_000_000
 
-fn Point.square_to(self, other: Point) -> SquareMetres {
+pub fn Point.square_to(self, other: Point) -> SquareMetres {
   (east, north) = (other.x - @x, other.y - @y)
   east * east + north * north
 }

@@ -628,6 +628,11 @@ test "missing seconds shorten a silence, and may put it in doubt" with scenarios
     """
   with_tool(() => {
     expect run_with_duty("silences", [("Måken", barely_late), ("Terna", coming_in)])
+      == CommandResult { stdout: printed([("Måken", charged), ("Terna", "No overdue reports.")]) }
+
+    // From the west, her report from harbor is the nearer of the two.
+    from_the_west = coming_in.replace("8000", "-8000")
+    expect run_with_duty("silences", [("Måken", barely_late), ("Terna", from_the_west)])
       == CommandResult { stdout: printed([("Måken", charged), ("Terna", doubted)]) }
   })
 }

@@ -107,7 +107,11 @@ test "a report from harbor that may have been the last puts a silence in doubt, 
 test "a boat doesn't pay for how reports that are written the same were sorted" {
   // The two without seconds may be from 0:00:50 and 1:00:40.
   first: List<Report> = [rough_at(0, 9000), report_at(0, 9100)]
-  expect doubts_of(first + [report_at(61, 9000), rough_at(61, 9100)]) == [true, false]
+  expect doubts_of(first + [report_at(61, 9100), rough_at(61, 9000)]) == [true, false]
+  expect doubts_of(first + [report_at(63, 9100), rough_at(63, 9000)]) == [false, false]
+
+  // Here the one without seconds is nearer and ends the silence, so at 61 no minute is overdue.
+  expect overdue_of(first + [report_at(61, 9000), rough_at(61, 9100)]) == [(121, end_minute)]
   expect doubts_of(first + [report_at(63, 9000), rough_at(63, 9100)]) == [false, false]
 }
 

@@ -304,9 +304,23 @@ fn Trip.is_among(self, sample: Sample, whereabouts: Whereabouts) -> Bool {
   }
 }
 
+// Whether a report was really sent from outside a harbor during a trusted silence, within a minute
+// of the window. That takes a wrong order, and the trust then hides the minute that it was sent in.
+fn Trip.hides_a_report_near(self, window: Span) -> Bool {
+  @samples_during(Span { start: window.start - 1, end: window.end + 1 })
+    .any(sample => @sent_times.has(sample.time) and @has_slipped_out(sample))
+}
+
 test "each crossing, departure and arrival really happened within its window" (seed: Int) {
   set_time_limit(120s)
-  setting = each(Setting.all)
+  check_windows(seed, each(Setting.all))
+}
+
+test "that goes for the rest of a trip on which a wrong order puts one arrival a minute out" {
+  check_windows(-811_962_427_650_293, :crowded)
+}
+
+fn check_windows(seed: Int, setting: Setting) {
   trip = trip_of(seed, setting)
   chart = trip.chart
   (fixes, timeline) = (track.of(trip.boat, chart).fixes, timeline_of(trip.boat, chart))
@@ -320,13 +334,14 @@ test "each crossing, departure and arrival really happened within its window" (s
   }
 
   for voyage in voyages.of(fixes, timeline) {
-    if voyage.departure is some(call) {
+    if voyage.departure is some(call)
+        and (is_ordered or not trip.hides_a_report_near(call.window)) {
       places = trip.places_during(call.window)
       expect places.find(call.harbor) is some(at)
         and places[if is_ordered { at } else { 0 }..].any(place => place != call.harbor)
     }
 
-    if voyage.arrival is some(call) {
+    if voyage.arrival is some(call) and (is_ordered or not trip.hides_a_report_near(call.window)) {
       places = trip.places_during(call.window)
       expect places.find_where(place => place != call.harbor) is some(at)
         and places[if is_ordered { at } else { 0 }..].has(call.harbor)

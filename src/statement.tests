@@ -122,8 +122,9 @@ test "a day at a berth is free, even if an arrival's window reaches into it" {
 }
 
 test "an extra voyage that's only made by how the reports were sorted isn't topped up" {
-  // The boat sails west out of Vik, but its third report is sorted before its second.
-  leaving: List<Report> = [report_at(0, -1700), rough_at(1, -1900), rough_at(1, -2100)]
+  // The boat sails west out of Vik, but in the second case its third report is taken second.
+  (first, second) = each((-1700, -1900), (-1990, -1800))
+  leaving: List<Report> = [report_at(0, first), rough_at(1, second), rough_at(1, -2100)]
   reports = leaving + [report_at(11, -12_500), report_at(22, -1900)]
   expect topped_up(reports, -100, 100) == (20, 80)
 }

@@ -16,7 +16,7 @@ pub type Fix {
   pub readonly report: Report,
   pub readonly place: Place,
   pub readonly harbors: List<Place>,
-  pub readonly follows_conflict: Bool = false,  // The report just before this one was set aside.
+  pub readonly follows_conflict: Bool = false,  // A report was set aside in the silence before it.
 }
   claim every harbor in @harbors { harbor is :harbor(_) }
   claim if @place is :harbor(_) { @harbors.has(@place) } else { @harbors.is_empty() }
@@ -166,24 +166,53 @@ fn screen(reports: [Report], speed: Speed, chart: Chart) -> Track {
   claim is_accounted_for(reports, result.fixes, result.conflicts)
 
   partners = nearest_clashes(reports, speed)
-  var fixes = List<Fix>(), pairs = List<(Size, Size)>()
+  var used = List<Report>(), follows_conflict = List<Bool>(), pairs = List<(Size, Size)>()
   for at, report in reports {
-    invariant are_fixes_until(at, fixes, reports, partners)
+    invariant are_used_until(at, used, reports, partners) and is_in_order(used)
     invariant are_pairs_until(at, pairs, partners)
 
     if partners[at] is some(other) {
       pairs.push((min(at, other), max(at, other)))
     } else {
-      follows_conflict = at > 0 and partners[at - 1] is not none
-      fixes.push(Fix(report, chart, follows_conflict))
+      used.push(report)
+      follows_conflict.push(at > 0 and partners[at - 1] is not none)
     }
   }
+
+  // Only the reports change places, so that each conflict stays in its silence.
+  sailed = nearest_first(used)
+  fixes = List.filled_by(sailed.size, at => Fix(sailed[at], chart, follows_conflict[at]))
+  proof keeps_used(used, sailed, fixes, reports, partners)
 
   pairs.sort()
   pairs.dedup()
   conflicts = pairs.map(pair => Conflict { earlier: reports[pair.0], later: reports[pair.1] })
   proof follows_partners(reports, speed, partners, fixes, pairs, conflicts)
   Track { reports, fixes, conflicts }
+}
+
+// Nothing settles the order of reports with the same time, so this guesses that the boat went on
+// from its last earlier one. Any that are equally near, or have no earlier one, stay as they were.
+fn nearest_first(reports: [Report]) -> List<Report> {
+  proved require is_in_order(reports)
+  claim is_permutation(result, reports) and is_in_order(result)
+
+  var taken = copy reports, start = 0
+  for end in 1..taken.size + 1 {
+    invariant is_permutation(taken, reports) and taken.size == reports.size
+    invariant every at, report in taken { report.time == reports[at].time }
+    invariant 0 <= start < end
+      and (end > reports.size or reports[start].time == reports[end - 1].time)
+
+    if reports.get(end)?.time == reports[start].time { continue }
+    if taken.get(start - 1)?.position is some(last) {
+      taken[start..end].sort_by(report => last.square_to(report.position))
+    }
+
+    start = end
+  }
+
+  taken
 }
 
 // A report is used if, and only if, it clashes with no other.
@@ -217,7 +246,7 @@ pub fn count_reports(conflicts: [Conflict]) -> Int {
 // Whether a report was set aside in the silence that follows the fix at this position.
 pub fn Track.has_conflict_after(self, at: Size) -> Bool {
   @fixes.get(at + 1)?.follows_conflict
-    else @conflicts.any(conflict => key(@fixes[at].report) < key(conflict.later))
+    else @conflicts.any(conflict => conflict.later == @reports.last())
 }
 
 // Returns this report, and any others that missing seconds could have put on the wrong side of it.

@@ -86,9 +86,9 @@ test "a boat that sails straight out and in has just its real voyages, on any he
       reports.push(rough_at(minute, rounded(x * share), rounded(y * share)))
     }
 
-    if passage % 2 == 0 {
-      reports.push(rough_at(minute + 15, rounded(x * 5.0), rounded(y * 5.0)))
-    }
+    // It also reports where it turns, at sea or at its berth. Otherwise the guess can be wrong.
+    turn = if passage % 2 == 0 { 5.0 } else { 0.0 }
+    reports.push(rough_at(minute + 15, rounded(x * turn), rounded(y * turn)))
   }
 
   calls = voyages_of(reports).flat_map(voyage => [voyage.departure, voyage.arrival])
@@ -96,4 +96,17 @@ test "a boat that sails straight out and in has just its real voyages, on any he
   for at, call in calls {
     expect call?.window is some(window) and window.start <= real[at] < window.end
   }
+}
+
+test "a wrong guess at the order adds a voyage" {
+  // The boat moved in from its last report, which is nearest to one from outside.
+  leaving: List<Report> = [
+    rough_at(247, -433, 1833),
+    rough_at(247, -482, 2044),
+    rough_at(247, -510, 2159),
+  ]
+  expect voyages_of(leaving + [rough_at(0, -460, 1947)]) == [
+    Voyage { departure: vik(-1, 248), arrival: vik(246, 248) },
+    Voyage { departure: vik(246, 248), arrival: none },
+  ]
 }

@@ -1,14 +1,14 @@
 // Why `screen` uses each report that has no partner, and names each one that has.
 part of track
 
-spec fn are_fixes_until(end: Int, fixes: [Fix], reports: [Report], partners: [Size?]) -> Bool {
+spec fn are_used_until(end: Int, used: [Report], reports: [Report], partners: [Size?]) -> Bool {
   0 <= end <= reports.size
     and partners.size == reports.size
-    and (every fix in fixes {
-      any at in 0..end { fix.report == reports[at] and partners[at] is none }
+    and (every report in used {
+      any at in 0..end { report == reports[at] and partners[at] is none }
     })
     and every at in 0..end {
-      partners[at] is not none or fixes.count(fix => fix.report == reports[at]) == 1
+      partners[at] is not none or used.count(report => report == reports[at]) == 1
     }
 }
 
@@ -21,6 +21,21 @@ spec fn are_pairs_until(end: Int, pairs: [(Size, Size)], partners: [Size?]) -> B
     and every at in 0..end {
       if partners[at] is some(other) { pairs.has((min(at, other), max(at, other))) }
     }
+}
+
+proof fn keeps_used(
+  used: [Report],
+  sailed: [Report],
+  fixes: [Fix],
+  reports: [Report],
+  partners: [Size?],
+) {
+  require are_used_until(reports.size, used, reports, partners), is_permutation(sailed, used)
+  require fixes.size == sailed.size, every at, fix in fixes { fix.report == sailed[at] }
+  claim are_used_until(reports.size, fixes.map(fix => fix.report), reports, partners)
+
+  prove fixes.map(fix => fix.report) == sailed
+  prove are_used_until(reports.size, sailed, reports, partners)
 }
 
 proof fn follows_partners(
@@ -36,7 +51,7 @@ proof fn follows_partners(
   }
 
   require are_partners(partners, reports, speed)
-  require are_fixes_until(reports.size, fixes, reports, partners)
+  require are_used_until(reports.size, fixes.map(fix => fix.report), reports, partners)
   require are_pairs_until(reports.size, pairs, partners)
   require conflicts.size == pairs.size,
     every at, pair in pairs {
