@@ -65,3 +65,7 @@ def statements(name, **inputs):
 
 bills = statements("day trips", harbors=600, zones=1000, insured=50, each_day=DAY_TRIP)
 assert bills.count(" 298,083.33\n") == BOATS
+
+# In a day's silence, hundreds of places come within reach.
+statements("daily reports", harbors=700, zones=1500, insured=50, each_day=[(12, -30_000)])
+statements("a wide cover", harbors=1, zones=1500, insured=1500, each_day=[(12, -500_000)])
