@@ -1,7 +1,7 @@
 // Adds up a boat's time over a period, and what it's charged for that.
 part top_up, promises, proofs/statement
 
-import ./chart { Chart, Place, Rate, VoyageMinutes }
+import ./chart { Chart, Place, Rate, VoyageMinutes, Zone }
 import ./clock { Span, micros_a_minute, minutes_a_day }
 import ./fleet { Cover, TopSpeed }
 import ./overdue { Lapse }
@@ -96,10 +96,7 @@ pub fn of(
     harbor_minutes,
     sea_minutes,
     unknown_minutes: minutes_where(stretches, stretch => status(stretch) == :unknown),
-    zones: List.filled_by(
-      chart.zones.size,
-      index => zone_line(stretches, index, chart.zones[index].hour_rate),
-    ),
+    zones: zone_lines(stretches, chart.zones),
     open_sea,
     outer_waters,
     sea_charge: charge(sea_minutes, chart.tariff.day_rate, minutes_a_day),
@@ -172,13 +169,50 @@ fn presence(stretches: [Stretch], is_within: fn(Place) -> Bool) -> Presence {
   }
 }
 
-fn zone_line(stretches: [Stretch], index: Size, hour_rate: Rate) -> ZoneLine {
-  claim result.presence.certain == certain_in(stretches, :only(:zone(index)))
-  claim result.presence.possible == possible_in(stretches, :only(:zone(index)))
-  claim is_charge(result.charge, result.presence.certain, hour_rate, 60)
+// This makes one pass for all the zones, since a chart may have thousands.
+fn zone_lines(stretches: [Stretch], zones: [Zone]) -> List<ZoneLine> {
+  proved require every stretch in stretches { stretch.has_no_repeats() }
+  claim result.size == zones.size
+  claim every index, line in result {
+    is_tally(line.presence, stretches, index)
+      and is_charge(line.charge, line.presence.certain, zones[index].hour_rate, 60)
+  }
 
-  in_zone = presence(stretches, place => place == :zone(index))
-  ZoneLine { presence: in_zone, charge: charge(in_zone.certain, hour_rate, 60) }
+  var tallies = List.filled(zones.size, Presence { certain: 0, possible: 0 })
+  for done, stretch in stretches {
+    invariant tallies.size == zones.size
+    invariant every index, tally in tallies { is_tally(tally, stretches[..done], index) }
+
+    add_stretch(edit tallies, stretch)
+  }
+
+  List.filled_by(zones.size, index => {
+    in_zone = tallies[index]
+    ZoneLine { presence: in_zone, charge: charge(in_zone.certain, zones[index].hour_rate, 60) }
+  })
+}
+
+fn add_stretch(edit tallies: [Presence], stretch: Stretch) {
+  proved require stretch.has_no_repeats()
+  claim every index, tally in tallies {
+    tally.certain == (old tallies)[index].certain + certain_in([stretch], :only(:zone(index)))
+      and tally.possible
+        == (old tallies)[index].possible + possible_in([stretch], :only(:zone(index)))
+  }
+
+  minutes = stretch.span.minutes()
+  for done, place in stretch.places {
+    invariant every index, tally in tallies {
+      tally.certain == (old tallies)[index].certain
+        and tally.possible
+          == (old tallies)[index].possible
+            + if stretch.places[..done].has(:zone(index)) { minutes } else { 0 }
+    }
+
+    if place is :zone(index) { tallies[index].possible += minutes }
+  }
+
+  if stretch.places is [:zone(index)] { tallies[index].certain += minutes }
 }
 
 // Rounding is in the member's favor.

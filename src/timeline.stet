@@ -13,6 +13,11 @@ pub type Places = List<Place> where it.size > 0
 // A run of minutes in each of which the boat could have been in the same places.
 pub data Stretch { span: Span, places: Places }
 
+pub spec fn Stretch.has_no_repeats(self) -> Bool {
+  opaque
+  @places.all_distinct(place => place)
+}
+
 pub type Timeline { pub readonly stretches: List<Stretch> }
   // The stretches cover the calendar, with no gap and no overlap.
   claim @stretches.size > 0
@@ -20,6 +25,8 @@ pub type Timeline { pub readonly stretches: List<Stretch> }
   claim @stretches[0].span.start == first_minute
   claim @stretches[@stretches.size - 1].span.end == end_minute
   claim every at in 1..@stretches.size { @stretches[at - 1].span.end == @stretches[at].span.start }
+
+  claim every stretch in @stretches { stretch.has_no_repeats() }
 
 // The places that the boat could have been in during one minute.
 pub spec fn Timeline.places_at(self, minute: Int) -> [Place] {
@@ -97,6 +104,7 @@ fn from_chances(chances: [Chance]) -> Timeline {
       is_right(stretch.places, stretch.span.start, stretch.span.end, chances)
     }
 
+    invariant every stretch in stretches { stretch.has_no_repeats() }
     invariant start <= next_minute(events, at)
     invariant is_right(open_chances.keys(), start, next_minute(events, at), chances)
 
@@ -161,6 +169,8 @@ pub fn Timeline.during(self, period: Span) -> List<Stretch> {
         and part.span.end <= whole.span.end
     }
   }
+
+  claim every part in result { part.has_no_repeats() }
 
   // The parts follow each other through the period, and each has its own minutes' places.
   claim @is_cut_into(result, period.start, period.end)

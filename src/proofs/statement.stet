@@ -34,6 +34,11 @@ spec fn possible_in(parts: [Stretch], waters: Waters) -> Int {
   parts.sum(part => if may_be(part.places, waters) { part.span.end - part.span.start } else { 0 })
 }
 
+spec fn is_tally(tally: Presence, parts: [Stretch], zone: Size) -> Bool {
+  tally.certain == certain_in(parts, :only(:zone(zone)))
+    and tally.possible == possible_in(parts, :only(:zone(zone)))
+}
+
 proof fn counts_waters(timeline: Timeline, parts: [Stretch], period: Span) {
   require timeline.is_cut_into(parts, period.start, period.end)
   claim every waters: Waters {
