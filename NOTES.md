@@ -1,11 +1,7 @@
 # Notes
 
 ## Open questions about the spec
-- **Which statement has the top-up of a voyage that reaches into several periods?** The ticket says
-  "the period's voyages", but `voyages` lists such a one in each, and rule 6 allows only one charge.
-  Here all of it goes to the period with the voyage's last certain minute at sea. One alternative is
-  the first such minute, but that statement may be made before the boat is back. Another is the end of
-  the arrival's window, but that can put a charge on a day spent between two reports from one berth.
+None.
 
 ## Rules that must always hold
 1. A boat is never charged for outer waters on possibility alone.
@@ -30,6 +26,7 @@
 12. No report or excuse that's handed in is dropped without a word.
 13. Whatever order is guessed for reports with the same time, a boat never pays for waters that it
     wasn't in, or for overdue time if it kept the duty.
+14. A top-up belongs to the period with the voyage's last certain minute at sea.
 
 ## Other rules that a user would notice
 - A day at sea is 24 hours, charged by the minute. Unknown time is free, unless it's overdue.
@@ -85,6 +82,5 @@
   it, and would leave no minute overdue. That may be one from a harbor next door, one from harbor that
   was set aside or wasn't the preceding one, or one that's written the same as an exact time.
 - An overdue minute that's even partly inside an excuse is free, and still counts toward the limit.
-- A top-up goes by the certain minutes at sea of the whole voyage, in whichever periods. It's charged
-  in the period that has the last of them.
+- A top-up goes by the certain minutes at sea of the whole voyage, in whichever periods.
 - A voyage is topped up even if reports in it were set aside, and that's why it has too few minutes.
