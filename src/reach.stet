@@ -103,10 +103,7 @@ pub fn chances(silence: Silence, top_speed: TopSpeed, chart: Chart) -> List<Chan
   if silence.from is some(from) and silence.to is some(to) and track.is_berth_move(from, to) {
     // These are added whatever the speed says. In a harbor that bends around a headland, a quick
     // move could otherwise seem to have cut across the waters outside.
-    stays = from.harbors.filter_map(place => {
-      if to.harbors.has(place) { Chance { place, span: silence.span() } } else { none }
-    })
-
+    stays = common_harbors(from, to, silence.span())
     started_minutes = (to.report.time - from.report.time).ceil_div(micros_a_minute)
     if started_minutes <= chart.trusted_harbor_minutes and not to.follows_conflict { return stays }
     by_speed = chances_by_speed(silence, speed, chart)
@@ -117,6 +114,19 @@ pub fn chances(silence: Silence, top_speed: TopSpeed, chart: Chart) -> List<Chan
   }
 
   chances_by_speed(silence, speed, chart)
+}
+
+fn common_harbors(from: Fix, to: Fix, span: Span) -> List<Chance> {
+  claim every place in from.harbors {
+    if to.harbors.has(place) { result.has(Chance { place, span }) }
+  }
+
+  var found = List<Chance>()
+  for place in from.harbors {
+    if to.harbors.has(place) { found.push(Chance { place, span }) }
+  }
+
+  found
 }
 
 fn chances_by_speed(silence: Silence, speed: F64, chart: Chart) -> List<Chance> {
