@@ -180,7 +180,6 @@ fn zone_lines(stretches: [Stretch], zones: [Zone]) -> List<ZoneLine> {
 
   var tallies = List.filled(zones.size, Presence { certain: 0, possible: 0 })
   for done, stretch in stretches {
-    invariant tallies.size == zones.size
     invariant every index, tally in tallies { is_tally(tally, stretches[..done], index) }
 
     add_stretch(edit tallies, stretch)

@@ -68,7 +68,6 @@ pub fn of(fixes: [Fix], top_speed: TopSpeed, chart: Chart) -> Timeline {
     invariant are_all_chances(chances, at, fixes, top_speed, chart)
 
     silence = Silence { from: fixes.get(at - 1), to: fixes.get(at) }
-    prove identical(silence, silence_before(at, fixes))
     added = reach.chances(silence, top_speed, chart)
     proof one_more_silence(chances, added, at, fixes, top_speed, chart)
     chances.append(added)

@@ -35,7 +35,6 @@ proof fn keeps_used(
   claim are_used_until(reports.size, fixes.map(fix => fix.report), reports, partners)
 
   prove fixes.map(fix => fix.report) == sailed
-  prove are_used_until(reports.size, sailed, reports, partners)
 }
 
 proof fn follows_partners(
@@ -110,14 +109,5 @@ proof fn shares_by_outline(one: Fix, other: Fix, chart: Chart) {
   require is_placed(one, chart), is_placed(other, chart)
   claim share_a_harbor(one, other) == any harbor in chart.harbors {
     harbor.outline.contains(one.report.position) and harbor.outline.contains(other.report.position)
-  }
-
-  prove every index, harbor in chart.harbors {
-    one.harbors.has(:harbor(index)) == harbor.outline.contains(one.report.position)
-      and other.harbors.has(:harbor(index)) == harbor.outline.contains(other.report.position)
-  }
-
-  prove every place in one.harbors {
-    place is :harbor(index) and one.harbors.has(:harbor(index)) and index < chart.harbors.size
   }
 }
