@@ -18,19 +18,22 @@ const excuses_csv = "boat,from,to\nTerna,2027-01-04T06:35Z,2027-01-04T07:30:10+0
 
 const duty_json: Text = with_duty(chart_json, 30, 600)
 
-const inputs = "reports.csv --chart chart.json --boats boats.csv"
+pub const inputs = "reports.csv --chart chart.json --boats boats.csv"
 const one_day = "{inputs} --from 2027-01-04 --to 2027-01-04"
 
+// Runs the scene on a machine that has the program, and files with these names and contents.
+pub fn with_files(files: [(Text, Text)], scene: fn()) {
+  scenarios.run(main, autostart: false, files: files.map(file => (file.0[..], file.1.bytes)), scene)
+}
+
 fn with_tool(scene: fn()) {
-  scenarios.run(
-    main,
-    autostart: false,
-    files: [("chart.json", chart_json), ("boats.csv", boats_csv), ("reports.csv", reports_csv)],
+  with_files(
+    [("chart.json", chart_json), ("boats.csv", boats_csv), ("reports.csv", reports_csv)],
     scene,
   )
 }
 
-fn refusal(message: Str) -> CommandResult {
+pub fn refusal(message: Str) -> CommandResult {
   CommandResult { exit_code: 2, stderr: "covered-waters: {message}\n" }
 }
 
@@ -320,167 +323,8 @@ const vik_chart = """
       "outline": [[-70000, -200000], [-20000, -200000], [-20000, 200000], [-70000, 200000]]}]}
   """
 
-// Runs a command for 4 January on that chart, for a 9-knot boat that's insured for Coast. Each word
-// of `reports` is a row that starts at the day of the month.
-fn run_from_vik(command: Str, reports: Str) -> CommandResult {
-  write_file("chart.json", vik_chart)
-  write_file("boats.csv", "boat,top_speed_knots,insured_zones\nMåken,9,Coast\n")
-  rows = reports.words().map(row => "Måken,2027-01-{row}\n")
-  write_file("reports.csv", "boat,time,x,y\n{rows.join("")}")
-  run_command("{command} {one_day}")
-}
-
-// `time` has the hours in harbor and at sea. `waters` has the certain and the possible hours in
-// Coast, Bank and the open sea.
-data Bill { time: Text, waters: Text, total: Text, set_aside: List<Text> = [] }
-
-fn bill_for(reports: Str) -> Bill {
-  outcome = run_from_vik("statement", reports)
-  rows = outcome.stdout.lines().map(line => line.words().list().join(" "))
-  set_aside =
-    rows.filter(row => row.starts_with("2027-")).map(row => row.replace("2027-01-04 ", ""))
-  expect outcome.exit_code == if set_aside.is_empty() { 0 } else { 1 }
-  Bill {
-    time: cells_after(rows, ["In harbor ", "At sea "]),
-    waters: cells_after(rows, ["Coast insured ", "Bank outer ", "Open sea outer "]),
-    total: cells_after(rows, ["Total "]),
-    set_aside,
-  }
-}
-
 fn cells_after(rows: [Text], labels: [Text]) -> Text {
   labels.map(label => rows.filter_map(row => row.strip_prefix(label))[0]).join(", ")
-}
-
-test "a moored boat pays nothing for a stuck receiver" with scenarios {
-  reports = """
-    03T18:00:00Z,0,0 04T06:00:00Z,0,0 04T06:01:00Z,-150000,0 04T06:02:00Z,-150000,0
-    04T18:00:00Z,0,0 05T02:00:00Z,0,0
-    """
-  with_tool(() => {
-    expect bill_for(reports) == Bill {
-      time: "6:01, 0:00",
-      waters: "0:00 17:59, 0:00 16:49, 0:00 13:49",
-      total: "0.00",
-      set_aside: ["06:00:00 [0, 0] 06:01:00 [-150000, 0]", "06:00:00 [0, 0] 06:02:00 [-150000, 0]"],
-    }
-  })
-}
-
-test "each report that's set aside is paired with the nearest that it clashes with" with scenarios {
-  reports = """
-    03T20:00:00Z,0,0 04T07:00:00Z,0,0 04T08:00:00Z,0,0 04T09:00:00Z,0,0
-    04T09:30:00Z,-30000,0 04T10:00:00Z,-30000,0 04T10:30:00Z,-30000,0
-    04T11:00:00Z,0,0 04T12:00:00Z,0,0 04T13:00:00Z,0,0 04T20:00:00Z,0,0 05T02:00:00Z,0,0
-    """
-  with_tool(() => {
-    expect bill_for(reports) == Bill {
-      time: "18:02, 0:00",
-      waters: "0:00 5:58, 0:00 3:38, 0:00 0:00",
-      total: "0.00",
-      set_aside: [
-        "08:00:00 [0, 0] 09:30:00 [-30000, 0]",
-        "09:00:00 [0, 0] 09:30:00 [-30000, 0]",
-        "09:00:00 [0, 0] 10:00:00 [-30000, 0]",
-        "10:30:00 [-30000, 0] 11:00:00 [0, 0]",
-        "10:30:00 [-30000, 0] 12:00:00 [0, 0]",
-      ],
-    }
-  })
-}
-
-test "a lone stray takes just its two neighbors with it" with scenarios {
-  reports = """
-    03T20:00:00Z,0,0 04T05:00:00Z,0,0 04T06:00:00Z,-14100,0 04T07:00:00Z,-28100,0
-    04T08:00:00Z,-36100,0 04T09:00:00Z,-36100,-7000000 04T10:00:00Z,-36100,0
-    04T11:00:00Z,-28100,0 04T12:00:00Z,-14100,0 04T13:00:00Z,0,0 04T20:00:00Z,0,0 05T02:00:00Z,0,0
-    """
-  with_tool(() => {
-    expect bill_for(reports) == Bill {
-      time: "16:02, 6:54",
-      waters: "2:18 6:02, 1:56 5:18, 0:00 0:00",
-      total: "428.00",
-      set_aside: [
-        "08:00:00 [-36100, 0] 09:00:00 [-36100, -7000000]",
-        "09:00:00 [-36100, -7000000] 10:00:00 [-36100, 0]",
-      ],
-    }
-  })
-}
-
-test "a boat on a border isn't charged for the seconds that her times leave out" with scenarios {
-  reports = """
-    03T20:00:00Z,0,0 04T05:00:00Z,0,0 04TFIRSTZ,-21000,0 04TSECONDZ,-21000,16650
-    04T12:00:00Z,0,0 04T20:00:00Z,0,0 05T02:00:00Z,0,0
-    """
-  (first, second, time, waters, total) = each(
-    ("08:00", "09:00", "17:02, 3:44", "0:00 6:48, 0:10 4:38, 0:00 0:00", "99.66"),
-    ("08:00:00", "09:00:50", "17:02, 3:47", "0:00 6:36, 0:22 4:38, 0:00 0:00", "130.66"),
-    ("08:00:00", "09:00:00", "17:02, 3:46", "0:00 5:52, 1:06 4:38, 0:00 0:00", "240.33"),
-  )
-  with_tool(() => {
-    expect bill_for(reports.replace("FIRST", first).replace("SECOND", second))
-      == Bill { time, waters, total }
-  })
-}
-
-test "true reports without seconds aren't set aside near the top speed" with scenarios {
-  reports = """
-    03T20:00Z,0,0 04T05:00Z,0,0 04T05:10Z,-2882,0 04T05:20Z,-5247,0 04T05:30Z,-8129,0
-    04T05:40Z,-10495,0 04T07:00Z,0,0 04T18:00Z,0,0 05T02:00Z,0,0
-    """
-  with_tool(() => {
-    expect bill_for(reports)
-      == Bill { time: "22:00, 1:11", waters: "1:11 2:00, 0:00 0:00, 0:00 0:00", total: "23.66" }
-  })
-}
-
-// Puts the reports in the middle of a day's trip from Vik.
-fn trip_with(reports: Str) -> Text {
-  "03T20:00Z,0,0 04T05:00Z,0,0 {reports} 04T12:00Z,0,0 04T20:00Z,0,0 05T02:00Z,0,0"
-}
-
-test "each time without seconds allows one more minute, and no more" with scenarios {
-  (first, farthest, waters) = each(
-    ("08:00", 3335, "1:17 7:00, 0:00 3:22, 0:00 0:00"),
-    ("08:00:00", 3057, "1:18 7:00, 0:00 3:21, 0:00 0:00"),
-  )
-  with_tool(() => {
-    expect bill_for(trip_with("04T{first}Z,-10100,0 04T08:10Z,-10100,{farthest}"))
-      == Bill { time: "17:00, 1:18", waters, total: "26.00" }
-    expect bill_for(trip_with("04T{first}Z,-10100,0 04T08:10Z,-10100,{farthest + 1}")) == Bill {
-      time: "17:00, 0:00",
-      waters: "0:00 7:00, 0:00 4:40, 0:00 0:00",
-      total: "0.00",
-      set_aside: ["08:00:00 [-10100, 0] 08:10:00 [-10100, {farthest + 1}]"],
-    }
-  })
-}
-
-test "those minutes don't add up along a track" with scenarios {
-  reports = "04T08:00Z,-10100,0 04T08:05Z,-10100,1600 04T08:10Z,-10100,3200 04T08:15Z,-10100,4800"
-  with_tool(() => {
-    expect bill_for(trip_with(reports)) == Bill {
-      time: "17:00, 1:12",
-      waters: "1:12 7:00, 0:00 3:27, 0:00 0:00",
-      total: "24.00",
-      set_aside: ["08:00:00 [-10100, 0] 08:15:00 [-10100, 4800]"],
-    }
-  })
-}
-
-test "the written times decide whether a silence is short enough to trust" with scenarios {
-  with_tool(() => {
-    expect bill_for("04T00:00Z,0,0 04T12:00Z,0,0").time == "12:00, 0:00"
-    expect bill_for("04T00:00Z,0,0 04T12:01Z,0,0").time == "0:00, 0:00"
-  })
-}
-
-test "a time with an hour but no minutes is refused" with scenarios {
-  with_tool(() => {
-    expect run_from_vik("statement", "04T06Z,0,0")
-      == refusal("reports.csv: time: must be like 2027-01-04T06:30Z, with an offset, on line 2")
-  })
 }
 
 test "a duty is stated in each command's heading" with scenarios {

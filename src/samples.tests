@@ -52,7 +52,7 @@ pub fn chart_of(harbors: [(Text, Text)], zones: [(Text, Text)], trusted_minutes:
 // A harbor for a chart that's only drawn for its zones.
 pub fn far_harbor() -> (Text, Text) { ("Vik", rectangle(-9000, -9000, -8000, -8000)) }
 
-fn entries(areas: [(Text, Text)]) -> Text {
+pub fn entries(areas: [(Text, Text)]) -> Text {
   areas.map(((name, outline)) => "\{\"name\": \"{name}\", \"outline\": {outline}}").join(", ")
 }
 

@@ -1,0 +1,74 @@
+// Runs a command on a few boats' reports.
+import server/scenarios { CommandResult, run_command }
+import ../main { inputs, with_files }
+import ../samples { rectangle }
+import ./printout { Summary, summary_of }
+
+// A boat of 9 knots. Each word of `reports` is a row that starts at the day of January 2027, such
+// as 04T06:00Z,0,0.
+pub data Boat { name: Text, reports: Text }
+
+pub fn Boat.new(name: Str, reports: Str) -> Boat { Boat { name, reports } }
+
+// Every case is on one chart. From east to west, it has Coast, then Bank from x = -20,000, and the
+// open sea from x = -70,000. The harbor Vik is a 1 km square around [0, 0], and Nes is 90 km north
+// of it unless a case moves it. Silences of up to 12 hours in harbor are trusted.
+pub data Case {
+  boats: List<Boat>,
+  nes: Text? = rectangle(-500, 89_500, 500, 90_500),
+  has_duty: Bool = false,  // A report is due every 2 hours, and 12 of each silence can be charged.
+  least_voyage_minutes: Int? = none,
+  days: (Int, Int) = (4, 4),  // The period's first and last, in January 2027.
+  other_files: List<(Text, Text)> = [],
+}
+
+// `command` is followed by the case's own files and period.
+pub fn Case.run(self, command: Str) -> CommandResult {
+  var boats = "boat,top_speed_knots,insured_zones\n", reports = "boat,time,x,y\n"
+  for boat in @boats {
+    boats.add("{boat.name},9,Coast\n")
+    for row in boat.reports.words() { reports.add("{boat.name},2027-01-{row}\n") }
+  }
+
+  files: List<(Text, Text)> = [
+    ("chart.json", @chart_json()),
+    ("boats.csv", boats),
+    ("reports.csv", reports),
+  ]
+  var outcome = CommandResult {}
+  with_files(files + @other_files, () => {
+    outcome = run_command("{command} {inputs} --from {date(@days.0)} --to {date(@days.1)}")
+  })
+
+  outcome
+}
+
+fn Case.chart_json(self) -> Text {
+  var fields: List<Text> = [
+    `"day_rate": 480`,
+    `"outer_hour_rate": 150`,
+    `"trusted_harbor_minutes": 720`,
+  ]
+  if @has_duty {
+    fields.push(`"duty": {"report_minutes": 120, "hour_rate": 100, "max_charged_minutes": 720}`)
+  }
+
+  if @least_voyage_minutes is some(least) { fields.push("\"least_voyage_minutes\": {least}") }
+
+  var harbors: List<(Text, Text)> = [("Vik", rectangle(-500, -500, 500, 500))]
+  if @nes is some(outline) { harbors.push(("Nes", outline)) }
+  zones: List<(Text, Text)> = [
+    ("Coast", rectangle(-20_000, -200_000, 200_000, 200_000)),
+    ("Bank", rectangle(-70_000, -200_000, -20_000, 200_000)),
+  ]
+  fields.push("\"harbors\": [{samples.entries(harbors)}]")
+  fields.push("\"zones\": [{samples.entries(zones)}]")
+  "\{{fields.join(", ")}}"
+}
+
+fn date(day: Int) -> Text { "2027-01-{day.zero_pad(2)}" }
+
+// Måken's statement, with Vik as the only harbor.
+pub fn summary_from_vik(reports: Str) -> Summary {
+  summary_of(Case { boats: [Boat("Måken", reports)], nes: none }.run("statement"))
+}
