@@ -1,6 +1,7 @@
 // These tests run the real main on a simulated machine.
 import random
 import server/scenarios { CommandResult, run_command, start_command, write_file }
+import ./commands/printout { Printout, first_row }
 import ./samples { chart_json, with_duty, with_least_voyage }
 
 const boats_csv = "boat,top_speed_knots,insured_zones\nTerna,32.4,Coast\nMåken,9,Coast;Bank\n"
@@ -133,18 +134,10 @@ test "every boat gets a statement, even one that never reported" with scenarios 
   })
 }
 
-// Returns the figures that a statement prints as hours, in minutes and in the order that it has
-// them.
-fn printed_minutes(first_day: Str, last_day: Str) -> List<Int> {
-  outcome = run_command("statement {inputs} --from {first_day} --to {last_day} --boat Terna")
-  minutes_in(outcome.stdout)
-}
-
-fn minutes_in(text: Str) -> List<Int> {
-  text.words().filter_map(word => {
-    (hours, minutes) = word.cut(':')
-    (try hours.to_int()) * 60 + (try (try minutes).to_int())
-  })
+// Returns all the hours on Terna's statement, in minutes and in the order that it has them.
+fn all_minutes(first_day: Str, last_day: Str) -> List<Int> {
+  bill = Printout(run_command("statement {inputs} --from {first_day} --to {last_day} --boat Terna"))
+  (bill.time + bill.waters + bill.charges).flat_map(row => row.minutes())
 }
 
 test "a trip over midnight is split between two days' statements" with scenarios {
@@ -152,9 +145,9 @@ test "a trip over midnight is split between two days' statements" with scenarios
   offset = each("+06:00", "+06:10", "+06:45", "+07:35")
   with_tool(() => {
     write_file("reports.csv", reports_csv.replace("Z,", "{offset},"))
-    first = printed_minutes("2027-01-03", "2027-01-03")
-    second = printed_minutes("2027-01-04", "2027-01-04")
-    both = printed_minutes("2027-01-03", "2027-01-04")
+    first = all_minutes("2027-01-03", "2027-01-03")
+    second = all_minutes("2027-01-04", "2027-01-04")
+    both = all_minutes("2027-01-03", "2027-01-04")
     expect both == List.filled_by(first.size, at => first[at] + second[at])
     expect both[..3].sum() == 2 * 1440 and both.last_items(3) == [93, 40, 40]
   })
@@ -351,12 +344,6 @@ fn duty_chart() -> Text {
   nes_chart().replace(`"zones"`, "{duty}, \"zones\"")
 }
 
-// Runs a command for 4 January on that chart. Each boat has a name and its reports, which are
-// written as for `run_from_vik`.
-fn run_with_duty(command: Str, boats: [(Text, Text)]) -> CommandResult {
-  run_on(duty_chart(), command, boats)
-}
-
 fn run_on(
   waters: Str,
   command: Str,
@@ -388,223 +375,10 @@ fn printed(sections: [(Text, Text)]) -> Text {
     .join("\n\n")
 }
 
-const late_trip = """
-  03T22:00:00Z,0,0 04T05:00:00Z,0,0 04T06:00:00Z,-12000,0 04T10:00:00Z,-15000,3000
-  04T12:00:00Z,-11000,0 04T14:20:00Z,0,0 05T02:00:00Z,0,0
-  """
-
-const punctual_trip = """
-  03T22:00:00Z,0,0 04T05:00:00Z,0,0 04T06:00:00Z,-12000,0 04T08:00:00Z,-15000,3000
-  04T10:00:00Z,-15000,3000 04T12:00:00Z,-11000,0 04T14:00:00Z,0,0 05T02:00:00Z,0,0
-  """
-
-test "silences lists each one with an overdue minute, and that's no error" with scenarios {
-  late = """
-    Last report          From   Next report          Overdue  Charged  Possibly outer  Note
-    2027-01-04 06:00:00  Coast  2027-01-04 10:00:00     2:00     2:00            1:43
-    2027-01-04 12:00:00  Coast  2027-01-04 14:20:00     0:20     0:20            0:00
-    """
-  with_tool(() => {
-    expect run_with_duty("silences", [("Måken", late_trip), ("Terna", punctual_trip)])
-      == CommandResult { stdout: printed([("Måken", late), ("Terna", "No overdue reports.")]) }
-  })
-}
-
-test "a boat that leaves harbor is overdue only if it must have left too long ago" with scenarios {
-  boats: List<(Text, Text)> = [
-    ("Måken", "01T12:00:00Z,0,0 04T09:00:00Z,-60000,0 04T11:00:00Z,-30000,0 04T13:00:00Z,0,0"),
-    ("Terna", "04T01:00:00Z,0,0 04T20:00:00Z,0,90000"),
-    ("Skarven", "01T12:00:00Z,0,0 04T15:00:00Z,200,100"),
-    ("Lunden", "01T12:00:00Z,0,0 04T15:00:00Z,-8000,0 04T16:00:00Z,0,0"),
-  ]
-  far_out = """
-    Last report          From  Next report          Overdue  Charged  Possibly outer  Note
-    2027-01-01 12:00:00  Vik   2027-01-04 09:00:00     1:34     1:34            1:34
-    """
-  to_nes = """
-    Last report          From  Next report          Overdue  Charged  Possibly outer  Note
-    2027-01-04 01:00:00  Vik   2027-01-04 20:00:00     3:22     3:22            2:11
-    """
-  stdout = printed([
-    ("Måken", far_out),
-    ("Terna", to_nes),
-    ("Skarven", "No overdue reports."),
-    ("Lunden", "No overdue reports."),
-  ])
-  with_tool(() => {
-    expect run_with_duty("silences", boats) == CommandResult { stdout }
-  })
-}
-
-test "a silence in which reports were set aside is in doubt, and they're listed" with scenarios {
-  reports = """
-    04T04:00:00Z,8000,0 04T07:00:00Z,9000,0 04T09:00:00Z,9000,0 04T09:01:00Z,9000,40000
-    04T11:30:00Z,8000,0 04T13:00:00Z,0,0
-    """
-  listed = """
-    Last report          From   Next report          Overdue  Charged  Possibly outer  Note
-    2027-01-04 04:00:00  Coast  2027-01-04 11:30:00     5:30     0:00            3:50  in doubt
-
-    Reports set aside, since the boat can't have sailed between them:
-    2027-01-04 07:00:00  [9000, 0]  2027-01-04 09:01:00  [9000, 40000]
-    2027-01-04 09:00:00  [9000, 0]  2027-01-04 09:01:00  [9000, 40000]
-    """
-  with_tool(() => {
-    outcome = run_with_duty("silences", [("Måken", reports)])
-    expect (outcome.exit_code, outcome.stdout) == (1, printed([("Måken", listed)]))
-  })
-}
-
-test "missing seconds shorten a silence, and may put it in doubt" with scenarios {
-  barely_late = """
-    04T04:00Z,8000,0 04T06:02Z,9000,0 04T08:05Z,8000,0 04T10:05:30Z,9000,0 04T12:06:40Z,8000,0
-    04T14:08:00Z,0,0
-    """
-  coming_in = "04T13:00Z,8000,0 04T14:00Z,520,0 04T14:00Z,400,0 04T22:00Z,0,0"
-  charged = """
-    Last report          From   Next report          Overdue  Charged  Possibly outer  Note
-    2027-01-04 06:02:00  Coast  2027-01-04 08:05:00     0:01     0:01            0:00
-    2027-01-04 12:06:40  Coast  2027-01-04 14:08:00     0:01     0:01            0:00
-    """
-  doubted = """
-    Last report          From   Next report          Overdue  Charged  Possibly outer  Note
-    2027-01-04 14:00:00  Coast  2027-01-04 22:00:00     5:58     0:00            4:49  in doubt
-    """
-  with_tool(() => {
-    expect run_with_duty("silences", [("Måken", barely_late), ("Terna", coming_in)])
-      == CommandResult { stdout: printed([("Måken", charged), ("Terna", "No overdue reports.")]) }
-
-    // From the west, her report from harbor is the nearer of the two.
-    from_the_west = coming_in.replace("8000", "-8000")
-    expect run_with_duty("silences", [("Måken", barely_late), ("Terna", from_the_west)])
-      == CommandResult { stdout: printed([("Måken", charged), ("Terna", doubted)]) }
-  })
-}
-
 test "silences needs a duty" with scenarios {
   with_tool(() => {
     expect run_command("silences {one_day}")
       == refusal("chart.json: it has no duty, so no report can be overdue")
-  })
-}
-
-test "a statement charges for overdue reports, and has that line even at 0:00" with scenarios {
-  late = """
-    Time          Hours
-    In harbor     14:42
-    At sea         4:20
-    Unknown        4:58
-    Whole period  24:00
-
-    Waters            Cover    Certain  Possible
-    Coast             insured     2:47      9:18
-    Bank              outer       0:00      5:03
-    Open sea          outer       0:00      0:00
-    All outer waters              0:00      5:03
-
-    Charges           Hours           Rate     NOK
-    At sea             4:20  480.00 / 24 h   86.66
-    All outer waters   0:00     150.00 / h    0.00
-    Overdue reports    2:20     100.00 / h  233.33
-    Total                                   319.99
-    """
-  punctual = """
-    Time          Hours
-    In harbor     15:02
-    At sea         6:04
-    Unknown        2:54
-    Whole period  24:00
-
-    Waters            Cover    Certain  Possible
-    Coast             insured     3:21      8:58
-    Bank              outer       0:00      4:09
-    Open sea          outer       0:00      0:00
-    All outer waters              0:00      4:09
-
-    Charges           Hours           Rate     NOK
-    At sea             6:04  480.00 / 24 h  121.33
-    All outer waters   0:00     150.00 / h    0.00
-    Overdue reports    0:00     100.00 / h    0.00
-    Total                                   121.33
-    """
-  with_tool(() => {
-    expect run_with_duty("statement", [("Måken", late_trip), ("Terna", punctual_trip)])
-      == CommandResult { stdout: printed([("Måken", late), ("Terna", punctual)]) }
-  })
-}
-
-test "the limit counts the overdue minutes of earlier periods" with scenarios {
-  bill = """
-    Time          Hours
-    In harbor      0:00
-    At sea         0:00
-    Unknown       24:00
-    Whole period  24:00
-
-    Waters            Cover    Certain  Possible
-    Coast             insured     0:00     24:00
-    Bank              outer       0:00     24:00
-    Open sea          outer       0:00     24:00
-    All outer waters              0:00     24:00
-
-    Charges           Hours           Rate     NOK
-    At sea             0:00  480.00 / 24 h    0.00
-    All outer waters   0:00     150.00 / h    0.00
-    Overdue reports    6:00     100.00 / h  600.00
-    Total                                   600.00
-    """
-  with_tool(() => {
-    expect run_with_duty("statement", [("Måken", "03T14:00:00Z,0,0 03T16:00:00Z,8000,0")])
-      == CommandResult { stdout: printed([("Måken", bill)]) }
-  })
-}
-
-test "the overdue charge is rounded down once, and not for each silence" with scenarios {
-  reports = "04T00:00:00Z,8000,0 04T02:01:00Z,8000,0 04T04:02:00Z,8000,0 04T06:03:00Z,0,0"
-  with_tool(() => {
-    expect run_with_duty("statement", [("Måken", reports)]).stdout
-      .contains("\nOverdue reports    0:03     100.00 / h   5.00\n")
-  })
-}
-
-const long_silence = "04T02:00:00Z,8000,0 04T20:00:00Z,0,0"
-
-test "excused minutes are free, and count toward the limit" with scenarios {
-  excuses = """
-    boat,from,to
-    Måken,2027-01-04T03:00Z,2027-01-04T05:00Z
-    Måken,2027-01-04T04:30Z,2027-01-04T06:00:10Z
-    """
-  excused = """
-    Last report          From   Next report          Overdue  Charged  Possibly outer  Note
-    2027-01-04 02:00:00  Coast  2027-01-04 20:00:00    16:00     9:59           14:49  excused, over the limit
-    """
-  never_back = """
-    Last report          From   Next report  Overdue  Charged  Possibly outer  Note
-    2027-01-03 16:00:00  Coast  none           24:00     6:00           24:00  over the limit
-    """
-  boats: List<(Text, Text)> = [("Måken", long_silence), ("Terna", "03T16:00:00Z,8000,0")]
-  with_tool(() => {
-    write_file("excuses.csv", excuses)
-    expect run_with_duty("silences --excuses excuses.csv", boats)
-      == CommandResult { stdout: printed([("Måken", excused), ("Terna", never_back)]) }
-    expect run_with_duty("statement --excuses excuses.csv --boat Måken", boats).stdout
-      .contains("\nOverdue reports    9:59     100.00 / h    998.33\n")
-  })
-}
-
-test "a note fits the overdue minutes in the period, and in doubt stands alone" with scenarios {
-  (reports, from, to, ending) = each(
-    (long_silence, "04T02:00", "04T04:00", "12:00 14:49 over the limit"),
-    (long_silence, "04T19:59", "04T23:00", "12:00 14:49 excused, over the limit"),
-    ("04T20:00:00Z,8000,0", "04T23:00", "05T23:00", "1:00 2:00 excused"),
-    ("04T20:00:00Z,8000,0", "05T00:00", "05T23:00", "2:00 2:00"),
-    ("04T02:00Z,400,0 04T02:00Z,520,0", "04T05:00", "04T06:00", "0:00 19:59 in doubt"),
-  )
-  with_tool(() => {
-    write_file("excuses.csv", "boat,from,to\nMåken,2027-01-{from}Z,2027-01-{to}Z\n")
-    stdout = run_with_duty("silences --excuses excuses.csv", [("Måken", reports)]).stdout
-    expect stdout.words().list().join(" ").ends_with(" {ending}")
   })
 }
 
@@ -621,15 +395,11 @@ test "every command checks the excuses, and without a duty they change nothing" 
 }
 
 // Returns Terna's charged overdue minutes, as her statement has them and as `silences` adds up.
-fn printed_overdue(first_day: Int, last_day: Int) -> (Int, Int) {
+fn overdue_minutes(first_day: Int, last_day: Int) -> (Int, Int) {
   options = "{inputs} --excuses excuses.csv --boat Terna --from 2027-01-0{first_day} --to 2027-01-0{last_day}"
-  bill = run_command("statement {options}").stdout.lines()
-  listing = run_command("silences {options}").stdout
-  rows = listing.cut_text("Reports set aside").0.lines().filter(line => line.starts_with("2027-"))
-  (
-    minutes_in(bill.filter(line => line.starts_with("Overdue reports"))[0])[0],
-    rows.sum(row => minutes_in(row)[1]),
-  )
+  charges = Printout(run_command("statement {options}")).charges
+  silences = Printout(run_command("silences {options}")).silences
+  (first_row(charges, "Overdue reports").minutes()[0], silences.sum(row => row.minutes()[1]))
 }
 
 test "the listed minutes add up to the statement's, however the period is split" (seed: Int)
@@ -640,7 +410,7 @@ test "the listed minutes add up to the statement's, however the period is split"
     write_file("chart.json", duty_json)
     write_file("reports.csv", reports)
     write_file("excuses.csv", excuses)
-    (first, second, both) = (printed_overdue(3, 4), printed_overdue(5, 6), printed_overdue(3, 6))
+    (first, second, both) = (overdue_minutes(3, 4), overdue_minutes(5, 6), overdue_minutes(3, 6))
     expect [first, second, both].all(((billed, listed)) => billed == listed)
     expect first.0 + second.0 == both.0
   })
@@ -831,37 +601,6 @@ test "a least time adds its line to the total, and changes nothing else in any c
 
     added = printed_ore(after.stdout, "Total") - printed_ore(before.stdout, "Total")
     expect added >= 0 and added == printed_ore(after.stdout, "Top-up")
-  })
-}
-
-test "every excuses file is read, checked and used" with scenarios {
-  boats: List<(Text, Text)> = [("Måken", "04T06:00Z,0,0 04T07:00Z,-15000,0 04T21:00Z,0,0")]
-  bill = """
-    Time          Hours
-    In harbor      0:00
-    At sea         1:42
-    Unknown       22:18
-    Whole period  24:00
-
-    Waters            Cover    Certain  Possible
-    Coast             insured     1:07     24:00
-    Bank              outer       0:00     19:14
-    Open sea          outer       0:00      8:24
-    All outer waters              0:00     19:14
-
-    Charges           Hours           Rate     NOK
-    At sea             1:42  480.00 / 24 h   34.00
-    All outer waters   0:00     150.00 / h    0.00
-    Overdue reports    0:59     100.00 / h   98.33
-    Total                                   132.33
-    """
-  with_tool(() => {
-    write_file("excuses.csv", "boat,from,to\nMåken,2027-01-04T08:00Z,2027-01-04T19:00Z\n")
-    write_file("more.csv", "boat,from,to\nMåken,2027-01-04T18:30Z,2027-01-04T20:00Z\n")
-    expect run_with_duty("statement --excuses excuses.csv --excuses more.csv", boats)
-      == CommandResult { stdout: printed([("Måken", bill)]) }
-    expect run_with_duty("statement --excuses gone.csv --excuses more.csv", boats)
-      == refusal("gone.csv: no such file or folder")
   })
 }
 

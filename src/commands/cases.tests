@@ -1,4 +1,4 @@
-// Runs a command on a few boats' reports.
+// Runs a command on a few boats' reports, and says what it should print around their tables.
 import server/scenarios { CommandResult, run_command }
 import ../main { inputs, with_files }
 import ../samples { rectangle }
@@ -64,6 +64,28 @@ fn Case.chart_json(self) -> Text {
   fields.push("\"harbors\": [{samples.entries(harbors)}]")
   fields.push("\"zones\": [{samples.entries(zones)}]")
   "\{{fields.join(", ")}}"
+}
+
+// All that a command should print, given what's under each boat's heading.
+pub fn Case.printed(self, bodies: [Text]) -> Text {
+  var terms = "Silences of up to 12:00 between reports from one harbor count as time there.\n"
+  if @has_duty {
+    terms.add(
+      "A report is due every 2:00 at sea. Up to 12:00 overdue is charged for each silence.\n"
+    )
+  }
+
+  var sections = List<Text>()
+  for at, boat in @boats {
+    title = "{boat.name}, {date(@days.0)} to {date(@days.1)} UTC"
+    sections.push("{title}\nTop speed 9 knots. Insured for Coast.\n{terms}\n{bodies[at]}\n")
+  }
+
+  sections.join("\n\n")
+}
+
+pub fn Case.success(self, bodies: [Text]) -> CommandResult {
+  CommandResult { stdout: @printed(bodies) }
 }
 
 fn date(day: Int) -> Text { "2027-01-{day.zero_pad(2)}" }

@@ -9,6 +9,14 @@ fn Row.new(line: Str) -> Row {
   Row { label: cells[0], cells: cells[1..] }
 }
 
+// Returns the cells that are hours, in minutes.
+pub fn Row.minutes(self) -> List<Int> {
+  @cells.filter_map(cell => {
+    (hours, minutes) = cell.cut(':')
+    (try hours.to_int()) * 60 + (try (try minutes).to_int())
+  })
+}
+
 // The rows of each kind of table, for one boat after another.
 pub data Printout {
   time: List<Row>,
@@ -33,9 +41,13 @@ fn rows_under(title: Str, stdout: Str) -> List<Row> {
   tables.flat_map(block => block.lines()[1..].map(line => Row(line)))
 }
 
+pub fn first_row(rows: [Row], label: Str) -> Row {
+  rows.first_where(row => row.label == label) else panic("no row has that label")
+}
+
 // Returns the cells of the first row with each label, with commas between the rows.
 pub fn figures(rows: [Row], labels: [Text]) -> Text {
-  labels.map(label => rows.filter(row => row.label == label)[0].cells.join(" ")).join(", ")
+  labels.map(label => first_row(rows, label).cells.join(" ")).join(", ")
 }
 
 // One boat's statement for 4 January. `time` has the hours in harbor and at sea. `waters` has the
