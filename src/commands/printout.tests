@@ -36,6 +36,14 @@ pub fn Printout.new(outcome: CommandResult) -> Printout {
   }
 }
 
+// Adds up the amounts of the charges whose labels begin with this.
+pub fn Printout.ore(self, label: Str) -> i128 {
+  @charges.filter(row => row.label.starts_with(label)).sum(row => {
+    amount = row.cells.last() else panic("a charge has an amount")
+    i128.parse(amount.replace(",", "").replace(".", ""))
+  })
+}
+
 fn rows_under(title: Str, stdout: Str) -> List<Row> {
   tables = stdout.split_text("\n\n").filter(block => block.starts_with(title))
   tables.flat_map(block => block.lines()[1..].map(line => Row(line)))
