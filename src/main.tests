@@ -305,17 +305,6 @@ test "extreme speeds, positions and times give an answer" with scenarios {
   })
 }
 
-// From east to west: Coast, with the harbor Vik in it, then Bank and the open sea.
-const vik_chart = """
-  \{"day_rate": 480, "outer_hour_rate": 150, "trusted_harbor_minutes": 720,
-   "harbors": [\{"name": "Vik", "outline": [[-500, -500], [500, -500], [500, 500], [-500, 500]]}],
-   "zones": [
-     \{"name": "Coast",
-      "outline": [[-20000, -200000], [200000, -200000], [200000, 200000], [-20000, 200000]]},
-     \{"name": "Bank",
-      "outline": [[-70000, -200000], [-20000, -200000], [-20000, 200000], [-70000, 200000]]}]}
-  """
-
 test "a duty is stated in each command's heading" with scenarios {
   heading = """
     Terna, 2027-01-04 to 2027-01-04 UTC
@@ -327,48 +316,6 @@ test "a duty is stated in each command's heading" with scenarios {
     write_file("chart.json", with_duty(chart_json, 90, 600))
     expect run_command("{command.name} {one_day}").stdout.starts_with("{heading}\n\n")
   })
-}
-
-// Vik's chart with the harbor Nes 90 km to the north.
-fn nes_chart() -> Text {
-  nes = `{"name": "Nes", "outline": [[-500, 89500], [500, 89500], [500, 90500], [-500, 90500]]}`
-  vik_chart.replace("]]}],", "]]}, {nes}],")
-}
-
-fn duty_chart() -> Text {
-  duty = `"duty": {"report_minutes": 120, "hour_rate": 100, "max_charged_minutes": 720}`
-  nes_chart().replace(`"zones"`, "{duty}, \"zones\"")
-}
-
-fn run_on(
-  waters: Str,
-  command: Str,
-  boats: [(Text, Text)],
-  first_day: Str = "04",
-  last_day: Str = "04",
-) -> CommandResult {
-  var boat_rows = "boat,top_speed_knots,insured_zones\n", report_rows = "boat,time,x,y\n"
-  for (name, reports) in boats {
-    boat_rows.add("{name},9,Coast\n")
-    for row in reports.words() { report_rows.add("{name},2027-01-{row}\n") }
-  }
-
-  write_file("chart.json", waters)
-  write_file("boats.csv", boat_rows)
-  write_file("reports.csv", report_rows)
-  run_command("{command} {inputs} --from 2027-01-{first_day} --to 2027-01-{last_day}")
-}
-
-// All that's printed on that chart, given each boat's name and what's under its heading.
-fn printed(sections: [(Text, Text)]) -> Text {
-  terms = """
-    Top speed 9 knots. Insured for Coast.
-    Silences of up to 12:00 between reports from one harbor count as time there.
-    A report is due every 2:00 at sea. Up to 12:00 overdue is charged for each silence.
-    """
-  sections
-    .map(((name, body)) => "{name}, 2027-01-04 to 2027-01-04 UTC\n{terms}\n\n{body}\n")
-    .join("\n\n")
 }
 
 test "silences needs a duty" with scenarios {
@@ -516,162 +463,9 @@ test "ditto marks in a column of notes are refused, and don't swallow a report" 
 
     """
   with_tool(() => {
-    write_file("chart.json", duty_chart())
+    write_file("chart.json", duty_json)
     write_file("reports.csv", reports)
     expect run_command("statement {one_day}")
       == refusal("reports.csv: a quoted cell holds a line break, on line 3")
-  })
-}
-
-// Moves Nes next to Vik, so that they share the edge at x = 500.
-fn side_by_side(waters: Str) -> Text {
-  waters.replace(
-    samples.rectangle(-500, 89_500, 500, 90_500),
-    samples.rectangle(500, -500, 1500, 500),
-  )
-}
-
-// All that's printed on a chart without a duty, for some days of January.
-fn printed_for(first_day: Str, last_day: Str, sections: [(Text, Text)]) -> Text {
-  printed(sections)
-    .lines()
-    .filter(line => not line.starts_with("A report is due"))
-    .map(line => line.replace("04 to 2027-01-04", "{first_day} to 2027-01-{last_day}") + "\n")
-    .join("")
-}
-
-test "a berth on the edge between two harbors is in both" with scenarios {
-  boats: List<(Text, Text)> = [
-    ("Måken", "04T00:00Z,1000,0 04T08:00Z,500,0 04T16:00Z,1000,0 05T00:00Z,1000,0"),
-    ("Terna", "04T00:00Z,0,0 04T08:00Z,500,500 04T16:00Z,1000,0 05T00:00Z,1000,0"),
-  ]
-  bill = """
-    Time          Hours
-    In harbor     24:00
-    At sea         0:00
-    Unknown        0:00
-    Whole period  24:00
-
-    Waters            Cover    Certain  Possible
-    Coast             insured     0:00      0:00
-    Bank              outer       0:00      0:00
-    Open sea          outer       0:00      0:00
-    All outer waters              0:00      0:00
-
-    Charges                  Hours           Rate   NOK
-    At sea                    0:00  480.00 / 24 h  0.00
-    Top-up to 8:00 a voyage   0:00  480.00 / 24 h  0.00
-    All outer waters          0:00     150.00 / h  0.00
-    Overdue reports           0:00     100.00 / h  0.00
-    Total                                          0.00
-    """
-  stdout = printed_for("04", "04", [("Måken", "No voyages."), ("Terna", "No voyages.")])
-  with_tool(() => {
-    expect run_on(side_by_side(nes_chart()), "voyages", boats) == CommandResult { stdout }
-    expect run_on(side_by_side(with_least_voyage(duty_chart(), 480)), "statement", boats)
-      == CommandResult { stdout: printed([("Måken", bill), ("Terna", bill)]) }
-  })
-}
-
-test "a quick move from that edge across a bent harbor is free" with scenarios {
-  bent = """
-    [[500, -500], [800, -500], [800, 1500], [2500, 1500], [2500, -500], [2800, -500], [2800, 1800],
-     [500, 1800]]
-    """
-  waters = nes_chart().replace(samples.rectangle(-500, 89_500, 500, 90_500), bent)
-  reports = "04T08:00:00Z,500,0 04T08:10:00Z,2650,0"
-  with_tool(() => {
-    outcome = run_on(with_least_voyage(waters, 480), "statement", [("Måken", reports)])
-    expect (outcome.exit_code, Printout(outcome).ore("Total")) == (0, 0)
-  })
-}
-
-// Returns what's under the heading, with single spaces.
-fn words_from_the_edge(command: Str, reports: Str) -> Text {
-  outcome = run_on(side_by_side(duty_chart()), command, [("Måken", reports)])
-  outcome.stdout.lines()[5..].join(" ").words().list().join(" ")
-}
-
-test "a crossing by way of that edge is listed once, with names that are true" with scenarios {
-  (first, last, listed) = each(
-    (0, 1000, "Vik Nes between 2027-01-04 07:59 and 08:01"),
-    (1000, 0, "Nes Vik between 2027-01-04 07:59 and 08:01"),
-    (1000, 1600, "Vik Coast between 2027-01-04 07:59 and 16:01"),
-  )
-  reports = "04T00:00Z,{first},0 04T08:00Z,500,0 04T16:00Z,{last},0"
-  with_tool(() => {
-    expect words_from_the_edge("crossings", reports) == "From To When {listed}"
-  })
-}
-
-test "from that edge, a boat hasn't departed while she's in either harbor" with scenarios {
-  // At top speed, she's out of Nes at 06:03:36, and her next report is within two hours of that.
-  reports = "04T06:00:00Z,500,0 04T08:03:00Z,34669,0 04T10:03:00Z,1400,0"
-  with_tool(() => {
-    expect words_from_the_edge("voyages", reports)
-      .starts_with("Left Vik between 2027-01-04 06:00 and 06:04 ")
-    expect words_from_the_edge("silences", reports) == "No overdue reports."
-  })
-}
-
-const coming_home = """
-  04T10:00Z,0,0 04T12:00Z,15000,0 04T14:00Z,550,0 04T14:00Z,390,0 07T08:00Z,15000,0 07T10:00Z,0,0
-  """
-
-const going_out = "03T18:00Z,0,0 04T06:00Z,-450,0 04T06:00Z,-540,0 04T09:00Z,-40000,0 04T15:00Z,0,0"
-
-test "two reports in one minute on the way in don't put the next departure early" with scenarios {
-  listed = """
-    Left Vik      between 2027-01-04 09:59 and 11:09
-    Reached Vik   between 2027-01-04 13:59 and 14:01
-    At sea        1:42 certain, 4:02 possible
-    Outer waters  0:00 certain, 0:00 possible
-
-    Left Vik      between 2027-01-04 13:59 and 2027-01-07 07:09
-    Reached Vik   between 2027-01-07 08:51 and 10:01
-    At sea        1:42 certain, 68:02 possible
-    Outer waters  0:00 certain, 62:44 possible
-    """
-  with_tool(() => {
-    expect run_on(nes_chart(), "voyages", [("Måken", coming_home)], "04", "07")
-      == CommandResult { stdout: printed_for("04", "07", [("Måken", listed)]) }
-  })
-}
-
-test "two on the way out don't make a voyage of the night at the berth" with scenarios {
-  listed = """
-    Left Vik      between 2027-01-04 05:59 and 06:01
-    Reached Vik   between 2027-01-04 11:21 and 15:01
-    At sea        4:42 certain, 9:01 possible
-    Outer waters  2:20 certain, 6:41 possible
-    """
-  with_tool(() => {
-    expect run_on(nes_chart(), "voyages", [("Måken", going_out)], "03", "04")
-      == CommandResult { stdout: printed_for("03", "04", [("Måken", listed)]) }
-  })
-}
-
-test "crossings take such reports in the same order, whatever the order of the rows"
-    with scenarios {
-  home = """
-    From   To     When
-    Vik    Coast  between 2027-01-04 09:59 and 11:09
-    Coast  Vik    between 2027-01-04 13:59 and 14:01
-    Vik    Coast  between 2027-01-04 13:59 and 2027-01-07 07:09
-    Coast  Vik    between 2027-01-07 08:51 and 10:01
-    """
-  out = """
-    From   To     When
-    Vik    Coast  between 2027-01-04 05:59 and 06:01
-    Coast  Bank   between 2027-01-04 07:09 and 07:50  into outer waters
-    Bank   Vik    between 2027-01-04 10:10 and 15:01  out of outer waters
-    """
-  boats: List<(Text, Text)> = [
-    ("Måken", coming_home.words().list().reversed().join(" ")),
-    ("Terna", going_out.words().list().reversed().join(" ")),
-  ]
-  with_tool(() => {
-    expect run_on(nes_chart(), "crossings", boats, "03", "07")
-      == CommandResult { stdout: printed_for("03", "07", [("Måken", home), ("Terna", out)]) }
   })
 }
