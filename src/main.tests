@@ -2,159 +2,26 @@
 import random
 import server/scenarios { CommandResult, run_command, start_command, write_file }
 import ./commands/printout { Printout, first_row }
+import ./commands/sample_files {
+  CommandName, boats_csv, excuses_csv, random_excuses, random_reports, reports_csv,
+  sample_chart_with_duty, with_sample_files, write_chart_for,
+}
 import ./samples { chart_json, with_duty, with_least_voyage }
 
-const boats_csv = "boat,top_speed_knots,insured_zones\nTerna,32.4,Coast\nMåken,9,Coast;Bank\n"
-
-// Terna goes from Vik out to Bank, and then in to Nes.
-const reports_csv = """
-  boat,time,x,y
-  Terna,2027-01-04T06:00:00Z,0,0
-  Terna,2027-01-04T06:40:00Z,35500,0
-  Terna,2027-01-04T06:50:00Z,35500,0
-  Terna,2027-01-04T07:50:00Z,0,40000
-  """
-
-const excuses_csv = "boat,from,to\nTerna,2027-01-04T06:35Z,2027-01-04T07:30:10+00:00\n"
-
-const duty_json: Text = with_duty(chart_json, 30, 600)
-
 pub const inputs = "reports.csv --chart chart.json --boats boats.csv"
-const one_day = "{inputs} --from 2027-01-04 --to 2027-01-04"
+pub const one_day = "{inputs} --from 2027-01-04 --to 2027-01-04"
 
 // Runs the scene on a machine that has the program, and files with these names and contents.
 pub fn with_files(files: [(Text, Text)], scene: fn()) {
   scenarios.run(main, autostart: false, files: files.map(file => (file.0[..], file.1.bytes)), scene)
 }
 
-fn with_tool(scene: fn()) {
-  with_files(
-    [("chart.json", chart_json), ("boats.csv", boats_csv), ("reports.csv", reports_csv)],
-    scene,
-  )
-}
-
 pub fn refusal(message: Str) -> CommandResult {
   CommandResult { exit_code: 2, stderr: "covered-waters: {message}\n" }
 }
 
-test "a statement shows time, waters and charges" with scenarios {
-  stdout = """
-    Terna, 2027-01-04 to 2027-01-04 UTC
-    Top speed 32.4 knots. Insured for Coast.
-
-    Time          Hours
-    In harbor      0:04
-    At sea         1:33
-    Unknown       22:23
-    Whole period  24:00
-
-    Waters            Cover    Certain  Possible
-    Coast             insured     0:22     23:16
-    Bank              outer       0:40     22:43
-    Open sea          outer       0:00     20:12
-    All outer waters              0:40     22:43
-
-    Charges           Hours             Rate     NOK
-    At sea             1:33  1,440.00 / 24 h   93.00
-    Bank               0:40        60.00 / h   40.00
-    All outer waters   0:40       600.00 / h  400.00
-    Total                                     533.00
-
-    """
-  with_tool(() => {
-    expect run_command("statement {one_day} --boat Terna") == CommandResult { stdout }
-  })
-}
-
-test "a voyage is listed in the periods that it could reach into" with scenarios {
-  stdout = """
-    Terna, 2027-01-04 to 2027-01-04 UTC
-    Top speed 32.4 knots. Insured for Coast.
-
-    Left Vik      between 2027-01-04 06:01 and 06:07
-    Reached Nes   between 2027-01-04 07:40 and 07:49
-    At sea        1:33 certain, 1:48 possible
-    Outer waters  0:40 certain, 1:11 possible
-
-    """
-  with_tool(() => {
-    expect run_command("voyages {one_day} --boat Terna") == CommandResult { stdout }
-    expect run_command("voyages {inputs} --from 2027-01-05 --to 2027-01-09 --boat Terna").stdout
-      .ends_with("\n\nNo voyages.\n")
-  })
-}
-
-test "crossings say where outer waters begin and end" with scenarios {
-  stdout = """
-    Terna, 2027-01-04 to 2027-01-04 UTC
-    Top speed 32.4 knots. Insured for Coast.
-
-    From   To     When
-    Vik    Coast  between 2027-01-04 06:01 and 06:07
-    Coast  Bank   between 2027-01-04 06:19 and 06:25  into outer waters
-    Bank   Coast  between 2027-01-04 07:05 and 07:30  out of outer waters
-    Coast  Nes    between 2027-01-04 07:40 and 07:49
-
-    """
-  with_tool(() => {
-    expect run_command("crossings {one_day} --boat Terna") == CommandResult { stdout }
-    expect run_command("crossings {inputs} --from 2027-01-03 --to 2027-01-03 --boat Terna").stdout
-      .ends_with("\n\nNo crossings.\n")
-  })
-}
-
-test "a boat that's charged for outer waters has crossed into them" with scenarios {
-  // The boat sails over a bay in Coast, along the line between Bank and the open sea.
-  with_bay = chart_json.replace(
-    "[20000, 500000], [-500000",
-    "[20000, 0], [90000, 0], [90000, 9000], [20000, 9000], [20000, 29000], [90000, 29000], [90000, 500000], [-500000",
-  )
-  reports =
-    "boat,time,x,y\nTerna,2027-01-04T06:00:00Z,60000,7500\nTerna,2027-01-04T06:30:00Z,60000,30500\n"
-  with_tool(() => {
-    write_file("chart.json", with_bay)
-    write_file("reports.csv", reports)
-    expect run_command("statement {one_day} --boat Terna").stdout.contains("0:12       600.00 / h")
-    stdout = run_command("crossings {one_day} --boat Terna").stdout
-    expect stdout.contains(
-      "\nCoast         Outer waters  between 2027-01-04 06:01 and 06:09  into outer waters"
-    )
-    expect stdout.contains(
-      "\nOuter waters  Coast         between 2027-01-04 06:21 and 06:29  out of outer waters"
-    )
-  })
-}
-
-test "every boat gets a statement, even one that never reported" with scenarios {
-  with_tool(() => {
-    stdout = run_command("statement {one_day}").stdout
-    expect stdout.starts_with("Terna, ") and stdout.contains("\n\n\nMåken, ")
-    expect stdout.contains("Unknown       24:00")
-  })
-}
-
-// Returns all the hours on Terna's statement, in minutes and in the order that it has them.
-fn all_minutes(first_day: Str, last_day: Str) -> List<Int> {
-  bill = Printout(run_command("statement {inputs} --from {first_day} --to {last_day} --boat Terna"))
-  (bill.time + bill.waters + bill.charges).flat_map(row => row.minutes())
-}
-
-test "a trip over midnight is split between two days' statements" with scenarios {
-  // With these offsets, midnight falls in the harbor, on the way out, in Bank and on the way in.
-  offset = each("+06:00", "+06:10", "+06:45", "+07:35")
-  with_tool(() => {
-    write_file("reports.csv", reports_csv.replace("Z,", "{offset},"))
-    first = all_minutes("2027-01-03", "2027-01-03")
-    second = all_minutes("2027-01-04", "2027-01-04")
-    both = all_minutes("2027-01-03", "2027-01-04")
-    expect both == List.filled_by(first.size, at => first[at] + second[at])
-    expect both[..3].sum() == 2 * 1440 and both.last_items(3) == [93, 40, 40]
-  })
-}
-
 test "reports that contradict each other are listed, and the exit code says so" with scenarios {
-  with_tool(() => {
+  with_sample_files(() => {
     write_file("more.csv", "boat,time,x,y\nTerna,2027-01-04T06:41:30Z,900000,0\n")
     outcome = run_command("statement more.csv {one_day} --boat Terna")
     expect outcome.exit_code == 1
@@ -187,7 +54,7 @@ test "each command lists every pair that was set aside, under its own boat" with
     2027-01-04 07:50:00  [0, 40000]   2027-01-04 07:51:00  [0, -900000]
     """
   command = each(CommandName.all)
-  with_tool(() => {
+  with_sample_files(() => {
     write_chart_for(command)
     write_file("wrong.csv", wrong)
     outcome = run_command("{command.name} wrong.csv {one_day}")
@@ -205,7 +72,7 @@ test "a fraction of a second can make insured waters possible" with scenarios {
     Terna,2027-01-04T06:00:00Z,20500,0
     Terna,2027-01-04T07:00:00.9Z,20500,60004
     """
-  with_tool(() => {
+  with_sample_files(() => {
     for (fraction, certain) in [(".9", "0:12"), ("", "1:00")] {
       write_file("reports.csv", reports.replace(".9", fraction))
       expect run_command("statement {one_day} --boat Terna").stdout
@@ -216,7 +83,7 @@ test "a fraction of a second can make insured waters possible" with scenarios {
 
 test "a fraction of a second counts in the speed check, and is listed" with scenarios {
   start = "boat,time,x,y\nMåken,2027-01-04T06:00:00Z,0,0\n"
-  with_tool(() => {
+  with_sample_files(() => {
     write_file("reports.csv", "{start}Måken,2027-01-04T06:00:01.9Z,10,0\n")
     expect run_command("statement {one_day}").exit_code == 0
     write_file("reports.csv", "{start}Måken,2027-01-04T06:00:01.9Z,11,0\n")
@@ -226,7 +93,7 @@ test "a fraction of a second counts in the speed check, and is listed" with scen
 }
 
 test "bad input is named, and nothing is printed" with scenarios {
-  with_tool(() => {
+  with_sample_files(() => {
     expect run_command("statement {one_day} --boat Alka")
       == refusal(`boats.csv: no boat is called "Alka"`)
     expect run_command("statement gone.csv {one_day}")
@@ -243,26 +110,19 @@ test "bad input is named, and nothing is printed" with scenarios {
 }
 
 test "output that's lost is reported" with scenarios {
-  with_tool(() => {
+  with_sample_files(() => {
     process = start_command("statement {one_day}")
     process.close_output()
     expect process.wait_for_exit(1m) == 3
   })
 }
 
-table Input  | file: Str     | text: Str {
-  chart      | "chart.json"  | chart_json
-  duty_chart | "chart.json"  | duty_json
-  boats      | "boats.csv"   | boats_csv
-  reports    | "reports.csv" | reports_csv
-  excuses    | "excuses.csv" | excuses_csv
-}
-
-type CommandName = statement | voyages | crossings | silences
-
-// Tries the command with a duty, and without one if it can do without.
-fn write_chart_for(command: CommandName) {
-  if command == :silences or each(false, true) { write_file("chart.json", duty_json) }
+table Input       | file: Str     | text: Str {
+  chart           | "chart.json"  | chart_json
+  chart_with_duty | "chart.json"  | sample_chart_with_duty
+  boats           | "boats.csv"   | boats_csv
+  reports         | "reports.csv" | reports_csv
+  excuses         | "excuses.csv" | excuses_csv
 }
 
 // Changes one byte of a valid input, or truncates the input there.
@@ -275,7 +135,7 @@ test "damaged input is either used or refused, and never crashes the program" (
   var damaged = copy input.text.bytes
   index = Int(position) % damaged.size
   if new_byte is some(byte) { damaged[index] = byte } else { damaged.truncate(index) }
-  with_tool(() => {
+  with_sample_files(() => {
     write_chart_for(command)
     write_file("excuses.csv", excuses_csv)
     write_file(input.file, damaged)
@@ -296,7 +156,7 @@ test "extreme speeds, positions and times give an answer" with scenarios {
     Terna,2027-01-04T06:00Z,0,0
     Terna,9999-12-31T{last}Z,100000000,100000000
     """
-  with_tool(() => {
+  with_sample_files(() => {
     write_chart_for(command)
     write_file("boats.csv", boats_csv.replace("32.4", speed))
     write_file("reports.csv", reports)
@@ -312,14 +172,14 @@ test "a duty is stated in each command's heading" with scenarios {
     A report is due every 1:30 at sea. Up to 10:00 overdue is charged for each silence.
     """
   command = each(CommandName.all)
-  with_tool(() => {
+  with_sample_files(() => {
     write_file("chart.json", with_duty(chart_json, 90, 600))
     expect run_command("{command.name} {one_day}").stdout.starts_with("{heading}\n\n")
   })
 }
 
 test "silences needs a duty" with scenarios {
-  with_tool(() => {
+  with_sample_files(() => {
     expect run_command("silences {one_day}")
       == refusal("chart.json: it has no duty, so no report can be overdue")
   })
@@ -327,7 +187,7 @@ test "silences needs a duty" with scenarios {
 
 test "every command checks the excuses, and without a duty they change nothing" with scenarios {
   command = each("statement", "voyages", "crossings")
-  with_tool(() => {
+  with_sample_files(() => {
     write_file("excuses.csv", excuses_csv)
     expect run_command("{command} {one_day} --excuses excuses.csv")
       == run_command("{command} {one_day}")
@@ -349,38 +209,14 @@ test "the listed minutes add up to the statement's, however the period is split"
     with scenarios {
   var rng = random.new(seed)
   (reports, excuses) = (random_reports(edit rng), random_excuses(edit rng))
-  with_tool(() => {
-    write_file("chart.json", duty_json)
+  with_sample_files(() => {
+    write_file("chart.json", sample_chart_with_duty)
     write_file("reports.csv", reports)
     write_file("excuses.csv", excuses)
     (first, second, both) = (overdue_minutes(3, 4), overdue_minutes(5, 6), overdue_minutes(3, 6))
     expect [first, second, both].all(((billed, listed)) => billed == listed)
     expect first.0 + second.0 == both.0
   })
-}
-
-fn random_reports(edit rng: random.Rng) -> Text {
-  var reports = "boat,time,x,y\n"
-  for _ in 0..rng.below(12) {
-    reports.add("Terna,{random_time(edit rng)},{30_000 * rng.below(3)},0\n")
-  }
-
-  reports
-}
-
-fn random_excuses(edit rng: random.Rng) -> Text {
-  var excuses = "boat,from,to\n"
-  for _ in 0..rng.below(4) {
-    (one, other) = (random_time(edit rng), random_time(edit rng))
-    if one != other { excuses.add("Terna,{min(one, other)},{max(one, other)}\n") }
-  }
-
-  excuses
-}
-
-fn random_time(edit rng: random.Rng) -> Text {
-  (hour, minute) = (rng.below(24).zero_pad(2), rng.below(60).zero_pad(2))
-  "2027-01-0{rng.between(4, 5)}T{hour}:{minute}{if rng.chance(0.5) { ":30" } else { "" }}Z"
 }
 
 fn other_lines(stdout: Str) -> List<Text> {
@@ -396,8 +232,13 @@ test "a least time adds its line to the total, and changes nothing else in any c
 ) with scenarios {
   var rng = random.new(seed)
   reports = random_reports(edit rng)
-  waters: Text = if command == :silences or each(false, true) { duty_json } else { chart_json }
-  with_tool(() => {
+  waters: Text = if command == :silences or each(false, true) {
+    sample_chart_with_duty
+  } else {
+    chart_json
+  }
+
+  with_sample_files(() => {
     write_file("reports.csv", reports)
     write_file("chart.json", waters)
     before = run_command("{command.name} {one_day}")
@@ -420,8 +261,8 @@ test "any other option that's given twice is refused, even with the same value" 
     ("--to", "2027-01-04"),
   )
   command = each(CommandName.all)
-  with_tool(() => {
-    write_file("chart.json", duty_json)
+  with_sample_files(() => {
+    write_file("chart.json", sample_chart_with_duty)
     outcome = run_command("{command.name} {one_day} --boat Måken {option}{each(" ", "=")}{value}")
     expect (outcome.exit_code, outcome.stdout) == (2, "")
     expect outcome.stderr.contains("{option} was given twice")
@@ -448,8 +289,8 @@ test "it makes no difference how the reports and excuses are spread over files" 
   var rng = random.new(seed)
   (reports, excuses) = (random_reports(edit rng), random_excuses(edit rng))
   count = rng.between(2, 4)
-  with_tool(() => {
-    write_file("chart.json", duty_json)
+  with_sample_files(() => {
+    write_file("chart.json", sample_chart_with_duty)
     expect run_dealt(edit rng, reports, excuses, count) == run_dealt(edit rng, reports, excuses, 1)
   })
 }
@@ -462,8 +303,8 @@ test "ditto marks in a column of notes are refused, and don't swallow a report" 
     Måken,2027-01-04T08:00Z,0,0,"
 
     """
-  with_tool(() => {
-    write_file("chart.json", duty_json)
+  with_sample_files(() => {
+    write_file("chart.json", sample_chart_with_duty)
     write_file("reports.csv", reports)
     expect run_command("statement {one_day}")
       == refusal("reports.csv: a quoted cell holds a line break, on line 3")
