@@ -1,6 +1,13 @@
 // The duty to report: what `silences` lists, and what a statement charges for it.
-import server/scenarios
+import random
+import server/scenarios { run_command, write_file }
+import ../main { inputs, one_day, refusal }
+import ../samples { chart_json, with_duty }
 import ./cases { Boat, Case }
+import ./printout { Printout, first_row }
+import ./sample_files {
+  CommandName, random_excuses, random_reports, sample_chart_with_duty, with_sample_files,
+}
 
 const late_trip = """
   03T22:00:00Z,0,0 04T05:00:00Z,0,0 04T06:00:00Z,-12000,0 04T10:00:00Z,-15000,3000
@@ -153,4 +160,46 @@ test "the overdue charge is rounded down once, and not for each silence" with sc
   reports = "04T00:00:00Z,8000,0 04T02:01:00Z,8000,0 04T04:02:00Z,8000,0 04T06:03:00Z,0,0"
   case = Case { boats: [Boat("Måken", reports)], has_duty: true }
   expect case.run("statement").stdout.contains("\nOverdue reports    0:03     100.00 / h   5.00\n")
+}
+
+test "a duty is stated in each command's heading" with scenarios {
+  heading = """
+    Terna, 2027-01-04 to 2027-01-04 UTC
+    Top speed 32.4 knots. Insured for Coast.
+    A report is due every 1:30 at sea. Up to 10:00 overdue is charged for each silence.
+    """
+  command = each(CommandName.all)
+  with_sample_files(() => {
+    write_file("chart.json", with_duty(chart_json, 90, 600))
+    expect run_command("{command.name} {one_day}").stdout.starts_with("{heading}\n\n")
+  })
+}
+
+test "silences needs a duty" with scenarios {
+  with_sample_files(() => {
+    expect run_command("silences {one_day}")
+      == refusal("chart.json: it has no duty, so no report can be overdue")
+  })
+}
+
+// Returns Terna's charged overdue minutes, as her statement has them and as `silences` adds up.
+fn overdue_minutes(first_day: Int, last_day: Int) -> (Int, Int) {
+  options = "{inputs} --excuses excuses.csv --boat Terna --from 2027-01-0{first_day} --to 2027-01-0{last_day}"
+  charges = Printout(run_command("statement {options}")).charges
+  silences = Printout(run_command("silences {options}")).silences
+  (first_row(charges, "Overdue reports").minutes()[0], silences.sum(row => row.minutes()[1]))
+}
+
+test "the listed minutes add up to the statement's, however the period is split" (seed: Int)
+    with scenarios {
+  var rng = random.new(seed)
+  (reports, excuses) = (random_reports(edit rng), random_excuses(edit rng))
+  with_sample_files(() => {
+    write_file("chart.json", sample_chart_with_duty)
+    write_file("reports.csv", reports)
+    write_file("excuses.csv", excuses)
+    (first, second, both) = (overdue_minutes(3, 4), overdue_minutes(5, 6), overdue_minutes(3, 6))
+    expect [first, second, both].all(((billed, listed)) => billed == listed)
+    expect first.0 + second.0 == both.0
+  })
 }

@@ -1,7 +1,8 @@
 // What an excuse takes off the charge for overdue reports.
-import server/scenarios
-import ../main { refusal }
+import server/scenarios { run_command, write_file }
+import ../main { one_day, refusal }
 import ./cases { Boat, Case }
+import ./sample_files { excuses_csv, with_sample_files }
 
 const long_silence = "04T02:00:00Z,8000,0 04T20:00:00Z,0,0"
 
@@ -80,4 +81,16 @@ test "every excuses file is read, checked and used" with scenarios {
   expect case.run("statement --excuses excuses.csv --excuses more.csv") == case.success([bill])
   expect case.run("statement --excuses gone.csv --excuses more.csv")
     == refusal("gone.csv: no such file or folder")
+}
+
+test "every command checks the excuses, and without a duty they change nothing" with scenarios {
+  command = each("statement", "voyages", "crossings")
+  with_sample_files(() => {
+    write_file("excuses.csv", excuses_csv)
+    expect run_command("{command} {one_day} --excuses excuses.csv")
+      == run_command("{command} {one_day}")
+    write_file("excuses.csv", excuses_csv.replace("Terna", "Alka"))
+    expect run_command("{command} {one_day} --excuses excuses.csv --boat Terna")
+      == refusal(`excuses.csv: "Alka" isn't in the list of boats, on line 2`)
+  })
 }

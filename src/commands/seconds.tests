@@ -1,8 +1,9 @@
 // How the commands take times with and without seconds.
-import server/scenarios
-import ../main { refusal }
+import server/scenarios { run_command, write_file }
+import ../main { one_day, refusal }
 import ./cases { Boat, Case, summary_from_vik }
 import ./printout { Summary }
+import ./sample_files { with_sample_files }
 
 test "a boat on a border isn't charged for the seconds that her times leave out" with scenarios {
   reports = """
@@ -66,4 +67,32 @@ test "the written times decide whether a silence is short enough to trust" with 
 test "a time with an hour but no minutes is refused" with scenarios {
   expect Case { boats: [Boat("Måken", "04T06Z,0,0")], nes: none }.run("statement")
     == refusal("reports.csv: time: must be like 2027-01-04T06:30Z, with an offset, on line 2")
+}
+
+test "a fraction of a second can make insured waters possible" with scenarios {
+  // The boat is 500 m outside Coast, and near its top speed. With the fraction, it could have been
+  // inside from 6.4 to 53.6 minutes past.
+  reports = """
+    boat,time,x,y
+    Terna,2027-01-04T06:00:00Z,20500,0
+    Terna,2027-01-04T07:00:00.9Z,20500,60004
+    """
+  with_sample_files(() => {
+    for (fraction, certain) in [(".9", "0:12"), ("", "1:00")] {
+      write_file("reports.csv", reports.replace(".9", fraction))
+      expect run_command("statement {one_day} --boat Terna").stdout
+        .contains("\nAll outer waters              {certain} ")
+    }
+  })
+}
+
+test "a fraction of a second counts in the speed check, and is listed" with scenarios {
+  start = "boat,time,x,y\nMåken,2027-01-04T06:00:00Z,0,0\n"
+  with_sample_files(() => {
+    write_file("reports.csv", "{start}Måken,2027-01-04T06:00:01.9Z,10,0\n")
+    expect run_command("statement {one_day}").exit_code == 0
+    write_file("reports.csv", "{start}Måken,2027-01-04T06:00:01.9Z,11,0\n")
+    expect run_command("statement {one_day}").stdout
+      .ends_with("2027-01-04 06:00:00  [0, 0]  2027-01-04 06:00:01.900  [11, 0]\n")
+  })
 }

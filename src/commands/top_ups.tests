@@ -1,8 +1,12 @@
 // How a statement tops voyages up to the chart's least time.
-import server/scenarios
-import ../main { refusal }
+import random
+import server/scenarios { run_command, write_file }
+import ../chart
+import ../main { one_day, refusal }
+import ../samples { chart_json, with_least_voyage }
 import ./cases { Boat, Case }
 import ./printout { Printout, figures }
+import ./sample_files { CommandName, random_reports, sample_chart_with_duty, with_sample_files }
 
 const inshore_trip = """
   04T04:00Z,0,0 04T06:00Z,-8000,0 04T08:00Z,-8000,0 04T10:00Z,-8000,0 04T12:00Z,-8000,0
@@ -115,4 +119,37 @@ test "the longest least time that can be written is charged exactly" with scenar
   reports = short_trip("02:00 02:20 02:40") + short_trip("05:00 05:20 05:40")
   expect charges_for(Int.max_value(), reports)
     == "0:48 16.00, 307445734561825859:26 6,148,914,691,236,517,188.66, 6,148,914,691,236,517,204.66"
+}
+
+fn other_lines(stdout: Str) -> List<Text> {
+  stdout.lines()
+    .filter(line => not line.starts_with("Top-up") and not line.starts_with("Total"))
+    .map(line => line.words().list().join(" "))
+}
+
+test "a least time adds its line to the total, and changes nothing else in any command" (
+  seed: Int,
+  command: CommandName,
+  least: chart.VoyageMinutes,
+) with scenarios {
+  var rng = random.new(seed)
+  reports = random_reports(edit rng)
+  waters: Text = if command == :silences or each(false, true) {
+    sample_chart_with_duty
+  } else {
+    chart_json
+  }
+
+  with_sample_files(() => {
+    write_file("reports.csv", reports)
+    write_file("chart.json", waters)
+    before = run_command("{command.name} {one_day}")
+    write_file("chart.json", with_least_voyage(waters, least))
+    after = run_command("{command.name} {one_day}")
+    expect (after.exit_code, after.stderr) == (before.exit_code, before.stderr)
+    expect other_lines(after.stdout) == other_lines(before.stdout)
+
+    added = Printout(after).ore("Total") - Printout(before).ore("Total")
+    expect added >= 0 and added == Printout(after).ore("Top-up")
+  })
 }
