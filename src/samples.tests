@@ -29,15 +29,24 @@ pub const chart_json = """
 
 pub fn sample_chart() -> Chart { chart.parse(chart_json) }
 
+// The sample chart, on which a silence in harbor is trusted for up to this long.
+pub fn trusting_chart(minutes: Int) -> Chart {
+  chart.parse(with_setting(chart_json, "trusted_harbor_minutes", "{minutes}"))
+}
+
+fn with_setting(json: Str, name: Str, value: Str) -> Text {
+  json.replace(`"zones"`, "\"{name}\": {value}, \"zones\"")
+}
+
 // Adds a duty to a chart's JSON. Each overdue minute costs 2 kroner.
 pub fn with_duty(json: Str, report_minutes: Int, max_charged_minutes: Int) -> Text {
   minutes = "\"report_minutes\": {report_minutes}, \"max_charged_minutes\": {max_charged_minutes}"
-  json.replace(`"zones"`, "\"duty\": \{{minutes}, \"hour_rate\": 120}, \"zones\"")
+  with_setting(json, "duty", "\{{minutes}, \"hour_rate\": 120}")
 }
 
 // Adds a least time at sea for each voyage to a chart's JSON.
 pub fn with_least_voyage(json: Str, minutes: Int) -> Text {
-  json.replace(`"zones"`, "\"least_voyage_minutes\": {minutes}, \"zones\"")
+  with_setting(json, "least_voyage_minutes", "{minutes}")
 }
 
 // Makes a chart from its harbors and zones, each of which is a name and an outline in JSON.

@@ -1,7 +1,8 @@
 import ./clock { Minute, end_minute, first_minute }
 import ./fleet { Boat, Report }
 import ./samples {
-  boat_with, chart_json, report_at, rough_at, sample_chart, timeline_of, with_least_voyage,
+  boat_with, chart_json, report_at, rough_at, sample_chart, timeline_of, trusting_chart,
+  with_least_voyage,
 }
 
 fn statement_of(reports: [Report], start: Minute, end: Minute, chart: Chart) -> Statement {
@@ -53,16 +54,14 @@ test "a trip to outer waters during a trusted silence isn't seen, and is free" {
   reports = [report_at(0, 0), report_at(60, 0)]
   expect statement_of(reports, 0, 60, sample_chart()).outer_waters.possible == 22
 
-  trusting = chart.parse(chart_json.replace(`"zones"`, `"trusted_harbor_minutes": 60, "zones"`))
-  bill = statement_of(reports, 0, 60, trusting)
+  bill = statement_of(reports, 0, 60, trusting_chart(60))
   expect (bill.harbor_minutes, bill.outer_waters.possible, bill.total()) == (60, 0, 0)
 }
 
 test "a boat that reported from sea isn't taken to have stayed in harbor" {
   // The two reports from Bank are too far apart, so they're set aside.
   reports = [report_at(0, 0), report_at(29, 25_000), report_at(30, 27_000), report_at(60, 0)]
-  trusting = chart.parse(chart_json.replace(`"zones"`, `"trusted_harbor_minutes": 60, "zones"`))
-  bill = statement_of(reports, 0, 60, trusting)
+  bill = statement_of(reports, 0, 60, trusting_chart(60))
   expect (bill.harbor_minutes, bill.outer_waters.possible, bill.total()) == (2, 22, 0)
 }
 

@@ -1,7 +1,7 @@
 import ./fleet { Report }
 import ./geometry { Point }
 import ./samples {
-  boat_with, chart_json, chart_of, far_harbor, report_at, sample_chart, timeline_of,
+  boat_with, chart_of, far_harbor, report_at, sample_chart, timeline_of, trusting_chart,
 }
 
 fn describe(reports: [Report], start: Minute, end: Minute, chart: Chart) -> List<Text> {
@@ -52,9 +52,8 @@ test "a quick move around a bend in a harbor is never certainly at sea" {
 }
 
 test "a silence in one harbor is trusted only as far as the chart says" {
-  trusting = chart.parse(chart_json.replace(`"zones"`, `"trusted_harbor_minutes": 20, "zones"`))
   reports = [report_at(0, 0), report_at(20, 500), report_at(41, 500)]
-  expect describe(reports, 0, 41, trusting)
+  expect describe(reports, 0, 41, trusting_chart(20))
     == ["0 to 21: Vik", "21 to 40: Coast or Vik", "40 to 41: Vik"]
   expect describe(reports, 0, 20, sample_chart())
     == ["0 to 1: Vik", "1 to 19: Coast or Vik", "19 to 20: Vik"]
@@ -63,33 +62,30 @@ test "a silence in one harbor is trusted only as far as the chart says" {
 test "trust ends at the chart's limit exactly, however large that is" {
   reports = [report_at(0, 0), Report { ..report_at(20, 500), time: report_at(20, 500).time + 1 }]
   for (limit, places) in [(20, "Coast or Vik"), (21, "Vik"), (1 << 56, "Vik")] {
-    setting = "\"trusted_harbor_minutes\": {limit}, \"zones\""
-    trusting = chart.parse(chart_json.replace(`"zones"`, setting))
-    expect describe(reports, 10, 11, trusting) == ["10 to 11: {places}"]
+    expect describe(reports, 10, 11, trusting_chart(limit)) == ["10 to 11: {places}"]
   }
 }
 
 test "a silence between two harbors, or at sea, is never trusted" {
-  trusting = chart.parse(chart_json.replace(`"zones"`, `"trusted_harbor_minutes": 999, "zones"`))
   reports = [
     report_at(0, 0),
     report_at(60, 0, 40_000),
     report_at(99, 15_000, 40_000),
     report_at(200, 15_000),
   ]
-  expect describe(reports, 0, 200, trusting) == describe(reports, 0, 200, sample_chart())
+  expect describe(reports, 0, 200, trusting_chart(999)) == describe(reports, 0, 200, sample_chart())
 }
 
 type Tens = Int where 1 <= it <= 9
 type Steps = Int where 0 <= it <= 4
 
 test "trust changes nothing at a time when the boat reported from sea" (sent: List<(Tens, Steps)>) {
-  trusting = chart.parse(chart_json.replace(`"zones"`, `"trusted_harbor_minutes": 999, "zones"`))
   reports = sent.map(((tens, steps)) => report_at(tens * 10, steps * 9000))
     + [report_at(-20, 0), report_at(120, 0)]
   for (tens, steps) in sent {
     if steps == 0 { continue }
     (start, end) = (tens * 10 - 1, tens * 10 + 1)
-    expect describe(reports, start, end, trusting) == describe(reports, start, end, sample_chart())
+    expect describe(reports, start, end, trusting_chart(999))
+      == describe(reports, start, end, sample_chart())
   }
 }
