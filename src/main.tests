@@ -2,11 +2,12 @@
 // and commands/ has those of what the commands print, by subject.
 import random
 import server/scenarios { CommandResult, run_command, start_command, write_file }
+import ./commands/cases { Case }
 import ./commands/sample_files {
   CommandName, boats_csv, excuses_csv, random_excuses, random_reports, reports_csv,
   sample_chart_with_duty, with_sample_files, write_chart_for,
 }
-import ./samples { chart_json }
+import ./samples { chart_json, rectangle }
 
 pub const inputs = "reports.csv --chart chart.json --boats boats.csv"
 pub const one_day = "{inputs} --from 2027-01-04 --to 2027-01-04"
@@ -35,6 +36,11 @@ test "bad input is named, and nothing is printed" with scenarios {
     write_file("chart.json", chart_json.replace("Nes", "Vik"))
     expect run_command("statement {one_day}") == refusal("chart.json: two places are called Vik")
   })
+}
+
+test "a chart whose harbors overlap by a metre is refused" with scenarios {
+  case = Case { boats: [cases.Boat("Måken", "")], nes: rectangle(499, -500, 1500, 500) }
+  expect case.run("statement") == refusal("chart.json: Vik overlaps Nes")
 }
 
 test "output that's lost is reported" with scenarios {

@@ -1,7 +1,8 @@
 // What `crossings` prints.
 import server/scenarios { CommandResult, run_command, write_file }
 import ../main { inputs, one_day }
-import ../samples { chart_json }
+import ../samples { chart_json, rectangle }
+import ./cases { Boat, Case }
 import ./sample_files { with_sample_files }
 
 test "crossings say where outer waters begin and end" with scenarios {
@@ -43,4 +44,22 @@ test "a boat that's charged for outer waters has crossed into them" with scenari
       "\nOuter waters  Coast         between 2027-01-04 06:21 and 06:29  out of outer waters"
     )
   })
+}
+
+test "a crossing between two harbors, or between two outer waters, has no note" with scenarios {
+  boats: List<Boat> = [
+    Boat("Måken", "04T00:00Z,0,0 04T08:00Z,500,0 04T16:00Z,1000,0"),
+    Boat("Terna", "04T06:00:00Z,-10200,0 04T10:20:00Z,-80600,0"),
+  ]
+  next_door = """
+    From  To   When
+    Vik   Nes  between 2027-01-04 07:59 and 08:01
+    """
+  far_out = """
+    From   To        When
+    Coast  Bank      between 2027-01-04 06:35 and 06:42  into outer waters
+    Bank   Open sea  between 2027-01-04 09:35 and 09:42
+    """
+  case = Case { boats, nes: rectangle(500, -500, 1500, 500) }
+  expect case.run("crossings") == case.success([next_door, far_out])
 }

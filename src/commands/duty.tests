@@ -89,6 +89,27 @@ test "missing seconds shorten a silence, and may put it in doubt" with scenarios
   expect case.run("silences") == case.success([charged, ternas])
 }
 
+test "a silence is in doubt if other reports that are written the same would be in time"
+    with scenarios {
+  reports = """
+    04T06:00Z,-9100,0 04T06:00:00Z,-9000,0 04T08:01:00Z,-9000,0 04T08:01Z,-9100,0 04T09:00:00Z,100,0
+    """
+  doubted = """
+    Last report          From   Next report          Overdue  Charged  Possibly outer  Note
+    2027-01-04 06:00:00  Coast  2027-01-04 08:01:00     0:01     0:00            0:00  in doubt
+    """
+  charged = """
+    Last report          From   Next report          Overdue  Charged  Possibly outer  Note
+    2027-01-04 06:00:00  Coast  2027-01-04 08:03:00     0:03     0:03            0:00
+    """
+  case = Case {
+    boats: [Boat("Måken", reports), Boat("Terna", reports.replace("08:01", "08:03"))],
+    has_duty: true,
+  }
+
+  expect case.run("silences") == case.success([doubted, charged])
+}
+
 test "a statement charges for overdue reports, and has that line even at 0:00" with scenarios {
   late = """
     Time          Hours

@@ -1,6 +1,7 @@
 // What `statement` prints.
 import server/scenarios { CommandResult, run_command, write_file }
 import ../main { inputs, one_day }
+import ./cases { Boat, Case }
 import ./printout { Printout }
 import ./sample_files { reports_csv, with_sample_files }
 
@@ -58,4 +59,106 @@ test "a trip over midnight is split between two days' statements" with scenarios
     expect both == List.filled_by(first.size, at => first[at] + second[at])
     expect both[..3].sum() == 2 * 1440 and both.last_items(3) == [93, 40, 40]
   })
+}
+
+test "a zone's rate is charged whether or not the boat is insured for it" with scenarios {
+  // The first of each boat's reports by radio is one that it has already sent, in UTC.
+  reports = "04T12:00:00Z,100,0 04T07:30:00Z,-35000,0 04T05:00:00Z,100,0"
+  radio = """
+    boat,time,x,y
+    Måken,2027-01-04T08:30:00+01:00,-35000,0
+    Måken,2027-01-04T10:00:00+01:00,-41000,0
+    Terna,2027-01-04T08:30:00+01:00,-35000,0
+    Terna,2027-01-04T10:00:00+01:00,-41000,0
+    """
+  outer = """
+    Time          Hours
+    In harbor      0:04
+    At sea         5:59
+    Unknown       17:57
+    Whole period  24:00
+
+    Waters            Cover    Certain  Possible
+    Coast             insured     1:23     20:18
+    Bank              outer       3:38     19:12
+    Open sea          outer       0:00      8:36
+    All outer waters              3:38     19:12
+
+    Charges           Hours           Rate     NOK
+    At sea             5:59  480.00 / 24 h  119.66
+    Bank               3:38      25.50 / h   92.65
+    All outer waters   3:38     150.00 / h  545.00
+    Total                                   757.31
+    """
+  insured = """
+    Time          Hours
+    In harbor      0:04
+    At sea         5:59
+    Unknown       17:57
+    Whole period  24:00
+
+    Waters            Cover    Certain  Possible
+    Coast             insured     1:23     20:18
+    Bank              insured     3:38     19:12
+    Open sea          outer       0:00      8:36
+    All outer waters              0:00      8:36
+
+    Charges           Hours           Rate     NOK
+    At sea             5:59  480.00 / 24 h  119.66
+    Bank               3:38      25.50 / h   92.65
+    All outer waters   0:00     150.00 / h    0.00
+    Total                                   212.31
+    """
+  case = Case {
+    boats: [Boat("Måken", reports), Boat("Terna", reports, insured_zones: "Coast;Bank")],
+    bank_hour_rate: 25.5,
+    other_files: [("radio.csv", radio)],
+  }
+
+  (boat, bill) = each((case.boats[0], outer), (case.boats[1], insured))
+  expect case.run("statement radio.csv --boat {boat.name}")
+    == Case { ..case, boats: [boat] }.success([bill])
+}
+
+test "without trust, a moored boat's day is nearly as unknown as one with no reports"
+    with scenarios {
+  reports = "04T00:00:00Z,100,0 04T12:00:00Z,100,0 05T00:00:00Z,100,0"
+  moored = """
+    Time          Hours
+    In harbor      0:04
+    At sea         0:00
+    Unknown       23:56
+    Whole period  24:00
+
+    Waters            Cover    Certain  Possible
+    Coast             insured     0:00     23:56
+    Bank              outer       0:00     19:12
+    Open sea          outer       0:00      7:12
+    All outer waters              0:00     19:12
+
+    Charges           Hours           Rate   NOK
+    At sea             0:00  480.00 / 24 h  0.00
+    All outer waters   0:00     150.00 / h  0.00
+    Total                                   0.00
+    """
+  unheard = """
+    Time          Hours
+    In harbor      0:00
+    At sea         0:00
+    Unknown       24:00
+    Whole period  24:00
+
+    Waters            Cover    Certain  Possible
+    Coast             insured     0:00     24:00
+    Bank              outer       0:00     24:00
+    Open sea          outer       0:00     24:00
+    All outer waters              0:00     24:00
+
+    Charges           Hours           Rate   NOK
+    At sea             0:00  480.00 / 24 h  0.00
+    All outer waters   0:00     150.00 / h  0.00
+    Total                                   0.00
+    """
+  case = Case { boats: [Boat("Måken", reports), Boat("Terna", "")], is_trusting: false }
+  expect case.run("statement") == case.success([moored, unheard])
 }

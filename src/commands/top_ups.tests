@@ -153,3 +153,50 @@ test "a least time adds its line to the total, and changes nothing else in any c
     expect added >= 0 and added == Printout(after).ore("Top-up")
   })
 }
+
+test "a voyage over midnight is topped up on the day that it ends" with scenarios {
+  boats: List<Boat> = [
+    Boat("Måken", "03T23:00:00Z,100,0 04T00:00:00Z,-15000,0 04T01:00:00Z,100,0"),
+    Boat("Terna", "04T23:00:00Z,100,0 05T00:00:00Z,-15000,0 05T01:00:00Z,100,0"),
+  ]
+  ending = """
+    Time          Hours
+    In harbor      0:02
+    At sea         0:52
+    Unknown       23:06
+    Whole period  24:00
+
+    Waters            Cover    Certain  Possible
+    Coast             insured     0:52     23:58
+    Bank              outer       0:00     21:48
+    Open sea          outer       0:00     18:48
+    All outer waters              0:00     21:48
+
+    Charges                  Hours           Rate     NOK
+    At sea                    0:52  480.00 / 24 h   17.33
+    Top-up to 8:00 a voyage   6:16  480.00 / 24 h  125.33
+    All outer waters          0:00     150.00 / h    0.00
+    Total                                          142.66
+    """
+  starting = """
+    Time          Hours
+    In harbor      0:02
+    At sea         0:52
+    Unknown       23:06
+    Whole period  24:00
+
+    Waters            Cover    Certain  Possible
+    Coast             insured     0:52     23:58
+    Bank              outer       0:00     21:48
+    Open sea          outer       0:00     18:48
+    All outer waters              0:00     21:48
+
+    Charges                  Hours           Rate    NOK
+    At sea                    0:52  480.00 / 24 h  17.33
+    Top-up to 8:00 a voyage   0:00  480.00 / 24 h   0.00
+    All outer waters          0:00     150.00 / h   0.00
+    Total                                          17.33
+    """
+  case = Case { boats, least_voyage_minutes: 480 }
+  expect case.run("statement") == case.success([ending, starting])
+}
