@@ -9,7 +9,7 @@ import ./crossings
 import ./fleet { Boat }
 import ./overdue { Lapse }
 import ./render
-import ./statement
+import ./statement { Hours }
 import ./timeline { Timeline }
 import ./track { Track }
 import ./voyages
@@ -86,7 +86,7 @@ fn describe(command: Command, boat: Boat, boat_track: Track, period: Span, water
     :voyages(_, _) => {
       tables = voyages.of(fixes, line).filter_map(voyage => {
         part = try voyage.span().within(period)
-        render.voyage_table(voyage, statement.of(line, part, boat.cover, waters, [], []), waters)
+        render.voyage_table(voyage, Hours(line, part, boat.cover), waters)
       })
 
       if tables.is_empty() { "No voyages.\n" } else { tables.join("\n") }
@@ -98,11 +98,7 @@ fn describe(command: Command, boat: Boat, boat_track: Track, period: Span, water
     }
     :silences(_, _) => {
       rows = overdue.shares(lapses_of(boat, boat_track, line, waters), period).map(share => {
-        render.silence_row(
-          share,
-          statement.of(line, share.overdue, boat.cover, waters, [], []),
-          waters,
-        )
+        render.silence_row(share, Hours(line, share.overdue, boat.cover), waters)
       })
 
       if rows.is_empty() { "No overdue reports.\n" } else { render.silences_table(rows) }

@@ -8,7 +8,7 @@ import ./clock { Minute, Span }
 import ./crossings { Crossing, Whereabouts }
 import ./fleet { Boat, Report }
 import ./overdue { Share }
-import ./statement { Charge, Ore, Presence, Statement }
+import ./statement { Charge, Hours, Ore, Presence, Statement }
 import ./track { Conflict }
 import ./voyages { Voyage }
 
@@ -36,16 +36,16 @@ pub fn heading(boat: Boat, period: Span, chart: Chart) -> Text {
 }
 
 pub fn statement_tables(bill: Statement, boat: Boat, chart: Chart) -> Text {
-  [time_table(bill), waters_table(bill, boat, chart), charges_table(bill, chart)].join("\n")
+  [time_table(bill.hours), waters_table(bill, boat, chart), charges_table(bill, chart)].join("\n")
 }
 
-fn time_table(bill: Statement) -> Text {
+fn time_table(spent: Hours) -> Text {
   rows: List<List<Text>> = [
     ["Time", "Hours"],
-    ["In harbor", hours(bill.harbor_minutes)],
-    ["At sea", hours(bill.sea_minutes)],
-    ["Unknown", hours(bill.unknown_minutes)],
-    ["Whole period", hours(bill.period.minutes())],
+    ["In harbor", hours(spent.harbor_minutes)],
+    ["At sea", hours(spent.sea_minutes)],
+    ["Unknown", hours(spent.unknown_minutes)],
+    ["Whole period", hours(spent.period.minutes())],
   ]
 
   unicode.format_table(rows, [:left, :right])
@@ -59,7 +59,7 @@ fn waters_table(bill: Statement, boat: Boat, chart: Chart) -> Text {
   }
 
   rows.push(waters_row(chart.name_of(:open_sea), "outer", bill.open_sea))
-  rows.push(waters_row("All outer waters", "", bill.outer_waters))
+  rows.push(waters_row("All outer waters", "", bill.hours.outer_waters))
   unicode.format_table(rows, [:left, :left, :right, :right])
 }
 
@@ -90,8 +90,8 @@ fn charge_row(name: Str, charge: Charge, unit: Str) -> List<Text> {
   [name, hours(charge.minutes), "{kroner(charge.rate.units)} / {unit}", kroner(charge.amount)]
 }
 
-// `bill` covers the part of the voyage that's in the period.
-pub fn voyage_table(voyage: Voyage, bill: Statement, chart: Chart) -> Text {
+// `spent` covers the part of the voyage that's in the period.
+pub fn voyage_table(voyage: Voyage, spent: Hours, chart: Chart) -> Text {
   var rows = List<List<Text>>()
   rows.push(match voyage.departure {
     some(call) => ["Left {chart.name_of(call.harbor)}", window(call.window)]
@@ -103,9 +103,8 @@ pub fn voyage_table(voyage: Voyage, bill: Statement, chart: Chart) -> Text {
     none => ["Not back", "by its last report"]
   })
 
-  at_sea = Presence { certain: bill.sea_minutes, possible: bill.sea_minutes + bill.unknown_minutes }
-  rows.push(["At sea", bounds(at_sea)])
-  rows.push(["Outer waters", bounds(bill.outer_waters)])
+  rows.push(["At sea", bounds(spent.at_sea())])
+  rows.push(["Outer waters", bounds(spent.outer_waters)])
   unicode.format_table(rows, [])
 }
 
@@ -160,8 +159,8 @@ pub fn silences_table(rows: [List<Text>]) -> Text {
   unicode.format_table([titles] + rows, [:left, :left, :left, :right, :right, :right])
 }
 
-// `bill` covers the lapse's overdue minutes in the period.
-pub fn silence_row(share: Share, bill: Statement, chart: Chart) -> List<Text> {
+// `spent` covers the lapse's overdue minutes in the period.
+pub fn silence_row(share: Share, spent: Hours, chart: Chart) -> List<Text> {
   lapse = share.lapse
   [
     written_time(lapse.from.report),
@@ -169,7 +168,7 @@ pub fn silence_row(share: Share, bill: Statement, chart: Chart) -> List<Text> {
     lapse.to.map(report => written_time(report)) else "none",
     hours(share.overdue.minutes()),
     hours(share.charged_minutes),
-    hours(bill.outer_waters.possible),
+    hours(spent.outer_waters.possible),
     note(lapse.is_in_doubt, share.is_excused, share.is_over_limit),
   ]
 }

@@ -283,13 +283,12 @@ test "the real time is between the certain and the possible hours" (seed: Int) {
   trip = trip_of(seed, each(Setting.all))
   chart = trip.chart
   bill = statement.of(timeline_of(trip.boat, chart), period, trip.boat.cover, chart, [], [])
-  at_sea = Presence { certain: bill.sea_minutes, possible: bill.sea_minutes + bill.unknown_minutes }
-  expect is_bounded(trip.real_minutes(place => place is not :harbor(_)), at_sea)
+  expect is_bounded(trip.real_minutes(place => place is not :harbor(_)), bill.hours.at_sea())
   outside = trip.real_minutes(place => {
     place is :open_sea or (place is :zone(index) and not trip.boat.cover.zones.has(index))
   })
 
-  expect is_bounded(outside, bill.outer_waters)
+  expect is_bounded(outside, bill.hours.outer_waters)
   expect is_bounded(trip.real_minutes(place => place is :open_sea), bill.open_sea)
   for index, line in bill.zones {
     expect is_bounded(trip.real_minutes(place => place == :zone(index)), line.presence)

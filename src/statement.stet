@@ -1,5 +1,5 @@
 // Adds up a boat's time over a period, and what it's charged for that.
-part top_up, promises, proofs/statement
+part hours, top_up, promises, proofs/statement
 
 import ./chart { Chart, Place, Rate, VoyageMinutes, Zone }
 import ./clock { Span, micros_a_minute, minutes_a_day }
@@ -9,9 +9,6 @@ import ./reach { Chance }
 import ./timeline { Stretch, Timeline }
 import ./track { Fix }
 import ./voyages { Voyage }
-
-// Bounds on the minutes that a boat spent in some waters. The possible ones include the certain.
-pub data Presence { certain: Int, possible: Int }
 
 // An amount in øre. A chart's least time for a voyage has no limit, so a Kroner may not hold a
 // charge. This holds the longest top-up at the highest rate, for a voyage in each minute of the
@@ -24,20 +21,14 @@ pub data Charge { minutes: i128, rate: Rate, amount: Ore }
 pub data ZoneLine { presence: Presence, charge: Charge }
 
 pub type Statement {
-  pub readonly period: Span,
-  pub readonly harbor_minutes: Int,
-  pub readonly sea_minutes: Int,
-  pub readonly unknown_minutes: Int,
+  pub readonly hours: Hours,
   pub readonly zones: List<ZoneLine>,  // These are in the chart's order.
   pub readonly open_sea: Presence,
-  pub readonly outer_waters: Presence,
   pub readonly sea_charge: Charge,
   pub readonly top_up_charge: Charge?,  // It's none if the chart has no least time for a voyage.
   pub readonly outer_charge: Charge,
   pub readonly overdue_charge: Charge?,  // It's none if the chart has no duty.
 }
-  claim @harbor_minutes >= 0 and @sea_minutes >= 0 and @unknown_minutes >= 0
-  claim @harbor_minutes + @sea_minutes + @unknown_minutes == @period.end - @period.start
 
 pub fn of(
   timeline: Timeline,
@@ -48,15 +39,13 @@ pub fn of(
   trips: [Voyage],
 ) -> Statement {
   // Each figure counts single minutes of the timeline, and each charge is for the certain ones.
-  claim result.period == period and result.zones.size == chart.zones.size
-  claim result.harbor_minutes == certain_minutes(timeline, period, :harbors)
-  claim result.sea_minutes == certain_minutes(timeline, period, :sea)
+  claim are_hours(result.hours, timeline, period, cover)
+  claim result.zones.size == chart.zones.size
   claim is_presence(result.open_sea, timeline, period, :only(:open_sea))
-  claim is_presence(result.outer_waters, timeline, period, :outside(cover))
-  claim is_charge(result.sea_charge, result.sea_minutes, chart.tariff.day_rate, 24 * 60)
+  claim is_charge(result.sea_charge, result.hours.sea_minutes, chart.tariff.day_rate, 24 * 60)
   claim is_charge(
     result.outer_charge,
-    result.outer_waters.certain,
+    result.hours.outer_waters.certain,
     chart.tariff.outer_hour_rate,
     60,
   )
@@ -81,67 +70,23 @@ pub fn of(
 
   stretches = timeline.during(period)
   proof counts_waters(timeline, stretches, period)
-  harbor_minutes = minutes_where(stretches, stretch => status(stretch) == :harbor)
-  sea_minutes = minutes_where(stretches, stretch => status(stretch) == :sea)
+  hours = add_up(stretches, period, cover)
   open_sea = presence(stretches, place => place is :open_sea)
-  outer_waters = presence(stretches, place => cover.is_outer(place))
-  prove harbor_minutes == certain_in(stretches, :harbors)
-  prove sea_minutes == certain_in(stretches, :sea)
   prove open_sea.certain == certain_in(stretches, :only(:open_sea))
   prove open_sea.possible == possible_in(stretches, :only(:open_sea))
-  prove outer_waters.certain == certain_in(stretches, :outside(cover))
-  prove outer_waters.possible == possible_in(stretches, :outside(cover))
   Statement {
-    period,
-    harbor_minutes,
-    sea_minutes,
-    unknown_minutes: minutes_where(stretches, stretch => status(stretch) == :unknown),
+    hours,
     zones: zone_lines(stretches, chart.zones),
     open_sea,
-    outer_waters,
-    sea_charge: charge(sea_minutes, chart.tariff.day_rate, minutes_a_day),
+    sea_charge: charge(hours.sea_minutes, chart.tariff.day_rate, minutes_a_day),
     top_up_charge: chart.least_voyage_minutes.map(least => {
       charge(top_up_minutes(trips, timeline, period, least), chart.tariff.day_rate, minutes_a_day)
     }),
-    outer_charge: charge(outer_waters.certain, chart.tariff.outer_hour_rate, 60),
+    outer_charge: charge(hours.outer_waters.certain, chart.tariff.outer_hour_rate, 60),
     overdue_charge: chart.duty.map(duty => {
       charge(overdue.charged_minutes(lapses, period), duty.hour_rate, 60)
     }),
   }
-}
-
-// The parts of the grid that a statement gives hours for.
-type Waters = harbors | sea | outside(Cover) | only(Place)
-
-spec fn Waters.has(self, place: Place) -> Bool {
-  match self {
-    :harbors => place is :harbor(_)
-    :sea => place is not :harbor(_)
-    :outside(cover) => place is :open_sea or (place is :zone(index) and not cover.zones.has(index))
-    :only(one) => place == one
-  }
-}
-
-spec fn is_certain(places: [Place], waters: Waters) -> Bool {
-  every place in places { waters.has(place) }
-}
-
-spec fn may_be(places: [Place], waters: Waters) -> Bool {
-  any place in places { waters.has(place) }
-}
-
-spec fn certain_minutes(timeline: Timeline, period: Span, waters: Waters) -> Int {
-  range_list(period.start, period.end)
-    .count(minute => is_certain(timeline.places_at(minute), waters))
-}
-
-spec fn possible_minutes(timeline: Timeline, period: Span, waters: Waters) -> Int {
-  range_list(period.start, period.end).count(minute => may_be(timeline.places_at(minute), waters))
-}
-
-spec fn is_presence(shown: Presence, timeline: Timeline, period: Span, waters: Waters) -> Bool {
-  shown.certain == certain_minutes(timeline, period, waters)
-    and shown.possible == possible_minutes(timeline, period, waters)
 }
 
 spec fn is_charge(shown: Charge, minutes: Int, rate: Rate, minutes_per_unit: Int) -> Bool {
@@ -149,24 +94,6 @@ spec fn is_charge(shown: Charge, minutes: Int, rate: Rate, minutes_per_unit: Int
     and shown.rate == rate
     and minutes_per_unit > 0
     and shown.amount == rate.units * minutes / minutes_per_unit
-}
-
-type Status = harbor | sea | unknown
-
-fn status(stretch: Stretch) -> Status {
-  if stretch.places.all(place => place is :harbor(_)) { return :harbor }
-  if stretch.places.any(place => place is :harbor(_)) { :unknown } else { :sea }
-}
-
-fn minutes_where(stretches: [Stretch], is_counted: fn(Stretch) -> Bool) -> Int {
-  stretches.sum(stretch => if is_counted(stretch) { stretch.span.minutes() } else { 0 })
-}
-
-fn presence(stretches: [Stretch], is_within: fn(Place) -> Bool) -> Presence {
-  Presence {
-    certain: minutes_where(stretches, stretch => stretch.places.all(is_within)),
-    possible: minutes_where(stretches, stretch => stretch.places.any(is_within)),
-  }
 }
 
 // This makes one pass for all the zones, since a chart may have thousands.

@@ -15,10 +15,11 @@ fn statement_of(reports: [Report], start: Minute, end: Minute, chart: Chart) -> 
 test "a trip to outer waters is charged for its certain minutes" {
   reports = [report_at(0, 0), report_at(40, 35_500), report_at(50, 35_500)]
   bill = statement_of(reports, 0, 70, sample_chart())
-  expect (bill.harbor_minutes, bill.sea_minutes, bill.unknown_minutes) == (1, 63, 6)
+  expect (bill.hours.harbor_minutes, bill.hours.sea_minutes, bill.hours.unknown_minutes)
+    == (1, 63, 6)
   expect bill.zones.map(line => line.presence)
     == [Presence { certain: 12, possible: 29 }, Presence { certain: 40, possible: 51 }]
-  expect bill.outer_waters == Presence { certain: 40, possible: 51 }
+  expect bill.hours.outer_waters == Presence { certain: 40, possible: 51 }
   expect (bill.sea_charge.amount, bill.zones[1].charge.amount, bill.outer_charge.amount)
     == (6300, 4000, 40_000)
   expect bill.total() == 50_300
@@ -26,43 +27,42 @@ test "a trip to outer waters is charged for its certain minutes" {
 
 test "a long silence in insured waters makes outer waters possible, but free" {
   bill = statement_of([report_at(0, 19_500), report_at(1000, 19_500)], 0, 1000, sample_chart())
-  expect bill.outer_waters == Presence { certain: 0, possible: 1000 }
+  expect bill.hours.outer_waters == Presence { certain: 0, possible: 1000 }
   expect bill.outer_charge.amount == 0 and bill.zones[1].charge.amount == 0
 }
 
 test "a boat that sails along the line isn't charged for being over it" {
   bill =
     statement_of([report_at(0, 20_000, 0), report_at(60, 20_000, 60_000)], 0, 60, sample_chart())
-  expect bill.outer_waters == Presence { certain: 0, possible: 60 }
+  expect bill.hours.outer_waters == Presence { certain: 0, possible: 60 }
 }
 
 test "a boat may be certainly outside without being certainly in any one zone" {
   bill = statement_of([report_at(0, 60_000), report_at(30, 60_000)], 0, 30, sample_chart())
-  expect (bill.zones[1].presence.certain, bill.open_sea.certain, bill.outer_waters.certain)
+  expect (bill.zones[1].presence.certain, bill.open_sea.certain, bill.hours.outer_waters.certain)
     == (0, 0, 30)
 }
 
 test "the line between two insured zones isn't the edge of the insured area" {
-  sample = sample_chart()
-  line = timeline_of(boat_with([report_at(0, 15_000), report_at(20, 25_000)]), sample)
-  bill = of(line, Span { start: 0, end: 20 }, Cover { zones: [0, 1] }, sample, [], [])
-  expect bill.outer_waters == Presence { certain: 0, possible: 0 }
+  line = timeline_of(boat_with([report_at(0, 15_000), report_at(20, 25_000)]), sample_chart())
+  hours = Hours(line, Span { start: 0, end: 20 }, Cover { zones: [0, 1] })
+  expect hours.outer_waters == Presence { certain: 0, possible: 0 }
 }
 
 test "a trip to outer waters during a trusted silence isn't seen, and is free" {
   // The boat has time to go 30 km out, which is 10 km into Bank, and back.
   reports = [report_at(0, 0), report_at(60, 0)]
-  expect statement_of(reports, 0, 60, sample_chart()).outer_waters.possible == 22
+  expect statement_of(reports, 0, 60, sample_chart()).hours.outer_waters.possible == 22
 
   bill = statement_of(reports, 0, 60, trusting_chart(60))
-  expect (bill.harbor_minutes, bill.outer_waters.possible, bill.total()) == (60, 0, 0)
+  expect (bill.hours.harbor_minutes, bill.hours.outer_waters.possible, bill.total()) == (60, 0, 0)
 }
 
 test "a boat that reported from sea isn't taken to have stayed in harbor" {
   // The two reports from Bank are too far apart, so they're set aside.
   reports = [report_at(0, 0), report_at(29, 25_000), report_at(30, 27_000), report_at(60, 0)]
   bill = statement_of(reports, 0, 60, trusting_chart(60))
-  expect (bill.harbor_minutes, bill.outer_waters.possible, bill.total()) == (2, 22, 0)
+  expect (bill.hours.harbor_minutes, bill.hours.outer_waters.possible, bill.total()) == (2, 22, 0)
 }
 
 test "a stray report isn't charged for, though those that contradict it were already set aside" {
@@ -79,7 +79,7 @@ test "a stray report isn't charged for, though those that contradict it were alr
 
 test "a boat with no reports has only unknown time, and pays nothing" {
   bill = statement_of([], 0, 1440, sample_chart())
-  expect (bill.unknown_minutes, bill.total()) == (1440, 0)
+  expect (bill.hours.unknown_minutes, bill.total()) == (1440, 0)
 }
 
 test "charges are rounded down to the øre" { expect charge(59, 0.01, 60).amount == 0 }
@@ -98,7 +98,7 @@ test "the highest rates over the whole calendar still add up" {
 // Returns the minutes at sea, and those that top each voyage up to 100.
 fn topped_up(reports: [Report], start: Minute, end: Minute) -> (Int, i128) {
   bill = statement_of(reports, start, end, chart.parse(with_least_voyage(chart_json, 100)))
-  (bill.sea_minutes, bill.top_up_charge?.minutes else panic("the chart has a least time"))
+  (bill.hours.sea_minutes, bill.top_up_charge?.minutes else panic("the chart has a least time"))
 }
 
 test "a voyage is topped up once, in the period with its last certain minute at sea" {
