@@ -6,10 +6,10 @@ import ./clock { Span }
 import ./crossings { Crossing }
 import ./fleet { Report }
 import ./geometry { Point }
+import ./history { History }
 import ./overdue
-import ./samples { boat_with, chart_of, rectangle, report_at, rounded, timeline_of }
+import ./samples { boat_with, chart_of, rectangle, report_at, rounded }
 import ./statement { Statement }
-import ./track
 import ./voyages { Voyage }
 
 // Four harbors meet at [0, 0], and Sund bends around a strip of sea. They're listed in any order.
@@ -50,14 +50,14 @@ data Findings { trips: List<Voyage>, crossed: List<Crossing>, late: List<Span>, 
 
 fn findings(reports: [Report], waters: Chart) -> Findings {
   boat = boat_with(reports)
-  (screened, line) = (track.of(boat, waters), timeline_of(boat, waters))
+  history = History(boat, waters)
   duty = Duty { report_minutes: 1, hour_rate: 0, max_charged_minutes: 720 }
   period = Span { start: 0, end: clock.minute_at_or_after(reports[reports.size - 1].time) }
   Findings {
-    trips: voyages.of(screened.fixes, line),
-    crossed: crossings.of(screened.fixes, line, boat.cover),
-    late: overdue.of(screened, [], line, duty, waters).map(lapse => lapse.overdue),
-    bill: statement.of(line, period, boat.cover, waters, [], []),
+    trips: history.voyages(),
+    crossed: history.crossings(),
+    late: overdue.of(history.track, [], history.timeline, duty, waters).map(lapse => lapse.overdue),
+    bill: history.statement(period),
   }
 }
 

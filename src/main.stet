@@ -5,14 +5,11 @@ import system
 import time
 import ./chart { Chart }
 import ./clock { Span }
-import ./crossings
 import ./fleet { Boat }
-import ./overdue { Lapse }
+import ./history { History }
+import ./overdue
 import ./render
-import ./statement { Hours }
-import ./timeline { Timeline }
-import ./track { Track }
-import ./voyages
+import ./track
 
 // Rebuilds fishing voyages from position reports, and bounds each boat's time in outer waters.
 type Command =
@@ -68,42 +65,42 @@ fn read_inputs(report_files: [cli.File], options: Options) -> (Chart, List<Boat>
   (waters, [boat])
 }
 
-fn lapses_of(boat: Boat, boat_track: Track, line: Timeline, waters: Chart) -> List<Lapse> {
-  duty = waters.duty else return []
-  overdue.of(boat_track, boat.excuses, line, duty, waters)
+fn describe(command: Command, history: History, period: Span) -> Text {
+  match command {
+    :statement(_, _) => describe_statement(history, period)
+    :voyages(_, _) => describe_voyages(history, period)
+    :crossings(_, _) => describe_crossings(history, period)
+    :silences(_, _) => describe_silences(history, period)
+  }
 }
 
-fn describe(command: Command, boat: Boat, boat_track: Track, period: Span, waters: Chart) -> Text {
-  fixes = boat_track.fixes
-  line = timeline.of(fixes, boat.top_speed, waters)
-  match command {
-    :statement(_, _) => {
-      lapses = lapses_of(boat, boat_track, line, waters)
-      trips = if waters.least_voyage_minutes is not none { voyages.of(fixes, line) } else { [] }
-      bill = statement.of(line, period, boat.cover, waters, lapses, trips)
-      render.statement_tables(bill, boat, waters)
-    }
-    :voyages(_, _) => {
-      tables = voyages.of(fixes, line).filter_map(voyage => {
-        part = try voyage.span().within(period)
-        render.voyage_table(voyage, Hours(line, part, boat.cover), waters)
-      })
+fn describe_statement(history: History, period: Span) -> Text {
+  render.statement_tables(history.statement(period), history.boat, history.chart)
+}
 
-      if tables.is_empty() { "No voyages.\n" } else { tables.join("\n") }
-    }
-    :crossings(_, _) => {
-      found = crossings.of(fixes, line, boat.cover)
-        .filter(crossing => crossing.window.within(period) is not none)
-      if found.is_empty() { "No crossings.\n" } else { render.crossings_table(found, boat, waters) }
-    }
-    :silences(_, _) => {
-      rows = overdue.shares(lapses_of(boat, boat_track, line, waters), period).map(share => {
-        render.silence_row(share, Hours(line, share.overdue, boat.cover), waters)
-      })
+fn describe_voyages(history: History, period: Span) -> Text {
+  tables = history.voyages().filter_map(voyage => {
+    part = try voyage.span().within(period)
+    render.voyage_table(voyage, history.hours(part), history.chart)
+  })
 
-      if rows.is_empty() { "No overdue reports.\n" } else { render.silences_table(rows) }
-    }
-  }
+  if tables.is_empty() { return "No voyages.\n" }
+  tables.join("\n")
+}
+
+fn describe_crossings(history: History, period: Span) -> Text {
+  found = history.crossings().filter(crossing => crossing.window.within(period) is not none)
+  if found.is_empty() { return "No crossings.\n" }
+  render.crossings_table(found, history.boat, history.chart)
+}
+
+fn describe_silences(history: History, period: Span) -> Text {
+  rows = overdue.shares(history.lapses(), period).map(share => {
+    render.silence_row(share, history.hours(share.overdue), history.chart)
+  })
+
+  if rows.is_empty() { return "No overdue reports.\n" }
+  render.silences_table(rows)
 }
 
 // Returns the number of reports that were set aside and could have mattered.
@@ -121,12 +118,12 @@ fn run(command: Command) -> Int {
   period = Span.of_days(options.from, options.to)
   var set_aside = 0
   for index, boat in boats {
-    boat_track = track.of(boat, waters)
+    history = History(boat, waters)
     var parts: List<Text> = [
       render.heading(boat, period, waters),
-      describe(command, boat, boat_track, period, waters),
+      describe(command, history, period),
     ]
-    conflicts = boat_track.conflicts_affecting(period)
+    conflicts = history.track.conflicts_affecting(period)
     if not conflicts.is_empty() { parts.push(render.conflicts_table(conflicts)) }
     set_aside += track.count_reports(conflicts)
     io.write_stdout(if index == 0 { parts.join("\n") } else { "\n\n" + parts.join("\n") })

@@ -7,6 +7,7 @@ import ./clock { Span, micros_a_minute }
 import ./crossings { Whereabouts }
 import ./fleet { Boat, Cover, Knots, Report }
 import ./geometry { Bounds, Coordinate, Point }
+import ./history { History }
 import ./overdue { Lapse }
 import ./plain
 import ./samples {
@@ -281,8 +282,7 @@ test "the right reports are kept, and the boat was always in a place that's call
 test "the real time is between the certain and the possible hours" (seed: Int) {
   set_time_limit(120s)
   trip = trip_of(seed, each(Setting.all))
-  chart = trip.chart
-  bill = statement.of(timeline_of(trip.boat, chart), period, trip.boat.cover, chart, [], [])
+  bill = History(trip.boat, trip.chart).statement(period)
   expect is_bounded(trip.real_minutes(place => place is not :harbor(_)), bill.hours.at_sea())
   outside = trip.real_minutes(place => {
     place is :open_sea or (place is :zone(index) and not trip.boat.cover.zones.has(index))
@@ -375,9 +375,8 @@ test "the random trips include charges, voyages, wrong reports and boats that sl
   expect trips.any(trip => 0 < trip.kept.size < trip.boat.reports.size)
   expect trips.any(trip => trip.course.any(sample => trip.has_slipped_out(sample)))
   expect trips.any(trip => {
-    timeline = timeline_of(trip.boat, trip.chart)
-    statement.of(timeline, period, trip.boat.cover, trip.chart, [], []).outer_charge.amount > 0
-      and voyages.of(track.of(trip.boat, trip.chart).fixes, timeline).size > 2
+    history = History(trip.boat, trip.chart)
+    history.statement(period).outer_charge.amount > 0 and history.voyages().size > 2
   })
 }
 
@@ -389,15 +388,14 @@ test "split statements, and the voyages, account for the same minutes as the who
 ) {
   set_time_limit(120s)
   Trip { chart, boat, .. } = trip_of(seed, each(Setting.all))
-  timeline = timeline_of(boat, chart)
-  whole = statement.of(timeline, period, boat.cover, chart, [], [])
+  history = History(boat, chart)
+  whole = history.statement(period)
   halves: List<Span> = [
     Span { start: period.start, end: split },
     Span { start: split, end: period.end },
   ]
-  trips =
-    voyages.of(track.of(boat, chart).fixes, timeline).filter_map(it => it.span().within(period))
-  parts = each(halves, trips).map(span => statement.of(timeline, span, boat.cover, chart, [], []))
+  trips = history.voyages().filter_map(it => it.span().within(period))
+  parts = each(halves, trips).map(span => history.statement(span))
   expect parts.sum(part => part.sea_charge.minutes) == whole.sea_charge.minutes
   expect parts.sum(part => part.outer_charge.minutes) == whole.outer_charge.minutes
   for index, line in whole.zones {

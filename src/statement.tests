@@ -1,15 +1,13 @@
 import ./clock { Minute, end_minute, first_minute }
 import ./fleet { Boat, Report }
+import ./history { History }
 import ./samples {
   boat_with, chart_json, report_at, rough_at, sample_chart, timeline_of, trusting_chart,
   with_least_voyage,
 }
 
 fn statement_of(reports: [Report], start: Minute, end: Minute, chart: Chart) -> Statement {
-  boat = boat_with(reports)
-  line = timeline_of(boat, chart)
-  trips = voyages.of(track.of(boat, chart).fixes, line)
-  of(line, Span { start, end }, boat.cover, chart, [], trips)
+  History(boat_with(reports), chart).statement(Span { start, end })
 }
 
 test "a trip to outer waters is charged for its certain minutes" {
@@ -91,8 +89,7 @@ test "the highest rates over the whole calendar still add up" {
   reports = List.filled_by(11, at => report_at(first_minute + at * 500_000_000, 100_000_000))
   boat = Boat { ..boat_with(reports), top_speed: 0.01 }
   calendar = Span { start: first_minute, end: end_minute }
-  expect of(timeline_of(boat, dear), calendar, boat.cover, dear, [], []).total()
-    == 3_652_425 * 25 * 100_000_000
+  expect History(boat, dear).statement(calendar).total() == 3_652_425 * 25 * 100_000_000
 }
 
 // Returns the minutes at sea, and those that top each voyage up to 100.
