@@ -70,7 +70,7 @@ test "moves that each stay in one harbor make no voyage or charge, and are trust
   reports = random_reports(edit rng, route => are_in_one_harbor(route.last_items(2), waters))
   Findings { trips, late, bill, .. } = findings(reports, waters)
   expect trips.is_empty() and late.is_empty() and bill.total() == 0
-  expect not is_trusting or bill.hours.harbor_minutes == bill.hours.period.minutes()
+  expect not is_trusting or bill.hours.harbor_minutes == bill.period.minutes()
 }
 
 test "such moves make a crossing only if no one harbor has all the reports" (

@@ -5,33 +5,30 @@ part of statement
 pub data Presence { certain: Int, possible: Int }
 
 pub type Hours {
-  pub readonly period: Span,
   pub readonly harbor_minutes: Int,
   pub readonly sea_minutes: Int,
   pub readonly unknown_minutes: Int,
   pub readonly outer_waters: Presence,
 }
   claim @harbor_minutes >= 0 and @sea_minutes >= 0 and @unknown_minutes >= 0
-  claim @harbor_minutes + @sea_minutes + @unknown_minutes == @period.end - @period.start
 
 pub fn Hours.new(timeline: Timeline, period: Span, cover: Cover) -> Hours {
   claim are_hours(result, timeline, period, cover)
 
   stretches = timeline.during(period)
   proof counts_waters(timeline, stretches, period)
-  add_up(stretches, period, cover)
+  add_up(stretches, cover)
 }
 
-fn add_up(stretches: [Stretch], period: Span, cover: Cover) -> Hours {
-  proved require stretches.sum(stretch => stretch.span.minutes()) == period.minutes()
-  claim result.period == period
+fn add_up(stretches: [Stretch], cover: Cover) -> Hours {
+  claim result.harbor_minutes + result.sea_minutes + result.unknown_minutes
+    == stretches.sum(stretch => stretch.span.minutes())
   claim result.harbor_minutes == certain_in(stretches, :harbors)
   claim result.sea_minutes == certain_in(stretches, :sea)
   claim result.outer_waters.certain == certain_in(stretches, :outside(cover))
   claim result.outer_waters.possible == possible_in(stretches, :outside(cover))
 
   Hours {
-    period,
     harbor_minutes: minutes_where(stretches, stretch => status(stretch) == :harbor),
     sea_minutes: minutes_where(stretches, stretch => status(stretch) == :sea),
     unknown_minutes: minutes_where(stretches, stretch => status(stretch) == :unknown),
@@ -97,7 +94,7 @@ spec fn is_presence(shown: Presence, timeline: Timeline, period: Span, waters: W
 }
 
 spec fn are_hours(shown: Hours, timeline: Timeline, period: Span, cover: Cover) -> Bool {
-  shown.period == period
+  shown.harbor_minutes + shown.sea_minutes + shown.unknown_minutes == period.end - period.start
     and shown.harbor_minutes == certain_minutes(timeline, period, :harbors)
     and shown.sea_minutes == certain_minutes(timeline, period, :sea)
     and is_presence(shown.outer_waters, timeline, period, :outside(cover))

@@ -87,12 +87,12 @@ pub proof fn splitting_keeps_every_minute(
   lapses: [Lapse],
   trips: [Voyage],
 ) {
-  require whole == of(timeline, whole.hours.period, cover, chart, lapses, trips)
-  require first == of(timeline, first.hours.period, cover, chart, lapses, trips)
-  require second == of(timeline, second.hours.period, cover, chart, lapses, trips)
-  require first.hours.period.start == whole.hours.period.start,
-    first.hours.period.end == second.hours.period.start,
-    second.hours.period.end == whole.hours.period.end
+  require whole == of(timeline, whole.period, cover, chart, lapses, trips)
+  require first == of(timeline, first.period, cover, chart, lapses, trips)
+  require second == of(timeline, second.period, cover, chart, lapses, trips)
+  require first.period.start == whole.period.start,
+    first.period.end == second.period.start,
+    second.period.end == whole.period.end
 
   claim first.hours.harbor_minutes + second.hours.harbor_minutes == whole.hours.harbor_minutes
   claim first.hours.sea_minutes + second.hours.sea_minutes == whole.hours.sea_minutes
@@ -114,25 +114,13 @@ pub proof fn splitting_keeps_every_minute(
   claim every index, line in whole.zones {
     is_split(line.charge, first.zones[index].charge, second.zones[index].charge)
   } by {
-    splits_minutes(
-      timeline,
-      whole.hours.period,
-      first.hours.period,
-      second.hours.period,
-      :only(:zone(index)),
-    )
+    splits_minutes(timeline, whole.period, first.period, second.period, :only(:zone(index)))
   }
 
-  splits_minutes(timeline, whole.hours.period, first.hours.period, second.hours.period, :harbors)
-  splits_minutes(timeline, whole.hours.period, first.hours.period, second.hours.period, :sea)
-  splits_minutes(
-    timeline,
-    whole.hours.period,
-    first.hours.period,
-    second.hours.period,
-    :outside(cover),
-  )
-  splits_lapses(lapses, whole.hours.period, first.hours.period, second.hours.period)
+  splits_minutes(timeline, whole.period, first.period, second.period, :harbors)
+  splits_minutes(timeline, whole.period, first.period, second.period, :sea)
+  splits_minutes(timeline, whole.period, first.period, second.period, :outside(cover))
+  splits_lapses(lapses, whole.period, first.period, second.period)
   if (whole.overdue_charge, first.overdue_charge, second.overdue_charge)
       is (some(both), some(early), some(late)) {
     splits_charge(both, early, late, 60)
@@ -140,9 +128,7 @@ pub proof fn splitting_keeps_every_minute(
 
   if (chart.least_voyage_minutes, whole.top_up_charge, first.top_up_charge, second.top_up_charge)
       is (some(least), some(both), some(early), some(late)) {
-    splits_top_ups(
-      trips, timeline, least, whole.hours.period, first.hours.period, second.hours.period,
-    )
+    splits_top_ups(trips, timeline, least, whole.period, first.period, second.period)
     splits_charge(both, early, late, 1440)
   }
 
@@ -159,12 +145,10 @@ pub proof fn silences_add_up(
   lapses: [Lapse],
   trips: [Voyage],
 ) {
-  require chart.duty is not none,
-    bill == of(timeline, bill.hours.period, cover, chart, lapses, trips)
+  require chart.duty is not none, bill == of(timeline, bill.period, cover, chart, lapses, trips)
 
   claim bill.overdue_charge is some(shown)
-    and shown.minutes
-      == overdue.shares(lapses, bill.hours.period).sum(share => share.charged_minutes)
+    and shown.minutes == overdue.shares(lapses, bill.period).sum(share => share.charged_minutes)
 }
 
 // A least time for a voyage never lowers a bill, and changes only its own line and the total.
@@ -182,8 +166,8 @@ pub proof fn a_top_up_only_adds(
   require chart_before.least_voyage_minutes is none
   require identical(chart.zones, chart_before.zones)
   require chart.tariff == chart_before.tariff, chart.duty == chart_before.duty
-  require bill == of(timeline, bill.hours.period, cover, chart, lapses, trips)
-  require before == of(timeline, bill.hours.period, cover, chart_before, lapses, trips_before)
+  require bill == of(timeline, bill.period, cover, chart, lapses, trips)
+  require before == of(timeline, bill.period, cover, chart_before, lapses, trips_before)
 
   claim bill.total() >= before.total()
   claim Statement { ..bill, top_up_charge: none } == before
@@ -198,12 +182,12 @@ pub proof fn no_top_up_on_possibility(
   lapses: [Lapse],
   trips: [Voyage],
 ) {
-  require bill == of(timeline, bill.hours.period, cover, chart, lapses, trips),
+  require bill == of(timeline, bill.period, cover, chart, lapses, trips),
     bill.hours.sea_minutes == 0
 
   claim if bill.top_up_charge is some(shown) { shown.minutes == 0 and shown.amount == 0 }
 
-  counts_each_minute_at_sea(timeline, bill.hours.period)
+  counts_each_minute_at_sea(timeline, bill.period)
 }
 
 // While any silence gives the boat a chance of being in a place, it isn't charged for waters that
@@ -222,9 +206,8 @@ pub proof fn a_chance_is_enough(
   require 0 <= at <= fixes.size
   require reach.chances(timeline.silence_before(at, fixes), top_speed, chart) returns _
   require reach.chances(timeline.silence_before(at, fixes), top_speed, chart).has(chance)
-  require bill
-    == of(timeline.of(fixes, top_speed, chart), bill.hours.period, cover, chart, lapses, trips)
-  require chance.span.start <= bill.hours.period.start, bill.hours.period.end <= chance.span.end
+  require bill == of(timeline.of(fixes, top_speed, chart), bill.period, cover, chart, lapses, trips)
+  require chance.span.start <= bill.period.start, bill.period.end <= chance.span.end
 
   claim cover.is_outer(chance.place) or bill.outer_charge.minutes == 0
   claim every index, line in bill.zones {
@@ -232,7 +215,7 @@ pub proof fn a_chance_is_enough(
   } by {
     never_certain(
       timeline.of(fixes, top_speed, chart),
-      bill.hours.period,
+      bill.period,
       chance.place,
       :only(:zone(index)),
     )
@@ -240,17 +223,12 @@ pub proof fn a_chance_is_enough(
 
   claim if chance.place is :harbor(_) { bill.sea_charge.minutes == 0 }
 
-  prove every minute in bill.hours.period.start..bill.hours.period.end {
+  prove every minute in bill.period.start..bill.period.end {
     timeline.gives_chance(at, fixes, top_speed, chart, chance.place, minute)
   }
 
-  never_certain(timeline.of(fixes, top_speed, chart), bill.hours.period, chance.place, :sea)
-  never_certain(
-    timeline.of(fixes, top_speed, chart),
-    bill.hours.period,
-    chance.place,
-    :outside(cover),
-  )
+  never_certain(timeline.of(fixes, top_speed, chart), bill.period, chance.place, :sea)
+  never_certain(timeline.of(fixes, top_speed, chart), bill.period, chance.place, :outside(cover))
 }
 
 // The time between two reports in a row from one harbor costs nothing.
@@ -268,16 +246,15 @@ pub proof fn a_berth_move_is_free(
   require 1 <= at < fixes.size
   require fixes[at - 1].harbors.has(harbor), fixes[at].harbors.has(harbor)
   require overdue.spare_berth_moves(lapses, fixes)
-  require bill
-    == of(timeline.of(fixes, top_speed, chart), bill.hours.period, cover, chart, lapses, trips)
-  require fixes[at - 1].report.time < (bill.hours.period.start + 1) * micros_a_minute
-  require (bill.hours.period.end - 1) * micros_a_minute < fixes[at].report.time
+  require bill == of(timeline.of(fixes, top_speed, chart), bill.period, cover, chart, lapses, trips)
+  require fixes[at - 1].report.time < (bill.period.start + 1) * micros_a_minute
+  require (bill.period.end - 1) * micros_a_minute < fixes[at].report.time
   require reach.chances(timeline.silence_before(at, fixes), top_speed, chart) returns _
 
   claim bill.hours.sea_minutes == 0 and bill.total() == 0
 
   stay = Chance { place: harbor, span: timeline.silence_before(at, fixes).span() }
   a_chance_is_enough(bill, fixes, top_speed, cover, chart, lapses, trips, at, stay)
-  prove every lapse in lapses { lapse.charged_in(bill.hours.period) == 0 }
+  prove every lapse in lapses { lapse.charged_in(bill.period) == 0 }
   no_top_up_on_possibility(bill, timeline.of(fixes, top_speed, chart), cover, chart, lapses, trips)
 }

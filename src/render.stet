@@ -36,16 +36,16 @@ pub fn heading(boat: Boat, period: Span, chart: Chart) -> Text {
 }
 
 pub fn statement_tables(bill: Statement, boat: Boat, chart: Chart) -> Text {
-  [time_table(bill.hours), waters_table(bill, boat, chart), charges_table(bill, chart)].join("\n")
+  [time_table(bill), waters_table(bill, boat, chart), charges_table(bill, chart)].join("\n")
 }
 
-fn time_table(spent: Hours) -> Text {
+fn time_table(bill: Statement) -> Text {
   rows: List<List<Text>> = [
     ["Time", "Hours"],
-    ["In harbor", hours(spent.harbor_minutes)],
-    ["At sea", hours(spent.sea_minutes)],
-    ["Unknown", hours(spent.unknown_minutes)],
-    ["Whole period", hours(spent.period.minutes())],
+    ["In harbor", hours(bill.hours.harbor_minutes)],
+    ["At sea", hours(bill.hours.sea_minutes)],
+    ["Unknown", hours(bill.hours.unknown_minutes)],
+    ["Whole period", hours(bill.period.minutes())],
   ]
 
   unicode.format_table(rows, [:left, :right])

@@ -21,6 +21,7 @@ pub data Charge { minutes: i128, rate: Rate, amount: Ore }
 pub data ZoneLine { presence: Presence, charge: Charge }
 
 pub type Statement {
+  pub readonly period: Span,
   pub readonly hours: Hours,
   pub readonly zones: List<ZoneLine>,  // These are in the chart's order.
   pub readonly open_sea: Presence,
@@ -29,6 +30,8 @@ pub type Statement {
   pub readonly outer_charge: Charge,
   pub readonly overdue_charge: Charge?,  // It's none if the chart has no duty.
 }
+  claim @hours.harbor_minutes + @hours.sea_minutes + @hours.unknown_minutes
+    == @period.end - @period.start
 
 pub fn of(
   timeline: Timeline,
@@ -39,8 +42,8 @@ pub fn of(
   trips: [Voyage],
 ) -> Statement {
   // Each figure counts single minutes of the timeline, and each charge is for the certain ones.
+  claim result.period == period and result.zones.size == chart.zones.size
   claim are_hours(result.hours, timeline, period, cover)
-  claim result.zones.size == chart.zones.size
   claim is_presence(result.open_sea, timeline, period, :only(:open_sea))
   claim is_charge(result.sea_charge, result.hours.sea_minutes, chart.tariff.day_rate, 24 * 60)
   claim is_charge(
@@ -70,11 +73,12 @@ pub fn of(
 
   stretches = timeline.during(period)
   proof counts_waters(timeline, stretches, period)
-  hours = add_up(stretches, period, cover)
+  hours = add_up(stretches, cover)
   open_sea = presence(stretches, place => place is :open_sea)
   prove open_sea.certain == certain_in(stretches, :only(:open_sea))
   prove open_sea.possible == possible_in(stretches, :only(:open_sea))
   Statement {
+    period,
     hours,
     zones: zone_lines(stretches, chart.zones),
     open_sea,
