@@ -17,7 +17,7 @@ spec fn is_lone_stray(reports: [Report], at: Int, speed: Speed) -> Bool {
 
 // Two reports clash if the boat can't have sailed between them, but a lone stray only clashes with
 // its neighbors.
-spec fn clash(reports: [Report], one: Int, other: Int, speed: Speed) -> Bool {
+spec fn do_clash(reports: [Report], one: Int, other: Int, speed: Speed) -> Bool {
   is_too_far(reports, one, other, speed)
     and ((one - other).abs() == 1
       or not (is_lone_stray(reports, one, speed) or is_lone_stray(reports, other, speed)))
@@ -59,7 +59,7 @@ fn nearest_clashes(reports: [Report], speed: Speed) -> List<Size?> {
 type Search { reports: [Report], speed: Speed, nearest: List<Size?> }
   claim is_in_order(@reports) and @nearest.size == @reports.size
   claim every own, found in @nearest {
-    if found is some(other) { clash(@reports, own, other, @speed) }
+    if found is some(other) { do_clash(@reports, own, other, @speed) }
   }
 
 // Whether a clash that's `micros` away, at the position `other`, would be the nearest so far. The

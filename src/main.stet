@@ -123,9 +123,9 @@ fn run(command: Command) -> Int {
       render.heading(boat, period, waters),
       describe(command, history, period),
     ]
-    conflicts = history.track.conflicts_affecting(period)
-    if not conflicts.is_empty() { parts.push(render.conflicts_table(conflicts)) }
-    set_aside += track.count_reports(conflicts)
+    clashes = history.track.clashes_affecting(period)
+    if not clashes.is_empty() { parts.push(render.clashes_table(clashes)) }
+    set_aside += track.count_reports(clashes)
     io.write_stdout(if index == 0 { parts.join("\n") } else { "\n\n" + parts.join("\n") })
   }
 

@@ -1,9 +1,9 @@
 // A slow model of which reports are set aside, and the order of the rest. It tries every pair, and
 // shares no code with the program.
 import ./fleet { Boat, Report }
-import ./track { Conflict }
+import ./track { Clash }
 
-pub data Screening { used: List<Report>, conflicts: List<Conflict> }
+pub data Screening { used: List<Report>, clashes: List<Clash> }
 
 fn is_too_far(boat: Boat, one: Report, other: Report) -> Bool {
   extra_minutes = [one, other].count(it => not it.has_seconds)
@@ -58,7 +58,6 @@ pub fn screening(boat: Boat) -> Screening {
     }
   }
 
-  conflicts =
-    pairs.keys().sorted().map(((a, b)) => Conflict { earlier: reports[a], later: reports[b] })
-  Screening { used: as_sailed(used), conflicts }
+  clashes = pairs.keys().sorted().map(((a, b)) => Clash { earlier: reports[a], later: reports[b] })
+  Screening { used: as_sailed(used), clashes }
 }

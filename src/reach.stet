@@ -39,7 +39,7 @@ spec fn is_trusted(silence: Silence, chart: Chart) -> Bool {
   silence.from is some(from)
     and silence.to is some(to)
     and track.share_a_harbor(from, to)
-    and not to.follows_conflict
+    and not to.follows_clash
     and to.report.time - from.report.time <= chart.trusted_harbor_minutes * micros_a_minute
 }
 
@@ -105,7 +105,7 @@ pub fn chances(silence: Silence, top_speed: TopSpeed, chart: Chart) -> List<Chan
     // move could otherwise seem to have cut across the waters outside.
     stays = common_harbors(from, to, silence.span())
     started_minutes = (to.report.time - from.report.time).ceil_div(micros_a_minute)
-    if started_minutes <= chart.trusted_harbor_minutes and not to.follows_conflict { return stays }
+    if started_minutes <= chart.trusted_harbor_minutes and not to.follows_clash { return stays }
     by_speed = chances_by_speed(silence, speed, chart)
 
     // Without this step, the proof needs a long search.

@@ -9,7 +9,7 @@ import ./crossings { Crossing, Whereabouts }
 import ./fleet { Boat, Report }
 import ./overdue { Share }
 import ./statement { Charge, Hours, Ore, Presence, Statement }
-import ./track { Conflict }
+import ./track { Clash }
 import ./voyages { Voyage }
 
 pub fn heading(boat: Boat, period: Span, chart: Chart) -> Text {
@@ -181,8 +181,8 @@ table note(is_in_doubt: Bool, is_excused: Bool, is_over_limit: Bool) -> Str {
   false | false | false => ""
 }
 
-pub fn conflicts_table(conflicts: [Conflict]) -> Text {
-  rows = conflicts.map(conflict => report_cells(conflict.earlier) + report_cells(conflict.later))
+pub fn clashes_table(clashes: [Clash]) -> Text {
+  rows = clashes.map(clash => report_cells(clash.earlier) + report_cells(clash.later))
   "Reports set aside, since the boat can't have sailed between them:\n"
     + unicode.format_table(rows, [])
 }

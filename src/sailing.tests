@@ -270,7 +270,7 @@ test "the right reports are kept, and the boat was always in a place that's call
   chart = trip.chart
   screened = track.of(trip.boat, chart)
   expect screened.fixes.map(fix => fix.report) == trip.kept
-  expect track.count_reports(screened.conflicts)
+  expect track.count_reports(screened.clashes)
     == plain.in_order(trip.boat.reports).size - trip.kept.size
   for stretch in timeline_of(trip.boat, chart).during(period) {
     for sample in trip.samples_during(stretch.span) {

@@ -16,18 +16,18 @@ pub type Fix {
   pub readonly report: Report,
   pub readonly place: Place,
   pub readonly harbors: List<Place>,
-  pub readonly follows_conflict: Bool = false,  // A report was set aside in the silence before it.
+  pub readonly follows_clash: Bool = false,  // A report was set aside in the silence before it.
 }
   claim every harbor in @harbors { harbor is :harbor(_) }
   claim if @place is :harbor(_) { @harbors.has(@place) } else { @harbors.is_empty() }
 
-pub fn Fix.new(report: Report, chart: Chart, follows_conflict: Bool = false) -> Fix {
-  claim result.report == report and result.follows_conflict == follows_conflict
+pub fn Fix.new(report: Report, chart: Chart, follows_clash: Bool = false) -> Fix {
+  claim result.report == report and result.follows_clash == follows_clash
   claim is_placed(result, chart)
 
   place = chart.place_at(report.position)
   harbors = if place is :harbor(_) { chart.harbors_at(report.position) } else { [] }
-  Fix { report, place, harbors, follows_conflict }
+  Fix { report, place, harbors, follows_clash }
 }
 
 spec fn is_placed(fix: Fix, chart: Chart) -> Bool {
@@ -42,12 +42,12 @@ pub spec fn share_a_harbor(one: Fix, other: Fix) -> Bool {
 }
 
 // Two reports that the boat couldn't have sailed between.
-pub data Conflict { earlier: Report, later: Report }
+pub data Clash { earlier: Report, later: Report }
 
 pub type Track {
   pub readonly reports: List<Report>,  // These are in order, and include those that were set aside.
   pub readonly fixes: List<Fix>,
-  pub readonly conflicts: List<Conflict>,
+  pub readonly clashes: List<Clash>,
 }
   claim every later in 0..@fixes.size {
     every earlier in 0..later { @fixes[earlier].report.time <= @fixes[later].report.time }
@@ -56,7 +56,7 @@ pub type Track {
     every earlier in 0..later { @reports[earlier].time <= @reports[later].time }
   }
   claim every fix in @fixes { @reports.has(fix.report) }
-  claim every conflict in @conflicts { conflict.earlier.time <= conflict.later.time }
+  claim every clash in @clashes { clash.earlier.time <= clash.later.time }
 
 // Two fixes in a row that have a harbor in common are at most a move between its berths.
 pub fn is_berth_move(from: Fix, to: Fix) -> Bool {
@@ -89,7 +89,7 @@ fn can_sail(speed: Speed, one: Report, other: Report) -> Bool {
 
 pub fn of(boat: Boat, chart: Chart) -> Track {
   claim result.reports == in_order(boat.reports)
-  claim is_accounted_for(in_order(boat.reports), result.fixes, result.conflicts)
+  claim is_accounted_for(in_order(boat.reports), result.fixes, result.clashes)
   claim uses_what_is_undisputed(
     in_order(boat.reports),
     result.fixes,
@@ -99,8 +99,8 @@ pub fn of(boat: Boat, chart: Chart) -> Track {
     can_sail(metres_a_second(boat.top_speed), result.fixes[at - 1].report, result.fixes[at].report)
   }
 
-  claim every conflict in result.conflicts {
-    not can_sail(metres_a_second(boat.top_speed), conflict.earlier, conflict.later)
+  claim every clash in result.clashes {
+    not can_sail(metres_a_second(boat.top_speed), clash.earlier, clash.later)
   }
 
   claim every fix in result.fixes { fix.place == chart.place_at(fix.report.position) }
@@ -140,7 +140,7 @@ fn in_order(sent: [Report]) -> List<Report> {
   reports
 }
 
-// Nothing says which report of a conflict is the wrong one, so neither is kept.
+// Nothing says which report of a clash is the wrong one, so neither is kept.
 fn screen(reports: [Report], speed: Speed, chart: Chart) -> Track {
   proved require every later in 0..reports.size {
     every earlier in 0..later {
@@ -153,7 +153,7 @@ fn screen(reports: [Report], speed: Speed, chart: Chart) -> Track {
     can_sail(speed, result.fixes[at - 1].report, result.fixes[at].report)
   }
 
-  claim every conflict in result.conflicts { not can_sail(speed, conflict.earlier, conflict.later) }
+  claim every clash in result.clashes { not can_sail(speed, clash.earlier, clash.later) }
 
   // If the boat can't have sailed from one report to the next, neither is used.
   claim every at in 1..reports.size {
@@ -163,10 +163,10 @@ fn screen(reports: [Report], speed: Speed, chart: Chart) -> Track {
 
   claim result.reports == reports
   claim uses_what_is_undisputed(reports, result.fixes, speed)
-  claim is_accounted_for(reports, result.fixes, result.conflicts)
+  claim is_accounted_for(reports, result.fixes, result.clashes)
 
   partners = nearest_clashes(reports, speed)
-  var used = List<Report>(), follows_conflict = List<Bool>(), pairs = List<(Size, Size)>()
+  var used = List<Report>(), follows_clash = List<Bool>(), pairs = List<(Size, Size)>()
   for at, report in reports {
     invariant are_used_until(at, used, reports, partners) and is_in_order(used)
     invariant are_pairs_until(at, pairs, partners)
@@ -175,20 +175,20 @@ fn screen(reports: [Report], speed: Speed, chart: Chart) -> Track {
       pairs.push((min(at, other), max(at, other)))
     } else {
       used.push(report)
-      follows_conflict.push(at > 0 and partners[at - 1] is not none)
+      follows_clash.push(at > 0 and partners[at - 1] is not none)
     }
   }
 
-  // Only the reports change places, so that each conflict stays in its silence.
+  // Only the reports change places, so that each clash stays in its silence.
   sailed = nearest_first(used)
-  fixes = List.filled_by(sailed.size, at => Fix(sailed[at], chart, follows_conflict[at]))
+  fixes = List.filled_by(sailed.size, at => Fix(sailed[at], chart, follows_clash[at]))
   proof keeps_used(used, sailed, fixes, reports, partners)
 
   pairs.sort()
   pairs.dedup()
-  conflicts = pairs.map(pair => Conflict { earlier: reports[pair.0], later: reports[pair.1] })
-  proof follows_partners(reports, speed, partners, fixes, pairs, conflicts)
-  Track { reports, fixes, conflicts }
+  clashes = pairs.map(pair => Clash { earlier: reports[pair.0], later: reports[pair.1] })
+  proof follows_partners(reports, speed, partners, fixes, pairs, clashes)
+  Track { reports, fixes, clashes }
 }
 
 // Nothing settles the order of reports with the same time, so this guesses that the boat went on
@@ -219,34 +219,33 @@ fn nearest_first(reports: [Report]) -> List<Report> {
 spec fn uses_what_is_undisputed(reports: [Report], fixes: [Fix], speed: Speed) -> Bool {
   every at, report in reports {
     (any fix in fixes { fix.report == report })
-      == every other in 0..reports.size { not clash(reports, at, other, speed) }
+      == every other in 0..reports.size { not do_clash(reports, at, other, speed) }
   }
 }
 
-// Each of the reports is either used once or named in a conflict, and no other report is.
-spec fn is_accounted_for(reports: [Report], fixes: [Fix], conflicts: [Conflict]) -> Bool {
+// Each of the reports is either used once or named in a clash, and no other report is.
+spec fn is_accounted_for(reports: [Report], fixes: [Fix], clashes: [Clash]) -> Bool {
   every report: Report {
-    uses_of(report, fixes, conflicts) == if reports.has(report) { 1 } else { 0 }
+    uses_of(report, fixes, clashes) == if reports.has(report) { 1 } else { 0 }
   }
 }
 
-spec fn uses_of(report: Report, fixes: [Fix], conflicts: [Conflict]) -> Int {
-  fixes.count(fix => fix.report == report) + if is_named(report, conflicts) { 1 } else { 0 }
+spec fn uses_of(report: Report, fixes: [Fix], clashes: [Clash]) -> Int {
+  fixes.count(fix => fix.report == report) + if is_named(report, clashes) { 1 } else { 0 }
 }
 
-spec fn is_named(report: Report, conflicts: [Conflict]) -> Bool {
-  any conflict in conflicts { conflict.earlier == report or conflict.later == report }
+spec fn is_named(report: Report, clashes: [Clash]) -> Bool {
+  any clash in clashes { clash.earlier == report or clash.later == report }
 }
 
-// A report that's in two of the conflicts counts once.
-pub fn count_reports(conflicts: [Conflict]) -> Int {
-  Set.of(conflicts.map(it => it.earlier) + conflicts.map(it => it.later)).size
+// A report that's in two of the clashes counts once.
+pub fn count_reports(clashes: [Clash]) -> Int {
+  Set.of(clashes.map(it => it.earlier) + clashes.map(it => it.later)).size
 }
 
 // Whether a report was set aside in the silence that follows the fix at this position.
-pub fn Track.has_conflict_after(self, at: Size) -> Bool {
-  @fixes.get(at + 1)?.follows_conflict
-    else @conflicts.any(conflict => conflict.later == @reports.last())
+pub fn Track.has_clash_after(self, at: Size) -> Bool {
+  @fixes.get(at + 1)?.follows_clash else @clashes.any(clash => clash.later == @reports.last())
 }
 
 // Returns this report, and any others that missing seconds could have put on the wrong side of it.
@@ -273,20 +272,19 @@ spec fn Track.is_cut_off(self, first: Int, last: Int, period: Span) -> Bool {
   }
 }
 
-// Returns the conflicts that fall in a silence that reaches into `period`.
-pub fn Track.conflicts_affecting(self, period: Span) -> List<Conflict> {
+// Returns the clashes that fall in a silence that reaches into `period`.
+pub fn Track.clashes_affecting(self, period: Span) -> List<Clash> {
   // One is left out only if a report that was kept lies between it and the period.
-  claim every conflict: Conflict {
-    result.has(conflict)
-      == (@conflicts.has(conflict)
-        and not @is_cut_off(conflict.earlier.time, conflict.later.time, period))
+  claim every clash: Clash {
+    result.has(clash)
+      == (@clashes.has(clash) and not @is_cut_off(clash.earlier.time, clash.later.time, period))
   }
 
   before = @fixes.last_where(fix => fix.report.time <= period.start * micros_a_minute)
   after = @fixes.first_where(fix => fix.report.time >= period.end * micros_a_minute)
-  @conflicts.filter(conflict => {
-    is_too_early = before is some(fix) and conflict.later.time < fix.report.time
-    is_too_late = after is some(fix) and conflict.earlier.time > fix.report.time
+  @clashes.filter(clash => {
+    is_too_early = before is some(fix) and clash.later.time < fix.report.time
+    is_too_late = after is some(fix) and clash.earlier.time > fix.report.time
     not is_too_early and not is_too_late
   })
 }
@@ -298,9 +296,9 @@ pub proof fn no_report_vanishes(
   chart: Chart,
   period: Span,
   track: Track,
-  listed: List<Conflict>,
+  listed: List<Clash>,
 ) {
-  require track == of(boat, chart), listed == track.conflicts_affecting(period)
+  require track == of(boat, chart), listed == track.clashes_affecting(period)
 
   claim every report in boat.reports {
     track.fixes.any(fix => key(fix.report) == key(report))

@@ -15,7 +15,7 @@ test "reports are sorted and placed, and one that was sent twice counts once" {
       Fix { report: first, place: :harbor(0), harbors: [:harbor(0)] },
       Fix { report: second, place: :zone(1), harbors: [] },
     ],
-    conflicts: [],
+    clashes: [],
   }
 }
 
@@ -26,7 +26,7 @@ test "a report that's sent both with and without seconds counts once, and is exa
 
 test "a boat may sail at its top speed, and no faster" {
   // 32.4 knots is 60,004.8 m an hour.
-  expect track_of([report_at(0, 0), report_at(60, 60_006)]).conflicts.is_empty()
+  expect track_of([report_at(0, 0), report_at(60, 60_006)]).clashes.is_empty()
   expect track_of([report_at(0, 0), report_at(60, 60_007)]).fixes.is_empty()
 }
 
@@ -44,14 +44,14 @@ test "the speed check agrees with exact arithmetic" (hundredths: Positive, size:
 
 test "a boat can't be in two places at once" {
   (here, there) = (report_at(5, 0), report_at(5, 900))
-  expect track_of([there, here]).conflicts == [Conflict { earlier: here, later: there }]
+  expect track_of([there, here]).clashes == [Clash { earlier: here, later: there }]
 }
 
 test "a stray report is set aside even if only the next one contradicts it" {
   reports = [report_at(0, 0), report_at(600, 90_000), report_at(601, 5000), report_at(700, 0)]
   track = track_of(reports)
   expect track.fixes.map(fix => fix.report) == [reports[0], reports[3]]
-  expect track.conflicts == [Conflict { earlier: reports[1], later: reports[2] }]
+  expect track.clashes == [Clash { earlier: reports[1], later: reports[2] }]
 }
 
 type Few = Int where 0 <= it <= 5
@@ -73,7 +73,7 @@ test "no stray is used, however many there are among the true reports" (sent: Li
 
 fn screening_of(reports: [Report]) -> Screening {
   track = track_of(reports)
-  Screening { used: track.fixes.map(fix => fix.report), conflicts: track.conflicts }
+  Screening { used: track.fixes.map(fix => fix.report), clashes: track.clashes }
 }
 
 test "a few reports, with many ties, are screened as the plain model says" (
@@ -109,7 +109,7 @@ test "time, x and y still decide which silence a report that's set aside falls i
   var silence = 0
   for at, report in sorted {
     if not used.has(report) { continue }
-    expect track.has_conflict_after(silence)
+    expect track.has_clash_after(silence)
       == (sorted.get(at + 1) is some(next) and not used.has(next))
     silence += 1
   }
@@ -152,9 +152,9 @@ test "a long track, with strays and a stuck receiver, is screened as the plain m
   expect screening_of(reports) == plain.screening(boat_with(reports))
 }
 
-test "a conflict affects the periods that its silence reaches into" {
+test "a clash affects the periods that its silence reaches into" {
   track = track_of([report_at(10, 0), report_at(20, 0), report_at(20, 900), report_at(30, 0)])
   for (start, end, count) in [(0, 10, 0), (0, 11, 1), (29, 40, 1), (30, 40, 0)] {
-    expect track.conflicts_affecting(Span { start, end }).size == count
+    expect track.clashes_affecting(Span { start, end }).size == count
   }
 }

@@ -21,9 +21,9 @@ spec fn Search.has_tried_all(self, owns: [Size], others: [Size]) -> Bool {
 spec fn are_partners(partners: [Size?], reports: [Report], speed: Speed) -> Bool {
   partners.size == reports.size and every own, partner in partners {
     if partner is some(other) {
-      other < reports.size and clash(reports, own, other, speed)
+      other < reports.size and do_clash(reports, own, other, speed)
     } else {
-      every other in 0..reports.size { not clash(reports, own, other, speed) }
+      every other in 0..reports.size { not do_clash(reports, own, other, speed) }
     }
   }
 }

@@ -43,7 +43,7 @@ proof fn follows_partners(
   partners: [Size?],
   fixes: [Fix],
   pairs: [(Size, Size)],
-  conflicts: [Conflict],
+  clashes: [Clash],
 ) {
   require every later in 0..reports.size {
     every earlier in 0..later { reports[earlier] != reports[later] }
@@ -52,18 +52,18 @@ proof fn follows_partners(
   require are_partners(partners, reports, speed)
   require are_used_until(reports.size, fixes.map(fix => fix.report), reports, partners)
   require are_pairs_until(reports.size, pairs, partners)
-  require conflicts.size == pairs.size,
+  require clashes.size == pairs.size,
     every at, pair in pairs {
-      conflicts[at].earlier == reports[pair.0] and conflicts[at].later == reports[pair.1]
+      clashes[at].earlier == reports[pair.0] and clashes[at].later == reports[pair.1]
     }
 
   claim uses_what_is_undisputed(reports, fixes, speed)
-  claim is_accounted_for(reports, fixes, conflicts)
+  claim is_accounted_for(reports, fixes, clashes)
   claim every one in fixes {
     every other in fixes { can_sail(speed, one.report, other.report) }
   }
 
-  claim every conflict in conflicts { not can_sail(speed, conflict.earlier, conflict.later) }
+  claim every clash in clashes { not can_sail(speed, clash.earlier, clash.later) }
   claim every at in 1..reports.size {
     can_sail(speed, reports[at - 1], reports[at])
       or (partners[at - 1] is not none and partners[at] is not none)
@@ -78,12 +78,12 @@ proof fn follows_partners(
   }
 
   prove every pair in pairs {
-    clash(reports, pair.0, pair.1, speed) and clash(reports, pair.1, pair.0, speed)
+    do_clash(reports, pair.0, pair.1, speed) and do_clash(reports, pair.1, pair.0, speed)
   }
 
   prove every at in 1..reports.size {
     can_sail(speed, reports[at - 1], reports[at])
-      or (clash(reports, at - 1, at, speed) and clash(reports, at, at - 1, speed))
+      or (do_clash(reports, at - 1, at, speed) and do_clash(reports, at, at - 1, speed))
   }
 
   prove every pair in pairs {
@@ -91,18 +91,16 @@ proof fn follows_partners(
   }
 
   prove every pair in pairs {
-    is_named(reports[pair.0], conflicts) and is_named(reports[pair.1], conflicts)
+    is_named(reports[pair.0], clashes) and is_named(reports[pair.1], clashes)
   }
 
-  prove every at, report in reports { partners[at] is none or is_named(report, conflicts) }
-  prove every at, report in reports { partners[at] is not none or not is_named(report, conflicts) }
+  prove every at, report in reports { partners[at] is none or is_named(report, clashes) }
+  prove every at, report in reports { partners[at] is not none or not is_named(report, clashes) }
   prove every at, report in reports {
     fixes.count(fix => fix.report == report) == if partners[at] is none { 1 } else { 0 }
   }
 
-  prove every report: Report {
-    reports.has(report) or uses_of(report, fixes, conflicts) == 0
-  }
+  prove every report: Report { reports.has(report) or uses_of(report, fixes, clashes) == 0 }
 }
 
 proof fn shares_by_outline(one: Fix, other: Fix, chart: Chart) {
