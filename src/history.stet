@@ -18,7 +18,7 @@ pub type History {
 
 pub fn History.new(boat: Boat, chart: Chart) -> History {
   screened = track.of(boat, chart)
-  line = timeline.of(screened.fixes, boat.top_speed, chart)
+  line = timeline.of(screened, boat.top_speed, chart)
   History { boat, chart, track: screened, timeline: line }
 }
 

@@ -141,7 +141,7 @@ pub fn of(
     if from.place is :harbor(_) { last_in_harbor = from.report }
     to = boat_track.fixes.get(at + 1)
     overdue = overdue_minutes(from, to, timeline, duty) else continue
-    is_in_doubt = boat_track.has_clash_after(at)
+    is_in_doubt = boat_track.silence_before(at + 1).has_clash
       or may_be_home(from, last_in_harbor)
       or may_be_on_time(from, to, boat_track, timeline, duty, chart)
     found.push(Lapse {

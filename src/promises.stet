@@ -194,7 +194,7 @@ pub proof fn no_top_up_on_possibility(
 // leave that place out. Splitting a period keeps its minutes, so that holds in a longer period too.
 pub proof fn a_chance_is_enough(
   bill: Statement,
-  fixes: [Fix],
+  boat_track: Track,
   top_speed: TopSpeed,
   cover: Cover,
   chart: Chart,
@@ -203,10 +203,11 @@ pub proof fn a_chance_is_enough(
   at: Int,
   chance: Chance,
 ) {
-  require 0 <= at <= fixes.size
-  require reach.chances(timeline.silence_before(at, fixes), top_speed, chart) returns _
-  require reach.chances(timeline.silence_before(at, fixes), top_speed, chart).has(chance)
-  require bill == of(timeline.of(fixes, top_speed, chart), bill.period, cover, chart, lapses, trips)
+  require 0 <= at <= boat_track.fixes.size
+  require reach.chances(timeline.silence_before(at, boat_track), top_speed, chart) returns _
+  require reach.chances(timeline.silence_before(at, boat_track), top_speed, chart).has(chance)
+  require bill
+    == of(timeline.of(boat_track, top_speed, chart), bill.period, cover, chart, lapses, trips)
   require chance.span.start <= bill.period.start, bill.period.end <= chance.span.end
 
   claim cover.is_outer(chance.place) or bill.outer_charge.minutes == 0
@@ -214,7 +215,7 @@ pub proof fn a_chance_is_enough(
     chance.place == :zone(index) or line.charge.minutes == 0
   } by {
     never_certain(
-      timeline.of(fixes, top_speed, chart),
+      timeline.of(boat_track, top_speed, chart),
       bill.period,
       chance.place,
       :only(:zone(index)),
@@ -224,17 +225,22 @@ pub proof fn a_chance_is_enough(
   claim if chance.place is :harbor(_) { bill.sea_charge.minutes == 0 }
 
   prove every minute in bill.period.start..bill.period.end {
-    timeline.gives_chance(at, fixes, top_speed, chart, chance.place, minute)
+    timeline.gives_chance(at, boat_track, top_speed, chart, chance.place, minute)
   }
 
-  never_certain(timeline.of(fixes, top_speed, chart), bill.period, chance.place, :sea)
-  never_certain(timeline.of(fixes, top_speed, chart), bill.period, chance.place, :outside(cover))
+  never_certain(timeline.of(boat_track, top_speed, chart), bill.period, chance.place, :sea)
+  never_certain(
+    timeline.of(boat_track, top_speed, chart),
+    bill.period,
+    chance.place,
+    :outside(cover),
+  )
 }
 
 // The time between two reports in a row from one harbor costs nothing.
 pub proof fn a_berth_move_is_free(
   bill: Statement,
-  fixes: [Fix],
+  boat_track: Track,
   top_speed: TopSpeed,
   cover: Cover,
   chart: Chart,
@@ -243,18 +249,26 @@ pub proof fn a_berth_move_is_free(
   at: Int,
   harbor: Place,
 ) {
-  require 1 <= at < fixes.size
-  require fixes[at - 1].harbors.has(harbor), fixes[at].harbors.has(harbor)
-  require overdue.spare_berth_moves(lapses, fixes)
-  require bill == of(timeline.of(fixes, top_speed, chart), bill.period, cover, chart, lapses, trips)
-  require fixes[at - 1].report.time < (bill.period.start + 1) * micros_a_minute
-  require (bill.period.end - 1) * micros_a_minute < fixes[at].report.time
-  require reach.chances(timeline.silence_before(at, fixes), top_speed, chart) returns _
+  require 1 <= at < boat_track.fixes.size
+  require boat_track.fixes[at - 1].harbors.has(harbor), boat_track.fixes[at].harbors.has(harbor)
+  require overdue.spare_berth_moves(lapses, boat_track.fixes)
+  require bill
+    == of(timeline.of(boat_track, top_speed, chart), bill.period, cover, chart, lapses, trips)
+  require boat_track.fixes[at - 1].report.time < (bill.period.start + 1) * micros_a_minute
+  require (bill.period.end - 1) * micros_a_minute < boat_track.fixes[at].report.time
+  require reach.chances(timeline.silence_before(at, boat_track), top_speed, chart) returns _
 
   claim bill.hours.sea_minutes == 0 and bill.total() == 0
 
-  stay = Chance { place: harbor, span: timeline.silence_before(at, fixes).span() }
-  a_chance_is_enough(bill, fixes, top_speed, cover, chart, lapses, trips, at, stay)
+  stay = Chance { place: harbor, span: timeline.silence_before(at, boat_track).span() }
+  a_chance_is_enough(bill, boat_track, top_speed, cover, chart, lapses, trips, at, stay)
   prove every lapse in lapses { lapse.charged_in(bill.period) == 0 }
-  no_top_up_on_possibility(bill, timeline.of(fixes, top_speed, chart), cover, chart, lapses, trips)
+  no_top_up_on_possibility(
+    bill,
+    timeline.of(boat_track, top_speed, chart),
+    cover,
+    chart,
+    lapses,
+    trips,
+  )
 }

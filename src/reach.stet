@@ -11,14 +11,11 @@ import ./chart { Border, Chart, Place }
 import ./clock { Minute, Span, end_minute, first_minute, micros_a_minute }
 import ./fleet { Report, TopSpeed }
 import ./geometry { Bounds, Edge, Group, Point }
-import ./track { Fix }
+import ./track { Fix, Silence }
 
 // Each circle is made this much wider, so that rounding can only turn a certainty into a
 // possibility. It covers the rounding of the reports, of the straight course and of floats.
 const margin_metres = track.rounding_metres + 1.0
-
-// The time between two fixes. A boat is also silent before its first and after its last.
-pub data Silence { from: Fix?, to: Fix? }
 
 // The boat could have been in this place at some point in each of these minutes.
 pub data Chance { place: Place, span: Span }
@@ -27,19 +24,11 @@ pub spec fn is_possible(chances: [Chance], place: Place, minute: Int) -> Bool {
   any chance in chances { chance.place == place and chance.span.has(minute) }
 }
 
-// Includes the minutes that are only partly silent.
-pub fn Silence.span(self) -> Span {
-  Span {
-    start: @from.map(fix => clock.minute_at_or_before(fix.report.time)) else first_minute,
-    end: @to.map(fix => clock.minute_at_or_after(fix.report.time)) else end_minute,
-  }
-}
-
 spec fn is_trusted(silence: Silence, chart: Chart) -> Bool {
   silence.from is some(from)
     and silence.to is some(to)
     and track.share_a_harbor(from, to)
-    and not to.follows_clash
+    and not silence.has_clash
     and to.report.time - from.report.time <= chart.trusted_harbor_minutes * micros_a_minute
 }
 
@@ -105,7 +94,7 @@ pub fn chances(silence: Silence, top_speed: TopSpeed, chart: Chart) -> List<Chan
     // move could otherwise seem to have cut across the waters outside.
     stays = common_harbors(from, to, silence.span())
     started_minutes = (to.report.time - from.report.time).ceil_div(micros_a_minute)
-    if started_minutes <= chart.trusted_harbor_minutes and not to.follows_clash { return stays }
+    if started_minutes <= chart.trusted_harbor_minutes and not silence.has_clash { return stays }
     by_speed = chances_by_speed(silence, speed, chart)
 
     // Without this step, the proof needs a long search.

@@ -130,5 +130,5 @@ pub fn boat_with(reports: [Report]) -> Boat {
 }
 
 pub fn timeline_of(boat: Boat, chart: Chart) -> Timeline {
-  timeline.of(track.of(boat, chart).fixes, boat.top_speed, chart)
+  timeline.of(track.of(boat, chart), boat.top_speed, chart)
 }

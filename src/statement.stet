@@ -7,7 +7,7 @@ import ./fleet { Cover, TopSpeed }
 import ./overdue { Lapse }
 import ./reach { Chance }
 import ./timeline { Stretch, Timeline }
-import ./track { Fix }
+import ./track { Track }
 import ./voyages { Voyage }
 
 // An amount in øre. A chart's least time for a voyage has no limit, so a Kroner may not hold a

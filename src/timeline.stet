@@ -4,8 +4,8 @@ part proofs/timeline
 import ./chart { Chart, Place }
 import ./clock { Minute, Span, end_minute, first_minute }
 import ./fleet { TopSpeed }
-import ./reach { Chance, Silence, is_possible }
-import ./track { Fix }
+import ./reach { Chance, is_possible }
+import ./track { Silence, Track }
 
 // A boat is always somewhere. With no places, anything at all would count as certain.
 pub type Places = List<Place> where it.size > 0
@@ -35,41 +35,45 @@ pub spec fn Timeline.places_at(self, minute: Int) -> [Place] {
 }
 
 // The last silence, at `fixes.size`, has no fix after it.
-pub spec fn silence_before(at: Int, fixes: [Fix]) -> Silence {
-  Silence { from: fixes.get(at - 1), to: fixes.get(at) }
+pub spec fn silence_before(at: Int, boat_track: Track) -> Silence {
+  Silence {
+    from: boat_track.fixes.get(at - 1),
+    to: boat_track.fixes.get(at),
+    has_clash: boat_track.has_clash.get(at) == true,
+  }
 }
 
 pub spec fn gives_chance(
   at: Int,
-  fixes: [Fix],
+  boat_track: Track,
   top_speed: TopSpeed,
   chart: Chart,
   place: Place,
   minute: Int,
 ) -> Bool {
   opaque
-  silence = silence_before(at, fixes)
+  silence = silence_before(at, boat_track)
   reach.chances(silence, top_speed, chart) returns _
     and is_possible(reach.chances(silence, top_speed, chart), place, minute)
 }
 
-pub fn of(fixes: [Fix], top_speed: TopSpeed, chart: Chart) -> Timeline {
+pub fn of(boat_track: Track, top_speed: TopSpeed, chart: Chart) -> Timeline {
   // Each minute has the place of every chance that it's in, from any silence, and no other place.
   claim every minute in first_minute..end_minute {
     every place: Place {
-      result.places_at(minute).has(place)
-        == any at in 0..=fixes.size { gives_chance(at, fixes, top_speed, chart, place, minute) }
+      result.places_at(minute).has(place) == any at in 0..=boat_track.fixes.size {
+        gives_chance(at, boat_track, top_speed, chart, place, minute)
+      }
     }
   }
 
   var chances = List<Chance>()
-  for at in 0..fixes.size + 1 {
+  for at in 0..boat_track.fixes.size + 1 {
     // The chances so far are those of the earlier silences.
-    invariant are_all_chances(chances, at, fixes, top_speed, chart)
+    invariant are_all_chances(chances, at, boat_track, top_speed, chart)
 
-    silence = Silence { from: fixes.get(at - 1), to: fixes.get(at) }
-    added = reach.chances(silence, top_speed, chart)
-    proof one_more_silence(chances, added, at, fixes, top_speed, chart)
+    added = reach.chances(boat_track.silence_before(at), top_speed, chart)
+    proof one_more_silence(chances, added, at, boat_track, top_speed, chart)
     chances.append(added)
   }
 

@@ -16,18 +16,17 @@ pub type Fix {
   pub readonly report: Report,
   pub readonly place: Place,
   pub readonly harbors: List<Place>,
-  pub readonly follows_clash: Bool = false,  // A report was set aside in the silence before it.
 }
   claim every harbor in @harbors { harbor is :harbor(_) }
   claim if @place is :harbor(_) { @harbors.has(@place) } else { @harbors.is_empty() }
 
-pub fn Fix.new(report: Report, chart: Chart, follows_clash: Bool = false) -> Fix {
-  claim result.report == report and result.follows_clash == follows_clash
+pub fn Fix.new(report: Report, chart: Chart) -> Fix {
+  claim result.report == report
   claim is_placed(result, chart)
 
   place = chart.place_at(report.position)
   harbors = if place is :harbor(_) { chart.harbors_at(report.position) } else { [] }
-  Fix { report, place, harbors, follows_clash }
+  Fix { report, place, harbors }
 }
 
 spec fn is_placed(fix: Fix, chart: Chart) -> Bool {
@@ -41,6 +40,21 @@ pub spec fn share_a_harbor(one: Fix, other: Fix) -> Bool {
   any harbor in one.harbors { other.harbors.has(harbor) }
 }
 
+// The time between two fixes. A boat is also silent before its first and after its last.
+pub data Silence {
+  from: Fix?,
+  to: Fix?,
+  has_clash: Bool = false,  // A report in it was set aside.
+}
+
+// Includes the minutes that are only partly silent.
+pub fn Silence.span(self) -> Span {
+  Span {
+    start: @from.map(fix => clock.minute_at_or_before(fix.report.time)) else clock.first_minute,
+    end: @to.map(fix => clock.minute_at_or_after(fix.report.time)) else clock.end_minute,
+  }
+}
+
 // Two reports that the boat couldn't have sailed between.
 pub data Clash { earlier: Report, later: Report }
 
@@ -48,7 +62,9 @@ pub type Track {
   pub readonly reports: List<Report>,  // These are in order, and include those that were set aside.
   pub readonly fixes: List<Fix>,
   pub readonly clashes: List<Clash>,
+  pub readonly has_clash: List<Bool>,  // There's one for each silence.
 }
+  claim @has_clash.size == @fixes.size + 1
   claim every later in 0..@fixes.size {
     every earlier in 0..later { @fixes[earlier].report.time <= @fixes[later].report.time }
   }
@@ -166,29 +182,42 @@ fn screen(reports: [Report], speed: Speed, chart: Chart) -> Track {
   claim is_accounted_for(reports, result.fixes, result.clashes)
 
   partners = nearest_clashes(reports, speed)
-  var used = List<Report>(), follows_clash = List<Bool>(), pairs = List<(Size, Size)>()
+  var used = List<Report>(), pairs = List<(Size, Size)>()
   for at, report in reports {
     invariant are_used_until(at, used, reports, partners) and is_in_order(used)
+    invariant used.size == partners[..at].count(partner => partner is none)
     invariant are_pairs_until(at, pairs, partners)
 
     if partners[at] is some(other) {
       pairs.push((min(at, other), max(at, other)))
     } else {
       used.push(report)
-      follows_clash.push(at > 0 and partners[at - 1] is not none)
     }
   }
 
-  // Only the reports change places, so that each clash stays in its silence.
   sailed = nearest_first(used)
-  fixes = List.filled_by(sailed.size, at => Fix(sailed[at], chart, follows_clash[at]))
+  fixes = List.filled_by(sailed.size, at => Fix(sailed[at], chart))
   proof keeps_used(used, sailed, fixes, reports, partners)
 
   pairs.sort()
   pairs.dedup()
   clashes = pairs.map(pair => Clash { earlier: reports[pair.0], later: reports[pair.1] })
   proof follows_partners(reports, speed, partners, fixes, pairs, clashes)
-  Track { reports, fixes, clashes }
+  Track { reports, fixes, clashes, has_clash: clashes_by_silence(partners) }
+}
+
+// Says of each silence whether a report in it was set aside. That goes by the order of time, x and
+// y, so the guess in `nearest_first` can't move a clash to another silence.
+fn clashes_by_silence(partners: [Size?]) -> List<Bool> {
+  claim result.size == partners.count(partner => partner is none) + 1
+
+  var silences = List<Bool>(), has_clash = false
+  for partner in partners {
+    if partner is none { silences.push(has_clash) }
+    has_clash = partner is not none
+  }
+
+  silences + [has_clash]
 }
 
 // Nothing settles the order of reports with the same time, so this guesses that the boat went on
@@ -243,9 +272,9 @@ pub fn count_reports(clashes: [Clash]) -> Int {
   Set.of(clashes.map(it => it.earlier) + clashes.map(it => it.later)).size
 }
 
-// Whether a report was set aside in the silence that follows the fix at this position.
-pub fn Track.has_clash_after(self, at: Size) -> Bool {
-  @fixes.get(at + 1)?.follows_clash else @clashes.any(clash => clash.later == @reports.last())
+// The silence before the fix at this position. The last one, at `fixes.size`, has no fix after it.
+pub fn Track.silence_before(self, at: Size) -> Silence {
+  Silence { from: @fixes.get(at - 1), to: @fixes.get(at), has_clash: @has_clash[at] }
 }
 
 // Returns this report, and any others that missing seconds could have put on the wrong side of it.

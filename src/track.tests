@@ -16,6 +16,7 @@ test "reports are sorted and placed, and one that was sent twice counts once" {
       Fix { report: second, place: :zone(1), harbors: [] },
     ],
     clashes: [],
+    has_clash: [false, false, false],
   }
 }
 
@@ -109,7 +110,7 @@ test "time, x and y still decide which silence a report that's set aside falls i
   var silence = 0
   for at, report in sorted {
     if not used.has(report) { continue }
-    expect track.has_clash_after(silence)
+    expect track.silence_before(silence + 1).has_clash
       == (sorted.get(at + 1) is some(next) and not used.has(next))
     silence += 1
   }

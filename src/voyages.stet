@@ -1,9 +1,8 @@
 // Splits a boat's track into voyages, and narrows down when each began and ended.
 import ./chart { Place }
 import ./clock { Span, end_minute, first_minute, micros_a_minute }
-import ./reach { Silence }
 import ./timeline { Stretch, Timeline }
-import ./track { Fix }
+import ./track { Fix, Silence }
 
 // The positions in the track of a voyage's first and last fixes. Both are in a harbor, unless the
 // track itself begins or ends at sea.

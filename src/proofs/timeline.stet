@@ -112,15 +112,16 @@ proof fn has_stretch_places(timeline: Timeline, at: Int) {
 spec fn are_all_chances(
   chances: [Chance],
   count: Int,
-  fixes: [Fix],
+  boat_track: Track,
   top_speed: TopSpeed,
   chart: Chart,
 ) -> Bool {
   opaque
   every minute in first_minute..end_minute {
     every place: Place {
-      is_possible(chances, place, minute)
-        == any at in 0..count { gives_chance(at, fixes, top_speed, chart, place, minute) }
+      is_possible(chances, place, minute) == any at in 0..count {
+        gives_chance(at, boat_track, top_speed, chart, place, minute)
+      }
     }
   }
 }
@@ -129,16 +130,17 @@ proof fn one_more_silence(
   chances: [Chance],
   added: [Chance],
   at: Int,
-  fixes: [Fix],
+  boat_track: Track,
   top_speed: TopSpeed,
   chart: Chart,
 ) {
-  require at >= 0, are_all_chances(chances, at, fixes, top_speed, chart)
+  require at >= 0, are_all_chances(chances, at, boat_track, top_speed, chart)
   require every minute in first_minute..end_minute {
     every place: Place {
-      gives_chance(at, fixes, top_speed, chart, place, minute) == is_possible(added, place, minute)
+      gives_chance(at, boat_track, top_speed, chart, place, minute)
+        == is_possible(added, place, minute)
     }
   }
 
-  claim are_all_chances(chances + added, at + 1, fixes, top_speed, chart)
+  claim are_all_chances(chances + added, at + 1, boat_track, top_speed, chart)
 }
