@@ -158,6 +158,11 @@ pub fn Chart.place_at(self, point: Point) -> Place {
     return :harbor(index)
   }
 
+  @waters_at(point)
+}
+
+// The place of a point that's in no harbor.
+pub fn Chart.waters_at(self, point: Point) -> Place {
   if @zones.find_where(zone => zone.outline.contains(point)) is some(index) { return :zone(index) }
   :open_sea
 }
@@ -171,8 +176,12 @@ pub fn Chart.harbors_at(self, point: Point) -> List<Place> {
         and @harbors[index].outline.contains(point))
   }
 
+  claim if result.first() is some(first) { first == @place_at(point) }
+
   var found = List<Place>()
   for index, harbor in @harbors {
+    invariant if found.first() is some(first) { first == @place_at(point) }
+
     if harbor.outline.contains(point) { found.push(:harbor(index)) }
   }
 

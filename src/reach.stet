@@ -89,33 +89,21 @@ pub fn chances(silence: Silence, top_speed: TopSpeed, chart: Chart) -> List<Chan
     or has_borders(result, chart.borders, silence, track.metres_a_second(top_speed))
 
   speed = track.metres_a_second(top_speed)
-  if silence.from is some(from) and silence.to is some(to) and track.is_berth_move(from, to) {
-    // These are added whatever the speed says. In a harbor that bends around a headland, a quick
-    // move could otherwise seem to have cut across the waters outside.
-    stays = common_harbors(from, to, silence.span())
-    started_minutes = (to.report.time - from.report.time).ceil_div(micros_a_minute)
-    if started_minutes <= chart.trusted_harbor_minutes and not silence.has_clash { return stays }
-    by_speed = chances_by_speed(silence, speed, chart)
+  (some(from), some(to)) =
+    (silence.from, silence.to) else return chances_by_speed(silence, speed, chart)
 
-    // Without this step, the proof needs a long search.
-    proof keeps_borders(by_speed, stays, silence, speed, chart)
-    return by_speed + stays
-  }
+  // These are added whatever the speed says. In a harbor that bends around a headland, a quick move
+  // could otherwise seem to have cut across the waters outside.
+  span = silence.span()
+  stays = track.common_harbors(from.harbors, to.harbors).map(place => Chance { place, span })
+  started_minutes = (to.report.time - from.report.time).ceil_div(micros_a_minute)
+  is_short = started_minutes <= chart.trusted_harbor_minutes
+  if not stays.is_empty() and is_short and not silence.has_clash { return stays }
+  by_speed = chances_by_speed(silence, speed, chart)
 
-  chances_by_speed(silence, speed, chart)
-}
-
-fn common_harbors(from: Fix, to: Fix, span: Span) -> List<Chance> {
-  claim every place in from.harbors {
-    if to.harbors.has(place) { result.has(Chance { place, span }) }
-  }
-
-  var found = List<Chance>()
-  for place in from.harbors {
-    if to.harbors.has(place) { found.push(Chance { place, span }) }
-  }
-
-  found
+  // Without this step, the proof needs a long search.
+  proof keeps_borders(by_speed, stays, silence, speed, chart)
+  by_speed + stays
 }
 
 fn chances_by_speed(silence: Silence, speed: F64, chart: Chart) -> List<Chance> {

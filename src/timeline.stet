@@ -72,7 +72,9 @@ pub fn of(boat_track: Track, top_speed: TopSpeed, chart: Chart) -> Timeline {
     // The chances so far are those of the earlier silences.
     invariant are_all_chances(chances, at, boat_track, top_speed, chart)
 
-    added = reach.chances(boat_track.silence_before(at), top_speed, chart)
+    silence = boat_track.silence_before(at)
+    prove identical(silence, silence_before(at, boat_track))
+    added = reach.chances(silence, top_speed, chart)
     proof one_more_silence(chances, added, at, boat_track, top_speed, chart)
     chances.append(added)
   }

@@ -24,8 +24,8 @@ pub fn Fix.new(report: Report, chart: Chart) -> Fix {
   claim result.report == report
   claim is_placed(result, chart)
 
-  place = chart.place_at(report.position)
-  harbors = if place is :harbor(_) { chart.harbors_at(report.position) } else { [] }
+  harbors = chart.harbors_at(report.position)
+  place = harbors.first() else chart.waters_at(report.position)
   Fix { report, place, harbors }
 }
 
@@ -74,11 +74,18 @@ pub type Track {
   claim every fix in @fixes { @reports.has(fix.report) }
   claim every clash in @clashes { clash.earlier.time <= clash.later.time }
 
+// Of the harbors that a boat was in at one time, returns those that it was in at the other too.
+pub fn common_harbors(one: [Place], other: [Place]) -> List<Place> {
+  claim every place: Place { result.has(place) == (one.has(place) and other.has(place)) }
+
+  one.filter(harbor => other.has(harbor))
+}
+
 // Two fixes in a row that have a harbor in common are at most a move between its berths.
 pub fn is_berth_move(from: Fix, to: Fix) -> Bool {
   claim result == share_a_harbor(from, to)
 
-  from.harbors.any(harbor => to.harbors.has(harbor))
+  not common_harbors(from.harbors, to.harbors).is_empty()
 }
 
 // In metres a second. No top speed that can be written is over this.

@@ -115,7 +115,7 @@ pub fn departure(berth: Fix, next: Fix, timeline: Timeline) -> PortCall {
   stretches = timeline.during(silence)
   widest = window_between(berth, next)
   leeway = Span { start: widest.start, end: silence.start }
-  start = if stretches.first() is some(first) and is_in_harbor(first, berth) {
+  start = if stretches.first() is some(first) and is_in_sole_harbor(first, berth) {
     first.span.end
   } else if is_at_sea(timeline, leeway) {
     silence.start
@@ -139,7 +139,7 @@ fn arrival(previous: Fix, berth: Fix, timeline: Timeline) -> PortCall {
   start = if out_until == silence.start { widest.start } else { out_until }
 
   leeway = Span { start: silence.end, end: widest.end }
-  end = if stretches.last() is some(last) and is_in_harbor(last, berth) {
+  end = if stretches.last() is some(last) and is_in_sole_harbor(last, berth) {
     last.span.start
   } else if is_at_sea(timeline, leeway) {
     silence.end
@@ -150,10 +150,11 @@ fn arrival(previous: Fix, berth: Fix, timeline: Timeline) -> PortCall {
   PortCall { harbor: berth.place, window: Span { start, end } }
 }
 
-// Either of a shared berth's harbors may be the one that's named, and no boat is sure to be in
-// both.
-fn is_in_harbor(stretch: Stretch, berth: Fix) -> Bool {
-  berth.harbors.all(harbor => stretch.places == [harbor])
+// Whether the berth has just one harbor, and the boat was surely there. A shared berth is named for
+// whichever harbor is listed first, and being surely in that one mustn't narrow a window, or the
+// chart's order would change it.
+fn is_in_sole_harbor(stretch: Stretch, berth: Fix) -> Bool {
+  berth.harbors is [only] and stretch.places == [only]
 }
 
 // A boat can leave or reach a shared berth through either of its harbors.
