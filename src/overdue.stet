@@ -1,12 +1,12 @@
 // Finds the silences in which a boat was overdue with a report, and which minutes it pays for.
-part proofs/overdue
+part doubt, proofs/overdue
 
-import ./chart { Chart, Duty }
-import ./clock { Minute, Span, end_minute }
+import ./chart { Chart, Duty, Place }
+import ./clock { Minute, Span, end_minute, micros_a_minute }
 import ./excuses { Excused }
 import ./fleet { Excuse, Report }
 import ./timeline { Timeline }
-import ./track { Fix, Track }
+import ./track { Fix, Silence, Track }
 import ./voyages
 
 // A silence that has at least one overdue minute.
@@ -28,8 +28,8 @@ spec fn due_time(from: Fix, to: Fix?, timeline: Timeline, duty: Duty) -> Int? {
 
   if to is some(next)
       and not track.share_a_harbor(from, next)
-      and voyages.departure(from, next, timeline) returns call {
-    return (call.window.end + duty.report_minutes) * 60_000_000
+      and voyages.departure_window(from.report, from.harbors, next.report, timeline) returns left {
+    return (left.end + duty.report_minutes) * 60_000_000
   }
 
   none
@@ -132,24 +132,20 @@ pub fn of(
   }
 
   excused = Frozen.of(excuses.of(granted))
-  var found = List<Lapse>(), last_in_harbor: Report? = none
+  var found = List<Lapse>()
   for at, from in boat_track.fixes {
     invariant if found.last() is some(last) and boat_track.fixes.get(at) is some(next) {
       last.overdue.end * 60_000_000 <= next.report.time
     }
 
-    if from.place is :harbor(_) { last_in_harbor = from.report }
     to = boat_track.fixes.get(at + 1)
     overdue = overdue_minutes(from, to, timeline, duty) else continue
-    is_in_doubt = boat_track.silence_before(at + 1).has_clash
-      or may_be_home(from, last_in_harbor)
-      or may_be_on_time(from, to, boat_track, timeline, duty, chart)
     found.push(Lapse {
       from,
       to: to?.report,
       overdue,
       limit: overdue.start + min(duty.max_charged_minutes, overdue.minutes()),
-      is_in_doubt,
+      is_in_doubt: is_in_doubt(boat_track, at, timeline, duty, chart),
       excused,
     })
   }
@@ -168,68 +164,21 @@ fn overdue_minutes(from: Fix, to: Fix?, timeline: Timeline, duty: Duty) -> Span?
 
   claim if result is some(span) and to is some(next) { span.end * 60_000_000 <= next.report.time }
 
-  start = try clock_start(from, to, timeline)
+  start = try clock_start(from.report, from.harbors, to, timeline)
   end = to?.report.window().start else end_minute
   if end - start <= duty.report_minutes { return none }
   Span { start: start + duty.report_minutes, end }
 }
 
 // Returns the first whole minute of the time that the boat has for its next report, or none if no
-// report is due.
-fn clock_start(from: Fix, to: Fix?, timeline: Timeline) -> Minute? {
-  claim from.place is :harbor(_) or result == from.report.window().end
+// report is due. `harbors` are those that the last one came from.
+fn clock_start(last: Report, harbors: [Place], to: Fix?, timeline: Timeline) -> Minute? {
+  claim if harbors.is_empty() { result == last.window().end }
 
-  if from.place is not :harbor(_) { return from.report.window().end }
+  if harbors.is_empty() { return last.window().end }
   next = try to
-  if track.is_berth_move(from, next) { return none }
-  voyages.departure(from, next, timeline).window.end
-}
-
-// Whether a report from sea may really have been sent before the preceding one from harbor.
-fn may_be_home(from: Fix, last_in_harbor: Report?) -> Bool {
-  from.place is not :harbor(_)
-    and last_in_harbor is some(berth)
-    and from.report.earliest() < berth.latest()
-}
-
-// Whether other reports may really have begun or ended the silence, and would leave no minute of it
-// overdue. Without this, a boat that reported in time could pay for how its reports were sorted.
-fn may_be_on_time(
-  from: Fix,
-  to: Fix?,
-  boat_track: Track,
-  timeline: Timeline,
-  duty: Duty,
-  chart: Chart,
-) -> Bool {
-  proved require boat_track.fixes.has(from), if to is some(next) { boat_track.fixes.has(next) }
-  claim if not result and to is some(next) {
-    is_surely_late(from.report, next.report, boat_track.reports, duty, chart)
-  }
-
-  end = to.map(next => earliest_stop(next, boat_track)) else end_minute
-  mixed = boat_track.mixed_with(from.report)
-  for done, report in mixed {
-    invariant every other in mixed[..done] {
-      chart.place_at(other.position) is :harbor(_) or end - other.window().end > duty.report_minutes
-    }
-
-    start = clock_start(Fix(report, chart), to, timeline) else return true
-    if end - start <= duty.report_minutes { return true }
-  }
-
-  false
-}
-
-// Returns the earliest minute at which this fix, or a report after it, may have stopped the clock.
-fn earliest_stop(fix: Fix, boat_track: Track) -> Minute {
-  proved require boat_track.fixes.has(fix)
-  claim result == clock.first_minute or every report in boat_track.reports {
-    report.time < fix.report.time or result * 60_000_000 <= report.earliest()
-  }
-
-  starts = boat_track.mixed_with(fix.report).map(report => report.window().start)
-  starts.min() else panic("the fix's own report is among them")
+  if not track.common_harbors(harbors, next.harbors).is_empty() { return none }
+  voyages.departure_window(last, harbors, next.report, timeline).end
 }
 
 // What a lapse comes to in one period.

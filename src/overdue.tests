@@ -89,6 +89,14 @@ test "other reports from sea may lie between those two" {
   expect doubts_of([rough_at(0, 1900), rough_at(0, 2100), rough_at(1, 2200)]) == [true]
 }
 
+test "a boat that may have been home is in doubt, even if she'd have been overdue from there" {
+  (in_harbor, far_out) = (rough_at(0, 1900), report_at(500, -100_000))
+  expect doubts_of([in_harbor, far_out]) == [false, false]
+  expect doubts_of([in_harbor, rough_at(0, 2100), far_out]) == [true, false]
+  expect doubts_of([in_harbor, report_at(0, 2100), rough_at(1, 2200), far_out]) == [true, false]
+  expect doubts_of([in_harbor, rough_at(1, 2100), rough_at(2, 2200), far_out]) == [false, false]
+}
+
 test "a report from harbor that may have been the last puts a silence in doubt, if it would do" {
   // The boat may have been out at 0:00:30 and back by 0:01. In the second list, a stray takes that
   // report with it.

@@ -1,8 +1,9 @@
 // Splits a boat's track into voyages, and narrows down when each began and ended.
 import ./chart { Place }
 import ./clock { Span, end_minute, first_minute, micros_a_minute }
+import ./fleet { Report }
 import ./timeline { Stretch, Timeline }
-import ./track { Fix, Silence }
+import ./track { Fix }
 
 // The positions in the track of a voyage's first and last fixes. Both are in a harbor, unless the
 // track itself begins or ends at sea.
@@ -106,16 +107,26 @@ pub fn of(fixes: [Fix], timeline: Timeline) -> List<Voyage> {
   })
 }
 
-// The boat left after it was last sure to be in the harbor, and while it could still be there.
-pub fn departure(berth: Fix, next: Fix, timeline: Timeline) -> PortCall {
+fn departure(berth: Fix, next: Fix, timeline: Timeline) -> PortCall {
   claim track.share_a_harbor(berth, next) or is_leaving(result, berth, next)
-  claim berth.report.time < (result.window.end + 1) * micros_a_minute
 
-  silence = Silence { from: berth, to: next }.span()
+  // The duty's clock goes by the window that's shown.
+  claim result.window == departure_window(berth.report, berth.harbors, next.report, timeline)
+
+  window = departure_window(berth.report, berth.harbors, next.report, timeline)
+  PortCall { harbor: berth.place, window }
+}
+
+// The boat left after it was last sure to be in the berth's harbors, and while it could still be
+// there.
+pub fn departure_window(berth: Report, harbors: [Place], next: Report, timeline: Timeline) -> Span {
+  claim berth.time < (result.end + 1) * micros_a_minute
+
+  silence = silence_between(berth, next)
   stretches = timeline.during(silence)
   widest = window_between(berth, next)
   leeway = Span { start: widest.start, end: silence.start }
-  start = if stretches.first() is some(first) and is_in_sole_harbor(first, berth) {
+  start = if stretches.first() is some(first) and is_in_sole_harbor(first, harbors) {
     first.span.end
   } else if is_at_sea(timeline, leeway) {
     silence.start
@@ -123,23 +134,23 @@ pub fn departure(berth: Fix, next: Fix, timeline: Timeline) -> PortCall {
     leeway.start
   }
 
-  last = stretches.last_where(stretch => may_be_in_harbor(stretch, berth))
+  last = stretches.last_where(stretch => may_be_in_harbor(stretch, harbors))
   left_by = last?.span.end else silence.start
   end = if left_by == silence.end { widest.end } else { left_by }
-  PortCall { harbor: berth.place, window: Span { start, end } }
+  Span { start, end }
 }
 
 // It arrived once it could have reached the harbor, and before it was sure to be there.
 fn arrival(previous: Fix, berth: Fix, timeline: Timeline) -> PortCall {
-  silence = Silence { from: previous, to: berth }.span()
+  silence = silence_between(previous.report, berth.report)
   stretches = timeline.during(silence)
-  widest = window_between(previous, berth)
-  first = stretches.first_where(stretch => may_be_in_harbor(stretch, berth))
+  widest = window_between(previous.report, berth.report)
+  first = stretches.first_where(stretch => may_be_in_harbor(stretch, berth.harbors))
   out_until = first?.span.start else silence.end
   start = if out_until == silence.start { widest.start } else { out_until }
 
   leeway = Span { start: silence.end, end: widest.end }
-  end = if stretches.last() is some(last) and is_in_sole_harbor(last, berth) {
+  end = if stretches.last() is some(last) and is_in_sole_harbor(last, berth.harbors) {
     last.span.start
   } else if is_at_sea(timeline, leeway) {
     silence.end
@@ -153,17 +164,21 @@ fn arrival(previous: Fix, berth: Fix, timeline: Timeline) -> PortCall {
 // Whether the berth has just one harbor, and the boat was surely there. A shared berth is named for
 // whichever harbor is listed first, and being surely in that one mustn't narrow a window, or the
 // chart's order would change it.
-fn is_in_sole_harbor(stretch: Stretch, berth: Fix) -> Bool {
-  berth.harbors is [only] and stretch.places == [only]
+fn is_in_sole_harbor(stretch: Stretch, harbors: [Place]) -> Bool {
+  harbors is [only] and stretch.places == [only]
 }
 
 // A boat can leave or reach a shared berth through either of its harbors.
-fn may_be_in_harbor(stretch: Stretch, berth: Fix) -> Bool {
-  berth.harbors.any(harbor => stretch.places.has(harbor))
+fn may_be_in_harbor(stretch: Stretch, harbors: [Place]) -> Bool {
+  harbors.any(harbor => stretch.places.has(harbor))
+}
+
+fn silence_between(from: Report, to: Report) -> Span {
+  Span { start: clock.minute_at_or_before(from.time), end: clock.minute_at_or_after(to.time) }
 }
 
 // The two may have been sent the other way around, if either has no seconds.
-fn window_between(from: Fix, to: Fix) -> Span { from.report.window().joined(to.report.window()) }
+fn window_between(from: Report, to: Report) -> Span { from.window().joined(to.window()) }
 
 // No report came from a berth in such minutes. They belong to the voyage on its other side, and
 // mustn't be counted in both.
