@@ -49,42 +49,69 @@ fn Sighting.of(fix: Fix) -> Sighting {
   }
 }
 
+// Sightings in a row that the boat needn't have crossed any boundary between.
+data Stay {
+  first: read Sighting,
+  last: read Sighting,
+  harbors: List<Place>,  // Those that have all the sightings.
+}
+
 pub fn of(fixes: [Fix], timeline: Timeline, cover: Cover) -> List<Crossing> {
-  // Each stay in outer waters, or out of them, is told by its places if any of those is certain.
   seen = sightings(fixes, timeline, cover)
-  told = seen.chunks_by(it => it.whereabouts.is_outer(cover)).flat_map(stay => {
-    placed = stay.filter(it => it.whereabouts is :place(_))
-    if placed.is_empty() { copy stay } else { placed }
+  told = most_exact(seen, cover)
+  stays = stays_of(told)
+  var found = List<Crossing>()
+  for at in 1..stays.size { found.push(crossing(stays[at - 1], stays[at].first)) }
+  found
+}
+
+// Each spell in outer waters, or out of them, is told by its places if any of those is certain.
+fn most_exact(seen: [Sighting], cover: Cover) -> List<Sighting> {
+  seen.chunks_by(it => it.whereabouts.is_outer(cover)).flat_map(spell => {
+    placed = spell.filter(it => it.whereabouts is :place(_))
+    if placed.is_empty() { copy spell } else { placed }
   })
+}
 
-  first = told.first() else return []
-
-  // The boat may have stayed in any of these harbors since its last crossing.
-  var stayed_in = copy first.harbors, found = List<Crossing>()
-  for at in 1..told.size {
-    (before, after) = (told[at - 1], told[at])
-    if stayed_in.is_empty() and before.whereabouts == after.whereabouts { continue }
-    if stayed_in.any(harbor => after.harbors.has(harbor)) {
-      stayed_in.retain(harbor => after.harbors.has(harbor))
-      continue
-    }
-
-    // A boat that goes on from a shared berth into the next harbor has left the one that it was in.
-    goes_on = before.harbors.any(harbor => after.harbors.has(harbor))
-    from: Whereabouts = if goes_on { :place(stayed_in[0]) } else { before.whereabouts }
-
-    // It may have left as it reported, and two reports may have been sent the other way around.
-    window = if goes_on or (before.is_reported and after.is_reported) {
-      before.window.joined(after.window)
-    } else {
-      Span { start: before.window.start, end: after.window.end }
-    }
-
-    found.push(Crossing { from, to: after.whereabouts, window })
-    stayed_in = copy after.harbors
+fn stays_of(seen: [Sighting]) -> List<Stay> {
+  var stays = List<Stay>()
+  for next in seen {
+    if edit stays.last() is some(stay) and stay.try_extend(next) { continue }
+    stays.push(Stay { first: next, last: next, harbors: next.harbors })
   }
 
-  found
+  stays
+}
+
+// Returns false if the boat must have crossed a boundary. A stay in harbor goes on for as long as
+// any one harbor has all of it, whichever is shown for a shared berth.
+fn Stay.try_extend(edit self, next: Sighting) -> Bool {
+  from next
+
+  harbors = track.common_harbors(@harbors, next.harbors)
+  is_in_same_waters = @harbors.is_empty() and @last.whereabouts == next.whereabouts
+  if harbors.is_empty() and not is_in_same_waters { return false }
+
+  self = Stay { first: @first, last: next, harbors }
+  true
+}
+
+fn crossing(stay: Stay, after: Sighting) -> Crossing {
+  before = stay.last
+
+  // A boat that goes on from a shared berth into the next harbor has left the one that it stayed
+  // in.
+  is_berth_move = not track.common_harbors(before.harbors, after.harbors).is_empty()
+  from: Whereabouts = if is_berth_move { :place(stay.harbors[0]) } else { before.whereabouts }
+
+  // It may have left as it reported, and two reports may have been sent the other way around.
+  window = if is_berth_move or (before.is_reported and after.is_reported) {
+    before.window.joined(after.window)
+  } else {
+    Span { start: before.window.start, end: after.window.end }
+  }
+
+  Crossing { from, to: after.whereabouts, window }
 }
 
 fn sightings(fixes: [Fix], timeline: Timeline, cover: Cover) -> List<Sighting> {
