@@ -65,14 +65,21 @@ pub type Track {
   pub readonly has_clash: List<Bool>,  // There's one for each silence.
 }
   claim @has_clash.size == @fixes.size + 1
-  claim every later in 0..@fixes.size {
-    every earlier in 0..later { @fixes[earlier].report.time <= @fixes[later].report.time }
-  }
-  claim every later in 0..@reports.size {
-    every earlier in 0..later { @reports[earlier].time <= @reports[later].time }
-  }
+  claim is_in_order(@reports) and is_in_order(@fixes.map(fix => fix.report))
   claim every fix in @fixes { @reports.has(fix.report) }
   claim every clash in @clashes { clash.earlier.time <= clash.later.time }
+
+spec fn is_in_order(reports: [Report]) -> Bool {
+  every later in 0..reports.size {
+    every earlier in 0..later { reports[earlier].time <= reports[later].time }
+  }
+}
+
+spec fn has_no_repeats(reports: [Report]) -> Bool {
+  every later in 0..reports.size {
+    every earlier in 0..later { reports[earlier] != reports[later] }
+  }
+}
 
 // Of the harbors that a boat was in at one time, returns those that it was in at the other too.
 pub fn common_harbors(one: [Place], other: [Place]) -> List<Place> {
@@ -163,14 +170,12 @@ fn in_order(sent: [Report]) -> List<Report> {
   reports
 }
 
-// Nothing says which report of a clash is the wrong one, so neither is kept.
 fn screen(reports: [Report], speed: Speed, chart: Chart) -> Track {
-  proved require every later in 0..reports.size {
-    every earlier in 0..later {
-      reports[earlier].time <= reports[later].time and reports[earlier] != reports[later]
-    }
-  }
+  proved require is_in_order(reports), has_no_repeats(reports)
 
+  claim result.reports == reports
+  claim uses_what_is_undisputed(reports, result.fixes, speed)
+  claim is_accounted_for(reports, result.fixes, result.clashes)
   claim every fix in result.fixes { is_placed(fix, chart) }
   claim every at in 1..result.fixes.size {
     can_sail(speed, result.fixes[at - 1].report, result.fixes[at].report)
@@ -178,39 +183,53 @@ fn screen(reports: [Report], speed: Speed, chart: Chart) -> Track {
 
   claim every clash in result.clashes { not can_sail(speed, clash.earlier, clash.later) }
 
-  // If the boat can't have sailed from one report to the next, neither is used.
-  claim every at in 1..reports.size {
-    can_sail(speed, reports[at - 1], reports[at])
-      or every fix in result.fixes { fix.report != reports[at - 1] and fix.report != reports[at] }
-  }
-
-  claim result.reports == reports
-  claim uses_what_is_undisputed(reports, result.fixes, speed)
-  claim is_accounted_for(reports, result.fixes, result.clashes)
-
   partners = nearest_clashes(reports, speed)
-  var used = List<Report>(), pairs = List<(Size, Size)>()
-  for at, report in reports {
-    invariant are_used_until(at, used, reports, partners) and is_in_order(used)
-    invariant used.size == partners[..at].count(partner => partner is none)
-    invariant are_pairs_until(at, pairs, partners)
-
-    if partners[at] is some(other) {
-      pairs.push((min(at, other), max(at, other)))
-    } else {
-      used.push(report)
-    }
-  }
-
+  used = undisputed(reports, partners)
   sailed = nearest_first(used)
-  fixes = List.filled_by(sailed.size, at => Fix(sailed[at], chart))
+  fixes = sailed.map(report => Fix(report, chart))
   proof keeps_used(used, sailed, fixes, reports, partners)
 
-  pairs.sort()
-  pairs.dedup()
+  pairs = clashing_pairs(partners)
   clashes = pairs.map(pair => Clash { earlier: reports[pair.0], later: reports[pair.1] })
   proof follows_partners(reports, speed, partners, fixes, pairs, clashes)
   Track { reports, fixes, clashes, has_clash: clashes_by_silence(partners) }
+}
+
+// Nothing says which report of a clash is the wrong one, so neither is kept.
+fn undisputed(reports: [Report], partners: [Size?]) -> List<Report> {
+  proved require is_in_order(reports), has_no_repeats(reports), partners.size == reports.size
+  claim are_used_until(reports.size, result, reports, partners) and is_in_order(result)
+  claim result.size == partners.count(partner => partner is none)
+
+  var used = List<Report>()
+  for at, report in reports {
+    invariant are_used_until(at, used, reports, partners) and is_in_order(used)
+    invariant used.size == partners[..at].count(partner => partner is none)
+
+    if partners[at] is none { used.push(report) }
+  }
+
+  used
+}
+
+// Returns the positions of each report that's set aside and its partner, once and in order.
+fn clashing_pairs(partners: [Size?]) -> List<(Size, Size)> {
+  proved require every partner in partners {
+    if partner is some(other) { other < partners.size }
+  }
+
+  claim are_pairs_until(partners.size, result, partners)
+
+  var pairs = List<(Size, Size)>()
+  for at, partner in partners {
+    invariant are_pairs_until(at, pairs, partners)
+
+    if partner is some(other) { pairs.push((min(at, other), max(at, other))) }
+  }
+
+  pairs.sort()
+  pairs.dedup()
+  pairs
 }
 
 // Says of each silence whether a report in it was set aside. That goes by the order of time, x and

@@ -1,12 +1,6 @@
 // Shows that the search for clashes skips no report that's too far away.
 part of track
 
-spec fn is_in_order(reports: [Report]) -> Bool {
-  every later in 0..reports.size {
-    every earlier in 0..later { reports[earlier].time <= reports[later].time }
-  }
-}
-
 // Whether the two reports agree, or else some clash has been found for `own`.
 spec fn Search.has_tried(self, own: Int, other: Int) -> Bool {
   @nearest.get(own) is some(some(_)) or not is_too_far(@reports, own, other, @speed)

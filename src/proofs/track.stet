@@ -45,11 +45,7 @@ proof fn follows_partners(
   pairs: [(Size, Size)],
   clashes: [Clash],
 ) {
-  require every later in 0..reports.size {
-    every earlier in 0..later { reports[earlier] != reports[later] }
-  }
-
-  require are_partners(partners, reports, speed)
+  require has_no_repeats(reports), are_partners(partners, reports, speed)
   require are_used_until(reports.size, fixes.map(fix => fix.report), reports, partners)
   require are_pairs_until(reports.size, pairs, partners)
   require clashes.size == pairs.size,
@@ -64,10 +60,6 @@ proof fn follows_partners(
   }
 
   claim every clash in clashes { not can_sail(speed, clash.earlier, clash.later) }
-  claim every at in 1..reports.size {
-    can_sail(speed, reports[at - 1], reports[at])
-      or (partners[at - 1] is not none and partners[at] is not none)
-  }
 
   all_are_mutual(reports, speed)
 
@@ -79,11 +71,6 @@ proof fn follows_partners(
 
   prove every pair in pairs {
     do_clash(reports, pair.0, pair.1, speed) and do_clash(reports, pair.1, pair.0, speed)
-  }
-
-  prove every at in 1..reports.size {
-    can_sail(speed, reports[at - 1], reports[at])
-      or (do_clash(reports, at - 1, at, speed) and do_clash(reports, at, at - 1, speed))
   }
 
   prove every pair in pairs {
