@@ -1,45 +1,22 @@
 #!/usr/bin/env python3
 """Checks that the built program reads a very detailed chart in seconds."""
-import json
-import math
-import os
-import subprocess
-import time
+from program import area, ring, run, write_boats, write_chart, write_reports
 
 CORNERS = 100_000
 MAX_SECONDS = 40
 
 
-def ring(radius, corners):
-    """A wavy circle, which stays within 3% of its radius."""
-    points = []
-    for corner in range(corners):
-        angle = 2 * math.pi * corner / corners
-        reach = radius * (1 + 0.03 * math.sin(41 * angle))
-        points.append([round(reach * math.cos(angle)), round(reach * math.sin(angle))])
-    return points
-
-
 def check(title, outlines):
     """A boat sails east from a harbor in the middle of the first zone, to the last zone."""
-    harbors = [{"name": "Vik", "outline": ring(1000, 30)}]
-    zones = [{"name": f"Z{n}", "outline": outline} for n, outline in enumerate(outlines)]
-    with open("chart.json", "w") as out:
-        json.dump({"day_rate": 480, "outer_hour_rate": 150, "harbors": harbors, "zones": zones}, out)
-    with open("boats.csv", "w") as out:
-        out.write("boat,top_speed_knots,insured_zones\nTerna,15,Z0\n")
-    with open("reports.csv", "w") as out:
-        out.write("boat,time,x,y\nTerna,2027-01-04T00:00Z,0,0\nTerna,2027-01-04T22:00Z,599900,0\n")
+    zones = [area(f"Z{n}", outline) for n, outline in enumerate(outlines)]
+    write_chart([area("Vik", ring(1000, 30))], zones)
+    write_boats([("Terna", 15, "Z0")])
+    write_reports([("Terna", "2027-01-04T00:00Z", 0, 0), ("Terna", "2027-01-04T22:00Z", 599_900, 0)])
 
-    started = time.monotonic()
-    output = subprocess.run(
-        [os.environ["PROGRAM"], "crossings", "reports.csv", "--chart", "chart.json"]
-        + ["--boats", "boats.csv", "--from", "2027-01-04", "--to", "2027-01-04"],
-        check=True, stdout=subprocess.PIPE, text=True, timeout=MAX_SECONDS,
-    ).stdout
-    print(f"{title}: {time.monotonic() - started:.1f} s")
-    crossings = [line.split()[:2] for line in output.splitlines() if " between " in line]
-    assert crossings == [["Vik", "Z0"], ["Z0", zones[-1]["name"]]], output
+    outcome = run("crossings", period=("2027-01-04", "2027-01-04"), max_seconds=MAX_SECONDS)
+    print(f"{title}: {outcome.seconds:.1f} s")
+    crossings = [line.split()[:2] for line in outcome.stdout.splitlines() if " between " in line]
+    assert crossings == [["Vik", "Z0"], ["Z0", zones[-1]["name"]]], outcome.stdout
 
 
 check("one zone inside another", [ring(500_000, CORNERS), ring(600_000, CORNERS)])

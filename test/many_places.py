@@ -1,66 +1,42 @@
 #!/usr/bin/env python3
 """Compares the time that each command takes for a year, on charts of many harbors and zones."""
-import datetime
-import json
-import os
-import subprocess
 import sys
 
+from program import area, duty, run, square, stamp, write_boats, write_chart, write_reports
+
 BOATS = int(sys.argv[1]) if len(sys.argv) > 1 else 2
-DAYS = [datetime.date(2026, 1, 1) + datetime.timedelta(days=n) for n in range(365)]
 DAY_TRIP = [(hour, -8000 * (5 - abs(hour - 11))) for hour in range(6, 17)]
 
 
-def square(left, bottom, side):
-    return [[left, bottom], [left + side, bottom], [left + side, bottom + side], [left, bottom + side]]
+def harbor(n, count):
+    """The harbors are in a line from south to north."""
+    return area(f"H{n}", square(-500, 2000 * (n - count // 2) - 500, 1000))
 
 
-def write_inputs(harbors, zones, insured, each_day):
-    """The zones are in columns of 50, from east to west, and the first ones are insured."""
-    with open("chart.json", "w") as out:
-        json.dump({
-            "day_rate": 480,
-            "outer_hour_rate": 150,
-            "trusted_harbor_minutes": 720,
-            "duty": {"report_minutes": 120, "hour_rate": 100, "max_charged_minutes": 720},
-            "least_voyage_minutes": 480,
-            "harbors": [
-                {"name": f"H{n}", "outline": square(-500, 2000 * (n - harbors // 2) - 500, 1000)}
-                for n in range(harbors)
-            ],
-            "zones": [
-                {"name": f"Z{n}", "outline": square(-20_000 - 25_000 * x, 25_000 * (y - 25), 25_000)}
-                for n in range(zones) for x, y in [divmod(n, 50)]
-            ],
-        }, out)
-
-    with open("boats.csv", "w") as boats, open("reports.csv", "w") as reports:
-        boats.write("boat,top_speed_knots,insured_zones\n")
-        reports.write("boat,time,x,y\n")
-        for boat in range(BOATS):
-            boats.write(f"Boat {boat},9,{';'.join(f'Z{n}' for n in range(insured))}\n")
-            for day in DAYS:
-                reports.writelines(f"Boat {boat},{day}T{hour:02}:00Z,{x},0\n" for hour, x in each_day)
+def zone(n):
+    """The zones are in columns of 50, from east to west."""
+    column, row = divmod(n, 50)
+    return area(f"Z{n}", square(-20_000 - 25_000 * column, 25_000 * (row - 25), 25_000))
 
 
-def run(command):
-    """Returns the output, and the seconds of processor time, which other scripts don't add to."""
-    before = os.times().children_user
-    output = subprocess.run(
-        [os.environ["PROGRAM"], command, "reports.csv", "--chart", "chart.json"]
-        + ["--boats", "boats.csv", "--from", "2026-01-01", "--to", "2026-12-31"],
-        check=True, stdout=subprocess.PIPE, text=True,
-    ).stdout
-    return output, os.times().children_user - before
+def statements(name, harbors, zones, insured, each_day):
+    """The boats are insured for the first zones, and `each_day` has their hours and their x."""
+    write_chart(
+        [harbor(n, harbors) for n in range(harbors)], [zone(n) for n in range(zones)],
+        trusted_harbor_minutes=720, duty=duty(report_minutes=120), least_voyage_minutes=480,
+    )
+    boats = [f"Boat {n}" for n in range(BOATS)]
+    write_boats((boat, 9, ";".join(f"Z{n}" for n in range(insured))) for boat in boats)
+    write_reports(
+        (boat, stamp(1440 * day + 60 * hour), x, 0)
+        for boat in boats for day in range(365) for hour, x in each_day
+    )
 
-
-def statements(name, **inputs):
-    write_inputs(**inputs)
     runs = {command: run(command) for command in ["statement", "voyages", "crossings", "silences"]}
-    seconds = {command: round(taken, 1) for command, (_, taken) in runs.items()}
+    seconds = {command: round(outcome.processor_seconds, 1) for command, outcome in runs.items()}
     print(name, seconds)
     assert max(seconds.values()) <= 3 * min(seconds.values()) + 1, seconds
-    return runs["statement"][0]
+    return runs["statement"].stdout
 
 
 bills = statements("day trips", harbors=600, zones=1000, insured=50, each_day=DAY_TRIP)

@@ -1,52 +1,29 @@
 #!/usr/bin/env python3
 """Times the built program on one boat's year of short voyages, each of which is topped up."""
-import datetime
-import json
-import os
 import re
-import subprocess
-import time
 
-VOYAGES = 365 * 1440 // 4
+from program import MINUTES_A_YEAR, minutes_of, run, stamp, write_boats, write_chart, write_reports
+
+VOYAGES = MINUTES_A_YEAR // 4
 MAX_SECONDS = 60  # It takes about one. Going through the whole year for each voyage would take more.
-START = datetime.datetime(2026, 1, 1)
-
-
-def square(half):
-    return [[-half, -half], [half, -half], [half, half], [-half, half]]
 
 
 def top_up(least):
     """Returns the minutes and the øre on the top-up's line."""
-    with open("chart.json", "w") as out:
-        json.dump({
-            "day_rate": 1_000_000,
-            "outer_hour_rate": 150,
-            "least_voyage_minutes": least,
-            "harbors": [{"name": "Vik", "outline": square(500)}],
-            "zones": [{"name": "Coast", "outline": square(20_000)}],
-        }, out)
-
-    started = time.monotonic()
-    output = subprocess.run(
-        [os.environ["PROGRAM"], "statement", "reports.csv", "--chart", "chart.json"]
-        + ["--boats", "boats.csv", "--from", "2026-01-01", "--to", "2026-12-31"],
-        check=True, stdout=subprocess.PIPE, text=True, timeout=MAX_SECONDS,
-    ).stdout
-    print(f"{least} minutes: {time.monotonic() - started:.1f} s")
-    hours, minutes, kroner = re.search(r"a voyage +(\d+):(\d\d) .* (\S+)\n", output).groups()
-    return int(hours) * 60 + int(minutes), int(re.sub("[,.]", "", kroner))
+    write_chart(day_rate=1_000_000, least_voyage_minutes=least)
+    bill = run("statement", max_seconds=MAX_SECONDS)
+    print(f"{least} minutes: {bill.seconds:.1f} s")
+    hours, kroner = re.search(r"a voyage +(\d+:\d\d) .* (\S+)\n", bill.stdout).groups()
+    return minutes_of(hours), int(re.sub("[,.]", "", kroner))
 
 
-with open("boats.csv", "w") as out:
-    out.write("boat,top_speed_knots,insured_zones\nTerna,9,Coast\n")
+write_boats([("Terna", 9, "Coast")])
 
 # Each voyage takes four minutes, and the middle two are certainly at sea.
-with open("reports.csv", "w") as out:
-    out.write("boat,time,x,y\n")
-    for n in range(2 * VOYAGES + 1):
-        stamp = START + datetime.timedelta(minutes=2 * n)
-        out.write(f"Terna,{stamp:%Y-%m-%dT%H:%M:%SZ},{950 if n % 2 else 450},0\n")
+write_reports(
+    ("Terna", stamp(2 * n, has_seconds=True), 950 if n % 2 else 450, 0)
+    for n in range(2 * VOYAGES + 1)
+)
 
 for least in [480, 2**63 - 1]:
     minutes = VOYAGES * (least - 2)
