@@ -51,7 +51,6 @@ fn Sighting.of(fix: Fix) -> Sighting {
 
 // Sightings in a row that the boat needn't have crossed any boundary between.
 data Stay {
-  first: read Sighting,
   last: read Sighting,
   harbors: List<Place>,  // Those that have all the sightings.
 }
@@ -59,9 +58,14 @@ data Stay {
 pub fn of(fixes: [Fix], timeline: Timeline, cover: Cover) -> List<Crossing> {
   seen = sightings(fixes, timeline, cover)
   told = most_exact(seen, cover)
-  stays = stays_of(told)
-  var found = List<Crossing>()
-  for at in 1..stays.size { found.push(crossing(stays[at - 1], stays[at].first)) }
+  first = told.first() else return []
+  var stay = Stay(first), found = List<Crossing>()
+  for next in told[1..] {
+    if stay.try_extend(next) { continue }
+    found.push(stay.crossing_to(next))
+    stay = Stay(next)
+  }
+
   found
 }
 
@@ -73,15 +77,7 @@ fn most_exact(seen: [Sighting], cover: Cover) -> List<Sighting> {
   })
 }
 
-fn stays_of(seen: [Sighting]) -> List<Stay> {
-  var stays = List<Stay>()
-  for next in seen {
-    if edit stays.last() is some(stay) and stay.try_extend(next) { continue }
-    stays.push(Stay { first: next, last: next, harbors: next.harbors })
-  }
-
-  stays
-}
+fn Stay.new(first: Sighting) -> Stay { Stay { last: first, harbors: first.harbors } }
 
 // Returns false if the boat must have crossed a boundary. A stay in harbor goes on for as long as
 // any one harbor has all of it, whichever is shown for a shared berth.
@@ -92,17 +88,17 @@ fn Stay.try_extend(edit self, next: Sighting) -> Bool {
   is_in_same_waters = @harbors.is_empty() and @last.whereabouts == next.whereabouts
   if harbors.is_empty() and not is_in_same_waters { return false }
 
-  self = Stay { first: @first, last: next, harbors }
+  self = Stay { last: next, harbors }
   true
 }
 
-fn crossing(stay: Stay, after: Sighting) -> Crossing {
-  before = stay.last
+fn Stay.crossing_to(self, after: Sighting) -> Crossing {
+  before = @last
 
   // A boat that goes on from a shared berth into the next harbor has left the one that it stayed
   // in.
   is_berth_move = not track.common_harbors(before.harbors, after.harbors).is_empty()
-  from: Whereabouts = if is_berth_move { :place(stay.harbors[0]) } else { before.whereabouts }
+  from: Whereabouts = if is_berth_move { :place(@harbors[0]) } else { before.whereabouts }
 
   // It may have left as it reported, and two reports may have been sent the other way around.
   window = if is_berth_move or (before.is_reported and after.is_reported) {
