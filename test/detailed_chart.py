@@ -4,6 +4,7 @@ from program import area, ring, run, write_boats, write_chart, write_reports
 
 CORNERS = 100_000
 MAX_SECONDS = 40
+DAY = "2027-01-04"
 
 
 def check(title, outlines):
@@ -11,9 +12,9 @@ def check(title, outlines):
     zones = [area(f"Z{n}", outline) for n, outline in enumerate(outlines)]
     write_chart([area("Vik", ring(1000, 30))], zones)
     write_boats([("Terna", 15, "Z0")])
-    write_reports([("Terna", "2027-01-04T00:00Z", 0, 0), ("Terna", "2027-01-04T22:00Z", 599_900, 0)])
+    write_reports([("Terna", f"{DAY}T00:00Z", 0, 0), ("Terna", f"{DAY}T22:00Z", 599_900, 0)])
 
-    outcome = run("crossings", period=("2027-01-04", "2027-01-04"), max_seconds=MAX_SECONDS)
+    outcome = run("crossings", period=(DAY, DAY), max_seconds=MAX_SECONDS)
     print(f"{title}: {outcome.seconds:.1f} s")
     crossings = [line.split()[:2] for line in outcome.stdout.splitlines() if " between " in line]
     assert crossings == [["Vik", "Z0"], ["Z0", zones[-1]["name"]]], outcome.stdout

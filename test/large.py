@@ -44,7 +44,8 @@ write_chart(
 write_boats((f"Boat {boat}", 10, "Coast") for boat in range(BOATS))
 write_reports(reports())
 
-times = re.findall(r"^(?:In harbor|At sea|Unknown) +(\d+:\d\d)$", printed("statement"), re.MULTILINE)
+bills = printed("statement")
+times = re.findall(r"^(?:In harbor|At sea|Unknown) +(\d+:\d\d)$", bills, re.MULTILINE)
 assert len(times) == 3 * BOATS
 for at in range(0, len(times), 3):
     assert sum(map(minutes_of, times[at:at + 3])) == MINUTES_A_YEAR
