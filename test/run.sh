@@ -28,6 +28,10 @@ on_example() {
 expect_exit 0 on_example statement
 diff "$example/statement.txt" out
 
+# README.md shows one boat's statement in full.
+expect_exit 0 on_example statement --boat Måken
+sed -n '/^    Måken, /,/^    Total /p' "$example/../README.md" | sed 's/^    //' | diff - out
+
 expect_exit 0 "$PROGRAM" silences "$example/reports.csv" --chart "$example/chart-with-duty.json" \
   --boats "$example/boats.csv" --excuses "$example/excuses.csv" --from 2027-01-04 --to 2027-01-06
 diff "$example/silences.txt" out
