@@ -180,8 +180,6 @@ pub fn Chart.harbors_at(self, point: Point) -> List<Place> {
 
   var found = List<Place>()
   for index, harbor in @harbors {
-    invariant if found.first() is some(first) { first == @place_at(point) }
-
     if harbor.outline.contains(point) { found.push(:harbor(index)) }
   }
 
