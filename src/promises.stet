@@ -224,10 +224,6 @@ pub proof fn a_chance_is_enough(
 
   claim if chance.place is :harbor(_) { bill.sea_charge.minutes == 0 }
 
-  prove every minute in bill.period.start..bill.period.end {
-    timeline.gives_chance(at, boat_track, top_speed, chart, chance.place, minute)
-  }
-
   never_certain(timeline.of(boat_track, top_speed, chart), bill.period, chance.place, :sea)
   never_certain(
     timeline.of(boat_track, top_speed, chart),

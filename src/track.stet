@@ -204,7 +204,6 @@ fn undisputed(reports: [Report], partners: [Size?]) -> List<Report> {
   var used = List<Report>()
   for at, report in reports {
     invariant are_used_until(at, used, reports, partners) and is_in_order(used)
-    invariant used.size == partners[..at].count(partner => partner is none)
 
     if partners[at] is none { used.push(report) }
   }

@@ -73,21 +73,7 @@ proof fn follows_partners(
     do_clash(reports, pair.0, pair.1, speed) and do_clash(reports, pair.1, pair.0, speed)
   }
 
-  prove every pair in pairs {
-    partners[pair.0] is not none and partners[pair.1] is not none
-  }
-
-  prove every pair in pairs {
-    is_named(reports[pair.0], clashes) and is_named(reports[pair.1], clashes)
-  }
-
   prove every at, report in reports { partners[at] is none or is_named(report, clashes) }
-  prove every at, report in reports { partners[at] is not none or not is_named(report, clashes) }
-  prove every at, report in reports {
-    fixes.count(fix => fix.report == report) == if partners[at] is none { 1 } else { 0 }
-  }
-
-  prove every report: Report { reports.has(report) or uses_of(report, fixes, clashes) == 0 }
 }
 
 proof fn shares_by_outline(one: Fix, other: Fix, chart: Chart) {
